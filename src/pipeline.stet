@@ -1,0 +1,97 @@
+// The pipeline file, which has one keyword on each line:
+//
+//     allowance 500M
+//     stage gzip -dc access.log.gz
+//       input access.log.gz
+//     stage grep "$PATTERN"
+//       env PATTERN
+import settings
+import shlex
+import system
+
+// A shell command, with the files and the environment variables that it's declared to depend on.
+pub data Stage { command: Text, inputs: List<Text> = [], variables: List<Text> = [] }
+
+pub data Pipeline { stages: List<Stage>, allowance: Size? = none } where stages.size > 0
+
+pub table Mistake | message: Str {
+  unknown_keyword | "expected stage, input, env or allowance"
+  nothing_follows | "something has to follow the keyword"
+  before_stage    | "this has to come after the stage that it's for"
+  open_quote      | "a quote isn't closed"
+  empty_name      | "a file's name can't be empty"
+  bad_variable    | "expected the names of variables, without $ or ="
+  bad_size        | "expected a size, such as 500M or 2G"
+  repeated        | "the allowance is given twice"
+  has_nul         | "there's a NUL character"
+}
+
+pub type Invalid = line(number: Int, mistake: Mistake) | no_stages
+
+pub Invalid is Shown {
+  fn text(self) -> LogLine {
+    match self {
+      :line(number, mistake) => "line {number}: {system.unquoted_line(mistake.message)}"
+      :no_stages => "there are no stages"
+    }
+  }
+}
+
+// Reads a size such as 4096, 500M or 1.5G. The units are powers of 1,024.
+pub fn parse_size(text: Str) -> Size? { Size.of(try settings.SizeBase.binary.parse_size(text)) }
+
+pub fn parse(text: Str) -> Pipeline {
+  var stages = List<Stage>(), allowance: Size? = none
+  for index, line in text.lines() {
+    parse_line(line, edit stages, edit allowance) catch mistake {
+      fail Invalid.line(index + 1, mistake)
+    }
+  }
+
+  if stages.is_empty() { fail Invalid.no_stages }
+  Pipeline { stages, allowance }
+}
+
+const blank = ascii_set(" \t")
+
+fn parse_line(line: Str, edit stages: List<Stage>, edit allowance: Size?) {
+  if line.has(0) { fail Mistake.has_nul }
+  content = line.trim_start()
+  if content.is_empty() or content.starts_with("#") { return }
+
+  keyword_end = content.find_in(blank) else content.size
+  rest = content[keyword_end..].trim_start()
+  match content[..keyword_end] {
+    "stage" => {
+      if rest.is_empty() or rest.starts_with("#") { fail Mistake.nothing_follows }
+      stages.push(Stage { command: rest })
+    }
+    "input" => {
+      names = words_of(rest)
+      if names.any(name => name.is_empty()) { fail Mistake.empty_name }
+      edit stage = stages.last() else fail Mistake.before_stage
+      stage.inputs.append(names)
+    }
+    "env" => {
+      names = words_of(rest)
+      if not names.all(name => is_variable_name(name)) { fail Mistake.bad_variable }
+      edit stage = stages.last() else fail Mistake.before_stage
+      stage.variables.append(names)
+    }
+    "allowance" => {
+      if allowance is not none { fail Mistake.repeated }
+      allowance = parse_size(words_of(rest).join(" ")) else fail Mistake.bad_size
+    }
+    else => fail Mistake.unknown_keyword
+  }
+}
+
+fn words_of(text: Str) -> List<Text> {
+  words = shlex.split(text, skip_comments: true) else fail Mistake.open_quote
+  if words.is_empty() { fail Mistake.nothing_follows }
+  words
+}
+
+fn is_variable_name(name: Str) -> Bool {
+  not name.is_empty() and name.bytes.all(b => b.is_letter() or b.is_digit() or b == '_')
+}
