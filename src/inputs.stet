@@ -1,0 +1,106 @@
+// Reads what the stages are declared to depend on. An input counts by its contents, so a file
+// that's only touched is unchanged, and one that's rewritten under its old size and time isn't.
+import codec
+import file_details
+import io
+import sha256
+import system { FileTime }
+import unix { Metadata }
+import ./pipeline { Stage }
+import ./recipe { Digest, Input, Recipe, Step }
+
+// A disk's clock may tick this slowly, so a second change within it can leave a file's times alone.
+const coarsest_tick = 2s
+
+// What the system alters whenever a file is written or replaced. No program can set `changed`.
+data Stamp { device: Int, inode: Int, size: Int, modified: FileTime, changed: FileTime }
+
+// A file or folder as it was found. A link that leads nowhere has no stamp.
+data Seen { path: Text, stamp: Stamp?, digest: Digest, is_recent: Bool = false }
+
+// `recipe` has a step for each of the stages, and `seen` has each one's files.
+pub type Snapshot { pub readonly recipe: Recipe, seen: List<List<Seen>> }
+
+// `store` is left out of any folder that holds it.
+pub fn snapshot(stages: [Stage], store: Path) -> Snapshot {
+  skipped = file_details.metadata(store, follow: true)
+  var steps = List<Step>(), seen = List<List<Seen>>()
+  for stage in stages {
+    var inputs = List<Input>(), files = List<Seen>()
+    for name in in_order(stage.inputs) {
+      tree = read_input(name, skipped)
+      listing = tree.map(file => "{file.path}\u{0}{file.digest}\u{0}").join("")
+      inputs.push(Input { kind: :file, name, digest: recipe.digest_of(listing) })
+      files.append(tree)
+    }
+
+    for name in in_order(stage.variables) {
+      value = if Env.get_any(name) is some(set) { "={set}" } else { "" }
+      inputs.push(Input { kind: :variable, name, digest: recipe.digest_of(value) })
+    }
+
+    steps.push(Step { command: stage.command, inputs })
+    seen.push(files)
+  }
+
+  Snapshot { recipe: Recipe { folder: io.real_path("."), steps }, seen }
+}
+
+// Returns a file of the stage's that has changed since the snapshot, even if it was changed back,
+// or that can't be checked. The stage may then have read something other than its recipe says.
+pub fn Snapshot.changed_file(self, stage: Size) -> Text? {
+  changed = try @seen[stage].first_where(file => not (file.is_unchanged() catch _ { false }))
+  changed.path
+}
+
+fn Seen.is_unchanged(self) -> Bool {
+  found = look_up(@path) else return @stamp is none
+  @stamp == stamp_of(found) and (not @is_recent or digest_of(@path, found) == @digest)
+}
+
+fn in_order(names: [Text]) -> List<Text> { Set.of(names).keys().sorted() }
+
+fn read_input(name: Str, skipped: Metadata?) -> List<Seen> {
+  // A misspelled name would otherwise count as unchanged forever.
+  if look_up(name) is none { fail io.error(path_of(name), :missing) }
+  var tree = List<Seen>()
+  add_tree(name, if skipped is some(folder) { [folder] } else { [] }, edit tree)
+  tree
+}
+
+// Follows links, as the stage would. `excluded` has the folders above, which a link may lead back
+// to.
+fn add_tree(path: Str, excluded: [Metadata], edit tree: List<Seen>) {
+  recent = FileTime.of(Clock.now() - coarsest_tick)
+  found = look_up(path) else return tree.push(Seen { path, stamp: none, digest: "missing" })
+  if excluded.any(folder => folder.is_same_file(found)) { return }
+
+  digest = digest_of(path, found)
+  tree.push(Seen { path, stamp: stamp_of(found), digest, is_recent: found.changed >= recent })
+  if found.kind is :folder {
+    for name in io.list_names(path_of(path)) {
+      add_tree("{path}/{name}", excluded + [found], edit tree)
+    }
+  }
+}
+
+// Fails for a pipe or a device, which can't be read without using it up.
+fn digest_of(path: Str, found: Metadata) -> Digest {
+  if found.kind is :folder {
+    return "folder {recipe.digest_of(io.list_names(path_of(path)).join("/"))}"
+  }
+
+  var hash = sha256.Sha256.new()
+  file_details.open_regular_file(path_of(path)).read_with(chunk => hash.add(chunk))
+  codec.hex(hash.digest())
+}
+
+fn stamp_of(found: Metadata) -> Stamp {
+  Metadata { device, inode, size, modified, changed, .. } = found
+  Stamp { device, inode, size, modified, changed }
+}
+
+fn look_up(path: Str) -> Metadata? { file_details.metadata(path_of(path), follow: true) }
+
+// Whoever wrote the pipeline file may run any command, so it may name any file too.
+fn path_of(text: Str) -> Path { system.any_path(text) }

@@ -1,0 +1,66 @@
+import system { FakeDisk }
+import tasks
+
+fn disk_with_inputs() -> FakeDisk {
+  var disk = FakeDisk.new()
+  for name in ["a", "b", "tree/one", "tree/deep/two", "tree/store/copy"] {
+    disk.files[name] = copy "old".bytes
+  }
+
+  disk
+}
+
+with Fs, Disk, FileInfo, FileControl = disk_with_inputs()
+
+fn snapshot_of(inputs: [Text]) -> Snapshot {
+  snapshot([Stage { command: "cat", inputs }], "tree/store")
+}
+
+test "a file counts by its contents" {
+  before = snapshot_of(["a", "b"]).recipe
+  io.save("a", "old")
+  expect snapshot_of(["b", "a", "b"]).recipe == before
+  io.save("a", "new")
+  expect snapshot_of(["a", "b"]).recipe != before
+}
+
+test "a folder counts by everything in it" {
+  before = snapshot_of(["tree"])
+  _ = tasks.sleep(1s)
+  match each(0..5) {
+    0 => io.save("tree/deep/two", "new")
+    1 => io.save("tree/deep/three", "")
+    2 => io.remove("tree/one")
+    3 => io.rename("tree/one", "tree/uno")
+    else => io.make_folders("tree/empty")
+  }
+
+  expect snapshot_of(["tree"]).recipe != before.recipe
+  expect before.changed_file(0) is not none
+}
+
+test "the store isn't part of the folder that holds it" {
+  before = snapshot_of(["tree"])
+  io.save("tree/store/another", "new")
+  expect snapshot_of(["tree"]).recipe == before.recipe
+  expect before.changed_file(0) is none
+}
+
+test "a missing input is refused" {
+  expect snapshot_of(["c"]) fails io.Error { reason: :missing, .. }
+}
+
+test "a file that's changed and changed back during a run is noticed" {
+  before = snapshot_of(["a", "b"])
+  expect before.changed_file(0) is none
+  io.save("b", "new")
+  io.save("b", "old")
+  expect before.changed_file(0) == "b"
+}
+
+test "a change within one tick of the disk's clock is noticed" {
+  io.save("a", "old")
+  before = snapshot_of(["a"])
+  io.open_to_write("a").write_at(0, "new")
+  expect before.changed_file(0) == "a"
+}

@@ -1,0 +1,49 @@
+// A recipe is everything that's known to be behind a stream. Equal recipes make the same stream.
+import bytes { Bytes }
+import codec
+import sha256
+
+// A SHA-256 hash, in hex.
+pub type Digest = Text
+
+pub type InputKind = file | variable
+
+// A declared file, folder or variable, and a hash of what it held.
+pub data Input { kind: InputKind, name: Text, digest: Digest }
+
+pub data Step { command: Text, inputs: List<Input> = [] }
+
+// `folder` is where the commands ran, and `steps` has one for each stage up to the stream's own.
+pub data Recipe { folder: Text, steps: List<Step> }
+
+pub Recipe is Bytes { is_saved = true }
+
+pub fn digest_of(contents: [u8]) -> Digest { codec.hex(sha256.sha256(contents)) }
+
+// Names the stream, in the store.
+pub fn Recipe.key(self) -> Digest { digest_of(bytes.encode(self)) }
+
+// Returns the recipe of the stream that comes out of the stage at `index`.
+pub fn Recipe.through(self, index: Size) -> Recipe {
+  require index < @steps.size
+
+  Recipe { folder: @folder, steps: @steps[..index + 1] }
+}
+
+test "a change to any part of a recipe changes its key" {
+  input = Input { kind: :file, name: "a", digest: "1" }
+  variations: List<List<Step>> = [
+    [Step { command: "ab" }],
+    [Step { command: "a" }, Step { command: "b" }],
+    [Step { command: "b" }, Step { command: "a" }],
+    [Step { command: "ab", inputs: [input] }],
+    [Step { command: "ab", inputs: [Input { ..input, kind: :variable }] }],
+    [Step { command: "ab", inputs: [Input { ..input, name: "b" }] }],
+    [Step { command: "ab", inputs: [Input { ..input, digest: "2" }] }],
+  ]
+  var keys = Set<Text>()
+  for steps in variations {
+    expect keys.add(Recipe { folder: "/a", steps }.key())
+    expect keys.add(Recipe { folder: "/b", steps }.key())
+  }
+}
