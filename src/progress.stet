@@ -32,6 +32,42 @@ pub fn exit_code(stages: [Progress]) -> u8 {
   failed.status.code() else panic("a stage that failed has ended")
 }
 
+// Whether the output of the stage at `index` is a result that a later run can rely on. A stage can
+// ignore SIGPIPE and exit with 0, so its status isn't enough.
+pub spec fn is_result(stages: [Progress], index: Int) -> Bool {
+  0 <= index < stages.size and every i in 0..index + 1 {
+    stages[i].status is :exited(0) and stages[i].output is :whole
+  }
+}
+
+// `spoiled` has the first stage that didn't succeed or was cut short.
+pub type Verdict = result | undecided | spoiled(by: Size)
+
+pub fn verdict(stages: [Progress], index: Size) -> Verdict {
+  require index < stages.size
+  claim (result is :result) == is_result(stages, index)
+  claim if result is :spoiled(by) { by <= index }
+
+  behind = stages[..index + 1]
+  if behind.find_where(stage => stage.is_spoiled()) is some(by) { return :spoiled(by) }
+  is_done = behind.all(stage => stage.status is not :running and stage.output is not :flowing)
+  if is_done { :result } else { :undecided }
+}
+
+fn Progress.is_spoiled(self) -> Bool {
+  @output is :cut_short or not (@status is :running | :exited(0))
+}
+
+test "a stream is a result once it and everything before it has ended well" {
+  passed = Progress { status: :exited(0), output: :whole }
+  expect verdict([passed, passed, Progress { status: :exited(1) }], 1) == :result
+  expect verdict([Progress { output: :whole }, passed], 1) == :undecided
+  expect verdict([passed, Progress { status: :exited(0) }], 1) == :undecided
+  expect verdict([Progress { ..passed, status: :exited(1) }, passed], 1) == :spoiled(0)
+  expect verdict([Progress {}, Progress { ..passed, status: :killed(9) }], 1) == :spoiled(1)
+  expect verdict([Progress { ..passed, output: :cut_short }, passed], 1) == :spoiled(0)
+}
+
 test "the exit code is that of the last stage that failed" {
   passed = Progress { status: :exited(0), output: :whole }
   expect exit_code([passed, passed]) == 0
