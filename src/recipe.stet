@@ -20,6 +20,10 @@ pub Recipe is Bytes { is_saved = true }
 
 pub fn digest_of(contents: [u8]) -> Digest { codec.hex(sha256.sha256(contents)) }
 
+pub fn is_digest(text: Str) -> Bool {
+  text.size == 64 and text.bytes.all(b => b is '0'..='9' | 'a'..='f')
+}
+
 // Names the stream, in the store.
 pub fn Recipe.key(self) -> Digest { digest_of(bytes.encode(self)) }
 

@@ -1,0 +1,188 @@
+// The folder of saved streams. A copy is written to KEY.part, and renamed to KEY.stream once it's a
+// result. The budget has room for every byte before it's written.
+import io
+import system { FileTime }
+import ./budget { Budget, Entry, Standing }
+import ./progress { Progress }
+import ./recipe { Digest, Recipe }
+import ./reuse
+import ./stream_file { Note, Writer }
+
+pub data Saved { key: Digest, note: Note, file_size: Size, saved_at: FileTime }
+
+// Why a stage's output isn't in the store.
+pub type Loss = no_room | damaged | disk_failed(Text) | spoiled(by: Size) | input_changed(Text)
+
+// A saved stream that has been checked, and is open to be read.
+pub type Resume { pub note: Note, pub file: io.File }
+
+// Stages are counted from 0. `keys` has the key of each one's output, apart from the last stage's.
+pub type Store {
+  folder: Path,
+  pub readonly recipe: Recipe,
+  keys: List<Digest>,
+  pub readonly budget: Budget,
+  pub readonly saved: List<Saved> = [],
+  copies: Map<Size, Writer> = Map(),
+  pub readonly losses: Map<Size, Loss> = Map(),
+  // The files that the budget no longer counts. Nothing more is written until they're gone.
+  unwanted: List<Text> = [],
+}
+
+// Finds what's in the folder, and what fits the allowance. This and `pick_up` change nothing on the
+// disk, so they need no lock. For the other methods, the caller has to hold the folder's lock.
+pub fn Store.open(folder: Path, take recipe: Recipe, allowance: Size) -> Store {
+  keys = List.filled_by(recipe.steps.size, stage => recipe.through(stage).key())
+  var store = Store { folder, recipe, keys, budget: Budget.new(allowance) }
+  names = io.list_names(folder) catch io.Error { reason: :missing, .. } { [] }
+  for name in names { store.look_at(name) }
+
+  entries = store.saved.map(saved => {
+    saved.entry(if reuse.is_valid(saved.note.recipe, store.recipe) { :current } else { :outdated })
+  })
+
+  store.give_up(store.budget.add_all(entries))
+  store
+}
+
+// Any file that repipe didn't name is left alone.
+fn Store.look_at(edit self, name: Str) {
+  (key, extension) = name.cut('.')
+  if not recipe.is_digest(key) { return }
+  if extension == "part" { @unwanted.push(name) }
+  if extension == "stream" {
+    if (@read_saved(key) catch _ { none }) is some(saved) {
+      @saved.push(saved)
+    } else {
+      @unwanted.push(name)
+      if @keys.find(key) is some(stage) { @losses[stage] = :damaged }
+    }
+  }
+}
+
+fn Store.read_saved(self, key: Str) -> Saved? {
+  file = io.open(@stream_path(key))
+  note = try stream_file.read_note(file)
+  if note.recipe.key() != key { return none }
+  Saved { key, note, file_size: file.size(), saved_at: file.stat().modified }
+}
+
+// Opens the latest stream that's valid and intact. It stays in the store until `put_down`.
+pub fn Store.pick_up(edit self) -> Resume? {
+  claim if result is some(resume) { reuse.is_unchanged(resume.note.recipe, old @recipe) }
+
+  loop {
+    at = try reuse.latest_valid(@saved.map(saved => saved.note.recipe), @recipe)
+    saved = @saved[at]
+    if (@open_intact(saved) catch _ { none }) is some(file) {
+      @give_up(@budget.put(saved.entry(:being_read)))
+      return Resume { note: saved.note, file }
+    }
+
+    @discard(saved.key, :damaged)
+  }
+}
+
+fn Store.open_intact(self, saved: Saved) -> io.File? {
+  file = io.open(@stream_path(saved.key))
+  if stream_file.is_intact(file, saved.note) { file } else { none }
+}
+
+// Call this once the file from `pick_up` is closed.
+pub fn Store.put_down(edit self, stage: Size) {
+  saved = @saved_output(stage) else panic("a stream that's being read isn't given up")
+  @give_up(@budget.put(saved.entry(:current)))
+}
+
+pub fn Store.saved_output(self, stage: Size) -> Saved? {
+  copy @saved.first_where(saved => saved.key == @keys[stage])
+}
+
+pub fn Store.is_copying(self, stage: Size) -> Bool { @copies.has(stage) }
+
+// Starts a copy of the stage's output. From here on, trouble with the disk only costs that copy.
+pub fn Store.begin(edit self, stage: Size) {
+  _ = @losses.swap_remove(stage)
+  {
+    @remove_unwanted()
+    @copies[stage] = Writer.create(@part_path(@keys[stage]), @recipe.through(stage))
+  } catch e {
+    @losses[stage] = :disk_failed("{e}")
+  }
+}
+
+// Adds to the copy, unless it has been given up. `saves` is the time that it would save so far.
+pub fn Store.add(edit self, stage: Size, chunk: [u8], saves: Duration) {
+  {
+    @make_room(stage, chunk.size, saves)
+    if edit @copies.get(stage) is some(writer) { writer.add(chunk) }
+  } catch e {
+    @abandon(stage, :disk_failed("{e}"))
+  }
+}
+
+// Makes the copy a saved stream, unless it has been given up.
+pub fn Store.keep(edit self, stages: [Progress], stage: Size, saves: Duration) {
+  proved require progress.is_result(stages, stage)
+
+  key = @keys[stage]
+  {
+    @make_room(stage, 0, saves)
+    writer = @copies.swap_remove(stage) else return
+    file_size = writer.size + writer.overhead
+    note = writer.finish(saves)
+    io.rename(@part_path(key), @stream_path(key), durable: false)
+    saved = Saved { key, note, file_size, saved_at: FileTime.of(Clock.now()) }
+    @saved.push(saved)
+  } catch e {
+    @discard(key, :disk_failed("{e}"))
+  }
+}
+
+pub fn Store.abandon(edit self, stage: Size, loss: Loss) {
+  if @is_copying(stage) { @discard(@keys[stage], loss) }
+}
+
+// Either makes room for the copy to grow by `more` bytes and be finished, or gives it up.
+fn Store.make_room(edit self, stage: Size, more: Size, saves: Duration) {
+  writer = @copies.get(stage) else return
+  size = writer.size + more + writer.overhead
+  entry = Entry { key: @keys[stage], size, standing: :current, worth: budget.worth(saves, size) }
+  @give_up(@budget.put(entry))
+  @remove_unwanted()
+}
+
+fn Store.give_up(edit self, entries: [Entry]) {
+  if not entries.is_empty() { @forget(Set.of(entries.map(entry => entry.key)), :no_room) }
+}
+
+fn Store.discard(edit self, key: Text, loss: Loss) {
+  @budget.remove(key)
+  @forget(Set.of([key]), loss)
+}
+
+// Drops streams that the budget no longer has, and leaves their files for `remove_unwanted`.
+fn Store.forget(edit self, keys: Set<Text>, loss: Loss) {
+  @saved.retain(saved => not keys.has(saved.key))
+  for key in keys { @unwanted.extend(["{key}.part", "{key}.stream"]) }
+  for stage, key in @keys {
+    if keys.has(key) {
+      _ = @copies.swap_remove(stage)
+      @losses[stage] = loss
+    }
+  }
+}
+
+pub fn Store.remove_unwanted(edit self) {
+  while @unwanted.last() is some(name) {
+    io.remove("{@folder}/{name}", durable: false)
+    _ = @unwanted.pop()
+  }
+}
+
+fn Store.part_path(self, key: Str) -> Path { "{@folder}/{key}.part" }
+fn Store.stream_path(self, key: Str) -> Path { "{@folder}/{key}.stream" }
+
+fn Saved.entry(self, standing: Standing) -> Entry {
+  Entry { key: @key, size: @file_size, standing, worth: budget.worth(@note.saves, @file_size) }
+}

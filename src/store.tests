@@ -1,0 +1,157 @@
+import sim
+import system { FakeDisk }
+import ./recipe { Step }
+
+with Fs, Disk, FileInfo, FileControl = FakeDisk.new()
+
+// Each word is a stage's command.
+fn open_store(commands: Str, allowance: Size) -> Store {
+  io.make_folders("store")
+  steps = commands.words().map(command => Step { command })
+  Store.open("store", Recipe { folder: "/work", steps }, allowance)
+}
+
+fn bytes_on_disk() -> Int {
+  Fs.files.map((name, contents) => if name.starts_with("store/") { contents.size } else { 0 }).sum()
+}
+
+fn output_of(stage: Size, size: Size) -> List<u8> { List.filled(size, u8(stage + 1)) }
+
+fn Store.keep_as_result(edit self, stage: Size, saves: Duration) {
+  @keep(List.filled(stage + 1, Progress { status: :exited(0), output: :whole }), stage, saves)
+}
+
+fn Store.save(edit self, stage: Size, size: Size, saves: Duration) {
+  @begin(stage)
+  for chunk in output_of(stage, size).chunks(250) { @add(stage, chunk, saves) }
+  @keep_as_result(stage, saves)
+}
+
+fn Store.picked_up(edit self) -> List<u8>? {
+  resume = try @pick_up()
+  resume.file.read_exact(0, resume.note.size)
+}
+
+fn picked_up(commands: Str, allowance: Size = 10_000) -> List<u8>? {
+  var store = open_store(commands, allowance)
+  store.picked_up()
+}
+
+test "a later run picks up the latest stream that's valid" {
+  var store = open_store("a b", 10_000)
+  store.save(0, 0, 1s)
+  store.save(1, 600, 2s)
+  expect picked_up("a b c") == output_of(1, 600)
+  expect picked_up("a X c") == output_of(0, 0)
+  expect picked_up("X b c") is none
+}
+
+test "a copy that was never kept is removed, and other files are left alone" {
+  var store = open_store("a", 10_000)
+  store.begin(0)
+  store.add(0, "half", 1s)
+  io.save("store/notes.part", "mine")
+
+  var next = open_store("a", 10_000)
+  expect next.pick_up() is none
+  next.remove_unwanted()
+  expect io.list_names("store") == ["notes.part"]
+}
+
+test "a damaged stream is passed over for the one before it" {
+  var store = open_store("a b", 10_000)
+  store.save(0, 100, 1s)
+  store.save(1, 100, 2s)
+  path = store.stream_path(store.keys[1])
+  match each(0..3) {
+    0 => io.open_to_write(path).write_at(50, "x")
+    1 => io.open_to_write(path).resize(100)
+    else => io.copy_file(store.stream_path(store.keys[0]), path)
+  }
+
+  var next = open_store("a b", 10_000)
+  expect next.picked_up() == output_of(0, 100) and next.losses.get(1) == :damaged
+}
+
+test "a smaller allowance keeps the stream that saves the most for its size" {
+  var store = open_store("a b", 10_000)
+  store.save(0, 500, 5s)
+  store.save(1, 2000, 6s)
+
+  var next = open_store("a b", 2200)
+  expect next.picked_up() == output_of(0, 500) and next.losses.get(1) == :no_room
+  next.remove_unwanted()
+  expect bytes_on_disk() == next.budget.used
+}
+
+test "a stream keeps its room until it has been read" {
+  var store = open_store("a b c", 1500)
+  store.save(0, 1000, 1s)
+  expect store.pick_up() is not none
+  store.save(1, 1000, 1h)
+  expect store.losses.get(1) == :no_room
+  store.put_down(0)
+  store.save(2, 1000, 1h)
+  expect store.losses.get(0) == :no_room and picked_up("a b c") == output_of(2, 1000)
+}
+
+type Stage = Size where it < 3
+type Action = add(Stage, size: u8, seconds: u8) | keep(Stage) | abandon(Stage) | rerun(edited: Bool)
+
+// The copies grow side by side, and a rerun leaves them as a kill would.
+test "the files never exceed the allowance, and what's picked up is whole" (
+  actions: List<Action>,
+  room: u8,
+) {
+  allowance = 4 * Int(room)
+  var store = open_store("a b c", allowance), commands = "a b c"
+  var written = Map<Text, List<u8>>()
+  for action in [Action.rerun(false)] + actions {
+    match action {
+      :add(stage, size, seconds) if store.is_copying(stage) => {
+        store.add(stage, output_of(stage, size), 1s * Int(seconds))
+        written[store.keys[stage]] += output_of(stage, size)
+      }
+      :add(_, _, _) => {}
+      :keep(stage) => store.keep_as_result(stage, 1s)
+      :abandon(stage) => store.abandon(stage, :spoiled(0))
+      :rerun(edited) => {
+        commands = if edited { "a X c" } else { "a b c" }
+        store = open_store(commands, allowance)
+        var first: Size = 0
+        if store.pick_up() is some(resume) {
+          first = resume.note.recipe.steps.size
+          expect resume.file.read_exact(0, resume.note.size) == written[store.keys[first - 1]]
+        }
+
+        for stage in first..3 {
+          store.begin(stage)
+          written[store.keys[stage]] = []
+        }
+      }
+    }
+
+    expect bytes_on_disk() <= allowance
+  }
+}
+
+test "whatever the disk does, the allowance holds and no wrong stream is picked up" {
+  always(
+    () => bytes_on_disk() <= 1500,
+    () => {
+      simulate(() => sim.with_crashes(() => {
+        var store = open_store("a b", 1500) catch _ { return }
+        for stage in 0..2 {
+          if store.saved_output(stage) is none { store.save(stage, 1000, 1s + 1h * stage) }
+        }
+      }))
+    },
+  )
+
+  Disk.restart(Sim.below(9))
+  var store = open_store("a b", 1500)
+  if store.pick_up() is some(resume) {
+    expect resume.file.read_exact(0, resume.note.size)
+      == output_of(resume.note.recipe.steps.size - 1, 1000)
+  }
+}
