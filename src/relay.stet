@@ -1,31 +1,50 @@
-// Carries a stream from one stage to the next. It never waits, so one loop can drive every relay,
+// Carries a stream to the stage that reads it. It never waits, so one loop can drive every relay,
 // and it holds one chunk at most, so a slow reader holds up the writer as it would in a shell.
 import error
 import exec
+import io
 import net
 import ./progress { Flow }
 
 // What a pipe holds on Linux.
 const chunk_size = 64 << 10
 
+type Source = stage(net.Conn) | saved(SavedSource) | closed
+
+type SavedSource { file: io.File, size: Size, position: Size = 0 }
+
+type Fetched = chunk | nothing_yet | end
+
 pub type Relay {
-  source: net.Conn,
+  source: Source,
   sink: net.Conn,
   unsent: List<u8> = [],
   pub readonly flow: Flow = :flowing,
+  // How long the reader has been kept waiting by the writer, which is the time that a saved copy
+  // would save. It leaves out the time that the writer was held up by the reader.
+  pub readonly waited: Duration = 0s,
+  waiting_since: MonotonicTime? = none,
 }
 
-pub fn Relay.new(take source: net.Conn, take sink: net.Conn) -> Relay { Relay { source, sink } }
+pub fn Relay.from_stage(take source: net.Conn, take sink: net.Conn) -> Relay {
+  Relay { source: :stage(source), sink, waiting_since: Clock.monotonic() }
+}
 
-// Moves a chunk along, if it can.
-pub fn Relay.advance(edit self) {
+// The reader gets a pipe and not the file, so it can't tell that the stages before it were skipped.
+pub fn Relay.from_saved(take file: io.File, size: Size, take sink: net.Conn) -> Relay {
+  Relay { source: :saved(SavedSource { file, size }), sink }
+}
+
+// Moves a chunk along, if it can. `on_chunk` gets each chunk once, with `waited` as it is then.
+pub fn Relay.advance(edit self, on_chunk: fn([u8], Duration)) {
   if @flow is not :flowing { return }
   if @unsent.is_empty() {
-    match Net.read_some(@source, edit @unsent, chunk_size) {
-      :ok(0) => return if has_lost_reader(@sink) { @end(:cut_short) }
-      :ok(_) => {}
-      :closed => return @end(:whole)
-      :broken => fail error.other("a stage's output couldn't be read")
+    fetched = @source.fetch(edit @unsent)
+    @time_wait(is_waiting: fetched is :nothing_yet)
+    match fetched {
+      :chunk => on_chunk(@unsent, @waited)
+      :nothing_yet => return if has_lost_reader(@sink) { @end(:cut_short) }
+      :end => return @end(:whole)
     }
   }
 
@@ -38,19 +57,45 @@ pub fn Relay.advance(edit self) {
 
 // Returns the events after which `advance` has something to do.
 pub fn Relay.awaited(self) -> List<exec.Awaited> {
-  if @flow is not :flowing { return [] }
-  if not @unsent.is_empty() { return [:writable(@sink.id())] }
+  match @source {
+    // The writing end of a pipe counts as readable once its reader has left. A quiet writer such as
+    // `tail -f` watches for that too, so it has to be passed on without waiting for more output.
+    :stage(pipe) if @unsent.is_empty() => [:readable(pipe.id()), :readable(@sink.id())]
+    :stage(_) | :saved(_) => [:writable(@sink.id())]
+    :closed => []
+  }
+}
 
-  // The writing end of a pipe counts as readable once its reader has left. A quiet writer such as
-  // `tail -f` watches for that too, so it has to be passed on without waiting for more output.
-  [:readable(@source.id()), :readable(@sink.id())]
+fn Relay.time_wait(edit self, is_waiting: Bool) {
+  now = Clock.monotonic()
+  if @waiting_since is some(since) { @waited += now - since }
+  @waiting_since = if is_waiting { now } else { none }
 }
 
 // Closing the sink ends the reader's input, and closing the source gives the writer SIGPIPE.
 fn Relay.end(edit self, flow: Flow) {
   @flow = flow
   Net.close(@sink)
-  Net.close(@source)
+  @source = :closed
+}
+
+fn Source.fetch(edit self, edit into: List<u8>) -> Fetched {
+  match edit self {
+    :stage(pipe) => match Net.read_some(pipe, edit into, chunk_size) {
+      :ok(0) => :nothing_yet
+      :ok(_) => :chunk
+      :closed => :end
+      :broken => fail error.other("a stage's output couldn't be read")
+    }
+    :saved(saved) => {
+      count = min(chunk_size, saved.size - saved.position)
+      if count == 0 { return :end }
+      into = saved.file.read_exact(saved.position, count) else fail saved.file.error(:changed)
+      saved.position += count
+      :chunk
+    }
+    :closed => panic("only a stream that's flowing is read")
+  }
 }
 
 fn has_lost_reader(sink: net.Conn) -> Bool { Net.peek(sink) is :broken }

@@ -1,66 +1,127 @@
-// The event loop, which starts the stages and carries the streams between them.
+// The event loop, which starts the stages, carries the streams between them, and copies those to
+// the store. Each copy is kept as soon as it's a result, so it survives whatever happens after
+// that.
 import error
 import exec
 import net
 import tasks
+import ./inputs { Snapshot }
 import ./pipeline { Stage }
 import ./progress { Progress }
 import ./relay { Relay }
 import ./shell
+import ./store { Resume, Store }
 
-// `relays[i]` carries the output of `children[i]`. The last stage has no relay.
+// The maps' keys are the stages' positions. The last stage has no relay.
 type Runner {
-  children: List<exec.Child> = [],
-  relays: List<Relay> = [],
+  // The stages that are still running.
+  children: Map<Size, exec.Child> = Map(),
+  // Each carries its stage's output to the next.
+  relays: Map<Size, Relay> = Map(),
+  // Carries the saved stream to the first stage that runs.
+  feed: Relay? = none,
   stages: List<Progress> = [],
+  // How many stages were skipped, and the time that this saved.
+  skipped: Size = 0,
+  head_start: Duration = 0s,
+  // The outputs of this many stages have been found to be results.
+  settled: Size = 0,
 }
 
-// Runs the stages until all of them have ended, and returns how they did.
-pub fn run(stages: [Stage]) -> List<Progress> {
+// Runs the stages that come after `resume` until all of them have ended, and returns how every
+// stage did.
+pub fn run(
+  stages: [Stage],
+  take resume: Resume?,
+  snapshot: Snapshot,
+  edit store: Store,
+) -> List<Progress> {
   var runner = Runner {}
-  runner.start(stages)
+  runner.start(stages, resume, edit store)
   loop {
-    runner.advance()
+    runner.move_streams(edit store)
+    runner.poll_children()
+    runner.settle_copies(snapshot, edit store)
     awaited = runner.awaited()
     if awaited.is_empty() { return runner.stages }
     wait_for_any(awaited)
   }
 }
 
-fn Runner.start(edit self, stages: [Stage]) {
-  var input: net.Conn? = none
-  for index, stage in stages {
+fn Runner.start(edit self, stages: [Stage], take resume: Resume?, edit store: Store) {
+  var input = if take resume is some(saved) { some(@start_feed(saved)) } else { none }
+  for index in @skipped..stages.size {
+    command = stages[index].command
     @stages.push(Progress {})
     if index == stages.size - 1 {
-      @children.push(shell.start(stage.command, input.take(), none))
+      @children[index] = shell.start(command, input.take(), none)
     } else {
       (source, output) = shell.make_pipe()
       (next_input, sink) = shell.make_pipe()
-      @children.push(shell.start(stage.command, input.take(), output))
-      @relays.push(Relay.new(source, sink))
+      store.begin(index)
+      @relays[index] = Relay.from_stage(source, sink)
+      @children[index] = shell.start(command, input.take(), output)
       input = next_input
     }
   }
 }
 
-fn Runner.advance(edit self) {
-  for index, edit relay in @relays {
-    relay.advance()
-    @stages[index].output = relay.flow
+// Returns the input for the first stage that runs.
+fn Runner.start_feed(edit self, take resume: Resume) -> net.Conn {
+  Resume { note, file } = take resume
+  @skipped = note.recipe.steps.size
+  @settled = @skipped
+  @head_start = note.saves
+  @stages = List.filled(@skipped, Progress { status: :exited(0), output: :whole })
+
+  (input, sink) = shell.make_pipe()
+  @feed = Relay.from_saved(file, note.size, sink)
+  input
+}
+
+fn Runner.move_streams(edit self, edit store: Store) {
+  if edit @feed is some(feed) {
+    feed.advance((_, _) => {})
+    if feed.flow is not :flowing {
+      @feed = none
+      store.put_down(@skipped - 1)
+    }
   }
 
-  for index, child in @children {
-    edit stage = @stages[index]
-    if stage.status is :running { stage.status = shell.poll(child) }
+  for index, edit relay in @relays {
+    relay.advance((chunk, waited) => store.add(index, chunk, @head_start + waited))
+    @stages[index].output = relay.flow
+  }
+}
+
+fn Runner.poll_children(edit self) {
+  for index, child in @children { @stages[index].status = shell.poll(child) }
+  @children.retain((index, _) => @stages[index].status is :running)
+}
+
+// Keeps the copies that have become results, and gives up those that no longer can.
+fn Runner.settle_copies(edit self, snapshot: Snapshot, edit store: Store) {
+  stream_count = @stages.size - 1
+  for index in @settled..stream_count {
+    match progress.verdict(@stages, index) {
+      :undecided => {}
+      :spoiled(by) => store.abandon(index, :spoiled(by))
+      :result => {
+        if snapshot.changed_file(index) is some(path) {
+          for later in index..stream_count { store.abandon(later, :input_changed(path)) }
+        }
+
+        store.keep(@stages, index, @head_start + @relays[index].waited)
+        @settled = index + 1
+      }
+    }
   }
 }
 
 fn Runner.awaited(self) -> List<exec.Awaited> {
-  var awaited = @relays.flat_map(relay => relay.awaited())
-  for index, child in @children {
-    if @stages[index].status is :running { awaited.push(:child(child.id())) }
-  }
-
+  var awaited = @feed?.awaited() else []
+  for _, relay in @relays { awaited.append(relay.awaited()) }
+  for _, child in @children { awaited.push(:child(child.id())) }
   awaited
 }
 

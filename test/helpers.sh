@@ -27,3 +27,25 @@ run() {
 
 expect_output() { [ "$(cat out)" = "$1" ] || fail "expected '$1', but got '$(head -c 200 out)'"; }
 expect_message() { grep -qF -- "$1" err || fail "expected the message '$1'"; }
+
+# A stage from `logged` notes its name in the file ran whenever it runs.
+logged() { echo "stage echo $1 >> ran; $2"; }
+
+# Checks which logged stages have run since the last check.
+expect_ran() {
+  ran=$(touch ran; sort ran | xargs)
+  rm ran
+  [ "$ran" = "$1" ] || fail "expected the stages '$1' to run, but '$ran' did"
+}
+
+# Waits for a command to succeed.
+eventually() {
+  for _ in $(seq 600); do
+    if "$@"; then return; fi
+    sleep 0.05
+  done
+  fail "gave up waiting for: $*"
+}
+
+has_streams() { [ "$(find .repipe/p -name '*.stream' 2> /dev/null | wc -l)" = "$1" ]; }
+store_size() { find .repipe/p -type f -printf '%s\n' | awk '{ sum += $1 } END { print sum + 0 }'; }

@@ -1,0 +1,102 @@
+#!/bin/sh
+# Which stages a rerun skips.
+set -eu
+. "$(dirname "$0")/helpers.sh"
+
+words() {
+  pipeline "$(logged 1 'cat words')" 'input words' "$(logged 2 "$1")" "$(logged 3 'uniq -c')" \
+    "$(logged 4 "$2")"
+}
+
+scenario "edits"
+printf 'b\na\nb\n' > words
+words sort 'awk "{ print \$2 \$1 }" | xargs'
+run 0; expect_ran '1 2 3 4'; expect_output 'a1 b2'
+run 0; expect_ran '4'; expect_output 'a1 b2'
+words sort 'wc -l'
+run 0; expect_ran '4'; expect_output 2
+words cat 'wc -l'
+run 0; expect_ran '2 3 4'; expect_output 3
+words sort 'wc -l'
+run 0; expect_ran '4'; expect_output 2
+
+touch words
+run 0; expect_ran '4'
+touch -r words stamp
+printf 'b\na\nc\n' > words
+touch -r stamp words
+run 0; expect_ran '1 2 3 4'; expect_output 3
+
+scenario "a declared variable"
+pipeline "$(logged 1 'echo "${WORD-unset}"')" 'env WORD' 'stage cat'
+run 0; expect_ran 1; expect_output unset
+export WORD=
+run 0; expect_ran 1; expect_output ''
+run 0; expect_ran ''
+
+scenario "a declared folder, with links in it"
+mkdir tree; echo a > outside; ln -s ../outside tree/file; ln -s . tree/loop; ln -s none tree/dangling
+pipeline "$(logged 1 'cat tree/file')" 'input tree' 'stage cat'
+run 0; expect_ran 1
+run 0; expect_ran ''
+echo b > outside
+run 0; expect_ran 1; expect_output b
+mkfifo tree/pipe
+run 2; expect_ran ''; expect_message tree/pipe
+
+scenario "the same pipeline in another folder"
+pipeline 'stage basename "$PWD"' 'stage cat'
+run 0
+mkdir other
+(cd other; "$PROGRAM" ../p > ../out 2> ../err)
+expect_output other
+
+scenario "a failure, which only the stages before it outlast"
+pipeline "$(logged 1 'echo a')" "$(logged 2 'cat; test -e fixed')" "$(logged 3 cat)" 'stage cat'
+run 1; expect_ran '1 2 3'
+touch fixed
+run 0; expect_ran '2 3'; expect_output a
+
+scenario "a stage that fails after its output has ended"
+pipeline "$(logged 1 'echo a; exec >&-; sleep 0.5; exit 1')" "$(logged 2 cat)" 'stage cat'
+run 1; expect_ran '1 2'
+has_streams 0 || fail "a stream was saved"
+
+scenario "a stream that's cut short, whether or not its stage minds"
+for writer in 'seq 1000000' 'seq 1000000; true' 'trap "" PIPE; seq 1000000 2> /dev/null; true'; do
+  pipeline "stage $writer" 'stage head -n 1' 'stage cat'
+  run 0; expect_output 1
+  [ -z "$(ls .repipe/p)" ] || fail "something was saved"
+  pipeline "stage $writer" 'stage wc -l'
+  run 0; expect_output 1000000
+  rm -r .repipe/p
+done
+
+scenario "a reader that leaves a saved stream doesn't spoil it"
+pipeline "$(logged 1 'seq 1000000')" 'stage wc -l'
+run 0; expect_ran 1
+pipeline "$(logged 1 'seq 1000000')" 'stage head -n 1'
+run 0; expect_ran ''; expect_output 1
+pipeline "$(logged 1 'seq 1000000')" 'stage test -p /dev/stdin && tail -n 1'
+run 0; expect_ran ''; expect_output 1000000
+
+scenario "an input that changes during the run"
+echo a > data
+pipeline 'stage [ -e once ] || { touch once; echo b > data; }; cat data; echo a > data' 'input data' \
+  'stage cat' 'stage cat'
+run 0; expect_output b
+has_streams 0 || fail "a stream was saved"
+
+scenario "a damaged copy"
+pipeline "$(logged 1 'seq 100000')" 'stage head -n 1; cat > /dev/null'
+run 0; expect_ran 1
+printf 9 | dd of="$(echo .repipe/p/*.stream)" conv=notrunc status=none
+run 0; expect_ran 1; expect_output 1
+run 0; expect_ran ''; expect_output 1
+
+scenario "several runs at once"
+pipeline "$(logged 1 'sleep 0.3; seq 100000')" 'stage wc -l'
+for i in 1 2 3 4; do "$PROGRAM" p > "out$i" 2> "err$i" & done
+wait
+cat out? | xargs > out
+expect_ran 1; expect_output '100000 100000 100000 100000'
