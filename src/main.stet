@@ -4,6 +4,7 @@
 import cli
 import error
 import io
+import sockets
 import ./inputs
 import ./pipeline
 import ./progress
@@ -61,12 +62,21 @@ fn run(options: Options) -> u8 {
   // The last stage always runs, so what it depends on doesn't matter.
   snapshot = inputs.snapshot(stages[..stages.size - 1], folder)
   var store = Store.open(folder, snapshot.recipe, options.allowance_for(described))
-  resume = store.pick_up()
+  var resume = store.pick_up()
   store.remove_unwanted()
 
-  ended = runner.run(stages, resume, snapshot, edit store)
+  ending = sockets.receive_signals([:int, :term, :hup, :quit], signals => {
+    runner.run(stages, resume.take(), snapshot, edit store, signals)
+  })
+
   store.remove_unwanted() catch e { Log.line("repipe: {e}") }
-  progress.exit_code(ended)
+  match ending {
+    :finished(ended) => progress.exit_code(ended)
+    :interrupted(signal) => {
+      Signals.exit_with_signal(signal)
+      signal.exit_code()
+    }
+  }
 }
 
 fn main() -> u8 {

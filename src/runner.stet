@@ -4,7 +4,9 @@
 import error
 import exec
 import net
+import sockets { SignalQueue }
 import tasks
+import unix { SignalKind }
 import ./inputs { Snapshot }
 import ./pipeline { Stage }
 import ./progress { Progress }
@@ -28,24 +30,57 @@ type Runner {
   settled: Size = 0,
 }
 
-// Runs the stages that come after `resume` until all of them have ended, and returns how every
-// stage did.
+// How every stage did, or the signal that stopped the run.
+pub type Ending = finished(List<Progress>) | interrupted(SignalKind)
+
+// Runs the stages that come after `resume`. However it ends, no stage is left running.
 pub fn run(
   stages: [Stage],
   take resume: Resume?,
   snapshot: Snapshot,
   edit store: Store,
-) -> List<Progress> {
+  signals: SignalQueue,
+) -> Ending {
   var runner = Runner {}
-  runner.start(stages, resume, edit store)
-  loop {
-    runner.move_streams(edit store)
-    runner.poll_children()
-    runner.settle_copies(snapshot, edit store)
-    awaited = runner.awaited()
-    if awaited.is_empty() { return runner.stages }
-    wait_for_any(awaited)
+  signal = {
+    runner.start(stages, resume, edit store)
+    runner.run_until_signal(snapshot, edit store, signals)
+  } catch e {
+    runner.stop(none, edit store)
+    fail e
   }
+
+  received = signal else return :finished(runner.stages)
+  runner.stop(received, edit store)
+  :interrupted(received)
+}
+
+// Returns none once every stage and stream has ended.
+fn Runner.run_until_signal(
+  edit self,
+  snapshot: Snapshot,
+  edit store: Store,
+  signals: SignalQueue,
+) -> SignalKind? {
+  loop {
+    @move_streams(edit store)
+    @poll_children()
+
+    // Ctrl-C reaches the stages too, and one that catches it may exit with 0 halfway through its
+    // output. So this has to come between seeing a stage end and keeping its stream.
+    if signals.next(wait: 0s) is some(signal) { return signal }
+    @settle_copies(snapshot, edit store)
+
+    awaited = @awaited()
+    if awaited.is_empty() { return none }
+    if wait_for_any(awaited, signals) is some(signal) { return signal }
+  }
+}
+
+// The pipes stay open meanwhile, so that no stage takes part of its input for all of it.
+fn Runner.stop(self, signal: SignalKind?, edit store: Store) {
+  shell.stop_all(@children.map((_, child) => child.id()), after_ctrl_c: signal is some(:int))
+  for index, _ in @relays { store.abandon(index, :interrupted) }
 }
 
 fn Runner.start(edit self, stages: [Stage], take resume: Resume?, edit store: Store) {
@@ -125,10 +160,14 @@ fn Runner.awaited(self) -> List<exec.Awaited> {
   awaited
 }
 
-fn wait_for_any(awaited: [exec.Awaited]) {
-  match Exec.wait_for_any(awaited) {
-    :ready(_) => {}
+// Returns the signal, if that's what ended the wait.
+fn wait_for_any(awaited: [exec.Awaited], signals: SignalQueue) -> SignalKind? {
+  (outcome, signal) = tasks.race(() => Exec.wait_for_any(awaited), () => signals.next())
+  match outcome {
+    :ready(_) | :canceled => {}
     :unknown => _ = tasks.sleep(1ms)
-    :timed_out | :canceled | :malformed => fail error.other("can't wait for the stages")
+    :timed_out | :malformed => fail error.other("can't wait for the stages")
   }
+
+  signal
 }

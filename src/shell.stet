@@ -1,8 +1,13 @@
-// Starts a stage's command, and finds out how it ended.
+// Starts a stage's command, finds out how it ended, or stops it.
 import error
 import exec
 import net
+import tasks
+import unix
 import ./progress { Status }
+
+// How long the stages get to clean up after a signal.
+const grace = 2s
 
 // Returns a pipe's reading end and its writing end.
 pub fn make_pipe() -> (net.Conn, net.Conn) {
@@ -40,4 +45,28 @@ pub fn poll(child: exec.Child) -> Status {
     :killed(signal) => :killed(u8(signal))
     :gone | :timed_out => fail error.other("can't tell how a stage ended")
   }
+}
+
+// Ends the children, and the processes that they started. Ctrl-C has most likely reached them
+// already, so they then get time to act on it before another signal breaks in.
+pub fn stop_all(children: [exec.ChildId], after_ctrl_c: Bool) {
+  // A shell that's killed leaves its commands running. This makes them ours to stop.
+  adoption = Exec.adopt_orphans()
+  if after_ctrl_c { wait_for_all(children) }
+  for signal in [unix.SignalKind.term, :kill] {
+    // This only fails for a child that has ended, or that has become another user.
+    for child in children { _ = Exec.signal(child, signal, group: false) }
+    wait_for_all(children)
+  }
+
+  {
+    if adoption is :failed(cause) { fail cause }
+    exec.stop_adopted(:term, grace)
+  } catch cause {
+    Log.line("repipe: some of the stages' processes may still be running: {cause}")
+  }
+}
+
+fn wait_for_all(children: [exec.ChildId]) {
+  _ = tasks.within(grace, () => for child in children { _ = Exec.wait_without_reaping(child) })
 }

@@ -11,7 +11,13 @@ import ./stream_file { Note, Writer }
 pub data Saved { key: Digest, note: Note, file_size: Size, saved_at: FileTime }
 
 // Why a stage's output isn't in the store.
-pub type Loss = no_room | damaged | disk_failed(Text) | spoiled(by: Size) | input_changed(Text)
+pub type Loss =
+  | no_room
+  | damaged
+  | disk_failed(Text)
+  | spoiled(by: Size)
+  | input_changed(Text)
+  | interrupted
 
 // A saved stream that has been checked, and is open to be read.
 pub type Resume { pub note: Note, pub file: io.File }

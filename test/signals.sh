@@ -1,0 +1,76 @@
+#!/bin/sh
+# Runs that are interrupted or killed.
+set -eu
+. "$(dirname "$0")/helpers.sh"
+
+# Starts p as a terminal would, in a process group of its own that doesn't ignore Ctrl-C.
+start() {
+  env --default-signal=INT setsid "$PROGRAM" p > out 2> err &
+  pid=$!
+}
+
+expect_end() {
+  code=0
+  wait "$pid" 2> /dev/null || code=$?
+  [ "$code" = "$1" ] || fail "expected exit code $1, but got $code"
+}
+
+has_ended() { ! grep -qs '^State:.[^Z]' "/proc/$1/status"; }
+
+# The second stage stops halfway through its output, unless the file go exists.
+stalling() {
+  pipeline "$(logged 1 'seq 1000')" \
+    "$(logged 2 "$1 cat; [ -e go ] || { touch stalled; read _ < never; }; echo end")" 'stage tail -n 1'
+  mkfifo never
+}
+
+for case in INT:130 TERM:143 HUP:129 KILL:137; do
+  scenario "SIG${case%:*} keeps the streams that were finished, and only those"
+  stalling ''
+  start
+  eventually test -e stalled
+  eventually has_streams 1
+  kill "-${case%:*}" "$pid"
+  expect_end "${case#*:}"
+  expect_ran '1 2'
+  [ "$case" = KILL:137 ] || [ "$(ls .repipe/p | wc -l)" = 1 ] || fail "a partial copy was left"
+  touch go
+  run 0; expect_ran 2; expect_output end
+  [ "$(ls .repipe/p | wc -l)" = 2 ] || fail "a partial copy was left"
+done
+
+for _ in $(seq 20); do
+  scenario "a stage that exits with 0 at Ctrl-C hasn't finished"
+  stalling 'trap "exit 0" INT;'
+  start
+  eventually test -e stalled
+  eventually has_streams 1
+  kill -INT "-$pid"
+  expect_end 130
+  has_streams 1 || fail "the interrupted stream was saved"
+done
+
+scenario "a stage can clean up after Ctrl-C"
+stalling 'trap "sleep 0.3; touch cleaned; exit 1" INT;'
+start
+eventually test -e stalled
+kill -INT "-$pid"
+expect_end 130
+[ -e cleaned ] || fail "the stage didn't clean up"
+
+scenario "SIGTERM stops what the stages started, and no stage sees its input end"
+pipeline 'stage echo part; (trap "" TERM; exec sleep 60) & echo $! > sleeper; wait' \
+  'stage trap "" TERM; touch ready; cat; touch saw_end'
+start
+eventually test -s sleeper -a -e ready
+kill -TERM "$pid"
+expect_end 143
+has_ended "$(cat sleeper)" || fail "a process was left running"
+[ ! -e saw_end ] || fail "a stage took part of its input for all of it"
+
+scenario "a saved stream that can't be read to its end stops the run"
+pipeline 'stage seq 1000000' 'stage cat > /dev/null'
+run 0
+pipeline 'stage seq 1000000' 'stage truncate -s 500000 .repipe/p/*.stream; cat > /dev/null; touch saw_end'
+run 2; expect_message .stream
+[ ! -e saw_end ] || fail "a stage took part of its input for all of it"
