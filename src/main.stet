@@ -6,8 +6,10 @@ import error
 import io
 import sockets
 import ./inputs
-import ./pipeline
+import ./pipeline { Pipeline }
+import ./plan
 import ./progress
+import ./report
 import ./runner
 import ./store { Store }
 
@@ -17,12 +19,16 @@ data Options {
   file: cli.File,
   store: cli.File?,       // where to keep the streams (default: .repipe/ and FILE's name)
   allowance: Allowance?,  // the most to keep there, such as 500M (default: what FILE says, or 1G)
+  dry_run: Bool,          // only print which stages would run, and why
+  quiet: Bool,            // only report failures
 }
 
 Options is cli.Cli {
   file as "FILE"
   store as "--store FOLDER"
   allowance as "--allowance SIZE"
+  dry_run as "-n --dry-run"
+  quiet as "-q --quiet"
 }
 
 type Allowance = Text
@@ -33,7 +39,7 @@ const default_allowance: Size = 1 << 30
 // The exit code when repipe itself can't go on, as opposed to one of the stages.
 const trouble: u8 = 2
 
-fn Options.allowance_for(self, described: pipeline.Pipeline) -> Size {
+fn Options.allowance_for(self, described: Pipeline) -> Size {
   given = @allowance else return described.allowance else default_allowance
   pipeline.parse_size(given) else panic("an Allowance is a size")
 }
@@ -53,25 +59,47 @@ fn lock_store(folder: Path) -> io.Lock {
   }
 }
 
-fn run(options: Options) -> u8 {
-  described = pipeline.parse(io.read_text(options.file.path()))
-  stages = described.stages
+fn say(lines: [Text]) {
+  for line in lines { io.print_error("repipe: {line}") }
+}
+
+// The last stage always runs, so what it depends on doesn't matter.
+fn take_snapshot(described: Pipeline, folder: Path) -> inputs.Snapshot {
+  inputs.snapshot(described.stages[..described.stages.size - 1], folder)
+}
+
+fn print_plan(options: Options, described: Pipeline) {
+  claim never uses programs
+  claim never uses files except [files.read]
+
+  folder = options.store_folder()
+  snapshot = take_snapshot(described, folder)
+  var store = Store.open(folder, snapshot.recipe, options.allowance_for(described))
+  skipped = store.pick_up()?.skipped_stages() else 0
+  for line in plan.explain(described.stages, skipped, store) { Console.print(line) }
+}
+
+fn run(options: Options, described: Pipeline) -> u8 {
   folder = options.store_folder()
   _lock = lock_store(folder)
-
-  // The last stage always runs, so what it depends on doesn't matter.
-  snapshot = inputs.snapshot(stages[..stages.size - 1], folder)
+  snapshot = take_snapshot(described, folder)
   var store = Store.open(folder, snapshot.recipe, options.allowance_for(described))
   var resume = store.pick_up()
+  skipped = resume?.skipped_stages() else 0
+  if not options.quiet { say(plan.explain(described.stages, skipped, store)) }
   store.remove_unwanted()
 
   ending = sockets.receive_signals([:int, :term, :hup, :quit], signals => {
-    runner.run(stages, resume.take(), snapshot, edit store, signals)
+    runner.run(described.stages, resume.take(), snapshot, edit store, signals)
   })
 
   store.remove_unwanted() catch e { Log.line("repipe: {e}") }
+  if not options.quiet { say(report.streams(store, skipped)) }
   match ending {
-    :finished(ended) => progress.exit_code(ended)
+    :finished(stages) => {
+      say(report.failures(stages))
+      progress.exit_code(stages)
+    }
     :interrupted(signal) => {
       Signals.exit_with_signal(signal)
       signal.exit_code()
@@ -79,9 +107,16 @@ fn run(options: Options) -> u8 {
   }
 }
 
+fn read_and_run(options: Options) -> u8 {
+  described = pipeline.parse(io.read_text(options.file.path()))
+  if not options.dry_run { return run(options, described) }
+  print_plan(options, described)
+  0
+}
+
 fn main() -> u8 {
   options = cli.read<Options>("repipe") catch e { return cli.report(e) }
-  run(options) catch e {
+  read_and_run(options) catch e {
     match e {
       pipeline.Invalid(invalid) => io.report(trouble, "repipe: {options.file}: {invalid}")
       io.Error(cause) => io.report(trouble, "repipe: {cause}")

@@ -41,15 +41,20 @@ pub spec fn is_result(stages: [Progress], index: Int) -> Bool {
 }
 
 // `spoiled` has the first stage that didn't succeed or was cut short.
-pub type Verdict = result | undecided | spoiled(by: Size)
+pub type Verdict = result | undecided | spoiled(by: Size, Flaw)
+
+pub type Flaw = failure | cut_short
 
 pub fn verdict(stages: [Progress], index: Size) -> Verdict {
   require index < stages.size
   claim (result is :result) == is_result(stages, index)
-  claim if result is :spoiled(by) { by <= index }
+  claim if result is :spoiled(by, _) { by <= index }
 
   behind = stages[..index + 1]
-  if behind.find_where(stage => stage.is_spoiled()) is some(by) { return :spoiled(by) }
+  if behind.find_where(stage => stage.is_spoiled()) is some(by) {
+    return :spoiled(by, if behind[by].output is :cut_short { :cut_short } else { :failure })
+  }
+
   is_done = behind.all(stage => stage.status is not :running and stage.output is not :flowing)
   if is_done { :result } else { :undecided }
 }
@@ -63,9 +68,10 @@ test "a stream is a result once it and everything before it has ended well" {
   expect verdict([passed, passed, Progress { status: :exited(1) }], 1) == :result
   expect verdict([Progress { output: :whole }, passed], 1) == :undecided
   expect verdict([passed, Progress { status: :exited(0) }], 1) == :undecided
-  expect verdict([Progress { ..passed, status: :exited(1) }, passed], 1) == :spoiled(0)
-  expect verdict([Progress {}, Progress { ..passed, status: :killed(9) }], 1) == :spoiled(1)
-  expect verdict([Progress { ..passed, output: :cut_short }, passed], 1) == :spoiled(0)
+  expect verdict([Progress { ..passed, status: :exited(1) }, passed], 1) == :spoiled(0, :failure)
+  expect verdict([Progress {}, Progress { ..passed, status: :killed(9) }], 1)
+    == :spoiled(1, :failure)
+  expect verdict([Progress { ..passed, output: :cut_short }, passed], 1) == :spoiled(0, :cut_short)
 }
 
 test "the exit code is that of the last stage that failed" {

@@ -103,8 +103,8 @@ fn Runner.start(edit self, stages: [Stage], take resume: Resume?, edit store: St
 
 // Returns the input for the first stage that runs.
 fn Runner.start_feed(edit self, take resume: Resume) -> net.Conn {
+  @skipped = resume.skipped_stages()
   Resume { note, file } = take resume
-  @skipped = note.recipe.steps.size
   @settled = @skipped
   @head_start = note.saves
   @stages = List.filled(@skipped, Progress { status: :exited(0), output: :whole })
@@ -140,7 +140,7 @@ fn Runner.settle_copies(edit self, snapshot: Snapshot, edit store: Store) {
   for index in @settled..stream_count {
     match progress.verdict(@stages, index) {
       :undecided => {}
-      :spoiled(by) => store.abandon(index, :spoiled(by))
+      :spoiled(by, flaw) => store.abandon(index, :spoiled(by, flaw))
       :result => {
         if snapshot.changed_file(index) is some(path) {
           for later in index..stream_count { store.abandon(later, :input_changed(path)) }

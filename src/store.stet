@@ -3,7 +3,7 @@
 import io
 import system { FileTime }
 import ./budget { Budget, Entry, Standing }
-import ./progress { Progress }
+import ./progress { Flaw, Progress }
 import ./recipe { Digest, Recipe }
 import ./reuse
 import ./stream_file { Note, Writer }
@@ -15,12 +15,14 @@ pub type Loss =
   | no_room
   | damaged
   | disk_failed(Text)
-  | spoiled(by: Size)
+  | spoiled(by: Size, Flaw)
   | input_changed(Text)
   | interrupted
 
 // A saved stream that has been checked, and is open to be read.
 pub type Resume { pub note: Note, pub file: io.File }
+
+pub fn Resume.skipped_stages(self) -> Size { @note.recipe.steps.size }
 
 // Stages are counted from 0. `keys` has the key of each one's output, apart from the last stage's.
 pub type Store {

@@ -114,7 +114,7 @@ test "the files never exceed the allowance, and what's picked up is whole" (
       }
       :add(_, _, _) => {}
       :keep(stage) => store.keep_as_result(stage, 1s)
-      :abandon(stage) => store.abandon(stage, :spoiled(0))
+      :abandon(stage) => store.abandon(stage, :interrupted)
       :rerun(edited) => {
         commands = if edited { "a X c" } else { "a b c" }
         store = open_store(commands, allowance)

@@ -1,0 +1,51 @@
+// Says, after a run, what became of each stream and which stages failed.
+import printf
+import ./progress { Progress }
+import ./store { Loss, Saved, Store }
+
+// Returns a line for each stream that this run made or gave up, and one for the store.
+pub fn streams(store: Store, skipped: Size) -> List<Text> {
+  var lines = List<Text>()
+  for stage in 0..store.recipe.steps.size {
+    if store.losses.get(stage) is some(loss) {
+      lines.push("stage {stage + 1}'s output isn't kept: {reason(loss, stage)}")
+    } else if stage >= skipped and store.saved_output(stage) is some(saved) {
+      lines.push("stage {stage + 1}'s output is saved ({measure(saved)})")
+    }
+  }
+
+  lines + ["the store holds {size(store.budget.used)} of {size(store.budget.allowance)}"]
+}
+
+pub fn failures(stages: [Progress]) -> List<Text> {
+  var lines = List<Text>()
+  for index, stage in stages {
+    if not stage.has_failed() { continue }
+    match stage.status {
+      :exited(code) => lines.push("stage {index + 1} failed with exit code {code}")
+      :killed(signal) => lines.push("stage {index + 1} was killed by signal {signal}")
+      :running => panic("a stage that failed has ended")
+    }
+  }
+
+  lines
+}
+
+pub fn reason(loss: Loss, stage: Size) -> Text {
+  match loss {
+    :no_room => "the allowance has no room for it"
+    :damaged => "the file is damaged"
+    :disk_failed(cause) => cause
+    :spoiled(by, :failure) if by == stage => "the stage failed"
+    :spoiled(by, :failure) => "stage {by + 1} failed"
+    :spoiled(by, :cut_short) => "stage {by + 2} stopped reading early"
+    :input_changed(path) => "{path} changed during the run"
+    :interrupted => "the run was interrupted"
+  }
+}
+
+pub fn measure(saved: Saved) -> Text {
+  "{size(saved.file_size)}, saves {saved.note.saves.float_seconds().to_fixed(1)}s"
+}
+
+fn size(bytes: Size) -> Text { printf.format_size(bytes, :binary) }

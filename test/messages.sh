@@ -1,0 +1,73 @@
+#!/bin/sh
+# What repipe says before and after a run.
+set -eu
+. "$(dirname "$0")/helpers.sh"
+
+# Compares a file with standard input, leaving out sizes and times, which vary, and the padding.
+expect_lines() {
+  sed -E 's/[0-9.]+ (B|KiB)/SIZE/g; s/[0-9.]+s\)/TIME)/; s/  +/ | /g' "$1" > actual
+  diff - actual || fail "the messages differ"
+}
+
+counting() {
+  pipeline 'stage cat words' 'input words' 'stage grep "$WORD"' 'env WORD' "stage $1" 'stage wc -l'
+}
+
+scenario "a dry run changes nothing"
+echo a > words
+export WORD=a
+counting sort
+run 0 --dry-run
+expect_lines out <<'END'
+stage 1 | run | its output isn't saved | cat words
+stage 2 | run | its output isn't saved | grep "$WORD"
+stage 3 | run | its output isn't saved | sort
+stage 4 | run | the last stage always runs | wc -l
+END
+[ ! -e .repipe ] || fail "the store was made"
+run 0 --quiet
+[ ! -s err ] || fail "it wasn't quiet"
+run 0 -n --allowance 0
+grep -q 'no room' out && has_streams 3 || fail "a stream was removed, or would be used"
+
+counting uniq
+run 0
+expect_lines err <<'END'
+repipe: stage 1 | skip | saved (SIZE, saves TIME) | cat words
+repipe: stage 2 | skip | saved (SIZE, saves TIME) | grep "$WORD"
+repipe: stage 3 | run | its command has changed | uniq
+repipe: stage 4 | run | the last stage always runs | wc -l
+repipe: stage 3's output is saved (SIZE, saves TIME)
+repipe: the store holds SIZE of 1.0 GiB
+END
+
+WORD=b
+run 1
+expect_lines err <<'END'
+repipe: stage 1 | skip | saved (SIZE, saves TIME) | cat words
+repipe: stage 2 | run | $WORD has changed | grep "$WORD"
+repipe: stage 3 | run | stage 2 has changed | uniq
+repipe: stage 4 | run | the last stage always runs | wc -l
+repipe: stage 2's output isn't kept: the stage failed
+repipe: stage 3's output isn't kept: stage 2 failed
+repipe: the store holds SIZE of 1.0 GiB
+repipe: stage 2 failed with exit code 1
+END
+
+echo b > words
+run 0; expect_message 'words has changed'
+sed -i 's/^input words/input words p/' p
+run 0; expect_message 'it declares other inputs'
+truncate -s -1 .repipe/p/*
+run 0; expect_message 'the file is damaged'
+
+scenario "a reader that leaves"
+pipeline 'stage yes' 'stage head -n 1'
+run 0; expect_message "stage 1's output isn't kept: stage 2 stopped reading early"
+
+scenario "a store of the user's choice"
+pipeline "$(logged 1 'echo a')" 'stage cat'
+run 0 --store elsewhere/deep; expect_ran 1
+run 0 --store elsewhere/deep; expect_ran ''
+[ ! -e .repipe ] && [ "$(stat -c %a elsewhere/deep)" = 700 ] || fail "the store isn't private"
+run 2 --allowance lots; expect_message 'has to be a size'
