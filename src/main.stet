@@ -93,7 +93,7 @@ fn run(options: Options, described: Pipeline) -> u8 {
     runner.run(described.stages, resume.take(), snapshot, edit store, signals)
   })
 
-  store.remove_unwanted() catch e { Log.line("repipe: {e}") }
+  store.leave_measures() catch e { Log.line("repipe: {e}") }
   if not options.quiet { say(report.streams(store, skipped)) }
   match ending {
     :finished(stages) => {

@@ -20,6 +20,8 @@ pub type Relay {
   sink: net.Conn,
   unsent: List<u8> = [],
   pub readonly flow: Flow = :flowing,
+  // How many bytes have come from the source.
+  pub readonly size: Size = 0,
   // How long the reader has been kept waiting by the writer, which is the time that a saved copy
   // would save. It leaves out the time that the writer was held up by the reader.
   pub readonly waited: Duration = 0s,
@@ -42,7 +44,10 @@ pub fn Relay.advance(edit self, on_chunk: fn([u8], Duration)) {
     fetched = @source.fetch(edit @unsent)
     @time_wait(is_waiting: fetched is :nothing_yet)
     match fetched {
-      :chunk => on_chunk(@unsent, @waited)
+      :chunk => {
+        @size += @unsent.size
+        on_chunk(@unsent, @waited)
+      }
       :nothing_yet => return if has_lost_reader(@sink) { @end(:cut_short) }
       :end => return @end(:whole)
     }

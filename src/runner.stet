@@ -146,7 +146,8 @@ fn Runner.settle_copies(edit self, snapshot: Snapshot, edit store: Store) {
           for later in index..stream_count { store.abandon(later, :input_changed(path)) }
         }
 
-        store.keep(@stages, index, @head_start + @relays[index].waited)
+        relay = @relays[index]
+        store.keep(@stages, index, relay.size, @head_start + relay.waited)
         @settled = index + 1
       }
     }

@@ -1,5 +1,9 @@
 // The folder of saved streams. A copy is written to KEY.part, and renamed to KEY.stream once it's a
 // result. The budget has room for every byte before it's written.
+//
+// A stream's worth isn't known until it ends, so a copy competes by what it's worth so far. That
+// can mislead, as when it displaces a good stream and then outgrows the allowance. So a result that
+// isn't kept leaves an empty file, KEY.BYTES.MICROSECONDS.measured, and the next run knows better.
 import io
 import system { FileTime }
 import ./budget { Budget, Entry, Standing }
@@ -9,6 +13,9 @@ import ./reuse
 import ./stream_file { Note, Writer }
 
 pub data Saved { key: Digest, note: Note, file_size: Size, saved_at: FileTime }
+
+// The size of a whole stream's file, and the time that it saves.
+data Measure { file_size: Size, saves: Duration }
 
 // Why a stage's output isn't in the store.
 pub type Loss =
@@ -33,6 +40,7 @@ pub type Store {
   pub readonly saved: List<Saved> = [],
   copies: Map<Size, Writer> = Map(),
   pub readonly losses: Map<Size, Loss> = Map(),
+  measures: Map<Size, Measure> = Map(),
   // The files that the budget no longer counts. Nothing more is written until they're gone.
   unwanted: List<Text> = [],
 }
@@ -55,16 +63,40 @@ pub fn Store.open(folder: Path, take recipe: Recipe, allowance: Size) -> Store {
 
 // Any file that repipe didn't name is left alone.
 fn Store.look_at(edit self, name: Str) {
-  (key, extension) = name.cut('.')
+  (key, some(extension)) = name.cut('.') else return
   if not recipe.is_digest(key) { return }
   if extension == "part" { @unwanted.push(name) }
+  if parse_measure(extension) is some(measure) {
+    if @keys.find(key) is some(stage) { @measures[stage] = measure }
+    @unwanted.push(name)  // `leave_measures` writes those that are still of use.
+  }
+
   if extension == "stream" {
     if (@read_saved(key) catch _ { none }) is some(saved) {
+      if @keys.find(key) is some(stage) { @measures[stage] = saved.measure() }
       @saved.push(saved)
     } else {
       @unwanted.push(name)
       if @keys.find(key) is some(stage) { @losses[stage] = :damaged }
     }
+  }
+}
+
+fn parse_measure(extension: Str) -> Measure? {
+  [size, micros, "measured"] = extension.split('.').list() else return none
+  Measure {
+    file_size: try Size.of(try size.to_u64()),
+    saves: try Duration.checked_from_micros(try Size.of(try micros.to_u64())),
+  }
+}
+
+// Ends a run, by noting what's known of the results that aren't in the store.
+pub fn Store.leave_measures(edit self) {
+  @remove_unwanted()
+  for stage, measure in @measures {
+    if @saved_output(stage) is not none { continue }
+    name = "{@keys[stage]}.{measure.file_size}.{measure.saves.micros()}.measured"
+    io.create_new("{@folder}/{name}", replacing: none).close()
   }
 }
 
@@ -129,15 +161,17 @@ pub fn Store.add(edit self, stage: Size, chunk: [u8], saves: Duration) {
   }
 }
 
-// Makes the copy a saved stream, unless it has been given up.
-pub fn Store.keep(edit self, stages: [Progress], stage: Size, saves: Duration) {
+// Makes the copy a saved stream, unless it has been given up. `size` is that of the whole stream.
+pub fn Store.keep(edit self, stages: [Progress], stage: Size, size: Size, saves: Duration) {
   proved require progress.is_result(stages, stage)
 
   key = @keys[stage]
+  file_size = size + stream_file.overhead(@recipe.through(stage))
+  @measures[stage] = Measure { file_size, saves }
   {
     @make_room(stage, 0, saves)
     writer = @copies.swap_remove(stage) else return
-    file_size = writer.size + writer.overhead
+    if writer.size != size { panic("a copy that's still there has all of its stream") }
     note = writer.finish(saves)
     io.rename(@part_path(key), @stream_path(key), durable: false)
     saved = Saved { key, note, file_size, saved_at: FileTime.of(Clock.now()) }
@@ -154,9 +188,10 @@ pub fn Store.abandon(edit self, stage: Size, loss: Loss) {
 // Either makes room for the copy to grow by `more` bytes and be finished, or gives it up.
 fn Store.make_room(edit self, stage: Size, more: Size, saves: Duration) {
   writer = @copies.get(stage) else return
-  size = writer.size + more + writer.overhead
-  entry = Entry { key: @keys[stage], size, standing: :current, worth: budget.worth(saves, size) }
-  @give_up(@budget.put(entry))
+  so_far = Measure { file_size: writer.size + more + writer.overhead, saves }
+  expected = @measures.get(stage) else so_far
+  measure = if expected.file_size >= so_far.file_size { expected } else { so_far }
+  @give_up(@budget.put(measure.entry(@keys[stage], :current)))
   @remove_unwanted()
 }
 
@@ -191,6 +226,9 @@ pub fn Store.remove_unwanted(edit self) {
 fn Store.part_path(self, key: Str) -> Path { "{@folder}/{key}.part" }
 fn Store.stream_path(self, key: Str) -> Path { "{@folder}/{key}.stream" }
 
-fn Saved.entry(self, standing: Standing) -> Entry {
-  Entry { key: @key, size: @file_size, standing, worth: budget.worth(@note.saves, @file_size) }
+fn Saved.measure(self) -> Measure { Measure { file_size: @file_size, saves: @note.saves } }
+fn Saved.entry(self, standing: Standing) -> Entry { @measure().entry(@key, standing) }
+
+fn Measure.entry(self, key: Str, standing: Standing) -> Entry {
+  Entry { key, size: @file_size, standing, worth: budget.worth(@saves, @file_size) }
 }

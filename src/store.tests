@@ -17,14 +17,14 @@ fn bytes_on_disk() -> Int {
 
 fn output_of(stage: Size, size: Size) -> List<u8> { List.filled(size, u8(stage + 1)) }
 
-fn Store.keep_as_result(edit self, stage: Size, saves: Duration) {
-  @keep(List.filled(stage + 1, Progress { status: :exited(0), output: :whole }), stage, saves)
+fn Store.keep_as_result(edit self, stage: Size, size: Size, saves: Duration) {
+  @keep(List.filled(stage + 1, Progress { status: :exited(0), output: :whole }), stage, size, saves)
 }
 
 fn Store.save(edit self, stage: Size, size: Size, saves: Duration) {
   @begin(stage)
   for chunk in output_of(stage, size).chunks(250) { @add(stage, chunk, saves) }
-  @keep_as_result(stage, saves)
+  @keep_as_result(stage, size, saves)
 }
 
 fn Store.picked_up(edit self) -> List<u8>? {
@@ -95,6 +95,31 @@ test "a stream keeps its room until it has been read" {
   expect store.losses.get(0) == :no_room and picked_up("a b c") == output_of(2, 1000)
 }
 
+test "a stream that outgrew the allowance doesn't displace a good one again" {
+  for is_first_run in [true, false] {
+    var store = open_store("a b", 1500)
+    expect store.pick_up() is none
+    store.save(0, 1000, 10s)
+    store.save(1, 3000, 11s)
+    store.leave_measures()
+    expect (store.saved_output(0) is none) == is_first_run
+  }
+
+  expect picked_up("a b") == output_of(0, 1000)
+  expect io.list_names("store").size == 2
+}
+
+test "a measure doesn't keep out a stream that has shrunk since" {
+  for size in [3000, 1000, 1000] {
+    var store = open_store("a", 1500)
+    store.save(0, size, 1s)
+    store.leave_measures()
+  }
+
+  expect picked_up("a") == output_of(0, 1000)
+  expect io.list_names("store").size == 1
+}
+
 type Stage = Size where it < 3
 type Action = add(Stage, size: u8, seconds: u8) | keep(Stage) | abandon(Stage) | rerun(edited: Bool)
 
@@ -113,7 +138,7 @@ test "the files never exceed the allowance, and what's picked up is whole" (
         written[store.keys[stage]] += output_of(stage, size)
       }
       :add(_, _, _) => {}
-      :keep(stage) => store.keep_as_result(stage, 1s)
+      :keep(stage) => store.keep_as_result(stage, written.get(store.keys[stage])?.size else 0, 1s)
       :abandon(stage) => store.abandon(stage, :interrupted)
       :rerun(edited) => {
         commands = if edited { "a X c" } else { "a b c" }

@@ -21,9 +21,11 @@ pub type Writer {
   hash: xxh.Xxh64 = xxh.Xxh64.new(),
 }
 
+// How much larger a file is than the stream in it.
+pub fn overhead(recipe: Recipe) -> Size { bytes.encode(recipe).size + footer_size }
+
 pub fn Writer.create(path: Path, take recipe: Recipe) -> Writer {
-  overhead = bytes.encode(recipe).size + footer_size
-  Writer { file: io.create_new(path, replacing: none), recipe, overhead }
+  Writer { file: io.create_new(path, replacing: none), overhead: overhead(recipe), recipe }
 }
 
 pub fn Writer.add(edit self, chunk: [u8]) {

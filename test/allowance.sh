@@ -1,0 +1,80 @@
+#!/bin/sh
+# Which streams get the space, and that they never take more.
+set -eu
+. "$(dirname "$0")/helpers.sh"
+
+zeros() { echo "head -c $1 /dev/zero"; }
+drop='cat > /dev/null'
+expect_kept() { expect_message "stage $1's output is saved"; }
+expect_no_room() { expect_message "stage $1's output isn't kept: the allowance has no room"; }
+
+scenario "a slow stage's output displaces a quick one's"
+pipeline 'allowance 1M' "$(logged 1 "$(zeros 800K)")" "$(logged 2 "$drop; sleep 1; $(zeros 700K)")" \
+  'stage wc -c'
+run 0; expect_ran '1 2'; expect_no_room 1; expect_kept 2
+run 0; expect_ran ''; expect_output 716800
+
+scenario "a small stream stays, though a larger one saves a little more"
+pipeline 'allowance 1M' "stage sleep 1; $(zeros 200K)" "stage $drop; $(zeros 900K)" 'stage wc -c'
+run 0; expect_kept 1; expect_no_room 2; expect_output 921600
+
+scenario "the time that a slow reader holds a stream up isn't time saved"
+pipeline "stage $(zeros 800K)" 'stage sleep 3; cat' 'stage wc -c'
+run 0
+grep -q "stage 1's output is saved .*saves 0\." err || fail "stage 1's time is too long"
+grep -q "stage 2's output is saved .*saves [3-9]\." err || fail "stage 2's time is too short"
+
+scenario "outdated streams make way, however much they saved"
+pipeline 'allowance 1M' "stage sleep 1; $(zeros 600K)" 'stage wc -c'
+run 0
+pipeline 'allowance 1M' "stage $(zeros 700K)" 'stage wc -c'
+run 0; expect_kept 1
+has_streams 1 || fail "both streams are there"
+
+scenario "a smaller allowance takes effect before any stage runs"
+pipeline 'allowance 1M' "stage $(zeros 700K)" 'stage wc -c'
+run 0
+pipeline 'allowance 1M' "stage $(zeros 700K)" 'stage cat .repipe/p/* 2> /dev/null | wc -c'
+run 0 --allowance 0; expect_output 0
+
+scenario "the allowance holds in the middle of a run, counting files that are removed but open"
+pipeline 'allowance 3M' "stage $(zeros 2M)" 'stage wc -c'
+run 0
+pipeline 'allowance 3M' "stage $(zeros 2M)" \
+  'stage while [ "$(head -c 100K | wc -c)" != 0 ]; do sleep 0.02; head -c 70K /dev/zero; done' \
+  'stage cat' 'stage wc -c'
+rm out
+"$PROGRAM" p > out 2> err &
+pid=$!
+samples=0
+while [ ! -s out ] && kill -STOP "$pid"; do
+  while grep -qs "^State:.[RSD]" "/proc/$pid/status"; do :; done
+  used=$({
+    find .repipe -type f -printf '%i %s\n'
+    find "/proc/$pid/fd" -lname '*/.repipe/p/*' -exec stat -L -c '%i %s' {} +
+  } 2> /dev/null | sort -u | awk '{ sum += $2 } END { print sum + 0 }')
+  kill -CONT "$pid" 2> /dev/null || true
+  [ "$used" -le 3145728 ] || fail "the store held $used bytes"
+  samples=$((samples + 1))
+  sleep 0.01
+done
+wait "$pid"
+[ "$samples" -gt 0 ] || fail "nothing was measured"
+expect_output 1505280
+
+scenario "a disk that refuses the copy doesn't stop the pipeline"
+pipeline "stage $(zeros 5M)" 'stage wc -c'
+(ulimit -f 1000; run 0)
+expect_output 5242880; expect_message "stage 1's output isn't kept"
+[ "$(store_size)" = 0 ] || fail "a partial copy was left"
+
+scenario "a stream of 5 GiB gets through, past the allowance"
+pipeline 'allowance 10M' "stage $(zeros 5G)" 'stage wc -c'
+run 0; expect_output 5368709120; expect_no_room 1
+
+scenario "a second run learns from a stream that outgrew the allowance"
+pipeline 'allowance 1M' "$(logged 1 "sleep 1; $(zeros 800K)")" "stage $drop; sleep 0.3; $(zeros 3M)" \
+  'stage wc -c'
+run 0; expect_ran 1; expect_no_room 2
+run 0; expect_no_room 2; rm -f ran
+run 0; expect_ran ''; expect_output 3145728
