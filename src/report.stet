@@ -34,6 +34,7 @@ pub fn failures(stages: [Progress]) -> List<Text> {
 pub fn reason(loss: Loss, stage: Size) -> Text {
   match loss {
     :no_room => "the allowance has no room for it"
+    :in_the_way => "a later stream deserves its room"
     :damaged => "the file is damaged"
     :disk_failed(cause) => cause
     :spoiled(by, :failure) if by == stage => "the stage failed"

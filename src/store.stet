@@ -20,6 +20,7 @@ data Measure { file_size: Size, saves: Duration }
 // Why a stage's output isn't in the store.
 pub type Loss =
   | no_room
+  | in_the_way
   | damaged
   | disk_failed(Text)
   | spoiled(by: Size, Flaw)
@@ -114,6 +115,11 @@ pub fn Store.pick_up(edit self) -> Resume? {
   loop {
     at = try reuse.latest_valid(@saved.map(saved => saved.note.recipe), @recipe)
     saved = @saved[at]
+    if @blocks_better_stream(saved) {
+      @discard(saved.key, :in_the_way)
+      continue
+    }
+
     if (@open_intact(saved) catch _ { none }) is some(file) {
       @give_up(@budget.put(saved.entry(:being_read)))
       return Resume { note: saved.note, file }
@@ -121,6 +127,18 @@ pub fn Store.pick_up(edit self) -> Resume? {
 
     @discard(saved.key, :damaged)
   }
+}
+
+// A stream can't be given up while it's being read, so run after run it could keep out a later one
+// that deserves its room. Making it again is worthwhile if a single rerun wins that time back.
+fn Store.blocks_better_stream(self, saved: Saved) -> Bool {
+  later = @measures.filter_map((stage, measure) => {
+    is_wanted = stage >= saved.note.recipe.steps.size and measure.saves > saved.note.saves * 2
+    if is_wanted { measure.entry(@keys[stage], :current) } else { none }
+  })
+
+  var trial = copy @budget
+  trial.add_all(later).any(lost => lost.key == saved.key)
 }
 
 fn Store.open_intact(self, saved: Saved) -> io.File? {

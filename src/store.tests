@@ -120,6 +120,31 @@ test "a measure doesn't keep out a stream that has shrunk since" {
   expect io.list_names("store").size == 1
 }
 
+// Runs the second of two stages from the first one's output, which stays open to the end.
+fn run_from_first(size: Size, saves: Duration) {
+  var store = open_store("a b", 1500)
+  store.save(0, 1000, 10s)
+  expect store.pick_up() is not none
+  store.save(1, size, saves)
+  store.leave_measures()
+  expect store.losses.get(1) == :no_room
+}
+
+test "a stream is made again if it would keep out a far better one" {
+  run_from_first(600, 21s)
+  var store = open_store("a b", 1500)
+  expect store.pick_up() is none and store.losses.get(0) == :in_the_way
+  store.save(0, 1000, 10s)
+  store.save(1, 600, 21s)
+  expect picked_up("a b", 1500) == output_of(1, 600)
+}
+
+test "a stream stays if the later one saves little more, or could never fit" {
+  (size, saves) = each((600, 19s), (1600, 1h))
+  run_from_first(size, saves)
+  expect picked_up("a b", 1500) == output_of(0, 1000)
+}
+
 type Stage = Size where it < 3
 type Action = add(Stage, size: u8, seconds: u8) | keep(Stage) | abandon(Stage) | rerun(edited: Bool)
 
