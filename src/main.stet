@@ -17,10 +17,11 @@ import ./store { Store }
 // one.
 data Options {
   file: cli.File,
-  store: cli.File?,       // where to keep the streams (default: .repipe/ and FILE's name)
+  store: cli.File?,  // where to keep the streams (default: .repipe/ and FILE's name)
   allowance: Allowance?,  // the most to keep there, such as 500M (default: what FILE says, or 1G)
-  dry_run: Bool,          // only print which stages would run, and why
-  quiet: Bool,            // only report failures
+  finish: Bool,  // let a stage whose reader has left finish, so that its output can be saved
+  dry_run: Bool,  // only print which stages would run, and why
+  quiet: Bool,  // only report failures
 }
 
 Options is cli.Cli {
@@ -90,7 +91,7 @@ fn run(options: Options, described: Pipeline) -> u8 {
   store.remove_unwanted()
 
   ending = sockets.receive_signals([:int, :term, :hup, :quit], signals => {
-    runner.run(described.stages, resume.take(), snapshot, edit store, signals)
+    runner.run(described.stages, resume.take(), snapshot, edit store, signals, options.finish)
   })
 
   store.leave_measures() catch e { Log.line("repipe: {e}") }

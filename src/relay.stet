@@ -18,6 +18,7 @@ type Fetched = chunk | nothing_yet | end
 pub type Relay {
   source: Source,
   sink: net.Conn,
+  has_reader: Bool = true,
   unsent: List<u8> = [],
   pub readonly flow: Flow = :flowing,
   // How many bytes have come from the source.
@@ -38,7 +39,8 @@ pub fn Relay.from_saved(take file: io.File, size: Size, take sink: net.Conn) -> 
 }
 
 // Moves a chunk along, if it can. `on_chunk` gets each chunk once, with `waited` as it is then.
-pub fn Relay.advance(edit self, on_chunk: fn([u8], Duration)) {
+// If the reader has left, the stream is cut short, unless `drains` says to go on without it.
+pub fn Relay.advance(edit self, drains: Bool, on_chunk: fn([u8], Duration)) {
   if @flow is not :flowing { return }
   if @unsent.is_empty() {
     fetched = @source.fetch(edit @unsent)
@@ -48,14 +50,22 @@ pub fn Relay.advance(edit self, on_chunk: fn([u8], Duration)) {
         @size += @unsent.size
         on_chunk(@unsent, @waited)
       }
-      :nothing_yet => return if has_lost_reader(@sink) { @end(:cut_short) }
+      :nothing_yet => if @has_reader and Net.peek(@sink) is :broken { @has_reader = false }
       :end => return @end(:whole)
     }
   }
 
+  if @has_reader and not @unsent.is_empty() { @send() }
+  if not @has_reader {
+    @unsent.clear()
+    if not drains { @end(:cut_short) }
+  }
+}
+
+fn Relay.send(edit self) {
   match Net.write_some(@sink, @unsent) {
     :sent(count) => @unsent.remove_range(0, count)
-    :closed => @end(:cut_short)
+    :closed => @has_reader = false
     :secured => panic("a pipe has no TLS")
   }
 }
@@ -63,6 +73,7 @@ pub fn Relay.advance(edit self, on_chunk: fn([u8], Duration)) {
 // Returns the events after which `advance` has something to do.
 pub fn Relay.awaited(self) -> List<exec.Awaited> {
   match @source {
+    :stage(pipe) if not @has_reader => [:readable(pipe.id())]
     // The writing end of a pipe counts as readable once its reader has left. A quiet writer such as
     // `tail -f` watches for that too, so it has to be passed on without waiting for more output.
     :stage(pipe) if @unsent.is_empty() => [:readable(pipe.id()), :readable(@sink.id())]
@@ -102,5 +113,3 @@ fn Source.fetch(edit self, edit into: List<u8>) -> Fetched {
     :closed => panic("only a stream that's flowing is read")
   }
 }
-
-fn has_lost_reader(sink: net.Conn) -> Bool { Net.peek(sink) is :broken }

@@ -16,6 +16,8 @@ import ./store { Resume, Store }
 
 // The maps' keys are the stages' positions. The last stage has no relay.
 type Runner {
+  // Whether a stage whose reader has left goes on, for as long as that may save a stream.
+  finishes: Bool,
   // The stages that are still running.
   children: Map<Size, exec.Child> = Map(),
   // Each carries its stage's output to the next.
@@ -40,8 +42,9 @@ pub fn run(
   snapshot: Snapshot,
   edit store: Store,
   signals: SignalQueue,
+  finishes: Bool,
 ) -> Ending {
-  var runner = Runner {}
+  var runner = Runner { finishes }
   signal = {
     runner.start(stages, resume, edit store)
     runner.run_until_signal(snapshot, edit store, signals)
@@ -116,15 +119,18 @@ fn Runner.start_feed(edit self, take resume: Resume) -> net.Conn {
 
 fn Runner.move_streams(edit self, edit store: Store) {
   if edit @feed is some(feed) {
-    feed.advance((_, _) => {})
+    feed.advance(drains: false, (_, _) => {})
     if feed.flow is not :flowing {
       @feed = none
       store.put_down(@skipped - 1)
     }
   }
 
+  // Cutting a stream short ends the stages before it too, so their copies count as well.
+  var drains = false
   for index, edit relay in @relays {
-    relay.advance((chunk, waited) => store.add(index, chunk, @head_start + waited))
+    drains = drains or (@finishes and store.is_copying(index))
+    relay.advance(drains, (chunk, waited) => store.add(index, chunk, @head_start + waited))
     @stages[index].output = relay.flow
   }
 }
