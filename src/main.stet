@@ -4,7 +4,7 @@
 import cli
 import error
 import io
-import sockets
+import sockets { Signals }
 import ./inputs
 import ./pipeline { Pipeline }
 import ./plan
@@ -85,15 +85,12 @@ fn run(options: Options, described: Pipeline) -> u8 {
   _lock = lock_store(folder)
   snapshot = take_snapshot(described, folder)
   var store = Store.open(folder, snapshot.recipe, options.allowance_for(described))
-  var resume = store.pick_up()
+  resume = store.pick_up()
   skipped = resume?.skipped_stages() else 0
   if not options.quiet { say(plan.explain(described.stages, skipped, store)) }
   store.remove_unwanted()
 
-  ending = sockets.receive_signals([:int, :term, :hup, :quit], signals => {
-    runner.run(described.stages, resume.take(), snapshot, edit store, signals, options.finish)
-  })
-
+  ending = runner.run(described.stages, resume, snapshot, edit store, options.finish)
   store.leave_measures() catch e { Log.line("repipe: {e}") }
   if not options.quiet { say(report.streams(store, skipped)) }
   match ending {

@@ -41,21 +41,24 @@ pub fn run(
   take resume: Resume?,
   snapshot: Snapshot,
   edit store: Store,
-  signals: SignalQueue,
   finishes: Bool,
 ) -> Ending {
-  var runner = Runner { finishes }
-  signal = {
-    runner.start(stages, resume, edit store)
-    runner.run_until_signal(snapshot, edit store, signals)
-  } catch e {
-    runner.stop(none, edit store)
-    fail e
-  }
+  // SIGCHLD is what says that a stage has ended. `Exec.wait_for_any` could too, but it would keep
+  // the loop spinning for as long as a stage is paused.
+  sockets.receive_signals([:chld, :int, :term, :hup, :quit], signals => {
+    var runner = Runner { finishes }
+    signal = {
+      runner.start(stages, resume.take(), edit store)
+      runner.run_until_signal(snapshot, edit store, signals)
+    } catch e {
+      runner.stop(none, edit store)
+      fail e
+    }
 
-  received = signal else return :finished(runner.stages)
-  runner.stop(received, edit store)
-  :interrupted(received)
+    received = signal else return :finished(runner.stages)
+    runner.stop(received, edit store)
+    :interrupted(received)
+  })
 }
 
 // Returns none once every stage and stream has ended.
@@ -70,13 +73,16 @@ fn Runner.run_until_signal(
     @poll_children()
 
     // Ctrl-C reaches the stages too, and one that catches it may exit with 0 halfway through its
-    // output. So this has to come between seeing a stage end and keeping its stream.
-    if signals.next(wait: 0s) is some(signal) { return signal }
-    @settle_copies(snapshot, edit store)
+    // output. So no stream is kept until the signals that came before its stage's end are read.
+    var signal = signals.next(wait: 0s)
+    if signal is none {
+      @settle_copies(snapshot, edit store)
+      awaited = @awaited()
+      if awaited.is_empty() and @children.is_empty() { return none }
+      signal = wait_for_any(awaited, signals)
+    }
 
-    awaited = @awaited()
-    if awaited.is_empty() { return none }
-    if wait_for_any(awaited, signals) is some(signal) { return signal }
+    if signal is some(kind) and kind is not :chld { return kind }
   }
 }
 
@@ -163,12 +169,12 @@ fn Runner.settle_copies(edit self, snapshot: Snapshot, edit store: Store) {
 fn Runner.awaited(self) -> List<exec.Awaited> {
   var awaited = @feed?.awaited() else []
   for _, relay in @relays { awaited.append(relay.awaited()) }
-  for _, child in @children { awaited.push(:child(child.id())) }
   awaited
 }
 
 // Returns the signal, if that's what ended the wait.
 fn wait_for_any(awaited: [exec.Awaited], signals: SignalQueue) -> SignalKind? {
+  if awaited.is_empty() { return signals.next() }
   (outcome, signal) = tasks.race(() => Exec.wait_for_any(awaited), () => signals.next())
   match outcome {
     :ready(_) | :canceled => {}

@@ -44,8 +44,19 @@ pipeline 'stage yes' 'stage cat'
 { timeout 60 "$PROGRAM" p 2> err || echo $? > code; } | head -n 1 > out
 [ "$(cat code)" = 141 ] || fail "expected exit code 141"
 
-scenario "waiting takes no processor time"
-pipeline 'stage sleep 1; yes | head -c 1000000' 'stage sleep 2; cat' 'stage wc -c'
+scenario "waiting takes no processor time, even for a stage that's paused"
+pipeline 'stage sleep 1; yes | head -c 1000000' \
+  'stage (sleep 2; kill -CONT $$) & kill -STOP $$; cat' 'stage wc -c'
 (run 0; times > times)
 expect_output 1000000
 tail -n 1 times | awk -F '[ms ]+' '{ exit !($2 + $4 < 0.5) }' || fail "it took $(cat times)"
+
+scenario "a parent that ignores SIGCHLD"
+pipeline 'stage echo a' 'stage cat; exec <&-; sleep 0.2; exit 3'
+timeout 60 env --ignore-signal=CHLD "$PROGRAM" p > out 2> err || echo $? >> out
+expect_output "$(printf 'a\n3')"
+
+scenario "a long pipeline"
+{ echo 'stage seq 100000'; yes 'stage cat' | head -n 100; echo 'stage wc -l'; } > p
+run 0; expect_output 100000
+has_streams 101 || fail "a stream wasn't saved"
