@@ -47,6 +47,11 @@ pub fn Budget.put(edit self, take entry: Entry) -> List<Entry> {
   claim if total(old @entries) + (old entry).size <= @allowance { result.is_empty() }
   claim @entries.has(old entry) or result.has(old entry)
 
+  // A stream that dropped out unreported would leave its file on the disk, uncounted.
+  claim every other in old @entries {
+    other.key == (old entry).key or @entries.has(other) or result.has(other)
+  }
+
   @remove(entry.key)
   @add_all([entry])
 }
@@ -90,6 +95,7 @@ pub fn Budget.add_all(edit self, added: [Entry]) -> List<Entry> {
 
 pub fn Budget.remove(edit self, key: Str) {
   claim @allowance == old @allowance and @used <= old @used
+  claim every other in old @entries { other.key == key or @entries.has(other) }
 
   // The streams that are growing are at the end.
   at = @entries.find_last_where(entry => entry.key == key) else return
@@ -113,6 +119,4 @@ proof fn quotients_keep_order(a: Int, a_size: Int, b: Int, b_size: Int) {
   spec between = a / a_size
   prove a >= between * a_size
   prove b < between * b_size
-  prove a * b_size >= between * a_size * b_size
-  prove b * a_size < between * b_size * a_size
 }
