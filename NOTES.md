@@ -1,5 +1,16 @@
 # Notes
 
+## Open questions about the spec
+- **Should `slow | head | more work` save anything after `head`?** The spec asks that all earlier stages
+  finished successfully, and one that was cut short hasn't. So nothing from there on is saved, unless
+  the run has `--finish`.
+- **Should a stage that fails at once cost the streams before it?** It's a departing reader, so they're
+  cut short as in a shell. `--finish` saves them, but isn't the default, since it keeps earlier stages
+  and their side effects going after a failure.
+- **How exact must the choice of streams be?** Size and time are only known at a stream's end, and the
+  allowance holds throughout. So on a first run, copies compete by their worth so far, and one may
+  displace a good stream and then outgrow the allowance. The next run goes by what that one measured.
+
 ## Rules that must always hold
 1. **Picking up never changes my result.** A saved stream is reused only if the commands and declared
    inputs of its stage, and of every stage before it, are unchanged.
@@ -9,7 +20,26 @@
    or the copy was damaged.
 4. **It never takes more disk than I allowed,** not even for a moment in the middle of a run.
 5. **The space goes to the streams that save me the most time for their size.**
-6. **I don't sit through a stage that I needn't.** A run starts from the latest saved stream that's
-   still valid, and says why.
+6. **I don't sit through a stage that I needn't.** A run starts from the latest stream in the store
+   that's still valid, and says why.
 7. **Saving never breaks my pipeline.** Each stage gets the bytes that a shell's pipe would give it,
    even when there's no room for a copy.
+
+## Other rules
+- A stage has succeeded if its shell exits with 0. A failure early in a `|` inside one stage goes unseen.
+- The last stage always runs, and writes straight to repipe's standard output. Its inputs aren't read.
+- Streams that were saved from another working folder aren't reused.
+- A declared folder counts by its names and contents at any depth, following links. Modes and times don't
+  count, and nor does the pipeline's own store. A pipe or a device among the inputs is refused.
+- An unset variable differs from an empty one. Only a hash of its value is saved.
+- If a declared file changes while its stage runs, even back again, no stream from that stage on is saved.
+- A stream keeps its room while it's being read. If it would keep out a later one that's worth more for
+  its size and saves over twice as long, the next run gives it up and starts from an earlier stage.
+- A damaged stream is removed, and the run starts from an earlier one. If one can't be read after the
+  stages have started, they're stopped and the exit code is 2.
+- A copy that the disk refuses is given up, and the pipeline goes on.
+- The allowance counts the sizes of repipe's own files, and not disk blocks. Other files in the store
+  are left alone. A new store is private to its user.
+- Runs that share a store take turns. A dry run doesn't wait.
+- At SIGTERM, SIGHUP or SIGQUIT the stages get SIGTERM, and SIGKILL 2 s later, and then so do the processes
+  that they started. At SIGINT they first get 2 s to end by themselves. repipe then ends by that signal.
