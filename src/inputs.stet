@@ -8,6 +8,7 @@ import system { FileTime }
 import unix { Metadata }
 import ./pipeline { Stage }
 import ./recipe { Digest, Input, Recipe, Step }
+import ./store
 
 // A disk's clock may tick this slowly, so a second change within it can leave a file's times alone.
 const coarsest_tick = 2s
@@ -15,20 +16,25 @@ const coarsest_tick = 2s
 // What the system alters whenever a file is written or replaced. No program can set `changed`.
 data Stamp { device: Int, inode: Int, size: Int, modified: FileTime, changed: FileTime }
 
-// A file or folder as it was found. A link that leads nowhere has no stamp.
-data Seen { path: Text, stamp: Stamp?, digest: Digest, is_recent: Bool = false }
+// How to tell that a file or folder is still as it was found.
+// - `missing`: it's a link that leads nowhere.
+// - `recent`: it had just changed, so its contents have to be read again too.
+// - `store`: repipe itself changes its stamp, so only the names of the other files in it count.
+type Watch = missing | stamp(Stamp) | recent(Stamp) | store
+
+data Seen { path: Text, digest: Digest, watch: Watch }
 
 // `recipe` has a step for each of the stages, and `seen` has each one's files.
 pub type Snapshot { pub readonly recipe: Recipe, seen: List<List<Seen>> }
 
-// `store` is left out of any folder that holds it.
-pub fn snapshot(stages: [Stage], store: Path) -> Snapshot {
-  skipped = file_details.metadata(store, follow: true)
+// The files that repipe keeps in `store_folder` are left out of any folder that holds them.
+pub fn snapshot(stages: [Stage], store_folder: Path) -> Snapshot {
+  own_store = file_details.metadata(store_folder, follow: true)
   var steps = List<Step>(), seen = List<List<Seen>>()
   for stage in stages {
     var inputs = List<Input>(), files = List<Seen>()
     for name in in_order(stage.inputs) {
-      tree = read_input(name, skipped)
+      tree = read_input(name, own_store)
       listing = tree.map(file => "{file.path}\u{0}{file.digest}\u{0}").join("")
       inputs.push(Input { kind: :file, name, digest: recipe.digest_of(listing) })
       files.append(tree)
@@ -54,41 +60,59 @@ pub fn Snapshot.changed_file(self, stage: Size) -> Text? {
 }
 
 fn Seen.is_unchanged(self) -> Bool {
-  found = look_up(@path) else return @stamp is none
-  @stamp == stamp_of(found) and (not @is_recent or digest_of(@path, found) == @digest)
+  found = look_up(@path) else return @watch is :missing
+  match @watch {
+    :missing => false
+    :stamp(stamp) => stamp_of(found) == stamp
+    :recent(stamp) => stamp_of(found) == stamp and digest_of(@path, found) == @digest
+    :store => digest_of_names(names_in(@path, is_store: true)) == @digest
+  }
 }
 
 fn in_order(names: [Text]) -> List<Text> { Set.of(names).keys().sorted() }
 
-fn read_input(name: Str, skipped: Metadata?) -> List<Seen> {
+fn read_input(name: Str, own_store: Metadata?) -> List<Seen> {
   // A misspelled name would otherwise count as unchanged forever.
   if look_up(name) is none { fail io.error(path_of(name), :missing) }
   var tree = List<Seen>()
-  add_tree(name, if skipped is some(folder) { [folder] } else { [] }, edit tree)
+  add_tree(name, [], own_store, edit tree)
   tree
 }
 
-// Follows links, as the stage would. `excluded` has the folders above, which a link may lead back
-// to.
-fn add_tree(path: Str, excluded: [Metadata], edit tree: List<Seen>) {
+// Follows links, as the stage would. `above` has the folders that a link may lead back to.
+fn add_tree(path: Str, above: [Metadata], own_store: Metadata?, edit tree: List<Seen>) {
   recent = FileTime.of(Clock.now() - coarsest_tick)
-  found = look_up(path) else return tree.push(Seen { path, stamp: none, digest: "missing" })
-  if excluded.any(folder => folder.is_same_file(found)) { return }
+  found = look_up(path) else return tree.push(Seen { path, digest: "missing", watch: :missing })
+  if above.any(folder => folder.is_same_file(found)) { return }
 
-  digest = digest_of(path, found)
-  tree.push(Seen { path, stamp: stamp_of(found), digest, is_recent: found.changed >= recent })
-  if found.kind is :folder {
-    for name in io.list_names(path_of(path)) {
-      add_tree("{path}/{name}", excluded + [found], edit tree)
-    }
+  stamp = stamp_of(found)
+  watch: Watch = if found.changed >= recent { :recent(stamp) } else { :stamp(stamp) }
+  if found.kind is not :folder {
+    return tree.push(Seen { path, digest: digest_of(path, found), watch })
+  }
+
+  is_store = own_store is some(folder) and folder.is_same_file(found)
+  names = names_in(path, is_store)
+  tree.push(Seen {
+    path,
+    digest: digest_of_names(names),
+    watch: if is_store { :store } else { watch },
+  })
+
+  for name in names {
+    add_tree("{path}/{name}", above + [found], own_store, edit tree)
   }
 }
 
+fn names_in(folder: Str, is_store: Bool) -> List<Text> {
+  io.list_names(path_of(folder)).filter(name => not (is_store and store.is_own_file(name)))
+}
+
+fn digest_of_names(names: [Text]) -> Digest { "folder {recipe.digest_of(names.join("/"))}" }
+
 // Fails for a pipe or a device, which can't be read without using it up.
 fn digest_of(path: Str, found: Metadata) -> Digest {
-  if found.kind is :folder {
-    return "folder {recipe.digest_of(io.list_names(path_of(path)).join("/"))}"
-  }
+  if found.kind is :folder { return digest_of_names(names_in(path, is_store: false)) }
 
   var hash = sha256.Sha256.new()
   file_details.open_regular_file(path_of(path)).read_with(chunk => hash.add(chunk))

@@ -3,7 +3,7 @@ import tasks
 
 fn disk_with_inputs() -> FakeDisk {
   var disk = FakeDisk.new()
-  for name in ["a", "b", "tree/one", "tree/deep/two", "tree/store/copy"] {
+  for name in ["a", "b", "tree/one", "tree/deep/two", "tree/store/mine"] {
     disk.files[name] = copy "old".bytes
   }
 
@@ -39,11 +39,26 @@ test "a folder counts by everything in it" {
   expect before.changed_file(0) is not none
 }
 
-test "the store isn't part of the folder that holds it" {
-  before = snapshot_of(["tree"])
-  io.save("tree/store/another", "new")
-  expect snapshot_of(["tree"]).recipe == before.recipe
+test "repipe's own files aren't part of the folder that holds them" {
+  folder: Text = each("tree", "tree/store")
+  before = snapshot_of([folder])
+  _ = tasks.sleep(1s)
+  io.save("tree/store/{recipe.digest_of("a")}.{each("part", "stream", "1.2.measured")}", "new")
+  expect snapshot_of([folder]).recipe == before.recipe
   expect before.changed_file(0) is none
+}
+
+test "other files in the store count, and so does a stream that's outside it" {
+  before = snapshot_of(["tree"])
+  _ = tasks.sleep(1s)
+  match each(0..3) {
+    0 => io.save("tree/store/mine", "new")
+    1 => io.save("tree/store/notes.stream", "")
+    else => io.save("tree/{recipe.digest_of("a")}.stream", "")
+  }
+
+  expect snapshot_of(["tree"]).recipe != before.recipe
+  expect before.changed_file(0) is not none
 }
 
 test "a missing input is refused" {

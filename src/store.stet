@@ -83,6 +83,12 @@ fn Store.look_at(edit self, name: Str) {
   }
 }
 
+// Whether repipe could have given a file this name.
+pub fn is_own_file(name: Str) -> Bool {
+  (key, some(extension)) = name.cut('.') else return false
+  recipe.is_digest(key) and (extension is "part" | "stream" or parse_measure(extension) is not none)
+}
+
 fn parse_measure(extension: Str) -> Measure? {
   [size, micros, "measured"] = extension.split('.').list() else return none
   Measure {

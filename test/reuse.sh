@@ -44,6 +44,14 @@ run 0; expect_ran 1; expect_output b
 mkfifo tree/pipe
 run 2; expect_ran ''; expect_message tree/pipe
 
+scenario "a declared folder that's also the store"
+mkdir -m 700 data; echo a > data/file
+pipeline "$(logged 1 'cat data/file')" 'input data' 'stage cat'
+run 0 --store data; expect_ran 1
+run 0 --store data; expect_ran ''
+echo b > data/file
+run 0 --store data; expect_ran 1; expect_output b
+
 scenario "the same pipeline in another folder"
 pipeline 'stage basename "$PWD"' 'stage cat'
 run 0
