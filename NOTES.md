@@ -34,6 +34,8 @@
   the inputs is refused.
 - An unset variable differs from an empty one. Only a hash of its value is saved.
 - If a declared file changes while its stage runs, even back again, no stream from that stage on is saved.
+  The same goes for a link on the way to it. But a folder above the declared name that's moved away and
+  back again goes unseen.
 - A stream keeps its room while it's being read. If it would keep out a later one that's worth more for
   its size and saves over twice as long, the next run gives it up and starts from an earlier stage.
 - A damaged stream is removed, and the run starts from an earlier one. If one can't be read after the

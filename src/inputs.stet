@@ -13,6 +13,9 @@ import ./store
 // A disk's clock may tick this slowly, so a second change within it can leave a file's times alone.
 const coarsest_tick = 2s
 
+// Linux refuses a path that leads through more links than this.
+const max_links = 40
+
 // What the system alters whenever a file is written or replaced. No program can set `changed`.
 data Stamp { device: Int, inode: Int, size: Int, modified: FileTime, changed: FileTime }
 
@@ -20,7 +23,9 @@ data Stamp { device: Int, inode: Int, size: Int, modified: FileTime, changed: Fi
 // - `missing`: it's a link that leads nowhere.
 // - `recent`: it had just changed, so its contents have to be read again too.
 // - `store`: repipe itself changes its stamp, so only the names of the other files in it count.
-type Watch = missing | stamp(Stamp) | recent(Stamp) | store
+// - `link`: it's a link on the way to a file, and the stamp is the link's own.
+// - `folder_above`: it's a link back to a folder above it, and both of those are watched already.
+type Watch = missing | stamp(Stamp) | recent(Stamp) | store | link(Stamp) | folder_above
 
 data Seen { path: Text, digest: Digest, watch: Watch }
 
@@ -35,8 +40,7 @@ pub fn snapshot(stages: [Stage], store_folder: Path) -> Snapshot {
     var inputs = List<Input>(), files = List<Seen>()
     for name in in_order(stage.inputs) {
       tree = read_input(name, own_store)
-      listing = tree.map(file => "{file.path}\u{0}{file.digest}\u{0}").join("")
-      inputs.push(Input { kind: :file, name, digest: recipe.digest_of(listing) })
+      inputs.push(Input { kind: :file, name, digest: digest_of_tree(tree) })
       files.append(tree)
     }
 
@@ -60,10 +64,11 @@ pub fn Snapshot.changed_file(self, stage: Size) -> Text? {
 }
 
 fn Seen.is_unchanged(self) -> Bool {
-  found = look_up(@path) else return @watch is :missing
+  found = look_up(@path, follow: @watch is not :link(_)) else return @watch is :missing
   match @watch {
     :missing => false
-    :stamp(stamp) => stamp_of(found) == stamp
+    :folder_above => true
+    :stamp(stamp) | :link(stamp) => stamp_of(found) == stamp
     :recent(stamp) => stamp_of(found) == stamp and digest_of(@path, found) == @digest
     :store => digest_of_names(names_in(@path, is_store: true)) == @digest
   }
@@ -75,6 +80,7 @@ fn read_input(name: Str, own_store: Metadata?) -> List<Seen> {
   // A misspelled name would otherwise count as unchanged forever.
   if look_up(name) is none { fail io.error(path_of(name), :missing) }
   var tree = List<Seen>()
+  add_links("", name, edit tree)
   add_tree(name, [], own_store, edit tree)
   tree
 }
@@ -83,25 +89,57 @@ fn read_input(name: Str, own_store: Metadata?) -> List<Seen> {
 fn add_tree(path: Str, above: [Metadata], own_store: Metadata?, edit tree: List<Seen>) {
   recent = FileTime.of(Clock.now() - coarsest_tick)
   found = look_up(path) else return tree.push(Seen { path, digest: "missing", watch: :missing })
-  if above.any(folder => folder.is_same_file(found)) { return }
+  is_store = own_store is some(folder) and folder.is_same_file(found)
+  watch: Watch = if is_store {
+    :store
+  } else if found.changed >= recent {
+    :recent(stamp_of(found))
+  } else {
+    :stamp(stamp_of(found))
+  }
 
-  stamp = stamp_of(found)
-  watch: Watch = if found.changed >= recent { :recent(stamp) } else { :stamp(stamp) }
   if found.kind is not :folder {
     return tree.push(Seen { path, digest: digest_of(path, found), watch })
   }
 
-  is_store = own_store is some(folder) and folder.is_same_file(found)
-  names = names_in(path, is_store)
-  tree.push(Seen {
-    path,
-    digest: digest_of_names(names),
-    watch: if is_store { :store } else { watch },
-  })
+  // The folder that it leads to is in the tree already, but which one that is matters.
+  if above.find_where(folder => folder.is_same_file(found)) is some(depth) {
+    return tree.push(Seen { path, digest: "back to {depth}", watch: :folder_above })
+  }
 
+  names = names_in(path, is_store)
+  tree.push(Seen { path, digest: digest_of_names(names), watch })
   for name in names {
+    add_links("{path}/", name, edit tree)
     add_tree("{path}/{name}", above + [found], own_store, edit tree)
   }
+}
+
+// Adds each link that `route` leads through, starting in `folder`, which is empty or ends in a
+// slash. A link that's pointed elsewhere and back again leaves no trace on the file at its end.
+fn add_links(folder: Str, route: Str, edit tree: List<Seen>, depth: Size = 0) {
+  var parent: Text = if route.starts_with("/") { "/" } else { folder }
+  for name in route.split('/') {
+    if name.is_empty() { continue }
+    path = "{parent}{name}"
+    found = look_up(path, follow: false) else return
+    if found.kind is :link and depth < max_links {
+      tree.push(Seen { path, digest: "", watch: :link(stamp_of(found)) })
+      target = system.decode_file_name(file_details.link_target(path_of(path)))
+      add_links(parent, target, edit tree, depth + 1)
+    }
+
+    parent = "{path}/"
+  }
+}
+
+// Only what the links lead to counts.
+fn digest_of_tree(tree: [Seen]) -> Digest {
+  lines = tree.filter_map(file => {
+    if file.watch is :link(_) { none } else { "{file.path}\u{0}{file.digest}\u{0}" }
+  })
+
+  recipe.digest_of(lines.join(""))
 }
 
 fn names_in(folder: Str, is_store: Bool) -> List<Text> {
@@ -124,7 +162,9 @@ fn stamp_of(found: Metadata) -> Stamp {
   Stamp { device, inode, size, modified, changed }
 }
 
-fn look_up(path: Str) -> Metadata? { file_details.metadata(path_of(path), follow: true) }
+fn look_up(path: Str, follow: Bool = true) -> Metadata? {
+  file_details.metadata(path_of(path), follow)
+}
 
 // Whoever wrote the pipeline file may run any command, so it may name any file too.
 fn path_of(text: Str) -> Path { system.any_path(text) }

@@ -95,6 +95,34 @@ pipeline 'stage [ -e once ] || { touch once; echo b > data; }; cat data; echo a 
 run 0; expect_output b
 has_streams 0 || fail "a stream was saved"
 
+# Each case has a link, where it's pointed for a while, and the declared name that leads through it.
+for case in 'link:../new/file:links/link' 'folder:../new:links/folder/file' \
+  'link:../new/file:chain' 'link:../new/file:absolute' 'link:../new/file:tree'; do
+  scenario "a link that's pointed elsewhere and back during the run ($case)"
+  link=links/${case%%:*} name=${case##*:} elsewhere=$(echo "$case" | cut -d : -f 2)
+  mkdir old new links tree; echo old > old/file; echo new > new/file
+  ln -s ../old/file links/link; ln -s ../old links/folder
+  ln -s links/link chain; ln -s "$PWD/chain" absolute; ln -s ../chain tree/file
+  pipeline "$(logged 1 "sh swap; find -L $name -type f -exec cat {} +; sh swap")" "input $name" \
+    'stage cat'
+  echo "was=\$(readlink $link); ln -sfn \$(cat other) $link; echo \$was > other" > swap
+  echo "$elsewhere" > other
+  run 0; expect_ran 1; expect_output new; expect_message "$link changed during the run"
+  : > swap
+  run 0; expect_ran 1; expect_output old
+  cp -r old same; ln -sfn "$(readlink "$link" | sed s/old/same/)" "$link"
+  run 0; expect_ran ''; expect_output old
+done
+
+scenario "a link that leads back to another of the folders above it"
+mkdir -p tree/deep; echo top > tree/file; echo deep > tree/deep/file; ln -s . tree/deep/link
+pipeline "$(logged 1 'cat tree/deep/link/file')" 'input tree' 'stage cat'
+run 0; expect_output deep
+ln -sfn .. tree/deep/link
+run 0; expect_output top
+ln -s endless tree/endless
+run 2; expect_message endless
+
 scenario "a damaged copy"
 pipeline "$(logged 1 'seq 100000')" 'stage head -n 1; cat > /dev/null'
 run 0; expect_ran 1
