@@ -40,7 +40,9 @@
   its size and saves over twice as long, the next run gives it up and starts from an earlier stage.
 - A damaged stream is removed, and the run starts from an earlier one. If one can't be read after the
   stages have started, they're stopped and the exit code is 2.
-- A copy that the disk refuses is given up, and the pipeline goes on.
+- A copy that the disk refuses is given up, and the pipeline goes on. So it does if an old copy can't be
+  removed, and then nothing new is saved. If the store's folder can't be made, locked or listed, no
+  stage runs and the exit code is 2.
 - The allowance counts the sizes of repipe's own files, and not disk blocks. Other files in the store
   are left alone. A new store is private to its user.
 - Runs that share a store take turns. A dry run doesn't wait.

@@ -88,7 +88,9 @@ fn run(options: Options, described: Pipeline) -> u8 {
   resume = store.pick_up()
   skipped = resume?.skipped_stages() else 0
   if not options.quiet { say(plan.explain(described.stages, skipped, store)) }
-  store.remove_unwanted()
+
+  // No copy is written until these are gone, but the pipeline needn't wait for that.
+  store.remove_unwanted() catch e { Log.line("repipe: {e}") }
 
   ending = runner.run(described.stages, resume, snapshot, edit store, options.finish)
   store.leave_measures() catch e { Log.line("repipe: {e}") }

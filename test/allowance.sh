@@ -68,6 +68,19 @@ pipeline "stage $(zeros 5M)" 'stage wc -c'
 expect_output 5242880; expect_message "stage 1's output isn't kept"
 [ "$(store_size)" = 0 ] || fail "a partial copy was left"
 
+scenario "a leftover that can't be removed stops new copies, but not the pipeline"
+pipeline "$(logged 1 'echo a')" 'stage cat'
+run 0; expect_ran 1
+mkdir -p ".repipe/p/$(printf %064d 0).part/stuck"
+pipeline "$(logged 1 'echo a')" 'stage tr a b' 'stage cat'
+run 0; expect_ran ''; expect_output b; expect_message "stage 2's output isn't kept"
+has_streams 1 || fail "a copy was written beside a file that isn't counted"
+
+scenario "a store that can't be made is refused before any stage runs"
+pipeline "$(logged 1 'echo a')" 'stage cat'
+touch .repipe
+run 2; expect_ran ''; expect_message .repipe/p
+
 scenario "a stream of 5 GiB gets through, past the allowance"
 pipeline 'allowance 10M' "stage $(zeros 5G)" 'stage wc -c'
 run 0; expect_output 5368709120; expect_no_room 1
