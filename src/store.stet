@@ -6,7 +6,7 @@
 // isn't kept leaves an empty file, KEY.BYTES.MICROSECONDS.measured, and the next run knows better.
 import io
 import system { FileTime }
-import ./budget { Budget, Entry, Standing }
+import ./budget { Budget, Entry, Standing, Worth }
 import ./progress { Flaw, Progress }
 import ./recipe { Digest, Recipe }
 import ./reuse
@@ -139,12 +139,15 @@ pub fn Store.pick_up(edit self) -> Resume? {
 // that deserves its room. Making it again is worthwhile if a single rerun wins that time back.
 fn Store.blocks_better_stream(self, saved: Saved) -> Bool {
   later = @measures.filter_map((stage, measure) => {
-    is_wanted = stage >= saved.note.recipe.steps.size and measure.saves > saved.note.saves * 2
+    is_wanted = stage >= saved.note.recipe.steps.size and measure.is_far_better(saved.measure())
     if is_wanted { measure.entry(@keys[stage], :current) } else { none }
   })
 
-  var trial = copy @budget
-  trial.add_all(later).any(lost => lost.key == saved.key)
+  var unread = copy @budget, being_read = copy @budget
+  _ = being_read.put(saved.entry(:being_read))
+  lost_anyway = unread.add_all(later)
+  lost_if_read = being_read.add_all(later)
+  later.any(entry => lost_if_read.has(entry) and not lost_anyway.has(entry))
 }
 
 fn Store.open_intact(self, saved: Saved) -> io.File? {
@@ -253,6 +256,12 @@ fn Store.stream_path(self, key: Str) -> Path { "{@folder}/{key}.stream" }
 fn Saved.measure(self) -> Measure { Measure { file_size: @file_size, saves: @note.saves } }
 fn Saved.entry(self, standing: Standing) -> Entry { @measure().entry(@key, standing) }
 
+fn Measure.worth(self) -> Worth { budget.worth(@saves, @file_size) }
+
+fn Measure.is_far_better(self, other: Measure) -> Bool {
+  @worth() > other.worth() and @saves > other.saves * 2
+}
+
 fn Measure.entry(self, key: Str, standing: Standing) -> Entry {
-  Entry { key, size: @file_size, standing, worth: budget.worth(@saves, @file_size) }
+  Entry { key, size: @file_size, standing, worth: @worth() }
 }

@@ -145,6 +145,23 @@ test "a stream stays if the later one saves little more, or could never fit" {
   expect picked_up("a b", 1500) == output_of(0, 1000)
 }
 
+test "a stream stays if the far better one fits beside it" {
+  var store = open_store("a b c", 1500)
+  store.save(2, 1600, 1h)  // This goes first, or it would displace the others as it grew.
+  store.save(0, 400, 1s)
+  store.save(1, 500, 1s)
+  store.leave_measures()
+  expect picked_up("a b c", 2400) == output_of(1, 500)
+}
+
+test "a stream is kept if it fits exactly, and not with one byte less" {
+  spare = each(0, -1)
+  allowance = 1000 + stream_file.overhead(open_store("a", 0).recipe) + spare
+  var store = open_store("a", allowance)
+  store.save(0, 1000, 1s)
+  expect (picked_up("a", allowance) is not none) == (spare == 0)
+}
+
 type Stage = Size where it < 3
 type Action = add(Stage, size: u8, seconds: u8) | keep(Stage) | abandon(Stage) | rerun(edited: Bool)
 

@@ -1,0 +1,258 @@
+// Judges the store by the files on its disk, after each of many drawn actions. The model comes from
+// README.md and NOTES.md. It doesn't choose among streams itself, so a tie may go either way, but
+// it accepts no loss that the rules don't call for.
+import io
+import system { FakeDisk }
+import ./progress { Progress }
+import ./recipe { Recipe, Step }
+import ./store { Store }
+import ./stream_file
+
+with Fs, Disk, FileInfo, FileControl = FakeDisk.new()
+
+// Each letter is a stage's command, and a stream is named by the letters behind it.
+const versions: List<Text> = ["abc", "abY", "aXc"]
+
+type Stage = Size where it < 3
+type Chunk = Size where it <= 4  // in hundreds of bytes
+type Seconds = Size where it <= 9
+
+type Action =
+  | add(Stage, Chunk, Seconds)
+  | finish(Stage, Chunk, Seconds)
+  | abandon(Stage)
+  | put_down
+  | damage(Stage)
+
+type Version = Size where it < 3
+type Room = Size where it <= 12  // in hundreds of bytes
+data Run { version: Version, room: Room, actions: List<Action>, is_killed: Bool }
+
+// The room that a stream asks for, and the time that it saves.
+data Bid { size: Size = 0, seconds: Size = 0 }
+
+fn Bid.is_worth_more(self, other: Bid) -> Bool { @seconds * other.size > other.seconds * @size }
+
+type State = copying | saved | damaged
+data Stream { contents: List<u8> = [], bid: Bid = Bid {}, state: State = :copying }
+
+type Model {
+  commands: Text = "",
+  allowance: Size = 0,
+  // What has to be on the disk.
+  streams: Map<Text, Stream> = Map(),
+  being_read: Text? = none,
+  // How much each stage that's running has written, whether or not it's still being copied.
+  written: Map<Size, Size> = Map(),
+  measured: Map<Text, Bid> = Map(),
+  chunk_count: Size = 0,
+}
+
+fn recipe_of(name: Str) -> Recipe {
+  Recipe { folder: "/work", steps: name.char_list().map(letter => Step { command: "{letter}" }) }
+}
+
+fn overhead(name: Str) -> Size { stream_file.overhead(recipe_of(name)) }
+
+fn file_of(name: Str, stream: Stream) -> Text {
+  "store/{recipe_of(name).key()}.{if stream.state is :copying { "part" } else { "stream" }}"
+}
+
+fn Model.output_of(self, stage: Stage) -> Text { @commands[..stage + 1] }
+
+fn Model.standing(self, name: Str) -> Int {
+  if @being_read == name { 2 } else if @commands.starts_with(name) { 1 } else { 0 }
+}
+
+// The room that's left once every other stream that deserves it at least as much has had its share.
+fn Model.room_for(self, name: Str, bid: Bid, others: Map<Text, Bid>) -> Int {
+  shares = others.map((other, rival) => {
+    lead = @standing(name) - @standing(other)
+    goes_first = other == name or lead > 0 or (lead == 0 and bid.is_worth_more(rival))
+    if goes_first { 0 } else { rival.size }
+  })
+
+  @allowance - shares.sum()
+}
+
+fn Model.bids(self) -> Map<Text, Bid> {
+  Map.of_pairs(@streams.map((name, stream) => (name, stream.bid)))
+}
+
+// A stream may only be missing if it didn't fit, and nothing else may take any room.
+fn Model.check(edit self, edit store: Store) {
+  store.remove_unwanted()
+  before = @bids()
+  @streams.retain((name, stream) => Fs.files.has(file_of(name, stream)))
+  kept = @bids()
+  for name, bid in before {
+    if not kept.has(name) { expect bid.size > @room_for(name, bid, kept) }
+  }
+
+  for name, stream in @streams {
+    note_size = if stream.state is :copying { 0 } else { overhead(name) }
+    expect Fs.files[file_of(name, stream)].size == stream.contents.size + note_size
+  }
+
+  expect Fs.files.size == @streams.size
+  expect kept.values().sum(bid => bid.size) == store.budget.used
+  expect store.budget.used <= @allowance
+}
+
+fn Model.open(edit self, run: Run) -> Store {
+  (@commands, @allowance) = (versions[run.version], 100 * run.room)
+  @being_read = none
+  @written.clear()
+  @streams.retain((_, stream) => stream.state is not :copying)
+  for name, stream in @streams { @measured[name] = stream.bid }
+  @measured.retain((name, _) => @commands.starts_with(name))
+
+  io.make_folders("store")
+  var store = Store.open("store", recipe_of(@commands), @allowance)
+  @check(edit store)
+  store
+}
+
+// Every valid stream after the one that's picked needs a reason to be passed over.
+fn Model.pick_up(edit self, edit store: Store) -> Size {
+  resume = store.pick_up()
+  skipped = resume?.skipped_stages() else 0
+  for stage in reverse skipped..3 {
+    name = @output_of(stage)
+    stream = @streams.get(name) else continue
+    if stream.state is not :damaged { expect @may_be_in_the_way(name) }
+    _ = @streams.swap_remove(name)
+  }
+
+  if resume is some(picked) {
+    name = @output_of(skipped - 1)
+    expect picked.file.read_exact(0, picked.note.size) == @streams[name].contents
+    expect not @must_make_way(name)
+    @being_read = name
+  }
+
+  @check(edit store)
+  skipped
+}
+
+// The later streams that are worth more for their size, and save over twice as long.
+fn Model.far_better(self, name: Str) -> Map<Text, Bid> {
+  bid = @streams[name].bid
+  var better = copy @measured
+  better.retain((later, rival) => {
+    later.size > name.size and rival.is_worth_more(bid) and rival.seconds > 2 * bid.seconds
+  })
+
+  better
+}
+
+// What's left for a far better stream once those that are as good have had their share.
+fn Model.room_for_better(self, name: Str, later: Str) -> Int {
+  var rivals = @bids()
+  for other, bid in @far_better(name) { rivals[other] = bid }
+  @room_for(later, @measured[later], rivals)
+}
+
+fn Model.may_be_in_the_way(self, name: Str) -> Bool {
+  @far_better(name).any((later, bid) => {
+    bid.size <= @allowance and bid.size + @streams[name].bid.size > @room_for_better(name, later)
+  })
+}
+
+fn Model.must_make_way(self, name: Str) -> Bool {
+  @far_better(name).any((later, bid) => {
+    bid.size <= @room_for_better(name, later) and bid.size + @streams[name].bid.size > @allowance
+  })
+}
+
+// A copy competes by what an earlier run measured, until it outgrows that.
+fn Model.add(edit self, edit store: Store, stage: Stage, size: Size, seconds: Size) {
+  name = @output_of(stage)
+  @chunk_count += 1
+  chunk = List.filled(size, u8(@chunk_count % 255))
+  store.add(stage, chunk, 1s * seconds)
+  @written[stage] += size
+  so_far = Bid { size: @written[stage] + overhead(name), seconds }
+  expected = @measured.get(name) else so_far
+  if edit @streams.get(name) is some(stream) {
+    stream.contents.extend(chunk)
+    stream.bid = if expected.size < so_far.size { so_far } else { expected }
+  }
+
+  @check(edit store)
+}
+
+fn Model.keep(edit self, edit store: Store, stage: Stage, seconds: Size) {
+  name = @output_of(stage)
+  size = @written.swap_remove(stage) else panic("the stage is running")
+  passed = List.filled(stage + 1, Progress { status: :exited(0), output: :whole })
+  store.keep(passed, stage, size, 1s * seconds)
+  bid = Bid { size: size + overhead(name), seconds }
+  @measured[name] = bid
+  if edit @streams.get(name) is some(stream) { (stream.bid, stream.state) = (bid, :saved) }
+}
+
+fn Model.act(edit self, edit store: Store, action: Action) {
+  match action {
+    :add(stage, chunk, seconds) => if @written.has(stage) {
+      @add(edit store, stage, 100 * chunk, seconds)
+    }
+    :finish(stage, chunk, seconds) => if @written.has(stage) {
+      if chunk > 0 { @add(edit store, stage, 100 * chunk, seconds) }
+      @keep(edit store, stage, seconds)
+    }
+    :abandon(stage) => if @written.swap_remove(stage) is not none {
+      store.abandon(stage, :interrupted)
+      _ = @streams.swap_remove(@output_of(stage))
+    }
+    :put_down => if @being_read.take() is some(name) { store.put_down(name.size - 1) }
+    :damage(stage) => {
+      name = @output_of(stage)
+      edit stream = @streams.get(name) else return
+      if stream.state is :copying or stream.contents.is_empty() { return }
+      io.open_to_write("store/{recipe_of(name).key()}.stream").write_at(0, [255])
+      stream.state = :damaged
+    }
+  }
+
+  @check(edit store)
+}
+
+fn judge(runs: [Run]) {
+  var model = Model {}
+  for run in runs {
+    var store = model.open(run)
+    for stage in model.pick_up(edit store)..3 {
+      store.begin(stage)
+      model.streams[model.output_of(stage)] = Stream {}
+      model.written[stage] = 0
+    }
+
+    for action in run.actions { model.act(edit store, action) }
+    if run.is_killed { model.measured.clear() } else { store.leave_measures() }
+  }
+}
+
+test "the best streams are kept, and the latest is picked up" (runs: List<Run>) { judge(runs) }
+
+type Output { chunk: Chunk, seconds: Seconds }
+
+// Runs that are drawn freely seldom finish every stage, which is when streams compete the most.
+fn judge_whole_runs(outputs: [Output; 3], rooms: [Room]) {
+  actions = List.filled_by(3, at => Action.finish(at, outputs[at].chunk, outputs[at].seconds))
+  judge(rooms.map(room => Run { version: 0, room, actions, is_killed: false }))
+}
+
+test "the same goes for whole runs under changing allowances" (
+  outputs: [Output; 3],
+  rooms: [Room; 3],
+) {
+  judge_whole_runs(outputs, rooms)
+}
+
+fn each_output() -> Output { Output { chunk: each(1, 4), seconds: each(1, 2, 9) } }
+
+test "the same goes for every mix of small and large, and quick and slow" {
+  (first, second) = each((4, 7), (7, 7), (12, 5))
+  judge_whole_runs([each_output(), each_output(), each_output()], [first, second, second])
+}
