@@ -1,5 +1,6 @@
 #!/bin/sh
-# After each of many random edits, repipe prints what the shell prints for the same commands.
+# After each of many random edits, repipe runs the stages that a model says it should, as its dry run
+# foretold. What it prints and saves is what the shell makes of the same commands.
 set -eu
 . "$(dirname "$0")/helpers.sh"
 
@@ -9,24 +10,124 @@ draw() {
   drawn=$((seed / 65536 % $1))
 }
 
-command_for() {
-  case $1 in
-    0) echo 'cat' ;;
-    1) echo 'sort -r' ;;
-    2) echo 'sed p' ;;
-    3) echo 'head -n 50' ;;
-    4) echo 'cat - extra' ;;
-    5) echo 'if [ -e broken ]; then head -n 20000; exit 1; else cat; fi' ;;
+# Stage 1 reads the data, stages 2 to 4 are drawn from these, and stage 5 sums it up.
+# BROKEN isn't declared, so a stream that was saved before it was set may still be used.
+command_of() {
+  kind=$(echo "data $second $third $fourth sum" | cut -d ' ' -f "$1")
+  declaration=
+  case $kind in
+    data) command='cat data' declaration='input data' ;;
+    0) command='cat' ;;
+    1) command='sort -r' ;;
+    2) command='sed p' ;;
+    3) command='head -n 50' ;;
+    4) command='cat - extra' declaration='input extra' ;;
+    5) command="if [ \"\$BROKEN\" ]; then head -n 20000; exit 1$1; else cat; fi" ;;
+    6) command='cat; echo "$WORD"' declaration='env WORD' ;;
+    sum) command='cksum' ;;
   esac
 }
 
+# Writes p, and names each stage's output by everything that's behind it.
+describe() {
+  pipeline "allowance $allowance"
+  name=
+  for stage in 1 2 3 4 5; do
+    command_of "$stage"
+    { logged "$stage" "$command"; echo "$declaration"; } >> p
+    case $declaration in
+      input*) declared=$(cksum < "${declaration#input }") ;;
+      env*) declared=$WORD ;;
+      *) declared= ;;
+    esac
+    name=$(echo "$name $command $declared" | md5sum | cut -c 1-32)
+    ln -sfn "known/$name" "output$stage"
+  done
+}
+
+# known/NAME is a link to the file in which an earlier run saved that stream, intact.
+is_saved() { [ -e "output$1" ]; }
+
+damage_latest() {
+  for stage in 4 3 2 1; do
+    is_saved "$stage" || continue
+    printf x | dd of="output$stage" conv=notrunc status=none
+    touch -d @0 "output$stage"
+    rm "$(readlink "output$stage")"
+    damaged=$((damaged + 1))
+    return
+  done
+}
+
+list_store() { find .repipe -type f -printf '%p %s %C@\n' | sort; }
+
+# Sets `skipped`. A saved stream may only be passed over for lack of room, and the plan has to say so.
+check_plan() {
+  skipped=$(grep -c '^stage . *skip ' plan || true)
+  [ "$skipped" = 0 ] || is_saved "$skipped" || fail "it starts from a stream that isn't valid"
+  for stage in $(seq $((skipped + 1)) 4); do
+    is_saved "$stage" || continue
+    case $(sed -n "${stage}p" plan) in
+      *'no room'*) [ "$(store_size)" -gt "$limit" ] ;;
+      *'deserves its room'*) [ "$allowance" != "$plenty" ] ;;
+      *) false ;;
+    esac || fail "stage $stage's output was passed over"
+  done
+}
+
+# Works out what the stages do when the first $skipped come from a run that succeeded.
+foresee() {
+  line=true failure=0 first_failed=6 may_cut_short=
+  for stage in 1 2 3 4 5; do
+    command_of "$stage"
+    if [ "$stage" -le "$skipped" ]; then command="BROKEN=; $command"; fi
+    line="$line | { $command; }"
+    echo "$line" > "through$stage"
+
+    leaves_early=
+    if [ "$kind" = 3 ]; then leaves_early=yes; fi
+    if [ "$kind" = 5 ] && [ "$BROKEN" ] && [ "$stage" -gt "$skipped" ]; then
+      failure=1$stage leaves_early=yes
+      [ "$first_failed" -lt "$stage" ] || first_failed=$stage
+    fi
+
+    # Leaving a saved stream spoils nothing. Otherwise it's a race, unless the run has --finish.
+    if [ "$leaves_early" ] && [ "$stage" -gt $((skipped + 1)) ] && [ -z "$finish" ]; then
+      may_cut_short=yes
+    fi
+  done
+}
+
+# Checks each stream that the run saved, and remembers it. The older files are dated 1970.
+check_new_streams() {
+  for file in $(find .repipe/p -name '*.stream' -newermt @1); do
+    stage=$(grep -ao 'echo . >> ran' "$file" | wc -l)
+    [ "$stage" -lt "$first_failed" ] || fail "stage $stage's output was saved after a failure"
+    size=$(tail -c 32 "$file" | od -An -tu8 -N 8 --endian=little)
+    [ "$(head -c $((size)) "$file" | cksum)" = "$(sh "through$stage" | cksum)" ] \
+      || fail "stage $stage's saved stream isn't its whole output"
+    touch -d @0 "$file"
+    ln -sf "../$file" "$(readlink "output$stage")"
+  done
+
+  if [ "$allowance" = "$plenty" ] && [ -z "$may_cut_short" ]; then
+    for stage in $(seq $((skipped + 1)) 4); do
+      [ "$stage" -ge "$first_failed" ] || is_saved "$stage" || fail "stage $stage's output was lost"
+    done
+  fi
+}
+
 scenario "random edits"
+mkdir -p -m 700 known .repipe/p
 seq 40000 > data
 echo 0 > extra
-second=0 third=1 fourth=2 allowance=10M skips=0
+export WORD=0 BROKEN=
+plenty=10M
+second=0 third=5 fourth=2 allowance=$plenty skips=0 failures=0 damaged=0
 for round in $(seq 200); do
-  draw 6; choice=$drawn
-  draw 8
+  scenario="random edits, round $round"
+  draw 7; choice=$drawn
+  draw 11
   case $drawn in
     0) second=$choice ;;
     1) third=$choice ;;
@@ -34,26 +135,34 @@ for round in $(seq 200); do
     3) seq "$choice" 40000 > data ;;
     4) echo "$choice" > extra ;;
     5) allowance=$((choice * choice * 100))K ;;
-    6) rm broken 2> /dev/null || touch broken ;;
+    6) if [ "$BROKEN" ]; then BROKEN=; else BROKEN=yes; fi ;;
+    7) WORD=$choice ;;
+    8) allowance=$plenty ;;
+    9) damage_latest ;;
   esac
 
-  pipeline "allowance $allowance" 'stage cat data' 'input data'
-  line='cat data'
-  for stage in "$second" "$third" "$fourth"; do
-    echo "stage $(command_for "$stage")" >> p
-    [ "$stage" != 4 ] || echo 'input extra' >> p
-    line="$line | { $(command_for "$stage"); }"
-  done
-  echo 'stage cksum' >> p
-
+  describe
+  limit=$(numfmt --from=iec "$allowance")
   finish=
   [ $((round % 2)) = 0 ] || finish=--finish
-  timeout 60 "$PROGRAM" p $finish > out 2> err || [ -e broken ] || fail "round $round failed"
 
-  # `broken` isn't declared, so a stream that was saved before it appeared may still be used.
-  [ -e broken ] || expect_output "$(sh -c "$line | cksum")"
-  [ "$(store_size)" -le "$(numfmt --from=iec "$allowance")" ] || fail "the store is too large"
-  if grep -q ' skip ' err; then skips=$((skips + 1)); fi
+  before=$(list_store)
+  run 0 --dry-run $finish; expect_ran ''
+  [ "$(list_store)" = "$before" ] || fail "the dry run changed the store"
+  mv out plan
+  check_plan
+
+  foresee
+  run "$failure" $finish
+  sed -n '1,5s/^repipe: //p' err | cmp -s - plan || fail "the dry run said: $(cat plan)"
+  expect_ran "$(seq -s ' ' $((skipped + 1)) 5)"
+  expect_output "$(sh through5)"
+  check_new_streams
+  [ "$(store_size)" -le "$limit" ] || fail "the store is too large"
+
+  [ "$skipped" = 0 ] || skips=$((skips + 1))
+  [ "$failure" = 0 ] || failures=$((failures + 1))
 done
 
 [ "$skips" -ge 50 ] || fail "only $skips runs skipped a stage"
+[ "$failures" -ge 10 ] && [ "$damaged" -ge 5 ] || fail "only $failures failed, $damaged were damaged"
