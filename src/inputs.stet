@@ -34,26 +34,45 @@ pub type Snapshot { pub readonly recipe: Recipe, seen: List<List<Seen>> }
 
 // The files that repipe keeps in `store_folder` are left out of any folder that holds them.
 pub fn snapshot(stages: [Stage], store_folder: Path) -> Snapshot {
+  claim if succeeds {
+    result.recipe.steps.size == stages.size and recipe.begins(result.recipe, stages)
+  }
+
   own_store = file_details.metadata(store_folder, follow: true)
   var steps = List<Step>(), seen = List<List<Seen>>()
-  for stage in stages {
-    var inputs = List<Input>(), files = List<Seen>()
-    for name in in_order(stage.inputs) {
-      tree = read_input(name, own_store)
-      inputs.push(Input { kind: :file, name, digest: digest_of_tree(tree) })
-      files.append(tree)
-    }
+  for at, stage in stages {
+    invariant steps.size == at and every i in 0..at { recipe.is_step_for(steps[i], stages[i]) }
 
-    for name in in_order(stage.variables) {
-      value = if Env.get_any(name) is some(set) { "={set}" } else { "" }
-      inputs.push(Input { kind: :variable, name, digest: recipe.digest_of(value) })
-    }
-
-    steps.push(Step { command: stage.command, inputs })
+    var files = List<Seen>()
+    steps.push(read_step(stage, own_store, edit files))
     seen.push(files)
   }
 
   Snapshot { recipe: Recipe { folder: io.real_path("."), steps }, seen }
+}
+
+fn read_step(stage: Stage, own_store: Metadata?, edit files: List<Seen>) -> Step {
+  claim if succeeds { recipe.is_step_for(result, stage) }
+
+  var inputs = List<Input>()
+  file_names = in_order(stage.inputs)
+  for at, name in file_names {
+    invariant recipe.has_just(inputs, file_names[..at], [])
+
+    tree = read_input(name, own_store)
+    inputs.push(Input { kind: :file, name, digest: digest_of_tree(tree) })
+    files.append(tree)
+  }
+
+  variables = in_order(stage.variables)
+  for at, name in variables {
+    invariant recipe.has_just(inputs, file_names, variables[..at])
+
+    value = if Env.get_any(name) is some(set) { "={set}" } else { "" }
+    inputs.push(Input { kind: :variable, name, digest: recipe.digest_of(value) })
+  }
+
+  Step { command: stage.command, inputs }
 }
 
 // Returns a file of the stage's that has changed since the snapshot, even if it was changed back,
@@ -74,7 +93,11 @@ fn Seen.is_unchanged(self) -> Bool {
   }
 }
 
-fn in_order(names: [Text]) -> List<Text> { Set.of(names).keys().sorted() }
+fn in_order(names: [Text]) -> List<Text> {
+  claim every name: Text { result.has(name) == names.has(name) }
+
+  Set.of(names).keys().sorted()
+}
 
 fn read_input(name: Str, own_store: Metadata?) -> List<Seen> {
   // A misspelled name would otherwise count as unchanged forever.

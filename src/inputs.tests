@@ -1,4 +1,4 @@
-import system { FakeDisk }
+import system { FakeDisk, FakeEnv }
 import tasks
 
 fn disk_with_inputs() -> FakeDisk {
@@ -10,7 +10,7 @@ fn disk_with_inputs() -> FakeDisk {
   disk
 }
 
-with Fs, Disk, FileInfo, FileControl = disk_with_inputs()
+with Fs, Disk, FileInfo, FileControl = disk_with_inputs(), Env = FakeEnv.new()
 
 fn snapshot_of(inputs: [Text]) -> Snapshot {
   snapshot([Stage { command: "cat", inputs }], "tree/store")
@@ -78,4 +78,30 @@ test "a change within one tick of the disk's clock is noticed" {
   before = snapshot_of(["a"])
   io.open_to_write("a").write_at(0, "new")
   expect before.changed_file(0) == "a"
+}
+
+// Each is the name of both a file and a variable.
+type Name = a | b
+data Declared { files: List<Name>, variables: List<Name> }
+
+test "an edit changes the steps of just those stages that declare it" (
+  declared: [Declared; 3],
+  edited: Name,
+  is_file: Bool,
+) {
+  stages = declared.map(names => Stage {
+    command: "cat",
+    inputs: names.files.map(name => Text(name.name)),
+    variables: names.variables.map(name => Text(name.name)),
+  })
+
+  before = snapshot(stages, "tree/store")
+  _ = tasks.sleep(1s)
+  if is_file { io.save("./{edited.name}", "new") } else { Env.vars[edited.name] = "" }
+  after = snapshot(stages, "tree/store")
+  for at, names in declared {
+    depends = if is_file { names.files.has(edited) } else { names.variables.has(edited) }
+    expect (after.recipe.steps[at] != before.recipe.steps[at]) == depends
+    expect (before.changed_file(at) is not none) == (depends and is_file)
+  }
 }

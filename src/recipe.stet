@@ -2,6 +2,7 @@
 import bytes { Bytes }
 import codec
 import sha256
+import ./pipeline { Stage }
 
 // A SHA-256 hash, in hex.
 pub type Digest = Text
@@ -17,6 +18,28 @@ pub data Step { command: Text, inputs: List<Input> = [] }
 pub data Recipe { folder: Text, steps: List<Step> }
 
 pub Recipe is Bytes { is_saved = true }
+
+spec fn has_input(inputs: [Input], kind: InputKind, name: Str) -> Bool {
+  any input in inputs { input.kind == kind and input.name == name }
+}
+
+// Whether there's an input for each of these names, and for no other.
+pub spec fn has_just(inputs: [Input], files: [Text], variables: [Text]) -> Bool {
+  every name: Text {
+    has_input(inputs, :file, name) == files.has(name)
+      and has_input(inputs, :variable, name) == variables.has(name)
+  }
+}
+
+pub spec fn is_step_for(step: Step, stage: Stage) -> Bool {
+  step.command == stage.command and has_just(step.inputs, stage.inputs, stage.variables)
+}
+
+// Whether the recipe's steps are those of the first of these stages.
+pub spec fn begins(recipe: Recipe, stages: [Stage]) -> Bool {
+  recipe.steps.size <= stages.size
+    and every i in 0..recipe.steps.size { is_step_for(recipe.steps[i], stages[i]) }
+}
 
 pub fn digest_of(contents: [u8]) -> Digest { codec.hex(sha256.sha256(contents)) }
 
