@@ -81,6 +81,19 @@ fn print_plan(options: Options, described: Pipeline) {
 }
 
 fn run(options: Options, described: Pipeline) -> u8 {
+  // The runner gets the user's own pipeline and allowance, and starts where the store said to.
+  claim before runner.run(stages, resume, _, store, _) {
+    stages == described.stages
+      and any Store.pick_up returned picked {
+        runner.stages_behind(picked) == runner.stages_behind(resume)
+      }
+      and store.budget.allowance == options.allowance_for(described)
+  }
+
+  claim runner.run.calls.size <= 1 and Store.pick_up.calls.size <= 1
+  claim if succeeds { runner.run returned _ }
+  claim never uses programs except [runner.run]
+
   folder = options.store_folder()
   _lock = lock_store(folder)
   snapshot = take_snapshot(described, folder)

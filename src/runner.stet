@@ -10,7 +10,9 @@ import unix { SignalKind }
 import ./inputs { Snapshot }
 import ./pipeline { Stage }
 import ./progress { Progress }
+import ./recipe
 import ./relay { Relay }
+import ./reuse
 import ./shell
 import ./store { Resume, Store }
 
@@ -35,6 +37,10 @@ type Runner {
 // How every stage did, or the signal that stopped the run.
 pub type Ending = finished(List<Progress>) | interrupted(SignalKind)
 
+pub spec fn stages_behind(resume: Resume?) -> Int {
+  if resume is some(saved) { saved.note.recipe.steps.size } else { 0 }
+}
+
 // Runs the stages that come after `resume`. However it ends, no stage is left running.
 pub fn run(
   stages: [Stage],
@@ -43,6 +49,26 @@ pub fn run(
   edit store: Store,
   finishes: Bool,
 ) -> Ending {
+  // Streams are saved and picked up under the recipe of these very stages.
+  proved require snapshot.recipe.steps.size == stages.size - 1
+  proved require recipe.begins(snapshot.recipe, stages) and store.recipe == snapshot.recipe
+  proved require if resume is some(saved) {
+    reuse.is_unchanged(saved.note.recipe, snapshot.recipe)
+      and recipe.begins(saved.note.recipe, stages)
+  }
+
+  // It starts the stage just after the saved stream, and then each of the rest, once and in order.
+  claim before shell.start(command, _, _) {
+    next = stages_behind(old resume) + shell.start.calls.size
+    next < stages.size and command == stages[next].command
+  }
+
+  claim if succeeds {
+    stages_behind(old resume) + shell.start.calls.size == stages.size
+  }
+
+  claim never uses exec.start except [shell.start]
+
   // SIGCHLD is what says that a stage has ended. `Exec.wait_for_any` could too, but it would keep
   // the loop spinning for as long as a stage is paused.
   sockets.receive_signals([:chld, :int, :term, :hup, :quit], signals => {

@@ -45,10 +45,17 @@ pub type Store {
   // The files that the budget no longer counts. Nothing more is written until they're gone.
   unwanted: List<Text> = [],
 }
+  claim every method {
+    @recipe == old @recipe and @budget.allowance == old @budget.allowance
+  }
 
 // Finds what's in the folder, and what fits the allowance. This and `pick_up` change nothing on the
 // disk, so they need no lock. For the other methods, the caller has to hold the folder's lock.
 pub fn Store.open(folder: Path, take recipe: Recipe, allowance: Size) -> Store {
+  claim if succeeds {
+    result.recipe == old recipe and result.budget.allowance == allowance
+  }
+
   keys = List.filled_by(recipe.steps.size, stage => recipe.through(stage).key())
   var store = Store { folder, recipe, keys, budget: Budget.new(allowance) }
   names = io.list_names(folder) catch io.Error { reason: :missing, .. } { [] }
@@ -169,6 +176,11 @@ pub fn Store.is_copying(self, stage: Size) -> Bool { @copies.has(stage) }
 
 // Starts a copy of the stage's output. From here on, trouble with the disk only costs that copy.
 pub fn Store.begin(edit self, stage: Size) {
+  // The copy is noted with its own stage's step and every earlier one, and with no later one.
+  claim before Writer.create(_, noted) {
+    noted.steps.size == stage + 1 and reuse.is_unchanged(noted, old @recipe)
+  }
+
   _ = @losses.swap_remove(stage)
   {
     @remove_unwanted()
