@@ -121,11 +121,31 @@ fn Store.read_saved(self, key: Str) -> Saved? {
   Saved { key, note, file_size: file.size(), saved_at: file.stat().modified }
 }
 
+// Whether the stream with this key was tried, and found to be in the way, damaged or unreadable.
+spec fn was_turned_down(key: Digest) -> Bool {
+  any Store.blocks_better_stream(_, saved) returned true { saved.key == key }
+    or any Store.open_intact(_, saved) returned none { saved.key == key }
+    or any Store.open_intact(_, saved) failed _ { saved.key == key }
+}
+
 // Opens the latest stream that's valid and intact. It stays in the store until `put_down`.
 pub fn Store.pick_up(edit self) -> Resume? {
   claim if result is some(resume) { reuse.is_unchanged(resume.note.recipe, old @recipe) }
+  claim if result is some(resume) {
+    any stream_file.is_intact(_, note) returned true { note == resume.note }
+  }
+
+  // No later stream that's valid is passed over without a reason.
+  claim every saved in old @saved {
+    if reuse.is_unchanged(saved.note.recipe, old @recipe) and not was_turned_down(saved.key) {
+      result is some(resume) and resume.note.recipe.steps.size >= saved.note.recipe.steps.size
+    }
+  }
 
   loop {
+    invariant @recipe == old @recipe
+    invariant every saved in old @saved { @saved.has(saved) or was_turned_down(saved.key) }
+
     at = try reuse.latest_valid(@saved.map(saved => saved.note.recipe), @recipe)
     saved = @saved[at]
     if @blocks_better_stream(saved) {
@@ -145,6 +165,15 @@ pub fn Store.pick_up(edit self) -> Resume? {
 // A stream can't be given up while it's being read, so run after run it could keep out a later one
 // that deserves its room. Making it again is worthwhile if a single rerun wins that time back.
 fn Store.blocks_better_stream(self, saved: Saved) -> Bool {
+  claim if result {
+    any stage, measure in @measures {
+      stage >= saved.note.recipe.steps.size
+        and measure.saves > saved.note.saves * 2
+        and budget.worth(measure.saves, measure.file_size)
+          > budget.worth(saved.note.saves, saved.file_size)
+    }
+  }
+
   later = @measures.filter_map((stage, measure) => {
     is_wanted = stage >= saved.note.recipe.steps.size and measure.is_far_better(saved.measure())
     if is_wanted { measure.entry(@keys[stage], :current) } else { none }
@@ -158,6 +187,14 @@ fn Store.blocks_better_stream(self, saved: Saved) -> Bool {
 }
 
 fn Store.open_intact(self, saved: Saved) -> io.File? {
+  claim if succeeds {
+    any stream_file.is_intact(_, note) returned is_intact {
+      note == saved.note and is_intact == (result is not none)
+    }
+  }
+
+  claim if fails { io.open failed _ or stream_file.is_intact failed _ }
+
   file = io.open(@stream_path(saved.key))
   if stream_file.is_intact(file, saved.note) { file } else { none }
 }
@@ -239,6 +276,8 @@ fn Store.give_up(edit self, entries: [Entry]) {
 }
 
 fn Store.discard(edit self, key: Text, loss: Loss) {
+  claim every saved in old @saved { saved.key == key or @saved.has(saved) }
+
   @budget.remove(key)
   @forget(Set.of([key]), loss)
 }
