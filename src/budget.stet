@@ -96,6 +96,8 @@ pub fn Budget.add_all(edit self, added: [Entry]) -> List<Entry> {
 pub fn Budget.remove(edit self, key: Str) {
   claim @allowance == old @allowance and @used <= old @used
   claim every other in old @entries { other.key == key or @entries.has(other) }
+  claim @entries.count(entry => entry.key == key)
+    == max((old @entries).count(entry => entry.key == key) - 1, 0)
 
   // The streams that are growing are at the end.
   at = @entries.find_last_where(entry => entry.key == key) else return

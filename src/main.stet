@@ -12,6 +12,12 @@ import ./progress
 import ./report
 import ./runner
 import ./store { Store }
+import ./stream_file { Writer }
+
+// The claims on these three say when a copy may be started, added to and made a saved stream.
+claim never uses Writer.create except [Store.begin]
+claim never uses Writer.add except [Store.add]
+claim never uses Writer.finish except [Store.keep]
 
 // Runs a pipeline, and saves the streams between its stages so that the next run can pick up from
 // one.

@@ -227,8 +227,25 @@ pub fn Store.begin(edit self, stage: Size) {
   }
 }
 
+// Whether the budget counts this many bytes for the stage's copy, and the files that it has turned
+// out are gone.
+spec fn has_room(store: Store, stage: Size, size: Int) -> Bool {
+  store.unwanted.is_empty() and any entry in store.budget.entries {
+    store.keys.get(stage) == entry.key and entry.size >= size
+  }
+}
+
+spec fn was_room_made(stage: Size, size: Int) -> Bool {
+  Store.make_room.calls.size == 1
+    and any Store.make_room(store, _, _, _) returned _ { has_room(store, stage, size) }
+}
+
 // Adds to the copy, unless it has been given up. `saves` is the time that it would save so far.
 pub fn Store.add(edit self, stage: Size, chunk: [u8], saves: Duration) {
+  claim before Writer.add(writer, bytes) {
+    was_room_made(stage, writer.size + bytes.size + writer.overhead)
+  }
+
   {
     @make_room(stage, chunk.size, saves)
     if edit @copies.get(stage) is some(writer) { writer.add(chunk) }
@@ -240,6 +257,7 @@ pub fn Store.add(edit self, stage: Size, chunk: [u8], saves: Duration) {
 // Makes the copy a saved stream, unless it has been given up. `size` is that of the whole stream.
 pub fn Store.keep(edit self, stages: [Progress], stage: Size, size: Size, saves: Duration) {
   proved require progress.is_result(stages, stage)
+  claim before Writer.finish(writer, _) { was_room_made(stage, writer.size + writer.overhead) }
 
   key = @keys[stage]
   file_size = size + stream_file.overhead(@recipe.through(stage))
@@ -263,6 +281,10 @@ pub fn Store.abandon(edit self, stage: Size, loss: Loss) {
 
 // Either makes room for the copy to grow by `more` bytes and be finished, or gives it up.
 fn Store.make_room(edit self, stage: Size, more: Size, saves: Duration) {
+  claim if succeeds and @copies.get(stage) is some(writer) {
+    has_room(self, stage, writer.size + more + writer.overhead)
+  }
+
   writer = @copies.get(stage) else return
   so_far = Measure { file_size: writer.size + more + writer.overhead, saves }
   expected = @measures.get(stage) else so_far
@@ -272,6 +294,14 @@ fn Store.make_room(edit self, stage: Size, more: Size, saves: Duration) {
 }
 
 fn Store.give_up(edit self, entries: [Entry]) {
+  claim identical(@budget, old @budget) and @keys == old @keys
+  claim every stage, key in @keys {
+    if @copies.has(stage) {
+      identical(@copies.get(stage), (old @copies).get(stage))
+        and every lost in entries { lost.key != key }
+    }
+  }
+
   if not entries.is_empty() { @forget(Set.of(entries.map(entry => entry.key)), :no_room) }
 }
 
@@ -284,9 +314,22 @@ fn Store.discard(edit self, key: Text, loss: Loss) {
 
 // Drops streams that the budget no longer has, and leaves their files for `remove_unwanted`.
 fn Store.forget(edit self, keys: Set<Text>, loss: Loss) {
+  claim every stage, key in @keys {
+    if @copies.has(stage) {
+      identical(@copies.get(stage), (old @copies).get(stage)) and not keys.has(key)
+    }
+  }
+
   @saved.retain(saved => not keys.has(saved.key))
   for key in keys { @unwanted.extend(["{key}.part", "{key}.stream"]) }
   for stage, key in @keys {
+    invariant every other in 0..@keys.size {
+      if @copies.has(other) {
+        identical(@copies.get(other), (old @copies).get(other))
+          and not (other < stage and keys.has(@keys[other]))
+      }
+    }
+
     if keys.has(key) {
       _ = @copies.swap_remove(stage)
       @losses[stage] = loss
@@ -295,6 +338,9 @@ fn Store.forget(edit self, keys: Set<Text>, loss: Loss) {
 }
 
 pub fn Store.remove_unwanted(edit self) {
+  claim if succeeds { @unwanted.is_empty() }
+  claim identical(self, Store { ..old self, unwanted: @unwanted })
+
   while @unwanted.last() is some(name) {
     io.remove("{@folder}/{name}", durable: false)
     _ = @unwanted.pop()
