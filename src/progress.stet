@@ -20,6 +20,13 @@ pub fn Status.code(self) -> u8? {
 
 // A stage that SIGPIPE ends after its reader has left, as in `yes | head`, did nothing wrong.
 pub fn Progress.has_failed(self) -> Bool {
+  claim if @status is :running | :exited(0) { not result }
+  claim if @status is not :running | :exited(0) | :exited(141) | :killed(13) | :killed(141) {
+    result
+  }
+
+  claim if @status is :exited(141) | :killed(13) { result == (@output is not :cut_short) }
+
   code = @status.code() else return false
   code != 0 and not (code == 128 + sigpipe and @output is :cut_short)
 }
@@ -27,6 +34,11 @@ pub fn Progress.has_failed(self) -> Bool {
 // Returns the code of the last stage that failed, as a shell does with pipefail, or else 0.
 pub fn exit_code(stages: [Progress]) -> u8 {
   claim (result == 0) == every stage in stages { not stage.has_failed() }
+  claim every at, stage in stages {
+    if stage.has_failed() and every later in stages[at + 1..] { not later.has_failed() } {
+      stage.status.code() == result
+    }
+  }
 
   failed = stages.last_where(stage => stage.has_failed()) else return 0
   failed.status.code() else panic("a stage that failed has ended")
@@ -48,7 +60,12 @@ pub type Flaw = failure | cut_short
 pub fn verdict(stages: [Progress], index: Size) -> Verdict {
   require index < stages.size
   claim (result is :result) == is_result(stages, index)
-  claim if result is :spoiled(by, _) { by <= index }
+
+  // No copy is given up for a stage that's still going, or that ended well.
+  claim if result is :spoiled(by, _) {
+    by <= index
+      and (stages[by].output is :cut_short or stages[by].status is not :running | :exited(0))
+  }
 
   behind = stages[..index + 1]
   if behind.find_where(stage => stage.is_spoiled()) is some(by) {

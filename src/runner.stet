@@ -174,6 +174,13 @@ fn Runner.poll_children(edit self) {
 
 // Keeps the copies that have become results, and gives up those that no longer can.
 fn Runner.settle_copies(edit self, snapshot: Snapshot, edit store: Store) {
+  // If one of a stage's files has changed, there's no copy left to keep from that stage on.
+  claim before Store.keep(keeper, _, stage, _, _) {
+    last Snapshot.changed_file(_, stage) returned found
+      and (found is none
+        or every later in stage..(old @stages).size - 1 { not keeper.is_copying(later) })
+  }
+
   stream_count = @stages.size - 1
   for index in @settled..stream_count {
     match progress.verdict(@stages, index) {
@@ -181,7 +188,11 @@ fn Runner.settle_copies(edit self, snapshot: Snapshot, edit store: Store) {
       :spoiled(by, flaw) => store.abandon(index, :spoiled(by, flaw))
       :result => {
         if snapshot.changed_file(index) is some(path) {
-          for later in index..stream_count { store.abandon(later, :input_changed(path)) }
+          for later in index..stream_count {
+            invariant every done in index..later { not store.is_copying(done) }
+
+            store.abandon(later, :input_changed(path))
+          }
         }
 
         relay = @relays[index]

@@ -276,6 +276,11 @@ pub fn Store.keep(edit self, stages: [Progress], stage: Size, size: Size, saves:
 }
 
 pub fn Store.abandon(edit self, stage: Size, loss: Loss) {
+  claim not @is_copying(stage)
+  claim every other: Size {
+    if @is_copying(other) { (old self).is_copying(other) }
+  }
+
   if @is_copying(stage) { @discard(@keys[stage], loss) }
 }
 
@@ -314,6 +319,7 @@ fn Store.discard(edit self, key: Text, loss: Loss) {
 
 // Drops streams that the budget no longer has, and leaves their files for `remove_unwanted`.
 fn Store.forget(edit self, keys: Set<Text>, loss: Loss) {
+  claim every stage, _ in @copies { (old @copies).has(stage) }
   claim every stage, key in @keys {
     if @copies.has(stage) {
       identical(@copies.get(stage), (old @copies).get(stage)) and not keys.has(key)
