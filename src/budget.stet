@@ -118,7 +118,8 @@ proof fn quotients_keep_order(a: Int, a_size: Int, b: Int, b_size: Int) {
   require a >= 0, b >= 0, a_size > 0, b_size > 0, a / a_size > b / b_size
   claim a * b_size > b * a_size
 
+  // The larger quotient lies between the two exact ratios.
   spec between = a / a_size
-  prove a >= between * a_size
+  prove a >= between * a_size  // It was rounded down.
   prove b < between * b_size
 }

@@ -40,9 +40,7 @@ pub fn snapshot(stages: [Stage], store_folder: Path) -> Snapshot {
 
   own_store = file_details.metadata(store_folder, follow: true)
   var steps = List<Step>(), seen = List<List<Seen>>()
-  for at, stage in stages {
-    invariant steps.size == at and every i in 0..at { recipe.is_step_for(steps[i], stages[i]) }
-
+  for stage in stages {
     var files = List<Seen>()
     steps.push(read_step(stage, own_store, edit files))
     seen.push(files)

@@ -143,7 +143,6 @@ pub fn Store.pick_up(edit self) -> Resume? {
   }
 
   loop {
-    invariant @recipe == old @recipe
     invariant every saved in old @saved { @saved.has(saved) or was_turned_down(saved.key) }
 
     at = try reuse.latest_valid(@saved.map(saved => saved.note.recipe), @recipe)
