@@ -73,6 +73,21 @@ test "a file that's changed and changed back during a run is noticed" {
   expect before.changed_file(0) == "b"
 }
 
+test "a file that's removed, or can no longer be checked, counts as changed" {
+  io.save("b", "old")
+  before = snapshot_of(["a", "b"])
+  if each(true, false) { io.remove("b") } else { Fs.denied = ["b"] }
+  expect before.changed_file(0) == "b"
+}
+
+test "a link that led nowhere counts as changed once it leads to a file" {
+  file_details.make_symlink("../later", "tree/link")
+  before = snapshot_of(["tree"])
+  expect before.changed_file(0) is none
+  io.save("later", "")
+  expect before.changed_file(0) == "tree/link"
+}
+
 test "a change within one tick of the disk's clock is noticed" {
   io.save("a", "old")
   before = snapshot_of(["a"])

@@ -94,6 +94,11 @@ fn Runner.run_until_signal(
   edit store: Store,
   signals: SignalQueue,
 ) -> SignalKind? {
+  // The race with Ctrl-C that's described below is too brief for a test to hit.
+  claim before Runner.settle_copies {
+    after Runner.poll_children returned _ { SignalQueue.next returned none }
+  }
+
   loop {
     @move_streams(edit store)
     @poll_children()

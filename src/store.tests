@@ -221,4 +221,9 @@ test "whatever the disk does, the allowance holds and no wrong stream is picked 
     expect resume.file.read_exact(0, resume.note.size)
       == output_of(resume.note.recipe.steps.size - 1, 1000)
   }
+
+  // Nothing that's left behind stops a later run from saving its stream.
+  var later = open_store("c", 1500)
+  later.save(0, 1000, 1s)
+  expect picked_up("c", 1500) == output_of(0, 1000) and bytes_on_disk() <= 1500
 }

@@ -24,6 +24,14 @@ run 0
 grep -q "stage 1's output is saved .*saves 0\." err || fail "stage 1's time is too long"
 grep -q "stage 2's output is saved .*saves [3-9]\." err || fail "stage 2's time is too short"
 
+scenario "a stream saves the skipped stages' time too, and may displace the one that was read"
+slow=$(logged 1 "sleep 1; $(zeros 800K)")
+pipeline 'allowance 1M' "$slow" 'stage wc -c'
+run 0; expect_ran 1
+pipeline 'allowance 1M' "$slow" "stage $drop; $(zeros 500K)" 'stage wc -c'
+run 0; expect_ran ''; expect_no_room 1
+grep -q "stage 2's output is saved .*saves [1-9]" err || fail "stage 2's time is too short"
+
 scenario "outdated streams make way, however much they saved"
 pipeline 'allowance 1M' "stage sleep 1; $(zeros 600K)" 'stage wc -c'
 run 0

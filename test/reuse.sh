@@ -95,6 +95,13 @@ pipeline 'stage [ -e once ] || { touch once; echo b > data; }; cat data; echo a 
 run 0; expect_output b
 has_streams 0 || fail "a stream was saved"
 
+scenario "an input that's changed and then given its old contents and time again"
+echo a > data; touch -d @0 data
+pipeline 'stage sleep 0.05; echo b > data; cat data; echo a > data; touch -d @0 data' 'input data' \
+  'stage cat'
+run 0; expect_output b
+has_streams 0 || fail "a stream was saved"
+
 # Each case has a link, where it's pointed for a while, and the declared name that leads through it.
 for case in 'link:../new/file:links/link' 'folder:../new:links/folder/file' \
   'link:../new/file:chain' 'link:../new/file:absolute' 'link:../new/file:tree'; do
@@ -136,6 +143,18 @@ for i in 1 2 3 4; do "$PROGRAM" p > "out$i" 2> "err$i" & done
 wait
 cat out? | xargs > out
 expect_ran 1; expect_output '100000 100000 100000 100000'
+
+scenario "an input that's edited while a run waits for its turn"
+echo a > data; mkfifo go
+pipeline 'stage cat data' 'input data' 'stage cat; [ -e held ] || { touch held; cat go; }'
+"$PROGRAM" p > first 2>&1 &
+eventually has_streams 1
+eventually test -e held
+"$PROGRAM" p > out 2> err &
+eventually grep -qs 'waiting for another run' err
+echo b > data; : > go
+wait
+expect_output b
 
 scenario "--finish saves the streams behind a stage that fails at once"
 pipeline "$(logged 1 'sleep 0.3; seq 1000000')" "$(logged 2 cat)" 'stage exit 5'

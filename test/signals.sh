@@ -3,9 +3,11 @@
 set -eu
 . "$(dirname "$0")/helpers.sh"
 
+ulimit -c 0
+
 # Starts p as a terminal would, in a process group of its own that doesn't ignore Ctrl-C.
 start() {
-  env --default-signal=INT setsid "$PROGRAM" p > out 2> err &
+  env --default-signal=INT,QUIT setsid "$PROGRAM" p > out 2> err &
   pid=$!
 }
 
@@ -24,7 +26,7 @@ stalling() {
   mkfifo never
 }
 
-for case in INT:130 TERM:143 HUP:129 KILL:137; do
+for case in INT:130 TERM:143 HUP:129 QUIT:131 KILL:137; do
   scenario "SIG${case%:*} keeps the streams that were finished, and only those"
   stalling ''
   start
