@@ -19,6 +19,9 @@ claim never uses Writer.create except [Store.begin]
 claim never uses Writer.add except [Store.add]
 claim never uses Writer.finish except [Store.keep]
 
+// Only the runner knows how the stages ended.
+claim never uses Store.keep except [runner.run]
+
 // Runs a pipeline, and saves the streams between its stages so that the next run can pick up from
 // one.
 data Options {

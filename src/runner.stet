@@ -69,6 +69,10 @@ pub fn run(
 
   claim never uses exec.start except [shell.start]
 
+  // No stream is kept by a route that the claims on these two don't cover.
+  claim never uses Store.keep except [Runner.settle_copies]
+  claim never uses Runner.settle_copies except [Runner.run_until_signal]
+
   // SIGCHLD is what says that a stage has ended. `Exec.wait_for_any` could too, but it would keep
   // the loop spinning for as long as a stage is paused.
   sockets.receive_signals([:chld, :int, :term, :hup, :quit], signals => {
@@ -94,7 +98,7 @@ fn Runner.run_until_signal(
   edit store: Store,
   signals: SignalQueue,
 ) -> SignalKind? {
-  // The race with Ctrl-C that's described below is too brief for a test to hit.
+  // A test only now and then hits the race with Ctrl-C that's described below.
   claim before Runner.settle_copies {
     after Runner.poll_children returned _ { SignalQueue.next returned none }
   }
