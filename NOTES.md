@@ -10,6 +10,8 @@
 - **How exact must the choice of streams be?** Size and time are only known at a stream's end, and the
   allowance holds throughout. So on a first run, copies compete by their worth so far, and one may
   displace a good stream and then outgrow the allowance. The next run goes by what that one measured.
+- **Should a pipeline run without a store if its folder can't be made,** as on a full or read-only disk?
+  Today it's refused before any stage runs, so that a mistake in `--store` doesn't go unseen.
 
 ## Rules that must always hold
 1. **Picking up never changes my result.** A saved stream is reused only if the commands and declared

@@ -62,18 +62,43 @@ first, and then those that save the least time for each byte. The time that a st
 its reader had to wait for it. The allowance covers unfinished copies and the notes on each stream too.
 
 ## What's proved
-- The stream that's picked to start from was noted with the same folder, commands and input hashes as
-  the pipeline has now, for its stage and every earlier one. The search finds the latest such stream.
-  Hashing the inputs, and noticing that one changed during a run, are only tested.
-- A stream is only handed to the store to keep once its stage and every earlier one are recorded as
-  having exited with 0, with their output read to its end. Recording that from real processes and
-  pipes is only tested.
-- The sizes in the store's accounts never add up to more than the allowance. The accounts only turn a
-  stream out if it doesn't fit beside the kept ones that rank at least as high, and a stream is never
-  worth more than one that saves more time for each byte. That the files on disk match the accounts,
-  and measuring the times, are only tested.
-- Working out a dry run starts no program and changes no file.
+The proofs begin at the parsed pipeline, and don't say that a run succeeds.
 
-A saved stream's checksum is checked on every run that uses it. Everything else is only tested: the
-store on a simulated disk with crashes, errors and power cuts, and signals, departing readers,
-simultaneous runs and random edits with real processes.
+- **What's picked up belongs to this pipeline.** The stream that a run starts from was noted with the
+  pipeline's own command for its stage and every earlier one, with just the files and variables that
+  they declare, and with the same folder and input hashes as this run found. A new copy is noted in the
+  same way. Working out the hashes and the folder is only tested.
+- **The run starts at the stage just after that stream,** and then starts each of the rest once, in
+  order. That the pipes join them up, and carry the saved bytes to the first, is only tested.
+- **It's the latest stream that will do.** Of the valid streams that the store found and has room for, a
+  later one is only passed over if it can't be read, fails its checksum, or is given up for a stream
+  after it that's worth more for its size and saves over twice as long. Finding the streams on disk,
+  and that the one given up was really in the way, are only tested.
+- **Only results are kept.** A copy is only finished once its stage and every earlier one are recorded
+  as having exited with 0, with their output read to its end. If a stage's file is found to have
+  changed, the copies from that stage on are dropped first. Nothing is kept until the signals that came
+  before its stage's end have been read. Recording all that from real processes, pipes and files is only
+  tested.
+- **Room is made before it's used.** The sizes in the store's accounts never add up to more than the
+  allowance. Before each write to a copy, the accounts count its bytes and its note, and the files that
+  were listed for removal are gone. That every other file on disk is either counted or listed is only
+  tested.
+- **The accounts only turn a stream out if it doesn't fit** beside the kept ones that rank at least as
+  high, and a stream is never worth more than one that saves more time for each byte. Measuring the
+  times, and that the store ranks each stream by its own size and time, are only tested.
+- The exit code of a run that finishes is worked out from the last stage that's recorded as failed,
+  and is 0 only if there's none. That main returns it is only tested.
+- Working out a dry run starts no program and changes no file. That it foretells the run is only tested.
+
+Two things are checked on every run: a saved stream's checksum, before any stage starts, and that a copy
+is as long as its stream, before it's kept. Damage to a saved stream while it's being read is only
+noticed if it cuts the stream short.
+
+## What's tested
+- src/store_model.tests checks the files on a simulated disk after each of many drawn actions. A stream
+  may only be missing if it didn't fit beside better ones, and the latest has to be picked up.
+  src/store.tests adds crashes, disk errors and power cuts.
+- test/model.sh makes 200 random edits to a real pipeline. After each, it checks which stages ran, the
+  exit code and the dry run against a model, and the output and each new saved stream against the shell.
+- The other scripts in test/ try signals, departing readers, links, inputs that change during a run,
+  simultaneous runs and a stream of 5 GiB.
