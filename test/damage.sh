@@ -11,3 +11,29 @@ pipeline 'stage seq 1000000' 'stage sh harm; cksum' 'stage cat'
 run 2; expect_output ''; expect_message .stream
 : > harm
 run 0; expect_output "$(seq 1000000 | cksum)"
+
+# The reader may leave before the stream's end, so it's too late to find the damage there.
+seq 300000 > numbers
+for at in 0 65535 65536 300001 1048575 1048576 1499999 1500000 1988894; do
+  for reader in cat 'head -c 1500000'; do
+    for harm in "printf x | dd bs=1 seek=$at conv=notrunc status=none of=" "truncate -s $at "; do
+      scenario "no stage gets a wrong byte, and no run succeeds on part of a stream ($harm, $reader)"
+      pipeline 'stage cat ../numbers' 'stage cat > /dev/null'
+      run 0
+      echo "$harm$(echo .repipe/p/*.stream)" > harm
+      pipeline 'stage cat ../numbers' "stage sh harm; $reader" 'stage cat'
+      $reader < ../numbers > right
+      if timeout 60 "$PROGRAM" p > out 2> err; then
+        cmp -s out right || fail "the run succeeded with the wrong output"
+      else
+        [ $? = 2 ] || fail "expected exit code 2"
+        expect_message .stream
+        cmp -s -n "$(wc -c < out)" out right || fail "a wrong byte was passed on"
+      fi
+
+      : > harm
+      run 0
+      cmp -s out right || fail "a wrong stream was saved"
+    done
+  done
+done
