@@ -40,8 +40,8 @@
   back again goes unseen.
 - A stream keeps its room while it's being read. If it would keep out a later one that's worth more for
   its size and saves over twice as long, the next run gives it up and starts from an earlier stage.
-- A damaged stream is removed, and the run starts from an earlier one. If one can't be read after the
-  stages have started, they're stopped and the exit code is 2.
+- A damaged stream is removed, and the run starts from an earlier one. If one changes or can't be read
+  after the stages have started, they're stopped before they get a wrong byte, and the exit code is 2.
 - A copy that the disk refuses is given up, and the pipeline goes on. So it does if an old copy can't be
   removed, and then nothing new is saved. If the store's folder can't be made, locked or listed, no
   stage runs and the exit code is 2.

@@ -90,9 +90,8 @@ The proofs begin at the parsed pipeline, and don't say that a run succeeds.
   and is 0 only if there's none. That main returns it is only tested.
 - Working out a dry run starts no program and changes no file. That it foretells the run is only tested.
 
-Two things are checked on every run: a saved stream's checksum, before any stage starts, and that a copy
-is as long as its stream, before it's kept. Damage to a saved stream while it's being read is only
-noticed if it cuts the stream short.
+Two things are checked on every run: a saved stream's checksum, before any stage starts and again before
+each block is passed on, and that a copy is as long as its stream, before it's kept.
 
 ## What's tested
 - src/store_model.tests checks the files on a simulated disk after each of many drawn actions. A stream
@@ -100,5 +99,5 @@ noticed if it cuts the stream short.
   src/store.tests adds crashes, disk errors and power cuts.
 - test/model.sh makes 200 random edits to a real pipeline. After each, it checks which stages ran, the
   exit code and the dry run against a model, and the output and each new saved stream against the shell.
-- The other scripts in test/ try signals, departing readers, links, inputs that change during a run,
-  simultaneous runs and a stream of 5 GiB.
+- The other scripts in test/ try signals, departing readers, links, inputs and saved streams that change
+  during a run, simultaneous runs and a stream of 5 GiB.

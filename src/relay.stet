@@ -2,16 +2,14 @@
 // and it holds one chunk at most, so a slow reader holds up the writer as it would in a shell.
 import error
 import exec
-import io
 import net
 import ./progress { Flow }
+import ./stream_file { Reader }
 
 // What a pipe holds on Linux.
 const chunk_size = 64 << 10
 
-type Source = stage(net.Conn) | saved(SavedSource) | closed
-
-type SavedSource { file: io.File, size: Size, position: Size = 0 }
+type Source = stage(net.Conn) | saved(Reader) | closed
 
 type Fetched = chunk | nothing_yet | end
 
@@ -34,8 +32,8 @@ pub fn Relay.from_stage(take source: net.Conn, take sink: net.Conn) -> Relay {
 }
 
 // The reader gets a pipe and not the file, so it can't tell that the stages before it were skipped.
-pub fn Relay.from_saved(take file: io.File, size: Size, take sink: net.Conn) -> Relay {
-  Relay { source: :saved(SavedSource { file, size }), sink }
+pub fn Relay.from_saved(take stream: Reader, take sink: net.Conn) -> Relay {
+  Relay { source: :saved(stream), sink }
 }
 
 // Moves a chunk along, if it can. `on_chunk` gets each chunk once, with `waited` as it is then.
@@ -103,11 +101,8 @@ fn Source.fetch(edit self, edit into: List<u8>) -> Fetched {
       :closed => :end
       :broken => fail error.other("a stage's output couldn't be read")
     }
-    :saved(saved) => {
-      count = min(chunk_size, saved.size - saved.position)
-      if count == 0 { return :end }
-      into = saved.file.read_exact(saved.position, count) else fail saved.file.error(:changed)
-      saved.position += count
+    :saved(stream) => {
+      into = stream.next() else return :end
       :chunk
     }
     :closed => panic("only a stream that's flowing is read")

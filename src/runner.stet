@@ -148,13 +148,13 @@ fn Runner.start(edit self, stages: [Stage], take resume: Resume?, edit store: St
 // Returns the input for the first stage that runs.
 fn Runner.start_feed(edit self, take resume: Resume) -> net.Conn {
   @skipped = resume.skipped_stages()
-  Resume { note, file } = take resume
+  Resume { note, stream } = take resume
   @settled = @skipped
   @head_start = note.saves
   @stages = List.filled(@skipped, Progress { status: :exited(0), output: :whole })
 
   (input, sink) = shell.make_pipe()
-  @feed = Relay.from_saved(file, note.size, sink)
+  @feed = Relay.from_saved(stream, sink)
   input
 }
 

@@ -10,7 +10,7 @@ import ./budget { Budget, Entry, Standing, Worth }
 import ./progress { Flaw, Progress }
 import ./recipe { Digest, Recipe }
 import ./reuse
-import ./stream_file { Note, Writer }
+import ./stream_file { Note, Reader, Writer }
 
 pub data Saved { key: Digest, note: Note, file_size: Size, saved_at: FileTime }
 
@@ -28,7 +28,7 @@ pub type Loss =
   | interrupted
 
 // A saved stream that has been checked, and is open to be read.
-pub type Resume { pub note: Note, pub file: io.File }
+pub type Resume { pub note: Note, pub stream: Reader }
 
 pub fn Resume.skipped_stages(self) -> Size { @note.recipe.steps.size }
 
@@ -132,7 +132,7 @@ spec fn was_turned_down(key: Digest) -> Bool {
 pub fn Store.pick_up(edit self) -> Resume? {
   claim if result is some(resume) { reuse.is_unchanged(resume.note.recipe, old @recipe) }
   claim if result is some(resume) {
-    any stream_file.is_intact(_, note) returned true { note == resume.note }
+    any Reader.open(_, note) returned some(_) { note == resume.note }
   }
 
   // No later stream that's valid is passed over without a reason.
@@ -152,9 +152,9 @@ pub fn Store.pick_up(edit self) -> Resume? {
       continue
     }
 
-    if (@open_intact(saved) catch _ { none }) is some(file) {
+    if (@open_intact(saved) catch _ { none }) is some(stream) {
       @give_up(@budget.put(saved.entry(:being_read)))
-      return Resume { note: saved.note, file }
+      return Resume { note: saved.note, stream }
     }
 
     @discard(saved.key, :damaged)
@@ -185,20 +185,19 @@ fn Store.blocks_better_stream(self, saved: Saved) -> Bool {
   later.any(entry => lost_if_read.has(entry) and not lost_anyway.has(entry))
 }
 
-fn Store.open_intact(self, saved: Saved) -> io.File? {
+fn Store.open_intact(self, saved: Saved) -> Reader? {
   claim if succeeds {
-    any stream_file.is_intact(_, note) returned is_intact {
-      note == saved.note and is_intact == (result is not none)
+    any Reader.open(_, note) returned opened {
+      note == saved.note and (opened is none) == (result is none)
     }
   }
 
-  claim if fails { io.open failed _ or stream_file.is_intact failed _ }
+  claim if fails { io.open failed _ or Reader.open failed _ }
 
-  file = io.open(@stream_path(saved.key))
-  if stream_file.is_intact(file, saved.note) { file } else { none }
+  Reader.open(io.open(@stream_path(saved.key)), saved.note)
 }
 
-// Call this once the file from `pick_up` is closed.
+// Call this once the stream from `pick_up` is closed.
 pub fn Store.put_down(edit self, stage: Size) {
   saved = @saved_output(stage) else panic("a stream that's being read isn't given up")
   @give_up(@budget.put(saved.entry(:current)))

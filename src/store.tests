@@ -1,5 +1,6 @@
 import sim
 import system { FakeDisk }
+import ./helpers { contents_of }
 import ./recipe { Step }
 
 with Fs, Disk, FileInfo, FileControl = FakeDisk.new()
@@ -29,7 +30,7 @@ fn Store.save(edit self, stage: Size, size: Size, saves: Duration) {
 
 fn Store.picked_up(edit self) -> List<u8>? {
   resume = try @pick_up()
-  resume.file.read_exact(0, resume.note.size)
+  contents_of(take resume.stream)
 }
 
 fn picked_up(commands: Str, allowance: Size = 10_000) -> List<u8>? {
@@ -188,7 +189,7 @@ test "the files never exceed the allowance, and what's picked up is whole" (
         var first: Size = 0
         if store.pick_up() is some(resume) {
           first = resume.note.recipe.steps.size
-          expect resume.file.read_exact(0, resume.note.size) == written[store.keys[first - 1]]
+          expect contents_of(take resume.stream) == written[store.keys[first - 1]]
         }
 
         for stage in first..3 {
@@ -218,8 +219,7 @@ test "whatever the disk does, the allowance holds and no wrong stream is picked 
   Disk.restart(Sim.below(9))
   var store = open_store("a b", 1500)
   if store.pick_up() is some(resume) {
-    expect resume.file.read_exact(0, resume.note.size)
-      == output_of(resume.note.recipe.steps.size - 1, 1000)
+    expect contents_of(take resume.stream) == output_of(resume.note.recipe.steps.size - 1, 1000)
   }
 
   // Nothing that's left behind stops a later run from saving its stream.

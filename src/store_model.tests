@@ -3,6 +3,7 @@
 // it accepts no loss that the rules don't call for.
 import io
 import system { FakeDisk }
+import ./helpers { contents_of }
 import ./progress { Progress }
 import ./recipe { Recipe, Step }
 import ./store { Store }
@@ -124,9 +125,9 @@ fn Model.pick_up(edit self, edit store: Store) -> Size {
     _ = @streams.swap_remove(name)
   }
 
-  if resume is some(picked) {
+  if take resume is some(picked) {
     name = @output_of(skipped - 1)
-    expect picked.file.read_exact(0, picked.note.size) == @streams[name].contents
+    expect contents_of(take picked.stream) == @streams[name].contents
     expect not @must_make_way(name)
     @being_read = name
   }

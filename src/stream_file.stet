@@ -8,6 +8,7 @@ import xxh
 import ./recipe { Recipe }
 
 const footer_size = 32
+const block_size = 64 << 10
 
 // What a file says about the stream in it.
 pub data Note { recipe: Recipe, size: Size, checksum: u64, saves: Duration }
@@ -64,9 +65,37 @@ pub fn read_note(file: io.File) -> Note? {
   }
 }
 
-// Reads the whole stream, to see that it's the one that was written.
-pub fn is_intact(file: io.File, note: Note) -> Bool {
-  var hash = xxh.Xxh64.new()
-  file.read_with(max_bytes: note.size, chunk => hash.add(chunk))
-  hash.digest() == note.checksum
+// Gives out a stream's bytes, and only those, even if the file changes while it's being read.
+pub type Reader {
+  file: io.File,
+  size: Size,
+  // The checksum up to the end of each block, from when the whole stream was found intact.
+  checksums: List<u64> = [],
+  position: Size = 0,
+  hash: xxh.Xxh64 = xxh.Xxh64.new(),
+}
+
+// Reads the whole stream first, and returns none if it isn't the one that was written.
+pub fn Reader.open(take file: io.File, note: Note) -> Reader? {
+  var reader = Reader { file, size: note.size }
+  while reader.read_block() is not none { reader.checksums.push(reader.hash.digest()) }
+  if reader.hash.digest() != note.checksum { return none }
+  Reader { file: take reader.file, size: note.size, checksums: take reader.checksums }
+}
+
+// Returns none at the stream's end.
+pub fn Reader.next(edit self) -> List<u8>? {
+  index = @position / block_size
+  block = try @read_block()
+  if @hash.digest() != @checksums[index] { fail @file.error(:changed) }
+  block
+}
+
+fn Reader.read_block(edit self) -> List<u8>? {
+  count = min(block_size, @size - @position)
+  if count == 0 { return none }
+  block = @file.read_exact(@position, count) else fail @file.error(:changed)
+  @hash.add(block)
+  @position += count
+  block
 }

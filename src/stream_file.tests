@@ -19,7 +19,9 @@ fn write(chunks: [List<u8>]) -> Note {
 
 fn is_accepted() -> Bool {
   file = io.open("copy")
-  read_note(file) is some(note) and note.recipe == sample_recipe() and is_intact(file, note)
+  read_note(file) is some(note)
+    and note.recipe == sample_recipe()
+    and Reader.open(file, note) is not none
 }
 
 test "a stream reads back with its note" (chunks: List<List<u8>>) {

@@ -13,7 +13,7 @@ run 2; expect_output ''; expect_message .stream
 run 0; expect_output "$(seq 1000000 | cksum)"
 
 # The reader may leave before the stream's end, so it's too late to find the damage there.
-seq 300000 > numbers
+seq 300000 > "$top/numbers"
 for at in 0 65535 65536 300001 1048575 1048576 1499999 1500000 1988894; do
   for reader in cat 'head -c 1500000'; do
     for harm in "printf x | dd bs=1 seek=$at conv=notrunc status=none of=" "truncate -s $at "; do
