@@ -121,6 +121,22 @@ for case in 'link:../new/file:links/link' 'folder:../new:links/folder/file' \
   run 0; expect_ran ''; expect_output old
 done
 
+scenario "a folder above an input that's moved away and back during the run"
+mkdir data other; echo right > data/file; echo wrong > other/file
+echo 'sleep 0.05; mv data aside; mv other data; mv aside other' > swap
+pipeline 'stage sh swap; cat data/file; sh swap' 'input data/file' 'stage cat'
+run 0; expect_output wrong
+: > swap
+run 0; expect_output right
+
+scenario "a link that only leads to a file for part of the run"
+mkdir tree; ln -s ../later tree/link
+echo 'sleep 0.05; echo wrong > later' > make
+pipeline 'stage sh make; cat tree/link 2> /dev/null; rm -f later' 'input tree' 'stage cat'
+run 0; expect_output wrong
+: > make
+run 0; expect_output ''
+
 scenario "a link that leads back to another of the folders above it"
 mkdir -p tree/deep; echo top > tree/file; echo deep > tree/deep/file; ln -s . tree/deep/link
 pipeline "$(logged 1 'cat tree/deep/link/file')" 'input tree' 'stage cat'
