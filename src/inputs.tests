@@ -95,6 +95,47 @@ test "a change within one tick of the disk's clock is noticed" {
   expect before.changed_file(0) == "a"
 }
 
+// Every name that the inputs below lead through, and some that they don't.
+const swappable: List<Text> = [
+  "a", "b", "later", "short", "tree", "tree/deep", "tree/deep/two", "tree/one", "linked",
+  "linked/file", "linked/nowhere", "linked/further",
+]
+
+fn make_links() {
+  io.make_folders("linked")
+  file_details.make_symlink("tree/deep", "short")
+  file_details.make_symlink("../short/two", "linked/file")
+  file_details.make_symlink("../later", "linked/nowhere")
+  file_details.make_symlink("../tree/new/file", "linked/further")
+}
+
+test "whatever a stage might have read differently is noticed, even once it's put back" {
+  make_links()
+  input: Text = each("a", "tree/deep/two", "/here/tree/one", "short/two", "linked/file", "linked")
+  name = path_of(swappable[each(0..swappable.size)])
+  _ = tasks.sleep(1s)
+  before = snapshot_of([input])
+  _ = tasks.sleep(1s)
+
+  was_there = file_details.metadata(name, follow: false) is not none
+  if was_there { io.rename(name, "aside") }
+  io.save(name, "new")
+  is_different = (snapshot_of([input]).recipe != before.recipe) catch _ { true }
+  io.remove(name)
+  if was_there { io.rename("aside", name) }
+
+  expect snapshot_of([input]).recipe == before.recipe
+  if is_different { expect before.changed_file(0) is not none }
+}
+
+test "a stage may write beside its input, and in each folder above it" {
+  make_links()
+  before = snapshot_of([each("tree/deep/two", "/here/short/two", "linked/file")])
+  _ = tasks.sleep(1s)
+  for folder in [".", "tree", "tree/deep", "linked"] { io.save(path_of("{folder}/log"), "") }
+  expect before.changed_file(0) is none
+}
+
 // Each is the name of both a file and a variable.
 type Name = a | b
 data Declared { files: List<Name>, variables: List<Name> }
