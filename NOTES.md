@@ -12,6 +12,11 @@
   displace a good stream and then outgrow the allowance. The next run goes by what that one measured.
 - **Should a pipeline run without a store if its folder can't be made,** as on a full or read-only disk?
   Today it's refused before any stage runs, so that a mistake in `--store` doesn't go unseen.
+- **Should a folder that may have been swapped stop a stream from being saved?** A folder above an input
+  that's moved away and back during its stage is noticed by its times, unless a file is then made or
+  removed in it. In that case the wrong stream is saved. Going by any change of its times would close
+  that, but nothing would be saved whenever files appear in both an input's folder and its parent. In a
+  store that's among the inputs, a file that comes and goes during a stage is unseen too.
 
 ## Rules that must always hold
 1. **Picking up never changes my result.** A saved stream is reused only if the commands and declared
@@ -36,8 +41,9 @@
   the inputs is refused.
 - An unset variable differs from an empty one. Only a hash of its value is saved.
 - If a declared file changes while its stage runs, even back again, no stream from that stage on is saved.
-  The same goes for a link on the way to it. But a folder above the declared name that's moved away and
-  back again goes unseen.
+  The same goes for a link or a folder on the way to it that's swapped, but for the open question above.
+  If a link among the inputs leads nowhere, so does any new or removed name in the folder where its
+  target would be.
 - A stream keeps its room while it's being read. If it would keep out a later one that's worth more for
   its size and saves over twice as long, the next run gives it up and starts from an earlier stage.
 - A damaged stream is removed, and the run starts from an earlier one. If one changes or can't be read

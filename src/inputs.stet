@@ -13,6 +13,9 @@ import ./store
 // A disk's clock may tick this slowly, so a second change within it can leave a file's times alone.
 const coarsest_tick = 2s
 
+// A disk may read its clock once for each of the times that one change sets.
+const same_change = 1ms
+
 // Linux refuses a path that leads through more links than this.
 const max_links = 40
 
@@ -24,10 +27,21 @@ data Stamp { device: Int, inode: Int, size: Int, modified: FileTime, changed: Fi
 // - `recent`: it had just changed, so its contents have to be read again too.
 // - `store`: repipe itself changes its stamp, so only the names of the other files in it count.
 // - `link`: it's a link on the way to a file, and the stamp is the link's own.
+// - `passed_through`: it's a folder on the way to a file, so it only matters whether it was moved.
 // - `folder_above`: it's a link back to a folder above it, and both of those are watched already.
-type Watch = missing | stamp(Stamp) | recent(Stamp) | store | link(Stamp) | folder_above
+type Watch =
+  | missing
+  | stamp(Stamp)
+  | recent(Stamp)
+  | store
+  | link(Stamp)
+  | passed_through(Stamp, parent: Stamp?)
+  | folder_above
 
-data Seen { path: Text, digest: Digest, watch: Watch }
+data Seen { path: Text, digest: Digest = "", watch: Watch }
+
+// What a declared name holds, and what leads there. Only the first counts in a recipe.
+data Tree { files: List<Seen> = [], routes: List<Seen> = [] }
 
 // `recipe` has a step for each of the stages, and `seen` has each one's files.
 pub type Snapshot { pub readonly recipe: Recipe, seen: List<List<Seen>> }
@@ -58,8 +72,8 @@ fn read_step(stage: Stage, own_store: Metadata?, edit files: List<Seen>) -> Step
     invariant recipe.has_just(inputs, file_names[..at], [])
 
     tree = read_input(name, own_store)
-    inputs.push(Input { kind: :file, name, digest: digest_of_tree(tree) })
-    files.append(tree)
+    inputs.push(Input { kind: :file, name, digest: tree.digest() })
+    files.append(tree.files + tree.routes)
   }
 
   variables = in_order(stage.variables)
@@ -88,7 +102,18 @@ fn Seen.is_unchanged(self) -> Bool {
     :stamp(stamp) | :link(stamp) => stamp_of(found) == stamp
     :recent(stamp) => stamp_of(found) == stamp and digest_of(@path, found) == @digest
     :store => digest_of_names(names_in(@path, is_store: true)) == @digest
+    :passed_through(stamp, parent) => {
+      not was_moved(stamp, stamp_of(found)) or stamp_at("{@path}/..") == parent
+    }
   }
+}
+
+// Moving a folder sets its `changed` time alone, while making or removing a file in it sets both
+// times. So a file that's made there afterwards hides the move. A new mode looks like a move too,
+// but leaves the parent alone.
+fn was_moved(before: Stamp, now: Stamp) -> Bool {
+  gap = now.changed.moment() - now.modified.moment()
+  now.changed != before.changed and not (0s <= gap < same_change)
 }
 
 fn in_order(names: [Text]) -> List<Text> {
@@ -97,19 +122,21 @@ fn in_order(names: [Text]) -> List<Text> {
   Set.of(names).keys().sorted()
 }
 
-fn read_input(name: Str, own_store: Metadata?) -> List<Seen> {
+fn read_input(name: Str, own_store: Metadata?) -> Tree {
   // A misspelled name would otherwise count as unchanged forever.
   if look_up(name) is none { fail io.error(path_of(name), :missing) }
-  var tree = List<Seen>()
-  add_links("", name, edit tree)
+  var tree = Tree {}
+  add_route("", name, edit tree.routes)
   add_tree(name, [], own_store, edit tree)
   tree
 }
 
 // Follows links, as the stage would. `above` has the folders that a link may lead back to.
-fn add_tree(path: Str, above: [Metadata], own_store: Metadata?, edit tree: List<Seen>) {
+fn add_tree(path: Str, above: [Metadata], own_store: Metadata?, edit tree: Tree) {
   recent = FileTime.of(Clock.now() - coarsest_tick)
-  found = look_up(path) else return tree.push(Seen { path, digest: "missing", watch: :missing })
+  found =
+    look_up(path) else return tree.files.push(Seen { path, digest: "missing", watch: :missing })
+
   is_store = own_store is some(folder) and folder.is_same_file(found)
   watch: Watch = if is_store {
     :store
@@ -120,47 +147,53 @@ fn add_tree(path: Str, above: [Metadata], own_store: Metadata?, edit tree: List<
   }
 
   if found.kind is not :folder {
-    return tree.push(Seen { path, digest: digest_of(path, found), watch })
+    return tree.files.push(Seen { path, digest: digest_of(path, found), watch })
   }
 
   // The folder that it leads to is in the tree already, but which one that is matters.
   if above.find_where(folder => folder.is_same_file(found)) is some(depth) {
-    return tree.push(Seen { path, digest: "back to {depth}", watch: :folder_above })
+    return tree.files.push(Seen { path, digest: "back to {depth}", watch: :folder_above })
   }
 
   names = names_in(path, is_store)
-  tree.push(Seen { path, digest: digest_of_names(names), watch })
+  tree.files.push(Seen { path, digest: digest_of_names(names), watch })
   for name in names {
-    add_links("{path}/", name, edit tree)
+    add_route("{path}/", name, edit tree.routes)
     add_tree("{path}/{name}", above + [found], own_store, edit tree)
   }
 }
 
-// Adds each link that `route` leads through, starting in `folder`, which is empty or ends in a
-// slash. A link that's pointed elsewhere and back again leaves no trace on the file at its end.
-fn add_links(folder: Str, route: Str, edit tree: List<Seen>, depth: Size = 0) {
+// Adds each link and folder that `route` leads through, since one that's swapped and put back
+// leaves no trace on the file at its end. It starts in `folder`, which is empty or ends in a slash.
+fn add_route(folder: Str, route: Str, edit passed: List<Seen>, depth: Size = 0) {
   var parent: Text = if route.starts_with("/") { "/" } else { folder }
   for name in route.split('/') {
     if name.is_empty() { continue }
     path = "{parent}{name}"
-    found = look_up(path, follow: false) else return
+    found = look_up(path, follow: false) else {
+      // A file that comes and goes again only leaves a trace on the folder that it was in.
+      holder = "{parent}."
+      if stamp_at(holder) is some(stamp) {
+        passed.push(Seen { path: holder, watch: :stamp(stamp) })
+      }
+
+      return
+    }
+
     if found.kind is :link and depth < max_links {
-      tree.push(Seen { path, digest: "", watch: :link(stamp_of(found)) })
+      passed.push(Seen { path, watch: :link(stamp_of(found)) })
       target = system.decode_file_name(file_details.link_target(path_of(path)))
-      add_links(parent, target, edit tree, depth + 1)
+      add_route(parent, target, edit passed, depth + 1)
+    } else if found.kind is :folder and name is not "." | ".." {
+      passed.push(Seen { path, watch: :passed_through(stamp_of(found), stamp_at("{path}/..")) })
     }
 
     parent = "{path}/"
   }
 }
 
-// Only what the links lead to counts.
-fn digest_of_tree(tree: [Seen]) -> Digest {
-  lines = tree.filter_map(file => {
-    if file.watch is :link(_) { none } else { "{file.path}\u{0}{file.digest}\u{0}" }
-  })
-
-  recipe.digest_of(lines.join(""))
+fn Tree.digest(self) -> Digest {
+  recipe.digest_of(@files.map(file => "{file.path}\u{0}{file.digest}\u{0}").join(""))
 }
 
 fn names_in(folder: Str, is_store: Bool) -> List<Text> {
@@ -182,6 +215,8 @@ fn stamp_of(found: Metadata) -> Stamp {
   Metadata { device, inode, size, modified, changed, .. } = found
   Stamp { device, inode, size, modified, changed }
 }
+
+fn stamp_at(path: Str) -> Stamp? { stamp_of(try look_up(path)) }
 
 fn look_up(path: Str, follow: Bool = true) -> Metadata? {
   file_details.metadata(path_of(path), follow)
