@@ -146,6 +146,15 @@ run 0; expect_output top
 ln -s endless tree/endless
 run 2; expect_message endless
 
+scenario "sixty folders that all link to each other"
+for i in $(seq 60); do mkdir -p "tree/$i"; echo a > "tree/$i/file"; done
+for i in $(seq 60); do (cd "tree/$i"; ln -s $(seq -f ../%g 60) .); done
+pipeline "$(logged 1 'cat tree/1/2/60/file')" 'input tree' 'stage cat'
+run 0; expect_ran 1
+run 0; expect_ran ''
+echo b > tree/60/file
+run 0; expect_ran 1; expect_output b
+
 scenario "a damaged copy"
 pipeline "$(logged 1 'seq 100000')" 'stage head -n 1; cat > /dev/null'
 run 0; expect_ran 1
