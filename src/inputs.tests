@@ -136,6 +136,51 @@ test "a stage may write beside its input, and in each folder above it" {
   expect before.changed_file(0) is none
 }
 
+type Folder = Size where it < 4
+data Link { from: Folder, to: Folder }
+
+// Folder 0 is the input. Returns the folders that a stage can get to from there.
+fn make_linked_folders(links: [Link]) -> Set<Int> {
+  for folder in 0..4 {
+    io.make_folders(path_of("{folder}"))
+    io.save(path_of("{folder}/file"), "{folder}")
+  }
+
+  for at, link in links { point(at, link) }
+  var reached = Set<Int>()
+  _ = reached.add(0)
+  for _ in 0..4 {
+    for link in links {
+      if reached.has(link.from) { _ = reached.add(link.to) }
+    }
+  }
+
+  reached
+}
+
+fn point(at: Int, link: Link) {
+  name = path_of("{link.from}/link{at}")
+  io.remove(name)
+  file_details.make_symlink(path_of("../{link.to}"), name)
+}
+
+test "however folders are linked, each is read once, and all that's in reach counts" (
+  links: [Link; 6],
+  edited: Folder,
+) {
+  reached = make_linked_folders(links)
+  before = snapshot_of(["0"]).recipe
+  expect Fs.list.calls.size == reached.size
+
+  io.save(path_of("{edited}/file"), "new")
+  after = snapshot_of(["0"]).recipe
+  expect (after != before) == reached.has(edited)
+
+  point(0, Link { from: links[0].from, to: edited })
+  expect (snapshot_of(["0"]).recipe != after)
+    == (reached.has(links[0].from) and links[0].to != edited)
+}
+
 // Each is the name of both a file and a variable.
 type Name = a | b
 data Declared { files: List<Name>, variables: List<Name> }
