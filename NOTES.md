@@ -37,8 +37,8 @@
 - The last stage always runs, and writes straight to repipe's standard output. Its inputs aren't read.
 - Streams that were saved from another working folder aren't reused.
 - A declared folder counts by its names and contents at any depth, following links. Modes and times don't
-  count, and nor do the files that repipe keeps in the pipeline's own store. A pipe or a device among
-  the inputs is refused.
+  count, and nor do the files that repipe keeps in the pipeline's own store. Two links to one folder
+  differ from two copies of it. A pipe or a device among the inputs is refused.
 - An unset variable differs from an empty one. Only a hash of its value is saved.
 - If a declared file changes while its stage runs, even back again, no stream from that stage on is saved.
   The same goes for a link or a folder on the way to it that's swapped, but for the open question above.

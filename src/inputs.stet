@@ -28,7 +28,7 @@ data Stamp { device: Int, inode: Int, size: Int, modified: FileTime, changed: Fi
 // - `store`: repipe itself changes its stamp, so only the names of the other files in it count.
 // - `link`: it's a link on the way to a file, and the stamp is the link's own.
 // - `passed_through`: it's a folder on the way to a file, so it only matters whether it was moved.
-// - `folder_above`: it's a link back to a folder above it, and both of those are watched already.
+// - `repeat`: it's a folder that's also in the tree under another path, and is watched there.
 type Watch =
   | missing
   | stamp(Stamp)
@@ -36,12 +36,18 @@ type Watch =
   | store
   | link(Stamp)
   | passed_through(Stamp, parent: Stamp?)
-  | folder_above
+  | repeat
 
 data Seen { path: Text, digest: Digest = "", watch: Watch }
 
-// What a declared name holds, and what leads there. Only the first counts in a recipe.
-data Tree { files: List<Seen> = [], routes: List<Seen> = [] }
+data Tree {
+  // What a declared name holds.
+  files: List<Seen> = [],
+  // What leads there, which is watched but doesn't count in a recipe.
+  routes: List<Seen> = [],
+  // The path under which each folder was read, by its device and inode.
+  folders: Map<(Int, Int), Text> = Map(),
+}
 
 // `recipe` has a step for each of the stages, and `seen` has each one's files.
 pub type Snapshot { pub readonly recipe: Recipe, seen: List<List<Seen>> }
@@ -98,7 +104,7 @@ fn Seen.is_unchanged(self) -> Bool {
   found = look_up(@path, follow: @watch is not :link(_)) else return @watch is :missing
   match @watch {
     :missing => false
-    :folder_above => true
+    :repeat => true
     :stamp(stamp) | :link(stamp) => stamp_of(found) == stamp
     :recent(stamp) => stamp_of(found) == stamp and digest_of(@path, found) == @digest
     :store => digest_of_names(names_in(@path, is_store: true)) == @digest
@@ -122,20 +128,31 @@ fn in_order(names: [Text]) -> List<Text> {
   Set.of(names).keys().sorted()
 }
 
+// Follows links, as the stage would. The nearest names go first, so a folder that many links lead
+// to is read under its shortest path, and just once.
 fn read_input(name: Str, own_store: Metadata?) -> Tree {
   // A misspelled name would otherwise count as unchanged forever.
   if look_up(name) is none { fail io.error(path_of(name), :missing) }
-  var tree = Tree {}
+  var tree = Tree {}, unread = Deque<Text>()
   add_route("", name, edit tree.routes)
-  add_tree(name, [], own_store, edit tree)
+  unread.push_back(name)
+  while unread.pop_front() is some(path) {
+    for entry in tree.add(path, own_store) {
+      add_route("{path}/", entry, edit tree.routes)
+      unread.push_back("{path}/{entry}")
+    }
+  }
+
   tree
 }
 
-// Follows links, as the stage would. `above` has the folders that a link may lead back to.
-fn add_tree(path: Str, above: [Metadata], own_store: Metadata?, edit tree: Tree) {
+// Returns the names in it, if it's a folder that's new to the tree.
+fn Tree.add(edit self, path: Str, own_store: Metadata?) -> List<Text> {
   recent = FileTime.of(Clock.now() - coarsest_tick)
-  found =
-    look_up(path) else return tree.files.push(Seen { path, digest: "missing", watch: :missing })
+  found = look_up(path) else {
+    @files.push(Seen { path, digest: "missing", watch: :missing })
+    return []
+  }
 
   is_store = own_store is some(folder) and folder.is_same_file(found)
   watch: Watch = if is_store {
@@ -147,20 +164,19 @@ fn add_tree(path: Str, above: [Metadata], own_store: Metadata?, edit tree: Tree)
   }
 
   if found.kind is not :folder {
-    return tree.files.push(Seen { path, digest: digest_of(path, found), watch })
+    @files.push(Seen { path, digest: digest_of(path, found), watch })
+    return []
   }
 
-  // The folder that it leads to is in the tree already, but which one that is matters.
-  if above.find_where(folder => folder.is_same_file(found)) is some(depth) {
-    return tree.files.push(Seen { path, digest: "back to {depth}", watch: :folder_above })
+  if @folders.get((found.device, found.inode)) is some(first_path) {
+    @files.push(Seen { path, digest: "same as {first_path}", watch: :repeat })
+    return []
   }
 
+  @folders[(found.device, found.inode)] = path
   names = names_in(path, is_store)
-  tree.files.push(Seen { path, digest: digest_of_names(names), watch })
-  for name in names {
-    add_route("{path}/", name, edit tree.routes)
-    add_tree("{path}/{name}", above + [found], own_store, edit tree)
-  }
+  @files.push(Seen { path, digest: digest_of_names(names), watch })
+  names
 }
 
 // Adds each link and folder that `route` leads through, since one that's swapped and put back
