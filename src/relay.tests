@@ -29,3 +29,35 @@ test "each of a slow writer's pauses counts as time saved" {
 
   expect bench.relay.waited == 3s
 }
+
+// Returns whether there was anything to read.
+fn Bench.read(self) -> Bool {
+  var received = List<u8>()
+  Net.read_some(@reader, edit received, chunk_size) is :ok(count) and count > 0
+}
+
+// Either the reader has nothing to read for this long, or the writer has no room to write.
+type Delay = writer(seconds: u8) | reader(seconds: u8)
+
+test "a stream saves just the time that its reader was kept waiting" (delays: List<Delay>) {
+  var bench = Bench.new(), expected = 0s
+  for delay in delays {
+    match delay {
+      :writer(seconds) => {
+        _ = tasks.sleep(1s * Int(seconds))
+        _ = bench.write("line\n")
+        expect bench.read()
+        expected += 1s * Int(seconds)
+      }
+      :reader(seconds) => {
+        while bench.write(List.filled(50_000, u8(0))) > 0 {}
+        _ = tasks.sleep(1s * Int(seconds))
+        while bench.read() {
+          bench.relay.advance(drains: false, (_, _) => {})
+        }
+      }
+    }
+
+    expect bench.relay.waited == expected
+  }
+}
