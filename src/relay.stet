@@ -24,6 +24,7 @@ pub type Relay {
   // How long the reader has been kept waiting by the writer, which is the time that a saved copy
   // would save. It leaves out the time that the writer was held up by the reader.
   pub readonly waited: Duration = 0s,
+  // It's set whenever all that has come so far has been passed on.
   waiting_since: MonotonicTime? = none,
 }
 
@@ -40,10 +41,9 @@ pub fn Relay.from_saved(take stream: Reader, take sink: net.Conn) -> Relay {
 // If the reader has left, the stream is cut short, unless `drains` says to go on without it.
 pub fn Relay.advance(edit self, drains: Bool, on_chunk: fn([u8], Duration)) {
   if @flow is not :flowing { return }
+  if @waiting_since.take() is some(since) { @waited += Clock.monotonic() - since }
   if @unsent.is_empty() {
-    fetched = @source.fetch(edit @unsent)
-    @time_wait(is_waiting: fetched is :nothing_yet)
-    match fetched {
+    match @source.fetch(edit @unsent) {
       :chunk => {
         @size += @unsent.size
         on_chunk(@unsent, @waited)
@@ -58,6 +58,8 @@ pub fn Relay.advance(edit self, drains: Bool, on_chunk: fn([u8], Duration)) {
     @unsent.clear()
     if not drains { @end(:cut_short) }
   }
+
+  if @unsent.is_empty() { @waiting_since = Clock.monotonic() }
 }
 
 fn Relay.send(edit self) {
@@ -78,12 +80,6 @@ pub fn Relay.awaited(self) -> List<exec.Awaited> {
     :stage(_) | :saved(_) => [:writable(@sink.id())]
     :closed => []
   }
-}
-
-fn Relay.time_wait(edit self, is_waiting: Bool) {
-  now = Clock.monotonic()
-  if @waiting_since is some(since) { @waited += now - since }
-  @waiting_since = if is_waiting { now } else { none }
 }
 
 // Closing the sink ends the reader's input, and closing the source gives the writer SIGPIPE.
