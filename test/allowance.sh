@@ -99,3 +99,10 @@ pipeline 'allowance 1M' "$(logged 1 "sleep 1; $(zeros 800K)")" "stage $drop; sle
 run 0; expect_ran 1; expect_no_room 2
 run 0; expect_no_room 2; rm -f ran
 run 0; expect_ran ''; expect_output 3145728
+
+scenario "a stream that's always cut short doesn't keep displacing a good one"
+pipeline 'allowance 1M' "$(logged 1 "sleep 1; $(zeros 800K)")" "stage $drop; yes" \
+  'stage head -c 3M | wc -c'
+run 0; run 0; rm ran
+run 0; expect_ran ''; expect_output 3145728
+run 0; expect_ran ''
