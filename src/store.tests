@@ -163,6 +163,56 @@ test "a stream is kept if it fits exactly, and not with one byte less" {
   expect (picked_up("a", allowance) is not none) == (spare == 0)
 }
 
+// A try at a second stage that writes this many hundreds of bytes, and doesn't succeed.
+type Hundreds = Size where it <= 20
+data Attempt { is_edited: Bool, size: Hundreds, seconds: u8, overlaps: Bool }
+
+// Returns whether the first stage's stream was given up, at the run's start or later.
+fn loses_first_stream(attempt: Attempt) -> Bool {
+  var store = open_store(if attempt.is_edited { "a X" } else { "a b" }, 1500)
+  is_skipped = store.pick_up() is not none
+  gave_way = store.losses.has(0)
+  if is_skipped { store.put_down(0) } else { store.begin(0) }
+  store.begin(1)
+  for stage in if attempt.overlaps { [1, 0] } else { [0, 1] } {
+    if stage == 1 {
+      saves = 10s + 1s * Int(attempt.seconds)
+      for _ in 0..attempt.size { store.add(1, output_of(1, 100), saves) }
+    } else if not is_skipped {
+      store.add(0, output_of(0, 1000), 10s)
+      store.keep_as_result(0, 1000, 10s)
+    }
+  }
+
+  store.abandon(1, :spoiled(1, :failure))
+  store.leave_measures()
+  gave_way or store.saved_output(0) is none
+}
+
+test "however often a later stage fails, it costs the stream before it once at most" (
+  attempts: List<Attempt>,
+  once_succeeded: Bool,
+) {
+  if once_succeeded { run_from_first(600, 21s) }
+  var losses = 0
+  for attempt in attempts {
+    if loses_first_stream(attempt) { losses += 1 }
+  }
+
+  expect losses <= 1
+
+  // Once it's mended, its stream gets the room that it deserves.
+  for _ in 0..2 {
+    var store = open_store("a b", 1500)
+    skipped = store.pick_up()?.skipped_stages() else 0
+    if skipped == 0 { store.save(0, 1000, 10s) } else { store.put_down(skipped - 1) }
+    if skipped < 2 { store.save(1, 600, 21s) }
+    store.leave_measures()
+  }
+
+  expect picked_up("a b", 1500) == output_of(1, 600)
+}
+
 type Stage = Size where it < 3
 type Action = add(Stage, size: u8, seconds: u8) | keep(Stage) | abandon(Stage) | rerun(edited: Bool)
 
