@@ -10,6 +10,8 @@
 - **How exact must the choice of streams be?** Size and time are only known at a stream's end, and the
   allowance holds throughout. So on a first run, copies compete by their worth so far, and one may
   displace a good stream and then outgrow the allowance. The next run goes by what that one measured.
+  A copy may also displace a good stream and then fail or be cut short, which costs that stream once.
+  Never displacing one for an unfinished copy would avoid that, but a better stream could then never get in.
 - **Should a pipeline run without a store if its folder can't be made,** as on a full or read-only disk?
   Today it's refused before any stage runs, so that a mistake in `--store` doesn't go unseen.
 - **Should a folder that may have been swapped stop a stream from being saved?** A folder above an input
@@ -46,6 +48,8 @@
   target would be.
 - A stream keeps its room while it's being read. If it would keep out a later one that's worth more for
   its size and saves over twice as long, the next run gives it up and starts from an earlier stage.
+- Once a stream has lost its room in a run that left a later one unfinished, new streams only get spare
+  room until they've finished once and been measured. That lasts until a run finishes every stream.
 - A damaged stream is removed, and the run starts from an earlier one. If one changes or can't be read
   after the stages have started, they're stopped before they get a wrong byte, and the exit code is 2.
 - A copy that the disk refuses is given up, and the pipeline goes on. So it does if an old copy can't be

@@ -43,7 +43,10 @@ test "repipe's own files aren't part of the folder that holds them" {
   folder: Text = each("tree", "tree/store")
   before = snapshot_of([folder])
   _ = tasks.sleep(1s)
-  io.save("tree/store/{recipe.digest_of("a")}.{each("part", "stream", "1.2.measured")}", "new")
+  io.save(
+    "tree/store/{recipe.digest_of("a")}.{each("part", "stream", "1.2.measured", "missed")}",
+    "new",
+  )
   expect snapshot_of([folder]).recipe == before.recipe
   expect before.changed_file(0) is none
 }

@@ -4,6 +4,9 @@
 // A stream's worth isn't known until it ends, so a copy competes by what it's worth so far. That
 // can mislead, as when it displaces a good stream and then outgrows the allowance. So a result that
 // isn't kept leaves an empty file, KEY.BYTES.MICROSECONDS.measured, and the next run knows better.
+//
+// A copy may also take a result's room and then never finish. That leaves KEY.missed, with the
+// result's key. Until a run finishes every stream, one that isn't measured only gets spare room.
 import io
 import system { FileTime }
 import ./budget { Budget, Entry, Standing, Worth }
@@ -42,6 +45,12 @@ pub type Store {
   copies: Map<Size, Writer> = Map(),
   pub readonly losses: Map<Size, Loss> = Map(),
   measures: Map<Size, Measure> = Map(),
+  // The stages that this run has begun, and whose output isn't a result yet.
+  unfinished: Set<Size> = Set(),
+  // The stages whose output has lost its room, in this run or as a KEY.missed says.
+  turned_out: Set<Size> = Set(),
+  // Whether there was a KEY.missed for any of them.
+  is_wary: Bool = false,
   // The files that the budget no longer counts. Nothing more is written until they're gone.
   unwanted: List<Text> = [],
 }
@@ -79,6 +88,15 @@ fn Store.look_at(edit self, name: Str) {
     @unwanted.push(name)  // `leave_measures` writes those that are still of use.
   }
 
+  if extension == "missed" {
+    if @keys.find(key) is some(stage) {
+      _ = @turned_out.add(stage)
+      @is_wary = true
+    }
+
+    @unwanted.push(name)
+  }
+
   if extension == "stream" {
     if (@read_saved(key) catch _ { none }) is some(saved) {
       if @keys.find(key) is some(stage) { @measures[stage] = saved.measure() }
@@ -93,7 +111,8 @@ fn Store.look_at(edit self, name: Str) {
 // Whether repipe could have given a file this name.
 pub fn is_own_file(name: Str) -> Bool {
   (key, some(extension)) = name.cut('.') else return false
-  recipe.is_digest(key) and (extension is "part" | "stream" or parse_measure(extension) is not none)
+  recipe.is_digest(key)
+    and (extension is "part" | "stream" | "missed" or parse_measure(extension) is not none)
 }
 
 fn parse_measure(extension: Str) -> Measure? {
@@ -107,11 +126,24 @@ fn parse_measure(extension: Str) -> Measure? {
 // Ends a run, by noting what's known of the results that aren't in the store.
 pub fn Store.leave_measures(edit self) {
   @remove_unwanted()
+  missed = @turned_out.keys().filter(stage => @is_missed(stage))
+  for stage in missed { @leave_note(stage, "missed") }
   for stage, measure in @measures {
-    if @saved_output(stage) is not none { continue }
-    name = "{@keys[stage]}.{measure.file_size}.{measure.saves.micros()}.measured"
-    io.create_new("{@folder}/{name}", replacing: none).close()
+    is_misleading = @unfinished.has(stage) and not missed.is_empty()
+    if is_misleading or @saved_output(stage) is not none { continue }
+    @leave_note(stage, "{measure.file_size}.{measure.saves.micros()}.measured")
   }
+}
+
+// Whether a result that would fit may have lost its room to a stream that came to nothing.
+fn Store.is_missed(self, stage: Size) -> Bool {
+  measure = @measures.get(stage) else return false
+  is_result = not @unfinished.has(stage)
+  is_result and measure.file_size <= @budget.allowance and not @unfinished.is_empty()
+}
+
+fn Store.leave_note(self, stage: Size, extension: Str) {
+  io.create_new("{@folder}/{@keys[stage]}.{extension}", replacing: none).close()
 }
 
 fn Store.read_saved(self, key: Str) -> Saved? {
@@ -217,6 +249,7 @@ pub fn Store.begin(edit self, stage: Size) {
   }
 
   _ = @losses.swap_remove(stage)
+  _ = @unfinished.add(stage)
   {
     @remove_unwanted()
     @copies[stage] = Writer.create(@part_path(@keys[stage]), @recipe.through(stage))
@@ -260,6 +293,7 @@ pub fn Store.keep(edit self, stages: [Progress], stage: Size, size: Size, saves:
   key = @keys[stage]
   file_size = size + stream_file.overhead(@recipe.through(stage))
   @measures[stage] = Measure { file_size, saves }
+  _ = @unfinished.swap_remove(stage)
   {
     @make_room(stage, 0, saves)
     writer = @copies.swap_remove(stage) else return
@@ -289,7 +323,11 @@ fn Store.make_room(edit self, stage: Size, more: Size, saves: Duration) {
   }
 
   writer = @copies.get(stage) else return
-  so_far = Measure { file_size: writer.size + more + writer.overhead, saves }
+  so_far = Measure {
+    file_size: writer.size + more + writer.overhead,
+    saves: if @is_wary and not @measures.has(stage) { 0s } else { saves },
+  }
+
   expected = @measures.get(stage) else so_far
   measure = if expected.file_size >= so_far.file_size { expected } else { so_far }
   @give_up(@budget.put(measure.entry(@keys[stage], :current)))
@@ -337,6 +375,7 @@ fn Store.forget(edit self, keys: Set<Text>, loss: Loss) {
     if keys.has(key) {
       _ = @copies.swap_remove(stage)
       @losses[stage] = loss
+      if loss is :no_room | :in_the_way { _ = @turned_out.add(stage) }
     }
   }
 }

@@ -46,6 +46,10 @@ type Model {
   // How much each stage that's running has written, whether or not it's still being copied.
   written: Map<Size, Size> = Map(),
   measured: Map<Text, Bid> = Map(),
+  // The streams that this run began and didn't finish, and those that have lost their room.
+  unfinished: Set<Text> = Set(),
+  turned_out: Set<Text> = Set(),
+  is_wary: Bool = false,
   chunk_count: Size = 0,
 }
 
@@ -87,7 +91,9 @@ fn Model.check(edit self, edit store: Store) {
   @streams.retain((name, stream) => Fs.files.has(file_of(name, stream)))
   kept = @bids()
   for name, bid in before {
-    if not kept.has(name) { expect bid.size > @room_for(name, bid, kept) }
+    if kept.has(name) { continue }
+    expect bid.size > @room_for(name, bid, kept)
+    if @commands.starts_with(name) { _ = @turned_out.add(name) }
   }
 
   for name, stream in @streams {
@@ -107,6 +113,9 @@ fn Model.open(edit self, run: Run) -> Store {
   @streams.retain((_, stream) => stream.state is not :copying)
   for name, stream in @streams { @measured[name] = stream.bid }
   @measured.retain((name, _) => @commands.starts_with(name))
+  @turned_out.retain(name => @commands.starts_with(name))
+  @is_wary = not @turned_out.is_empty()
+  @unfinished.clear()
 
   io.make_folders("store")
   var store = Store.open("store", recipe_of(@commands), @allowance)
@@ -122,6 +131,7 @@ fn Model.pick_up(edit self, edit store: Store) -> Size {
     name = @output_of(stage)
     stream = @streams.get(name) else continue
     if stream.state is not :damaged { expect @may_be_in_the_way(name) }
+    if store.losses.get(stage) == :in_the_way { _ = @turned_out.add(name) }
     _ = @streams.swap_remove(name)
   }
 
@@ -173,7 +183,12 @@ fn Model.add(edit self, edit store: Store, stage: Stage, size: Size, seconds: Si
   chunk = List.filled(size, u8(@chunk_count % 255))
   store.add(stage, chunk, 1s * seconds)
   @written[stage] += size
-  so_far = Bid { size: @written[stage] + overhead(name), seconds }
+  is_doubted = @is_wary and not @measured.has(name)
+  so_far = Bid {
+    size: @written[stage] + overhead(name),
+    seconds: if is_doubted { 0 } else { seconds },
+  }
+
   expected = @measured.get(name) else so_far
   if edit @streams.get(name) is some(stream) {
     stream.contents.extend(chunk)
@@ -190,6 +205,7 @@ fn Model.keep(edit self, edit store: Store, stage: Stage, seconds: Size) {
   store.keep(passed, stage, size, 1s * seconds)
   bid = Bid { size: size + overhead(name), seconds }
   @measured[name] = bid
+  _ = @unfinished.swap_remove(name)
   if edit @streams.get(name) is some(stream) { (stream.bid, stream.state) = (bid, :saved) }
 }
 
@@ -219,6 +235,18 @@ fn Model.act(edit self, edit store: Store, action: Action) {
   @check(edit store)
 }
 
+// A run remembers the results that lost their room, if they'd fit and some stream came to nothing.
+fn Model.end(edit self, edit store: Store) {
+  store.leave_measures()
+  @turned_out.retain(name => {
+    is_result = not @unfinished.has(name)
+    fits = @measured.get(name) is some(bid) and bid.size <= @allowance
+    is_result and fits and not @unfinished.is_empty()
+  })
+
+  if not @turned_out.is_empty() { @measured.retain((name, _) => not @unfinished.has(name)) }
+}
+
 fn judge(runs: [Run]) {
   var model = Model {}
   for run in runs {
@@ -227,10 +255,16 @@ fn judge(runs: [Run]) {
       store.begin(stage)
       model.streams[model.output_of(stage)] = Stream {}
       model.written[stage] = 0
+      _ = model.unfinished.add(model.output_of(stage))
     }
 
     for action in run.actions { model.act(edit store, action) }
-    if run.is_killed { model.measured.clear() } else { store.leave_measures() }
+    if run.is_killed {
+      model.measured.clear()
+      model.turned_out.clear()
+    } else {
+      model.end(edit store)
+    }
   }
 }
 
