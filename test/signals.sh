@@ -70,6 +70,17 @@ expect_end 143
 has_ended "$(cat sleeper)" || fail "a process was left running"
 [ ! -e saw_end ] || fail "a stage took part of its input for all of it"
 
+scenario "SIGTERM stops a process whose shell has gone, before it sees its input end"
+pipeline 'stage echo part; exec sleep 60' \
+  'stage exec 3<&0; { cat <&3; touch saw_end; } & echo $! > reader; echo $$ > shell'
+start
+eventually test -s shell
+eventually has_ended "$(cat shell)"
+kill -TERM "$pid"
+expect_end 143
+eventually has_ended "$(cat reader)"
+[ ! -e saw_end ] || fail "a stage took part of its input for all of it"
+
 scenario "a saved stream that can't be read to its end stops the run"
 pipeline 'stage seq 1000000' 'stage cat > /dev/null'
 run 0
