@@ -81,6 +81,27 @@ expect_end 143
 eventually has_ended "$(cat reader)"
 [ ! -e saw_end ] || fail "a stage took part of its input for all of it"
 
+for starter in 'sh work & wait' 'sh work &' '(sh work &); exec sleep 60' 'setsid sh work &'; do
+  for case in TERM:143 HUP:129 INT:130 group:130; do
+    scenario "nothing that a stage started outlives an interrupted run ($starter, ${case%:*})"
+    echo 'sleep 0.1; echo $$ > worker; exec sleep 60' > work
+    pipeline "stage $starter" 'stage cat'
+    start
+    eventually test -s worker
+    if [ "${case%:*}" = group ]; then kill -INT "-$pid"; else kill "-${case%:*}" "$pid"; fi
+    expect_end "${case#*:}"
+    has_ended "$(cat worker)" || { kill "$(cat worker)"; fail "a process was left running"; }
+  done
+done
+
+scenario "a stage's orphans don't linger as zombies, and one may outlive a run that finishes"
+echo 'for _ in $(seq 50); do (true & echo $! >> orphans); done' > work
+pipeline 'stage sh work; for p in $(cat orphans); do while [ -e /proc/$p ]; do sleep 0.05; done; done' \
+  'stage cat; sleep 60 > /dev/null & echo $! > daemon; exit 3'
+run 3
+! has_ended "$(cat daemon)" || fail "it was stopped"
+kill "$(cat daemon)"
+
 scenario "a saved stream that can't be read to its end stops the run"
 pipeline 'stage seq 1000000' 'stage cat > /dev/null'
 run 0
