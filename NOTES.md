@@ -59,4 +59,5 @@
   are left alone. A new store is private to its user.
 - Runs that share a store take turns. A dry run doesn't wait.
 - At SIGTERM, SIGHUP or SIGQUIT the stages get SIGTERM, and SIGKILL 2 s later, and then so do the processes
-  that they started. At SIGINT they first get 2 s to end by themselves. repipe then ends by that signal.
+  that they started, even daemons. At SIGINT they first get 2 s to end by themselves. repipe then ends by
+  that signal. A run that finishes leaves such processes alone.

@@ -76,6 +76,7 @@ pub fn run(
   // SIGCHLD is what says that a stage has ended. `Exec.wait_for_any` could too, but it would keep
   // the loop spinning for as long as a stage is paused.
   sockets.receive_signals([:chld, :int, :term, :hup, :quit], signals => {
+    shell.adopt_orphans()
     var runner = Runner { finishes }
     signal = {
       runner.start(stages, resume.take(), edit store)
@@ -117,7 +118,11 @@ fn Runner.run_until_signal(
       signal = wait_for_any(awaited, signals)
     }
 
-    if signal is some(kind) and kind is not :chld { return kind }
+    match signal {
+      none => {}
+      some(:chld) => shell.reap_orphans()
+      some(kind) => return kind
+    }
   }
 }
 

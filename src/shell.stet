@@ -47,11 +47,20 @@ pub fn poll(child: exec.Child) -> Status {
   }
 }
 
+// A shell that ends may leave its commands running. From here on, they're ours to stop and to reap.
+pub fn adopt_orphans() {
+  // The pipeline can run without this, and `stop_all` reports it if it turns out to matter.
+  _ = Exec.adopt_orphans()
+}
+
+// If this finds that a stage has ended, that's kept for `poll`.
+pub fn reap_orphans() {
+  while Exec.reap() is :exited(_, _) | :killed(_, _) {}
+}
+
 // Ends the children, and the processes that they started. Ctrl-C has most likely reached them
 // already, so they then get time to act on it before another signal breaks in.
 pub fn stop_all(children: [exec.ChildId], after_ctrl_c: Bool) {
-  // A shell that's killed leaves its commands running. This makes them ours to stop.
-  adoption = Exec.adopt_orphans()
   if after_ctrl_c { wait_for_all(children) }
   for signal in [unix.SignalKind.term, :kill] {
     // This only fails for a child that has ended, or that has become another user.
@@ -59,10 +68,7 @@ pub fn stop_all(children: [exec.ChildId], after_ctrl_c: Bool) {
     wait_for_all(children)
   }
 
-  {
-    if adoption is :failed(cause) { fail cause }
-    exec.stop_adopted(:term, grace)
-  } catch cause {
+  exec.stop_adopted(:term, grace) catch cause {
     Log.line("repipe: some of the stages' processes may still be running: {cause}")
   }
 }
