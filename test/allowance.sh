@@ -84,6 +84,14 @@ pipeline "$(logged 1 'echo a')" 'stage tr a b' 'stage cat'
 run 0; expect_ran ''; expect_output b; expect_message "stage 2's output isn't kept"
 has_streams 1 || fail "a copy was written beside a file that isn't counted"
 
+scenario "a leftover that can't be removed doesn't keep others on the disk"
+pipeline 'allowance 1K' 'stage echo a' 'stage cat'
+mkdir -p -m 700 .repipe/p
+mkdir -p ".repipe/p/$(printf f%063d 0).part/stuck"
+seq 100000 > ".repipe/p/$(printf %064d 0).part"
+run 0; expect_output a
+[ "$(store_size)" -le 1024 ] || fail "the store is too large"
+
 scenario "a store that can't be made is refused before any stage runs"
 pipeline "$(logged 1 'echo a')" 'stage cat'
 touch .repipe
