@@ -59,6 +59,25 @@ test "a copy that was never kept is removed, and other files are left alone" {
   expect io.list_names("store") == ["notes.part"]
 }
 
+test "every file that can be removed is, whichever others can't be" (is_stuck: [Bool; 4]) {
+  var stuck = List<Text>()
+  io.make_folders("store")
+  for at, extension in ["part", "stream", "part", "1.2.measured"] {
+    name = "{recipe.digest_of("{at}")}.{extension}"
+    if is_stuck[at] {
+      io.make_folders("store/{name}/inside")
+      stuck.push(name)
+    } else {
+      io.save("store/{name}", "left over")
+    }
+  }
+
+  var store = open_store("a", 10_000)
+  store.save(0, 100, 1s)
+  expect (store.saved_output(0) is none) == not stuck.is_empty()
+  if not stuck.is_empty() { expect io.list_names("store") == stuck.sorted() }
+}
+
 test "a damaged stream is passed over for the one before it" {
   var store = open_store("a b", 10_000)
   store.save(0, 100, 1s)
