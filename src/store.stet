@@ -380,14 +380,20 @@ fn Store.forget(edit self, keys: Set<Text>, loss: Loss) {
   }
 }
 
+// Removes all that it can, and then fails if any is left.
 pub fn Store.remove_unwanted(edit self) {
   claim if succeeds { @unwanted.is_empty() }
   claim identical(self, Store { ..old self, unwanted: @unwanted })
 
-  while @unwanted.last() is some(name) {
-    io.remove("{@folder}/{name}", durable: false)
-    _ = @unwanted.pop()
+  var failure: io.Error? = none
+  for name in replace(edit @unwanted, []) {
+    io.remove("{@folder}/{name}", durable: false) catch e {
+      @unwanted.push(name)
+      failure = e
+    }
   }
+
+  if failure is some(e) { fail e }
 }
 
 fn Store.part_path(self, key: Str) -> Path { "{@folder}/{key}.part" }
