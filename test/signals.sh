@@ -94,6 +94,16 @@ for starter in 'sh work & wait' 'sh work &' '(sh work &); exec sleep 60' 'setsid
   done
 done
 
+scenario "an interrupted run leaves alone a process that its caller started"
+pipeline 'stage touch ready; exec sleep 60' 'stage cat'
+sh -c 'sleep 60 & echo $! > other; exec "$PROGRAM" p' > out 2> err &
+pid=$!
+eventually test -e ready
+kill -TERM "$pid"
+expect_end 143
+! has_ended "$(cat other)" || fail "it was stopped"
+kill "$(cat other)"
+
 scenario "a stage's orphans don't linger as zombies, and one may outlive a run that finishes"
 echo 'for _ in $(seq 50); do (true & echo $! >> orphans); done' > work
 pipeline 'stage sh work; for p in $(cat orphans); do while [ -e /proc/$p ]; do sleep 0.05; done; done' \
