@@ -83,14 +83,17 @@ eventually has_ended "$(cat reader)"
 
 for starter in 'sh work & wait' 'sh work &' '(sh work &); exec sleep 60' 'setsid sh work &'; do
   for case in TERM:143 HUP:129 INT:130 group:130; do
-    scenario "nothing that a stage started outlives an interrupted run ($starter, ${case%:*})"
+    scenario "an interrupted run stops all that its stages started, and nothing else ($starter, ${case%:*})"
     echo 'sleep 0.1; echo $$ > worker; exec sleep 60' > work
     pipeline "stage $starter" 'stage cat'
-    start
+    env --default-signal=INT setsid sh -c 'sleep 60 & echo $! > other; exec "$PROGRAM" p' > out 2> err &
+    pid=$!
     eventually test -s worker
     if [ "${case%:*}" = group ]; then kill -INT "-$pid"; else kill "-${case%:*}" "$pid"; fi
     expect_end "${case#*:}"
     has_ended "$(cat worker)" || { kill "$(cat worker)"; fail "a process was left running"; }
+    ! has_ended "$(cat other)" || fail "the caller's process was stopped"
+    kill "$(cat other)"
   done
 done
 
