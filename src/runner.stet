@@ -20,6 +20,7 @@ import ./store { Resume, Store }
 type Runner {
   // Whether a stage whose reader has left goes on, for as long as that may save a stream.
   finishes: Bool,
+  bystanders: shell.Bystanders,
   // The stages that are still running.
   children: Map<Size, exec.Child> = Map(),
   // Each carries its stage's output to the next.
@@ -76,8 +77,7 @@ pub fn run(
   // SIGCHLD is what says that a stage has ended. `Exec.wait_for_any` could too, but it would keep
   // the loop spinning for as long as a stage is paused.
   sockets.receive_signals([:chld, :int, :term, :hup, :quit], signals => {
-    shell.adopt_orphans()
-    var runner = Runner { finishes }
+    var runner = Runner { finishes, bystanders: shell.adopt_orphans() }
     signal = {
       runner.start(stages, resume.take(), edit store)
       runner.run_until_signal(snapshot, edit store, signals)
@@ -120,7 +120,7 @@ fn Runner.run_until_signal(
 
     match signal {
       none => {}
-      some(:chld) => shell.reap_orphans()
+      some(:chld) => _ = shell.reap_orphans()
       some(kind) => return kind
     }
   }
@@ -128,7 +128,8 @@ fn Runner.run_until_signal(
 
 // The pipes stay open meanwhile, so that no stage takes part of its input for all of it.
 fn Runner.stop(self, signal: SignalKind?, edit store: Store) {
-  shell.stop_all(@children.map((_, child) => child.id()), after_ctrl_c: signal is some(:int))
+  children = @children.map((_, child) => child.id())
+  shell.stop_all(children, @bystanders, after_ctrl_c: signal is some(:int))
   for index, _ in @relays { store.abandon(index, :interrupted) }
 }
 

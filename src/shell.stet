@@ -47,20 +47,26 @@ pub fn poll(child: exec.Child) -> Status {
   }
 }
 
+// The IDs of the children that repipe's caller left it, as `repipe FILE > >(gzip)` does.
+pub type Bystanders = List<Int>
+
 // A shell that ends may leave its commands running. From here on, they're ours to stop and to reap.
-pub fn adopt_orphans() {
-  // The pipeline can run without this, and `stop_all` reports it if it turns out to matter.
+// The pipeline can run without that, so a failure is left for `stop_all` to report.
+pub fn adopt_orphans() -> Bystanders {
   _ = Exec.adopt_orphans()
+  if Exec.adopted() is :ok(ids) { ids } else { [] }
 }
 
-// If this finds that a stage has ended, that's kept for `poll`.
-pub fn reap_orphans() {
-  while Exec.reap() is :exited(_, _) | :killed(_, _) {}
+// Returns whether any process had ended. If it was a stage, its status is kept for `poll`.
+pub fn reap_orphans() -> Bool {
+  var found_any = false
+  while Exec.reap() is :exited(_, _) | :killed(_, _) { found_any = true }
+  found_any
 }
 
 // Ends the children, and the processes that they started. Ctrl-C has most likely reached them
 // already, so they then get time to act on it before another signal breaks in.
-pub fn stop_all(children: [exec.ChildId], after_ctrl_c: Bool) {
+pub fn stop_all(children: [exec.ChildId], bystanders: Bystanders, after_ctrl_c: Bool) {
   if after_ctrl_c { wait_for_all(children) }
   for signal in [unix.SignalKind.term, :kill] {
     // This only fails for a child that has ended, or that has become another user.
@@ -68,9 +74,32 @@ pub fn stop_all(children: [exec.ChildId], after_ctrl_c: Bool) {
     wait_for_all(children)
   }
 
-  exec.stop_adopted(:term, grace) catch cause {
+  stop_orphans(bystanders) catch cause {
     Log.line("repipe: some of the stages' processes may still be running: {cause}")
   }
+}
+
+// Each one that ends may leave orphans of its own, even just as they're being listed.
+fn stop_orphans(bystanders: Bystanders) {
+  for signal in [unix.SignalKind.term, :kill] {
+    deadline = Clock.monotonic() + grace
+    var signaled = Set<Int>()
+    while Clock.monotonic() < deadline {
+      orphans = match Exec.adopted() {
+        :ok(ids) => ids.filter(id => not bystanders.has(id))
+        :failed(cause) => fail error.other("{cause}")
+      }
+
+      if orphans.is_empty() and not reap_orphans() { return }
+      for id in orphans {
+        if signaled.add(id) { _ = Exec.signal_adopted(id, signal) }
+      }
+
+      _ = tasks.sleep(10ms)
+    }
+  }
+
+  fail error.other("they outlasted SIGKILL")
 }
 
 fn wait_for_all(children: [exec.ChildId]) {
