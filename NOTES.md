@@ -1,9 +1,17 @@
 # Notes
 
 ## Open questions about the spec
+- **Should a folder that may have been swapped stop a stream from being saved?** A folder above an input
+  that's moved away and back during its stage is noticed by its times, unless a file is then made or
+  removed in it. In that case the wrong stream is saved. Going by any change of its times would close
+  that, but nothing would be saved whenever files appear in both an input's folder and its parent. In a
+  store that's among the inputs, a file that comes and goes during a stage is unseen too.
+- **Should a failure early in a `|` inside one stage count?** Today only the shell's exit code does, so
+  `stage gzip -dc torn.gz | sort` is saved as a result. /bin/sh may have no pipefail. Running the stages
+  in bash with it would catch this, but would need bash, and would fail a stage such as `yes | head`.
 - **Should `slow | head | more work` save anything after `head`?** The spec asks that all earlier stages
   finished successfully, and one that was cut short hasn't. So nothing from there on is saved, unless
-  the run has `--finish`.
+  the run has `--finish` and a stream before `head` is still being copied when it ends.
 - **Should a stage that fails at once cost the streams before it?** It's a departing reader, so they're
   cut short as in a shell. `--finish` saves them, but isn't the default, since it keeps earlier stages
   and their side effects going after a failure.
@@ -11,14 +19,11 @@
   allowance holds throughout. So on a first run, copies compete by their worth so far, and one may
   displace a good stream and then outgrow the allowance. The next run goes by what that one measured.
   A copy may also displace a good stream and then fail or be cut short, which costs that stream once.
-  Never displacing one for an unfinished copy would avoid that, but a better stream could then never get in.
+  Giving new copies only spare room would avoid both, but a better stream would always need a second run.
 - **Should a pipeline run without a store if its folder can't be made,** as on a full or read-only disk?
   Today it's refused before any stage runs, so that a mistake in `--store` doesn't go unseen.
-- **Should a folder that may have been swapped stop a stream from being saved?** A folder above an input
-  that's moved away and back during its stage is noticed by its times, unless a file is then made or
-  removed in it. In that case the wrong stream is saved. Going by any change of its times would close
-  that, but nothing would be saved whenever files appear in both an input's folder and its parent. In a
-  store that's among the inputs, a file that comes and goes during a stage is unseen too.
+- **Should a run that a script started with `&` ignore Ctrl-C,** as a shell's pipeline would? Today it
+  stops at SIGINT or SIGQUIT even if it began with them ignored. Under nohup it does ignore SIGHUP.
 
 ## Rules that must always hold
 1. **Picking up never changes my result.** A saved stream is reused only if the commands and declared
@@ -35,7 +40,8 @@
    even when there's no room for a copy.
 
 ## Other rules
-- A stage has succeeded if its shell exits with 0. A failure early in a `|` inside one stage goes unseen.
+- A stage has succeeded if its shell exits with 0.
+- The stages get repipe's environment, apart from the STET_ variables that its runtime withholds.
 - The last stage always runs, and writes straight to repipe's standard output. Its inputs aren't read.
 - Streams that were saved from another working folder aren't reused.
 - A declared folder counts by its names and contents at any depth, following links. Modes and times don't
@@ -43,9 +49,9 @@
   differ from two copies of it. A pipe or a device among the inputs is refused.
 - An unset variable differs from an empty one. Only a hash of its value is saved.
 - If a declared file changes while its stage runs, even back again, no stream from that stage on is saved.
-  The same goes for a link or a folder on the way to it that's swapped, but for the open question above.
-  If a link among the inputs leads nowhere, so does any new or removed name in the folder where its
-  target would be.
+  The same goes for a link or a folder on the way to it that's swapped, but see the first open question.
+  A link among the inputs that leads nowhere counts as changed if any file comes or goes in the folder
+  where its target would be.
 - A stream keeps its room while it's being read. If it would keep out a later one that's worth more for
   its size and saves over twice as long, the next run gives it up and starts from an earlier stage.
 - Once a stream has lost its room in a run that left a later one unfinished, new streams only get spare
@@ -57,7 +63,9 @@
   stage runs and the exit code is 2.
 - The allowance counts the sizes of repipe's own files, and not disk blocks. Other files in the store
   are left alone. A new store is private to its user.
-- Runs that share a store take turns. A dry run doesn't wait.
+- Runs that share a store take turns. A dry run doesn't wait. A stage that runs repipe on another file of
+  the same name has to give it a `--store`, or it waits forever.
 - At SIGTERM, SIGHUP or SIGQUIT the stages get SIGTERM, and SIGKILL 2 s later, and then so do the processes
   that they started, even daemons. At SIGINT they first get 2 s to end by themselves. repipe then ends by
-  that signal. A run that finishes leaves such processes alone.
+  that signal. A run that finishes leaves such processes alone. If SIGKILL ends repipe, the stages' shells
+  are killed, but a command that one of them started may run on and see its input end.

@@ -41,7 +41,8 @@ repipe: the store holds 43.7 MiB of 50.0 MiB
 
 **repipe only knows what you declare.** If a stage reads a script, a data file or a variable, list it.
 A skipped stage doesn't run at all, so the files that it would write aren't written. The first stage
-reads /dev/null, and not repipe's standard input.
+reads /dev/null, and not repipe's standard input. Give each command its own stage, since a failure early
+in a `|` inside one stage goes unseen.
 
 ## Options
 | Option | Meaning |
@@ -81,11 +82,12 @@ The proofs begin at the parsed pipeline, and don't say that a run succeeds.
   tested.
 - **Room is made before it's used.** The sizes in the store's accounts never add up to more than the
   allowance. Before each write to a copy, the accounts count its bytes and its note, and the files that
-  were listed for removal are gone. That every other file on disk is either counted or listed is only
-  tested.
+  were listed for removal are gone. Reading the allowance from the file and the options, and that every
+  other file on disk is either counted or listed, are only tested.
 - **The accounts only turn a stream out if it doesn't fit** beside the kept ones that rank at least as
-  high, and a stream is never worth more than one that saves more time for each byte. Measuring the
-  times, and that the store ranks each stream by its own size and time, are only tested.
+  high, and a stream is never worth more than one that saves more time for each byte. That the two
+  don't simply tie is only tested. So is measuring the times, and the size and time by which the store
+  ranks each stream.
 - The exit code of a run that finishes is worked out from the last stage that's recorded as failed,
   and is 0 only if there's none. That main returns it is only tested.
 - Working out a dry run starts no program and changes no file. That it foretells the run is only tested.
@@ -96,7 +98,9 @@ each block is passed on, and that a copy is as long as its stream, before it's k
 ## What's tested
 - src/store_model.tests checks the files on a simulated disk after each of many drawn actions. A stream
   may only be missing if it didn't fit beside better ones, and the latest has to be picked up.
-  src/store.tests adds crashes, disk errors and power cuts.
+  src/store.tests adds crashes, disk errors, power cuts and later stages that keep failing.
+- src/inputs.tests swaps each name on the way to an input and puts it back, and draws folders that link
+  to each other. src/relay.tests draws delays of a writer and a reader, and checks the time saved.
 - test/model.sh makes 200 random edits to a real pipeline. After each, it checks which stages ran, the
   exit code and the dry run against a model, and the output and each new saved stream against the shell.
 - The other scripts in test/ try signals, departing readers, links, inputs and saved streams that change
