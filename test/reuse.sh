@@ -129,6 +129,22 @@ run 0; expect_output wrong
 : > swap
 run 0; expect_output right
 
+scenario "a folder that's swapped and put back, and then gets a new file"
+mkdir a b; echo A > a/f; echo B > b/f; touch swap
+swap='rm swap; mv a c; mv b a; cat a/f; mv a b; mv c a; touch a/new'
+pipeline "stage if test -e swap; then $swap; else cat a/f; fi" 'input a/f' 'stage cat' 'stage cat'
+run 0; expect_output B
+has_streams 0 || fail "a stream was saved"
+run 0; expect_output A
+
+scenario "a file that comes and goes in a store that's among the inputs"
+mkdir -m 700 data; echo right > data/file; echo 'echo wrong > data/extra' > make
+pipeline 'stage sh make; cat data/extra 2> /dev/null || cat data/file; rm -f data/extra' \
+  'input data' 'stage cat'
+run 0 --store data; expect_output wrong
+: > make
+run 0 --store data; expect_output right
+
 scenario "a link that only leads to a file for part of the run"
 mkdir tree; ln -s ../later tree/link
 echo 'sleep 0.05; echo wrong > later' > make
