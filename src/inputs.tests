@@ -1,5 +1,6 @@
-import system { FakeDisk, FakeEnv }
+import system { Disks, FakeDisk, FakeEnv }
 import tasks
+import unix { FakeWatch, Watch }
 
 fn disk_with_inputs() -> FakeDisk {
   var disk = FakeDisk.new()
@@ -10,7 +11,8 @@ fn disk_with_inputs() -> FakeDisk {
   disk
 }
 
-with Fs, Disk, FileInfo, FileControl = disk_with_inputs(), Env = FakeEnv.new()
+with Fs, Disk, Disks, FileInfo, FileControl = disk_with_inputs(), Watch = FakeWatch.new()
+with Env = FakeEnv.new()
 
 fn snapshot_of(inputs: [Text]) -> Snapshot {
   snapshot([Stage { command: "cat", inputs }], "tree/store")
@@ -101,8 +103,15 @@ test "a change within one tick of the disk's clock is noticed" {
 // Every name that the inputs below lead through, and some that they don't.
 const swappable: List<Text> = [
   "a", "b", "later", "short", "tree", "tree/deep", "tree/deep/two", "tree/one", "linked",
-  "linked/file", "linked/nowhere", "linked/further",
+  "linked/file", "linked/nowhere", "linked/further", "tree/new", "tree/store", "tree/store/extra",
 ]
+
+const declarable: List<Text> = [
+  "a", "tree/deep/two", "/here/tree/one", "short/two", "linked/file", "linked", "tree",
+  "tree/store", "tree/store/mine",
+]
+
+const writable: List<Text> = [".", "tree", "tree/deep", "tree/store", "linked"]
 
 fn make_links() {
   io.make_folders("linked")
@@ -110,23 +119,34 @@ fn make_links() {
   file_details.make_symlink("../short/two", "linked/file")
   file_details.make_symlink("../later", "linked/nowhere")
   file_details.make_symlink("../tree/new/file", "linked/further")
+  file_details.make_symlink("../b/file", "linked/blocked")
+}
+
+fn differs_from(before: Snapshot, input: Text) -> Bool {
+  (snapshot_of([input]).recipe != before.recipe) catch _ { true }
+}
+
+// Puts a file or a folder at the name for a moment. Returns whether the input differed meanwhile.
+fn swap_and_put_back(name: Path, for_folder: Bool, before: Snapshot, input: Text) -> Bool {
+  was_there = file_details.metadata(name, follow: false) is not none
+  if was_there { io.rename(name, "aside") }
+  if for_folder { io.make_folders(name) }
+  io.save(if for_folder { "{name}/file" } else { name }, "new")
+  is_different = differs_from(before, input)
+  io.remove_tree(name)
+  if was_there { io.rename("aside", name) }
+  is_different
 }
 
 test "whatever a stage might have read differently is noticed, even once it's put back" {
   make_links()
-  input: Text = each("a", "tree/deep/two", "/here/tree/one", "short/two", "linked/file", "linked")
+  input = declarable[each(0..declarable.size)]
   name = path_of(swappable[each(0..swappable.size)])
   _ = tasks.sleep(1s)
   before = snapshot_of([input])
   _ = tasks.sleep(1s)
 
-  was_there = file_details.metadata(name, follow: false) is not none
-  if was_there { io.rename(name, "aside") }
-  io.save(name, "new")
-  is_different = (snapshot_of([input]).recipe != before.recipe) catch _ { true }
-  io.remove(name)
-  if was_there { io.rename("aside", name) }
-
+  is_different = swap_and_put_back(name, each(false, true), before, input)
   expect snapshot_of([input]).recipe == before.recipe
   if is_different { expect before.changed_file(0) is not none }
 }
@@ -137,6 +157,49 @@ test "a stage may write beside its input, and in each folder above it" {
   _ = tasks.sleep(1s)
   for folder in [".", "tree", "tree/deep", "linked"] { io.save(path_of("{folder}/log"), "") }
   expect before.changed_file(0) is none
+}
+
+type Swappable = Size where it < swappable.size
+type Declarable = Size where it < declarable.size
+type Writable = Size where it < writable.size
+type Act = swap(Swappable, for_folder: Bool) | make_file(Writable)
+
+// What the system tells of the changes in a folder.
+type Reports = all | no_watches | some_lost
+
+test "no new file hides a swap, and none passes for one" (
+  declared: Declarable,
+  acts: [Act; 4],
+  reports: Reports,
+  is_fresh: Bool,
+) {
+  make_links()
+  input = declarable[declared]
+  if reports is :no_watches { Fs.max_watches = 0 }
+  if not is_fresh { _ = tasks.sleep(1m) }
+  before = snapshot_of([input])
+  if reports is :some_lost { Watch.emit(-1, :events_lost, false, 0, "") }
+
+  var was_different = false
+  for act in acts {
+    _ = tasks.sleep(1s)
+    is_different = match act {
+      :swap(at, for_folder) => swap_and_put_back(path_of(swappable[at]), for_folder, before, input)
+      :make_file(at) => {
+        io.save(path_of("{writable[at]}/log"), "")
+        differs_from(before, input)
+      }
+    }
+
+    was_different = was_different or is_different
+  }
+
+  is_noticed = before.changed_file(0) is not none
+  if was_different {
+    expect is_noticed
+  } else if reports is :all and acts.all(act => act is :make_file(_)) {
+    expect not is_noticed
+  }
 }
 
 type Folder = Size where it < 4
