@@ -1,11 +1,6 @@
 # Notes
 
 ## Open questions about the spec
-- **Should a folder that may have been swapped stop a stream from being saved?** A folder above an input
-  that's moved away and back during its stage is noticed by its times, unless a file is then made or
-  removed in it. In that case the wrong stream is saved. Going by any change of its times would close
-  that, but nothing would be saved whenever files appear in both an input's folder and its parent. In a
-  store that's among the inputs, a file that comes and goes during a stage is unseen too.
 - **Should a failure early in a `|` inside one stage count?** Today only the shell's exit code does, so
   `stage gzip -dc torn.gz | sort` is saved as a result. /bin/sh may have no pipefail. Running the stages
   in bash with it would catch this, but would need bash, and would fail a stage such as `yes | head`.
@@ -27,7 +22,8 @@
 
 ## Rules that must always hold
 1. **Picking up never changes my result.** A saved stream is reused only if the commands and declared
-   inputs of its stage, and of every stage before it, are unchanged.
+   inputs of its stage, and of every stage before it, are unchanged. That holds even if a folder on the
+   way to an input was swapped and put back.
 2. **A failure is never remembered as a result.** A stream is saved only if its stage and every stage
    before it finished successfully.
 3. **Part of a stream never passes for all of it,** whether its reader left, the run was interrupted
@@ -49,9 +45,9 @@
   differ from two copies of it. A pipe or a device among the inputs is refused.
 - An unset variable differs from an empty one. Only a hash of its value is saved.
 - If a declared file changes while its stage runs, even back again, no stream from that stage on is saved.
-  The same goes for a link or a folder on the way to it that's swapped, but see the first open question.
-  A link among the inputs that leads nowhere counts as changed if any file comes or goes in the folder
-  where its target would be.
+  The same goes for a link or a folder on the way to it that's swapped, a link's missing target that
+  comes and goes, and a file that comes and goes in a store that's among the inputs. Files that are only
+  made beside an input, or in the folders above it, don't count.
 - A stream keeps its room while it's being read. If it would keep out a later one that's worth more for
   its size and saves over twice as long, the next run gives it up and starts from an earlier stage.
 - Once a stream has lost its room in a run that left a later one unfinished, new streams only get spare

@@ -9,12 +9,10 @@ import unix { Metadata }
 import ./pipeline { Stage }
 import ./recipe { Digest, Input, Recipe, Step }
 import ./store
+import ./watcher { Concern, Lookout, Watcher }
 
 // A disk's clock may tick this slowly, so a second change within it can leave a file's times alone.
 const coarsest_tick = 2s
-
-// A disk may read its clock once for each of the times that one change sets.
-const same_change = 1ms
 
 // Linux refuses a path that leads through more links than this.
 const max_links = 40
@@ -27,7 +25,8 @@ data Stamp { device: Int, inode: Int, size: Int, modified: FileTime, changed: Fi
 // - `recent`: it had just changed, so its contents have to be read again too.
 // - `store`: repipe itself changes its stamp, so only the names of the other files in it count.
 // - `link`: it's a link on the way to a file, and the stamp is the link's own.
-// - `passed_through`: it's a folder on the way to a file, so it only matters whether it was moved.
+// - `lookout`: it's a folder in which most changes don't matter, so the system has to report them.
+//   If it can't, one of the `witnesses`, which are folders' paths, has to have kept its stamp.
 // - `repeat`: it's a folder that's also in the tree under another path, and is watched there.
 type Watch =
   | missing
@@ -35,7 +34,7 @@ type Watch =
   | recent(Stamp)
   | store
   | link(Stamp)
-  | passed_through(Stamp, parent: Stamp?)
+  | lookout(Lookout?, witnesses: List<(Text, Stamp)>)
   | repeat
 
 data Seen { path: Text, digest: Digest = "", watch: Watch }
@@ -50,7 +49,7 @@ data Tree {
 }
 
 // `recipe` has a step for each of the stages, and `seen` has each one's files.
-pub type Snapshot { pub readonly recipe: Recipe, seen: List<List<Seen>> }
+pub type Snapshot { pub readonly recipe: Recipe, seen: List<List<Seen>>, watcher: Watcher }
 
 // The files that repipe keeps in `store_folder` are left out of any folder that holds them.
 pub fn snapshot(stages: [Stage], store_folder: Path) -> Snapshot {
@@ -59,17 +58,22 @@ pub fn snapshot(stages: [Stage], store_folder: Path) -> Snapshot {
   }
 
   own_store = file_details.metadata(store_folder, follow: true)
-  var steps = List<Step>(), seen = List<List<Seen>>()
+  var steps = List<Step>(), seen = List<List<Seen>>(), watcher = Watcher.new()
   for stage in stages {
     var files = List<Seen>()
-    steps.push(read_step(stage, own_store, edit files))
+    steps.push(read_step(stage, own_store, edit files, edit watcher))
     seen.push(files)
   }
 
-  Snapshot { recipe: Recipe { folder: io.real_path("."), steps }, seen }
+  Snapshot { recipe: Recipe { folder: io.real_path("."), steps }, seen, watcher }
 }
 
-fn read_step(stage: Stage, own_store: Metadata?, edit files: List<Seen>) -> Step {
+fn read_step(
+  stage: Stage,
+  own_store: Metadata?,
+  edit files: List<Seen>,
+  edit watcher: Watcher,
+) -> Step {
   claim if succeeds { recipe.is_step_for(result, stage) }
 
   var inputs = List<Input>()
@@ -77,7 +81,7 @@ fn read_step(stage: Stage, own_store: Metadata?, edit files: List<Seen>) -> Step
   for at, name in file_names {
     invariant recipe.has_just(inputs, file_names[..at], [])
 
-    tree = read_input(name, own_store)
+    tree = read_input(name, own_store, edit watcher)
     inputs.push(Input { kind: :file, name, digest: tree.digest() })
     files.append(tree.files + tree.routes)
   }
@@ -95,12 +99,14 @@ fn read_step(stage: Stage, own_store: Metadata?, edit files: List<Seen>) -> Step
 
 // Returns a file of the stage's that has changed since the snapshot, even if it was changed back,
 // or that can't be checked. The stage may then have read something other than its recipe says.
-pub fn Snapshot.changed_file(self, stage: Size) -> Text? {
-  changed = try @seen[stage].first_where(file => not (file.is_unchanged() catch _ { false }))
+pub fn Snapshot.changed_file(edit self, stage: Size) -> Text? {
+  @watcher.catch_up()
+  changed =
+    try @seen[stage].first_where(file => not (file.is_unchanged(@watcher) catch _ { false }))
   changed.path
 }
 
-fn Seen.is_unchanged(self) -> Bool {
+fn Seen.is_unchanged(self, watcher: Watcher) -> Bool {
   found = look_up(@path, follow: @watch is not :link(_)) else return @watch is :missing
   match @watch {
     :missing => false
@@ -108,18 +114,11 @@ fn Seen.is_unchanged(self) -> Bool {
     :stamp(stamp) | :link(stamp) => stamp_of(found) == stamp
     :recent(stamp) => stamp_of(found) == stamp and digest_of(@path, found) == @digest
     :store => digest_of_names(names_in(@path, is_store: true)) == @digest
-    :passed_through(stamp, parent) => {
-      not was_moved(stamp, stamp_of(found)) or stamp_at("{@path}/..") == parent
+    :lookout(lookout, witnesses) => {
+      if lookout is some(posted) and watcher.has_seen(posted) is some(seen) { return not seen }
+      witnesses.any(((path, stamp)) => stamp_at(path) == stamp)
     }
   }
-}
-
-// Moving a folder sets its `changed` time alone, while making or removing a file in it sets both
-// times. So a file that's made there afterwards hides the move. A new mode looks like a move too,
-// but leaves the parent alone.
-fn was_moved(before: Stamp, now: Stamp) -> Bool {
-  gap = now.changed.moment() - now.modified.moment()
-  now.changed != before.changed and not (0s <= gap < same_change)
 }
 
 fn in_order(names: [Text]) -> List<Text> {
@@ -130,16 +129,21 @@ fn in_order(names: [Text]) -> List<Text> {
 
 // Follows links, as the stage would. The nearest names go first, so a folder that many links lead
 // to is read under its shortest path, and just once.
-fn read_input(name: Str, own_store: Metadata?) -> Tree {
+fn read_input(name: Str, own_store: Metadata?, edit watcher: Watcher) -> Tree {
   // A misspelled name would otherwise count as unchanged forever.
   if look_up(name) is none { fail io.error(path_of(name), :missing) }
   var tree = Tree {}, unread = Deque<Text>()
-  add_route("", name, edit tree.routes)
+  tree.add_route("", name, edit watcher)
   unread.push_back(name)
-  while unread.pop_front() is some(path) {
-    for entry in tree.add(path, own_store) {
-      add_route("{path}/", entry, edit tree.routes)
-      unread.push_back("{path}/{entry}")
+  while unread.pop_front() is some(folder) {
+    for entry in tree.add(folder, own_store, edit watcher) {
+      // Swapping an entry shows on its folder, so only where a link leads needs watching too.
+      path = "{folder}/{entry}"
+      if look_up(path, follow: false) is some(found) and found.kind is :link {
+        tree.add_route("{folder}/", entry, edit watcher)
+      }
+
+      unread.push_back(path)
     }
   }
 
@@ -147,8 +151,8 @@ fn read_input(name: Str, own_store: Metadata?) -> Tree {
 }
 
 // Returns the names in it, if it's a folder that's new to the tree.
-fn Tree.add(edit self, path: Str, own_store: Metadata?) -> List<Text> {
-  recent = FileTime.of(Clock.now() - coarsest_tick)
+fn Tree.add(edit self, path: Str, own_store: Metadata?, edit watcher: Watcher) -> List<Text> {
+  recent = recent_since()
   found = look_up(path) else {
     @files.push(Seen { path, digest: "missing", watch: :missing })
     return []
@@ -174,39 +178,58 @@ fn Tree.add(edit self, path: Str, own_store: Metadata?) -> List<Text> {
   }
 
   @folders[(found.device, found.inode)] = path
+  if is_store { @add_lookout(path, :other_files, edit watcher) }
   names = names_in(path, is_store)
   @files.push(Seen { path, digest: digest_of_names(names), watch })
   names
 }
 
-// Adds each link and folder that `route` leads through, since one that's swapped and put back
-// leaves no trace on the file at its end. It starts in `folder`, which is empty or ends in a slash.
-fn add_route(folder: Str, route: Str, edit passed: List<Seen>, depth: Size = 0) {
+// Adds all that `route` leads through, since a name that's swapped and put back leaves no trace on
+// the file at its end. It starts in `folder`, which is empty or ends in a slash.
+fn Tree.add_route(edit self, folder: Str, route: Str, edit watcher: Watcher, depth: Size = 0) {
   var parent: Text = if route.starts_with("/") { "/" } else { folder }
   for name in route.split('/') {
     if name.is_empty() { continue }
     path = "{parent}{name}"
     found = look_up(path, follow: false) else {
-      // A file that comes and goes again only leaves a trace on the folder that it was in.
-      holder = "{parent}."
-      if stamp_at(holder) is some(stamp) {
-        passed.push(Seen { path: holder, watch: :stamp(stamp) })
+      // The route ends in a folder that lacks this name, or in a file that's in a folder's place.
+      if look_up("{parent}.") is not none {
+        @add_lookout("{parent}.", :name(name), edit watcher)
+      } else if stamp_at(parent.trim_suffix("/")) is some(stamp) {
+        @routes.push(Seen { path: parent.trim_suffix("/"), watch: :stamp(stamp) })
       }
 
       return
     }
 
     if found.kind is :link and depth < max_links {
-      passed.push(Seen { path, watch: :link(stamp_of(found)) })
+      @routes.push(Seen { path, watch: :link(stamp_of(found)) })
       target = system.decode_file_name(file_details.link_target(path_of(path)))
-      add_route(parent, target, edit passed, depth + 1)
-    } else if found.kind is :folder and name is not "." | ".." {
-      passed.push(Seen { path, watch: :passed_through(stamp_of(found), stamp_at("{path}/..")) })
+      @add_route(parent, target, edit watcher, depth + 1)
+    } else if found.kind is :folder and name != "." {
+      // Where `..` leads depends on where the folder before it is.
+      @add_lookout(if name == ".." { "{parent}." } else { path }, :nothing_else, edit watcher)
     }
 
     parent = "{path}/"
   }
 }
+
+// A move changes the times of both a folder and its parent, and a name that comes or goes changes
+// its folder's. Times from within the last tick might not change again, so they show nothing.
+fn Tree.add_lookout(edit self, path: Str, concern: Concern, edit watcher: Watcher) {
+  recent = recent_since()
+  folders: List<Text> = if concern is :nothing_else { [path, "{path}/.."] } else { [path] }
+  lookout = watcher.add(path_of(path), concern)
+  witnesses = folders.filter_map(folder => {
+    stamp = try stamp_at(folder)
+    if stamp.changed < recent { (folder, stamp) } else { none }
+  })
+
+  @routes.push(Seen { path, watch: :lookout(lookout, witnesses) })
+}
+
+fn recent_since() -> FileTime { FileTime.of(Clock.now() - coarsest_tick) }
 
 fn Tree.digest(self) -> Digest {
   recipe.digest_of(@files.map(file => "{file.path}\u{0}{file.digest}\u{0}").join(""))

@@ -1,3 +1,4 @@
+import sim
 import system { Disks, FakeDisk, FakeEnv }
 import tasks
 import unix { FakeWatch, Watch }
@@ -15,11 +16,15 @@ with Fs, Disk, Disks, FileInfo, FileControl = disk_with_inputs(), Watch = FakeWa
 with Env = FakeEnv.new()
 
 fn snapshot_of(inputs: [Text]) -> Snapshot {
+  // Linux hands over the reports that it has at once, where a fake would otherwise keep us waiting.
+  sim.set_max_delay(0ms)
   snapshot([Stage { command: "cat", inputs }], "tree/store")
 }
 
+fn recipe_of(inputs: [Text]) -> Recipe { snapshot_of(inputs).recipe }
+
 test "a file counts by its contents" {
-  before = snapshot_of(["a", "b"]).recipe
+  before = recipe_of(["a", "b"])
   io.save("a", "old")
   expect snapshot_of(["b", "a", "b"]).recipe == before
   io.save("a", "new")
@@ -27,7 +32,7 @@ test "a file counts by its contents" {
 }
 
 test "a folder counts by everything in it" {
-  before = snapshot_of(["tree"])
+  var before = snapshot_of(["tree"])
   _ = tasks.sleep(1s)
   match each(0..5) {
     0 => io.save("tree/deep/two", "new")
@@ -43,18 +48,16 @@ test "a folder counts by everything in it" {
 
 test "repipe's own files aren't part of the folder that holds them" {
   folder: Text = each("tree", "tree/store")
-  before = snapshot_of([folder])
+  var before = snapshot_of([folder])
   _ = tasks.sleep(1s)
-  io.save(
-    "tree/store/{recipe.digest_of("a")}.{each("part", "stream", "1.2.measured", "missed")}",
-    "new",
-  )
+  name = "{recipe.digest_of("a")}.{each("part", "stream", "1.2.measured", "missed")}"
+  io.create_new("tree/store/{name}", replacing: none).add("new")
   expect snapshot_of([folder]).recipe == before.recipe
   expect before.changed_file(0) is none
 }
 
 test "other files in the store count, and so does a stream that's outside it" {
-  before = snapshot_of(["tree"])
+  var before = snapshot_of(["tree"])
   _ = tasks.sleep(1s)
   match each(0..3) {
     0 => io.save("tree/store/mine", "new")
@@ -71,8 +74,9 @@ test "a missing input is refused" {
 }
 
 test "a file that's changed and changed back during a run is noticed" {
-  before = snapshot_of(["a", "b"])
+  var before = snapshot_of(["a", "b"])
   expect before.changed_file(0) is none
+  _ = tasks.sleep(1s)
   io.save("b", "new")
   io.save("b", "old")
   expect before.changed_file(0) == "b"
@@ -80,14 +84,14 @@ test "a file that's changed and changed back during a run is noticed" {
 
 test "a file that's removed, or can no longer be checked, counts as changed" {
   io.save("b", "old")
-  before = snapshot_of(["a", "b"])
+  var before = snapshot_of(["a", "b"])
   if each(true, false) { io.remove("b") } else { Fs.denied = ["b"] }
   expect before.changed_file(0) == "b"
 }
 
 test "a link that led nowhere counts as changed once it leads to a file" {
   file_details.make_symlink("../later", "tree/link")
-  before = snapshot_of(["tree"])
+  var before = snapshot_of(["tree"])
   expect before.changed_file(0) is none
   io.save("later", "")
   expect before.changed_file(0) == "tree/link"
@@ -95,7 +99,7 @@ test "a link that led nowhere counts as changed once it leads to a file" {
 
 test "a change within one tick of the disk's clock is noticed" {
   io.save("a", "old")
-  before = snapshot_of(["a"])
+  var before = snapshot_of(["a"])
   io.open_to_write("a").write_at(0, "new")
   expect before.changed_file(0) == "a"
 }
@@ -143,7 +147,7 @@ test "whatever a stage might have read differently is noticed, even once it's pu
   input = declarable[each(0..declarable.size)]
   name = path_of(swappable[each(0..swappable.size)])
   _ = tasks.sleep(1s)
-  before = snapshot_of([input])
+  var before = snapshot_of([input])
   _ = tasks.sleep(1s)
 
   is_different = swap_and_put_back(name, each(false, true), before, input)
@@ -153,10 +157,31 @@ test "whatever a stage might have read differently is noticed, even once it's pu
 
 test "a stage may write beside its input, and in each folder above it" {
   make_links()
-  before = snapshot_of([each("tree/deep/two", "/here/short/two", "linked/file")])
+  var before = snapshot_of([each("tree/deep/two", "/here/short/two", "linked/file")])
   _ = tasks.sleep(1s)
   for folder in [".", "tree", "tree/deep", "linked"] { io.save(path_of("{folder}/log"), "") }
   expect before.changed_file(0) is none
+}
+
+test "a link that leads nowhere doesn't stop a stage from writing in the folder above" {
+  make_links()
+  var before = snapshot_of(["linked"])
+  for folder in [".", "tree"] { io.save(path_of("{folder}/log"), "") }
+  expect before.changed_file(0) is none
+}
+
+test "with no reports, a folder on the way or its parent has to have been left alone" {
+  Fs.max_watches = 0
+  _ = tasks.sleep(1m)
+  parent_changes = each("never", "just before", "during")
+  folder_changes = each("never", "just before", "during")
+  if parent_changes == "just before" { io.save("log", "") }
+  if folder_changes == "just before" { io.save("tree/log", "") }
+  var before = snapshot_of(["tree/one"])
+  if parent_changes == "during" { io.save("log", "") }
+  if folder_changes == "during" { io.save("tree/log", "") }
+  expect (before.changed_file(0) is none)
+    == (parent_changes == "never" or folder_changes == "never")
 }
 
 type Swappable = Size where it < swappable.size
@@ -177,7 +202,7 @@ test "no new file hides a swap, and none passes for one" (
   input = declarable[declared]
   if reports is :no_watches { Fs.max_watches = 0 }
   if not is_fresh { _ = tasks.sleep(1m) }
-  before = snapshot_of([input])
+  var before = snapshot_of([input])
   if reports is :some_lost { Watch.emit(-1, :events_lost, false, 0, "") }
 
   var was_different = false
@@ -235,11 +260,11 @@ test "however folders are linked, each is read once, and all that's in reach cou
   edited: Folder,
 ) {
   reached = make_linked_folders(links)
-  before = snapshot_of(["0"]).recipe
+  before = recipe_of(["0"])
   expect Fs.list.calls.size == reached.size
 
   io.save(path_of("{edited}/file"), "new")
-  after = snapshot_of(["0"]).recipe
+  after = recipe_of(["0"])
   expect (after != before) == reached.has(edited)
 
   point(0, Link { from: links[0].from, to: edited })
@@ -262,7 +287,7 @@ test "an edit changes the steps of just those stages that declare it" (
     variables: names.variables.map(name => Text(name.name)),
   })
 
-  before = snapshot(stages, "tree/store")
+  var before = snapshot(stages, "tree/store")
   _ = tasks.sleep(1s)
   if is_file { io.save("./{edited.name}", "new") } else { Env.vars[edited.name] = "" }
   after = snapshot(stages, "tree/store")

@@ -105,7 +105,7 @@ fn run(options: Options, described: Pipeline) -> u8 {
 
   folder = options.store_folder()
   _lock = lock_store(folder)
-  snapshot = take_snapshot(described, folder)
+  var snapshot = take_snapshot(described, folder)
   var store = Store.open(folder, snapshot.recipe, options.allowance_for(described))
   resume = store.pick_up()
   skipped = resume?.skipped_stages() else 0
@@ -114,7 +114,7 @@ fn run(options: Options, described: Pipeline) -> u8 {
   // No copy is written until these are gone, but the pipeline needn't wait for that.
   store.remove_unwanted() catch e { Log.line("repipe: {e}") }
 
-  ending = runner.run(described.stages, resume, snapshot, edit store, options.finish)
+  ending = runner.run(described.stages, resume, edit snapshot, edit store, options.finish)
   store.leave_measures() catch e { Log.line("repipe: {e}") }
   if not options.quiet { say(report.streams(store, skipped)) }
   match ending {

@@ -46,7 +46,7 @@ pub spec fn stages_behind(resume: Resume?) -> Int {
 pub fn run(
   stages: [Stage],
   take resume: Resume?,
-  snapshot: Snapshot,
+  edit snapshot: Snapshot,
   edit store: Store,
   finishes: Bool,
 ) -> Ending {
@@ -80,7 +80,7 @@ pub fn run(
     var runner = Runner { finishes, bystanders: shell.adopt_orphans() }
     signal = {
       runner.start(stages, resume.take(), edit store)
-      runner.run_until_signal(snapshot, edit store, signals)
+      runner.run_until_signal(edit snapshot, edit store, signals)
     } catch e {
       runner.stop(none, edit store)
       fail e
@@ -95,7 +95,7 @@ pub fn run(
 // Returns none once every stage and stream has ended.
 fn Runner.run_until_signal(
   edit self,
-  snapshot: Snapshot,
+  edit snapshot: Snapshot,
   edit store: Store,
   signals: SignalQueue,
 ) -> SignalKind? {
@@ -112,7 +112,7 @@ fn Runner.run_until_signal(
     // output. So no stream is kept until the signals that came before its stage's end are read.
     var signal = signals.next(wait: 0s)
     if signal is none {
-      @settle_copies(snapshot, edit store)
+      @settle_copies(edit snapshot, edit store)
       awaited = @awaited()
       if awaited.is_empty() and @children.is_empty() { return none }
       signal = wait_for_any(awaited, signals)
@@ -188,7 +188,7 @@ fn Runner.poll_children(edit self) {
 }
 
 // Keeps the copies that have become results, and gives up those that no longer can.
-fn Runner.settle_copies(edit self, snapshot: Snapshot, edit store: Store) {
+fn Runner.settle_copies(edit self, edit snapshot: Snapshot, edit store: Store) {
   // If one of a stage's files has changed, there's no copy left to keep from that stage on.
   claim before Store.keep(keeper, _, stage, _, _) {
     last Snapshot.changed_file(_, stage) returned found

@@ -137,6 +137,31 @@ run 0; expect_output B
 has_streams 0 || fail "a stream was saved"
 run 0; expect_output A
 
+scenario "a swap whose report is lost, because repipe was paused"
+mkdir a b; echo A > a/f; echo B > b/f
+cat > swap <<'END'
+kill -STOP "$1"
+seq -f a/%.0f "$(cat /proc/sys/fs/inotify/max_queued_events)" | xargs touch
+mv a c; mv b a; cat a/f; mv a b; mv c a; touch a/new
+kill -CONT "$1"
+END
+pipeline 'stage sh swap $PPID' 'input a/f' 'stage cat'
+run 0; expect_output B
+has_streams 0 || fail "a stream was saved"
+
+scenario "a working folder that's moved to another parent and back"
+mkdir -p a/work b; echo A > a/f; echo B > b/f; cd a/work
+pipeline 'stage here=$PWD; mv $here ../../b; cat ../f; mv ../work $here; touch new' 'input ../f' \
+  'stage cat'
+run 0; expect_output B
+has_streams 0 || fail "a stream was saved"
+
+scenario "a stage that makes files beside its input, and in the folders above it"
+mkdir -p a/deep; echo A > a/deep/f
+pipeline "$(logged 1 'touch new a/new a/deep/new; cat a/deep/f')" "input $PWD/a/deep/f" 'stage cat'
+run 0; expect_ran 1
+run 0; expect_ran ''; expect_output A
+
 scenario "a file that comes and goes in a store that's among the inputs"
 mkdir -m 700 data; echo right > data/file; echo 'echo wrong > data/extra' > make
 pipeline 'stage sh make; cat data/extra 2> /dev/null || cat data/file; rm -f data/extra' \

@@ -1,0 +1,95 @@
+// Has the system report what's done to some folders during a run. Their times can't say, since a
+// folder that's moved away and back looks just like one in which a file was made.
+import io
+import system
+import tasks
+import unix { Change, Watch }
+import ./store
+
+// What would matter in a folder, apart from its being moved or removed.
+// - `name`: this name comes or goes.
+// - `other_files`: a name that isn't one of repipe's own comes or goes.
+pub type Concern = nothing_else | name(Text) | other_files
+
+pub type Lookout { watch: Int, concern: Concern }
+
+pub type Watcher {
+  // It's opened for the first folder, since many pipelines need none.
+  handle: unix.Watcher? = none,
+  // How many reports the system may hold before it drops some.
+  queue_size: Int = 0,
+  // Whether what each lookout is for has happened.
+  sightings: Map<Lookout, Bool> = Map(),
+  // The watches whose folders were moved or removed.
+  ended: Set<Int> = Set(),
+  has_lost_reports: Bool = false,
+}
+
+pub fn Watcher.new() -> Watcher { Watcher {} }
+
+// Returns none if the folder can't be watched.
+pub fn Watcher.add(edit self, folder: Path, concern: Concern) -> Lookout? {
+  if @handle is none {
+    :ok(opened) = Watch.open() else return none
+    @handle = opened
+    @queue_size = system_queue_size()
+  }
+
+  :ok(watch) = Watch.add(try @handle, folder) else return none
+  lookout = Lookout { watch, concern }
+  _ = @sightings.get_or_insert(lookout, false)
+  lookout
+}
+
+// Whether it had happened by the last `catch_up`, or none if that isn't known.
+pub fn Watcher.has_seen(self, lookout: Lookout) -> Bool? {
+  if @sightings[lookout] or @ended.has(lookout.watch) { return true }
+  if @has_lost_reports { none } else { false }
+}
+
+// Takes in every report of what has been done so far, without waiting. A busy stage may add more as
+// fast as they're read, so this also stops once it has read all that the queue could have held.
+pub fn Watcher.catch_up(edit self) {
+  var count = 0
+  while count <= @queue_size and not @has_lost_reports {
+    handle = @handle else return
+
+    // The second side goes first, and is only canceled if it has to wait.
+    (_, answer) = tasks.race(() => {}, () => Watch.read(handle))
+    count += @take_in(answer) else return
+  }
+}
+
+// Returns how many reports there were, or none if there weren't any.
+fn Watcher.take_in(edit self, answer: Watch.read) -> Size? {
+  :ok(changes) = answer else {
+    if answer is not :canceled { @has_lost_reports = true }
+    return none
+  }
+
+  for change in changes { @note(change) }
+  changes.size
+}
+
+fn Watcher.note(edit self, change: Change) {
+  match change.kind {
+    :created | :removed | :moved_away | :moved_here => {
+      name = system.decode_file_name(change.name)
+      @sight(Lookout { watch: change.id, concern: :name(name) })
+      if not store.is_own_file(name) { @sight(Lookout { watch: change.id, concern: :other_files }) }
+    }
+    :watch_ended => _ = @ended.add(change.id)
+    :events_lost | :unreadable => @has_lost_reports = true
+    :written | :closed_after_write | :metadata_changed => {}
+  }
+}
+
+fn Watcher.sight(edit self, lookout: Lookout) {
+  if @sightings.has(lookout) { @sightings[lookout] = true }
+}
+
+// Linux's default stands in if /proc can't be read.
+fn system_queue_size() -> Int {
+  setting = io.read_text("/proc/sys/fs/inotify/max_queued_events") catch _ { "" }
+  setting.trim().to_int() else 16_384
+}
