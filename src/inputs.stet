@@ -49,7 +49,7 @@ data Tree {
 }
 
 // `recipe` has a step for each of the stages, and `seen` has each one's files.
-pub type Snapshot { pub readonly recipe: Recipe, seen: List<List<Seen>>, watcher: Watcher }
+pub type Snapshot { pub readonly recipe: Recipe, seen: List<List<Seen>>, pub watcher: Watcher }
 
 // The files that repipe keeps in `store_folder` are left out of any folder that holds them.
 pub fn snapshot(stages: [Stage], store_folder: Path) -> Snapshot {

@@ -15,6 +15,7 @@ import ./relay { Relay }
 import ./reuse
 import ./shell
 import ./store { Resume, Store }
+import ./watcher { Watcher }
 
 // The maps' keys are the stages' positions. The last stage has no relay.
 type Runner {
@@ -115,7 +116,7 @@ fn Runner.run_until_signal(
       @settle_copies(edit snapshot, edit store)
       awaited = @awaited()
       if awaited.is_empty() and @children.is_empty() { return none }
-      signal = wait_for_any(awaited, signals)
+      signal = wait_and_listen(awaited, signals, edit snapshot.watcher)
     }
 
     match signal {
@@ -222,6 +223,15 @@ fn Runner.awaited(self) -> List<exec.Awaited> {
   var awaited = @feed?.awaited() else []
   for _, relay in @relays { awaited.append(relay.awaited()) }
   awaited
+}
+
+fn wait_and_listen(
+  awaited: [exec.Awaited],
+  signals: SignalQueue,
+  edit watcher: Watcher,
+) -> SignalKind? {
+  if not watcher.is_active() { return wait_for_any(awaited, signals) }
+  tasks.cancel_when_with(edit watcher, () => wait_for_any(awaited, signals), (edit w) => w.listen())
 }
 
 // Returns the signal, if that's what ended the wait.

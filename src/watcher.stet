@@ -47,6 +47,16 @@ pub fn Watcher.has_seen(self, lookout: Lookout) -> Bool? {
   if @has_lost_reports { none } else { false }
 }
 
+pub fn Watcher.is_active(self) -> Bool { @handle is not none and not @has_lost_reports }
+
+// Takes in reports until it's canceled, so that the system needn't drop any. The pause lets them
+// gather, or each write in a watched folder would wake this program.
+pub fn Watcher.listen(edit self) {
+  while @handle is some(handle) and @take_in(Watch.read(handle)) is not none {
+    if tasks.sleep(1ms) is not :woke { return }
+  }
+}
+
 // Takes in every report of what has been done so far, without waiting. A busy stage may add more as
 // fast as they're read, so this also stops once it has read all that the queue could have held.
 pub fn Watcher.catch_up(edit self) {

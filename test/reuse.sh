@@ -137,11 +137,14 @@ run 0; expect_output B
 has_streams 0 || fail "a stream was saved"
 run 0; expect_output A
 
+# The system can't hold the reports of this many new files.
+export MANY=$(($(cat /proc/sys/fs/inotify/max_queued_events) + 1))
+
 scenario "a swap whose report is lost, because repipe was paused"
 mkdir a b; echo A > a/f; echo B > b/f
 cat > swap <<'END'
 kill -STOP "$1"
-seq -f a/%.0f "$(cat /proc/sys/fs/inotify/max_queued_events)" | xargs touch
+seq -f a/%.0f "$MANY" | xargs touch
 mv a c; mv b a; cat a/f; mv a b; mv c a; touch a/new
 kill -CONT "$1"
 END
@@ -159,6 +162,12 @@ has_streams 0 || fail "a stream was saved"
 scenario "a stage that makes files beside its input, and in the folders above it"
 mkdir -p a/deep; echo A > a/deep/f
 pipeline "$(logged 1 'touch new a/new a/deep/new; cat a/deep/f')" "input $PWD/a/deep/f" 'stage cat'
+run 0; expect_ran 1
+run 0; expect_ran ''; expect_output A
+
+scenario "a stage that makes more files there than the system can hold reports of"
+mkdir a; echo A > a/f
+pipeline "$(logged 1 'seq -f a/%.0f "$MANY" | xargs touch; cat a/f')" 'input a/f' 'stage cat'
 run 0; expect_ran 1
 run 0; expect_ran ''; expect_output A
 
