@@ -76,7 +76,7 @@ test "a missing input is refused" {
 test "a file that's changed and changed back during a run is noticed" {
   var before = snapshot_of(["a", "b"])
   expect before.changed_file(0) is none
-  _ = tasks.sleep(1s)
+  _ = tasks.sleep(each(1s, 0s))
   io.save("b", "new")
   io.save("b", "old")
   expect before.changed_file(0) == "b"
