@@ -15,9 +15,12 @@ fn disk_with_inputs() -> FakeDisk {
 with Fs, Disk, Disks, FileInfo, FileControl = disk_with_inputs(), Watch = FakeWatch.new()
 with Env = FakeEnv.new()
 
+// From here on, only a sleep takes any time.
+fn stop_the_clock() { sim.set_max_delay(0ms) }
+
 fn snapshot_of(inputs: [Text]) -> Snapshot {
   // Linux hands over the reports that it has at once, where a fake would otherwise keep us waiting.
-  sim.set_max_delay(0ms)
+  stop_the_clock()
   snapshot([Stage { command: "cat", inputs }], "tree/store")
 }
 
@@ -142,15 +145,30 @@ fn swap_and_put_back(name: Path, for_folder: Bool, before: Snapshot, input: Text
   is_different
 }
 
+fn rewrite_and_put_back(name: Path, before: Snapshot, input: Text) -> Bool {
+  if io.stat(name)?.kind != :file { return false }
+  io.open_to_write(name).write_at(0, "new")
+  is_different = differs_from(before, input)
+  io.open_to_write(name).write_at(0, "old")
+  is_different
+}
+
 test "whatever a stage might have read differently is noticed, even once it's put back" {
+  stop_the_clock()
   make_links()
   input = declarable[each(0..declarable.size)]
   name = path_of(swappable[each(0..swappable.size)])
-  _ = tasks.sleep(1s)
+  pause = each(1s, 0s)  // With none, the disk's clock doesn't tick at all.
+  _ = tasks.sleep(pause)
   var before = snapshot_of([input])
-  _ = tasks.sleep(1s)
+  _ = tasks.sleep(pause)
 
-  is_different = swap_and_put_back(name, each(false, true), before, input)
+  is_different = match each(0..3) {
+    0 => swap_and_put_back(name, for_folder: false, before, input)
+    1 => swap_and_put_back(name, for_folder: true, before, input)
+    else => rewrite_and_put_back(name, before, input)
+  }
+
   expect snapshot_of([input]).recipe == before.recipe
   if is_different { expect before.changed_file(0) is not none }
 }
