@@ -27,6 +27,7 @@ data Stamp { device: Int, inode: Int, size: Int, modified: FileTime, changed: Fi
 // - `link`: it's a link on the way to a file, and the stamp is the link's own.
 // - `lookout`: it's a folder in which most changes don't matter, so the system has to report them.
 //   If it can't, one of the `witnesses`, which are folders' paths, has to have kept its stamp.
+// - `backstop`: it had just changed, so the system reports a change that's undone within that tick.
 // - `repeat`: it's a folder that's also in the tree under another path, and is watched there.
 type Watch =
   | missing
@@ -35,6 +36,7 @@ type Watch =
   | store
   | link(Stamp)
   | lookout(Lookout?, witnesses: List<(Text, Stamp)>)
+  | backstop(Lookout)
   | repeat
 
 data Seen { path: Text, digest: Digest = "", watch: Watch }
@@ -107,13 +109,15 @@ pub fn Snapshot.changed_file(edit self, stage: Size) -> Text? {
 }
 
 fn Seen.is_unchanged(self, watcher: Watcher) -> Bool {
-  found = look_up(@path, follow: @watch is not :link(_)) else return @watch is :missing
+  follow = @watch is not :link(_) | :backstop(_)
+  found = look_up(@path, follow) else return @watch is :missing
   match @watch {
     :missing => false
     :repeat => true
     :stamp(stamp) | :link(stamp) => stamp_of(found) == stamp
     :recent(stamp) => stamp_of(found) == stamp and digest_of(@path, found) == @digest
     :store => digest_of_names(names_in(@path, is_store: true)) == @digest
+    :backstop(lookout) => watcher.has_seen(lookout) != true
     :lookout(lookout, witnesses) => {
       if lookout is some(posted) and watcher.has_seen(posted) is some(seen) { return not seen }
       witnesses.any(((path, stamp)) => stamp_at(path) == stamp)
@@ -135,15 +139,10 @@ fn read_input(name: Str, own_store: Metadata?, edit watcher: Watcher) -> Tree {
   var tree = Tree {}, unread = Deque<Text>()
   tree.add_route("", name, edit watcher)
   unread.push_back(name)
-  while unread.pop_front() is some(folder) {
-    for entry in tree.add(folder, own_store, edit watcher) {
-      // Swapping an entry shows on its folder, so only where a link leads needs watching too.
-      path = "{folder}/{entry}"
-      if look_up(path, follow: false) is some(found) and found.kind is :link {
-        tree.add_route("{folder}/", entry, edit watcher)
-      }
-
-      unread.push_back(path)
+  while unread.pop_front() is some(path) {
+    for entry in tree.add(path, own_store, edit watcher) {
+      tree.add_route("{path}/", entry, edit watcher)
+      unread.push_back("{path}/{entry}")
     }
   }
 
@@ -179,6 +178,7 @@ fn Tree.add(edit self, path: Str, own_store: Metadata?, edit watcher: Watcher) -
 
   @folders[(found.device, found.inode)] = path
   if is_store { @add_lookout(path, :other_files, edit watcher) }
+  if watch is :recent(_) { @add_backstop(path, path, :other_files, edit watcher) }
   names = names_in(path, is_store)
   @files.push(Seen { path, digest: digest_of_names(names), watch })
   names
@@ -187,6 +187,8 @@ fn Tree.add(edit self, path: Str, own_store: Metadata?, edit watcher: Watcher) -
 // Adds all that `route` leads through, since a name that's swapped and put back leaves no trace on
 // the file at its end. It starts in `folder`, which is empty or ends in a slash.
 fn Tree.add_route(edit self, folder: Str, route: Str, edit watcher: Watcher, depth: Size = 0) {
+  // Swapping a declared folder's subfolder shows on that folder, so it needs no lookout.
+  is_entry = depth == 0 and not folder.is_empty()
   var parent: Text = if route.starts_with("/") { "/" } else { folder }
   for name in route.split('/') {
     if name.is_empty() { continue }
@@ -202,11 +204,15 @@ fn Tree.add_route(edit self, folder: Str, route: Str, edit watcher: Watcher, dep
       return
     }
 
+    if found.kind is not :folder and found.changed >= recent_since() {
+      @add_backstop(path, "{parent}.", :name(name), edit watcher)
+    }
+
     if found.kind is :link and depth < max_links {
       @routes.push(Seen { path, watch: :link(stamp_of(found)) })
       target = system.decode_file_name(file_details.link_target(path_of(path)))
       @add_route(parent, target, edit watcher, depth + 1)
-    } else if found.kind is :folder and name != "." {
+    } else if found.kind is :folder and name != "." and not is_entry {
       // Where `..` leads depends on where the folder before it is.
       @add_lookout(if name == ".." { "{parent}." } else { path }, :nothing_else, edit watcher)
     }
@@ -227,6 +233,11 @@ fn Tree.add_lookout(edit self, path: Str, concern: Concern, edit watcher: Watche
   })
 
   @routes.push(Seen { path, watch: :lookout(lookout, witnesses) })
+}
+
+fn Tree.add_backstop(edit self, path: Str, folder: Str, concern: Concern, edit watcher: Watcher) {
+  lookout = watcher.add(path_of(folder), concern) else return
+  @routes.push(Seen { path, watch: :backstop(lookout) })
 }
 
 fn recent_since() -> FileTime { FileTime.of(Clock.now() - coarsest_tick) }

@@ -7,7 +7,7 @@ import unix { Change, Watch }
 import ./store
 
 // What would matter in a folder, apart from its being moved or removed.
-// - `name`: this name comes or goes.
+// - `name`: this name comes or goes, or its file is written.
 // - `other_files`: a name that isn't one of repipe's own comes or goes.
 pub type Concern = nothing_else | name(Text) | other_files
 
@@ -82,19 +82,21 @@ fn Watcher.take_in(edit self, answer: Watch.read) -> Size? {
 }
 
 fn Watcher.note(edit self, change: Change) {
+  name = system.decode_file_name(change.name)
   match change.kind {
     :created | :removed | :moved_away | :moved_here => {
-      name = system.decode_file_name(change.name)
-      @sight(Lookout { watch: change.id, concern: :name(name) })
-      if not store.is_own_file(name) { @sight(Lookout { watch: change.id, concern: :other_files }) }
+      @sight(change.id, :name(name))
+      if not store.is_own_file(name) { @sight(change.id, :other_files) }
     }
+    :written => @sight(change.id, :name(name))
     :watch_ended => _ = @ended.add(change.id)
     :events_lost | :unreadable => @has_lost_reports = true
-    :written | :closed_after_write | :metadata_changed => {}
+    :closed_after_write | :metadata_changed => {}
   }
 }
 
-fn Watcher.sight(edit self, lookout: Lookout) {
+fn Watcher.sight(edit self, watch: Int, concern: Concern) {
+  lookout = Lookout { watch, concern }
   if @sightings.has(lookout) { @sightings[lookout] = true }
 }
 
