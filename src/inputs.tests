@@ -101,10 +101,20 @@ test "a link that led nowhere counts as changed once it leads to a file" {
 }
 
 test "a change within one tick of the disk's clock is noticed" {
-  io.save("a", "old")
-  var before = snapshot_of(["a"])
-  io.open_to_write("a").write_at(0, "new")
-  expect before.changed_file(0) == "a"
+  stop_the_clock()
+  Fs.max_watches = each(none, some(0))
+  for file in ["a", "tree/one"] { io.save(path_of(file), "old") }
+  var before = snapshot_of(["a", "tree"])
+  changed: Text = each("a", "tree/one", "tree")
+  stamp = stamp_at(changed)
+  if changed == "tree" {
+    Fs.files["tree/three"] = []  // Any call would give the fake folder new times.
+  } else {
+    io.open_to_write(path_of(changed)).write_at(0, "new")
+  }
+
+  expect stamp_at(changed) == stamp  // Otherwise this test wouldn't try what it's meant to.
+  expect before.changed_file(0) == changed
 }
 
 // Every name that the inputs below lead through, and some that they don't.

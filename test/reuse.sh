@@ -95,6 +95,13 @@ pipeline 'stage [ -e once ] || { touch once; echo b > data; }; cat data; echo a 
 run 0; expect_output b
 has_streams 0 || fail "a stream was saved"
 
+scenario "an input that's rewritten at the same size, just after it was made"
+echo old > f; touch edit
+pipeline 'stage if test -e edit; then rm edit; echo new > f; fi; cat f' 'input f' 'stage cat'
+run 0; expect_output new
+echo old > f
+run 0; expect_output old
+
 scenario "an input that's changed and then given its old contents and time again"
 echo a > data; touch -d @0 data
 pipeline 'stage sleep 0.05; echo b > data; cat data; echo a > data; touch -d @0 data' 'input data' \
