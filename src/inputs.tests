@@ -184,6 +184,7 @@ test "whatever a stage might have read differently is noticed, even once it's pu
 }
 
 test "a stage may write beside its input, and in each folder above it" {
+  list_disk_as("ext4")
   make_links()
   var before = snapshot_of([each("tree/deep/two", "/here/short/two", "linked/file")])
   _ = tasks.sleep(1s)
@@ -198,8 +199,17 @@ test "a link that leads nowhere doesn't stop a stage from writing in the folder 
   expect before.changed_file(0) is none
 }
 
-test "with no reports, a folder on the way or its parent has to have been left alone" {
-  Fs.max_watches = 0
+// Puts the working folder's disk in the system's list of mounts, beside a network disk.
+fn list_disk_as(disk_type: Str) {
+  here = stamp_at(".") else panic("there's a working folder")
+  Fs.files["/proc/self/mountinfo"] = concat([
+    "21 1 0:999 / /mnt rw - nfs server:/ rw\n",
+    "22 1 {watcher.device_name(here.device)} / / rw,relatime shared:1 - {disk_type} source rw\n",
+  ])
+}
+
+test "with no reports to trust, a folder on the way or its parent has to have been left alone" {
+  if each(true, false) { Fs.max_watches = 0 } else { list_disk_as(each("nfs4", "fuse.sshfs")) }
   _ = tasks.sleep(1m)
   parent_changes = each("never", "just before", "during")
   folder_changes = each("never", "just before", "during")

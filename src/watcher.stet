@@ -1,10 +1,17 @@
 // Has the system report what's done to some folders during a run. Their times can't say, since a
 // folder that's moved away and back looks just like one in which a file was made.
+import file_details
 import io
 import system
 import tasks
 import unix { Change, Watch }
 import ./store
+
+// Others can change these disks without this machine's knowing, so their reports may be incomplete.
+const shared_disk_types: List<Text> = [
+  "9p", "afs", "beegfs", "ceph", "cifs", "coda", "fuse", "gfs2", "glusterfs", "gpfs", "lustre",
+  "nfs", "nfs4", "ocfs2", "orangefs", "pvfs2", "smb3", "vboxsf", "virtiofs",
+]
 
 // What would matter in a folder, apart from its being moved or removed.
 // - `name`: this name comes or goes, or its file is written.
@@ -18,6 +25,8 @@ pub type Watcher {
   handle: unix.Watcher? = none,
   // How many reports the system may hold before it drops some.
   queue_size: Int = 0,
+  // The device numbers of the disks that others can change, as MAJOR:MINOR.
+  shared_disks: List<Text> = [],
   // Whether what each lookout is for has happened.
   sightings: Map<Lookout, Bool> = Map(),
   // The watches whose folders were moved or removed.
@@ -27,14 +36,17 @@ pub type Watcher {
 
 pub fn Watcher.new() -> Watcher { Watcher {} }
 
-// Returns none if the folder can't be watched.
+// Returns none if the folder can't be watched, or might change with no report.
 pub fn Watcher.add(edit self, folder: Path, concern: Concern) -> Lookout? {
   if @handle is none {
     :ok(opened) = Watch.open() else return none
     @handle = opened
     @queue_size = system_queue_size()
+    @shared_disks = find_shared_disks()
   }
 
+  found = try (file_details.metadata(folder, follow: true) catch _ { none })
+  if @shared_disks.has(device_name(found.device)) { return none }
   :ok(watch) = Watch.add(try @handle, folder) else return none
   lookout = Lookout { watch, concern }
   _ = @sightings.get_or_insert(lookout, false)
@@ -105,3 +117,20 @@ fn system_queue_size() -> Int {
   setting = io.read_text("/proc/sys/fs/inotify/max_queued_events") catch _ { "" }
   setting.trim().to_int() else 16_384
 }
+
+// A line reads "ID PARENT MAJOR:MINOR ... - TYPE ...", and a type may be followed by ".SUBTYPE".
+fn find_shared_disks() -> List<Text> {
+  mounts = io.read("/proc/self/mountinfo") catch _ { [] }
+  mounts.utf8_lossy().lines().filter_map(line => {
+    (mount, some(source)) = line.cut_text(" - ") else return none
+    (disk_type, _) = (try source.words().first()).cut('.')
+    if shared_disk_types.has(disk_type) { Text(try mount.words().get(2)) } else { none }
+  })
+}
+
+// Linux puts the major number's 12 bits after the lowest 8 of the minor's 20.
+pub fn device_name(device: Int) -> Text {
+  "{(device >> 8) & 0xfff}:{(device & 0xff) | ((device >> 12) & 0xfff00)}"
+}
+
+expect device_name(0xfe00) == "254:0" and device_name(0x10_002c) == "0:300"
