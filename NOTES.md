@@ -15,8 +15,6 @@
   displace a good stream and then outgrow the allowance. The next run goes by what that one measured.
   A copy may also displace a good stream and then fail or be cut short, which costs that stream once.
   Giving new copies only spare room would avoid both, but a better stream would always need a second run.
-- **Should a pipeline run without a store if its folder can't be made,** as on a full or read-only disk?
-  Today it's refused before any stage runs, so that a mistake in `--store` doesn't go unseen.
 - **Should a run that a script started with `&` ignore Ctrl-C,** as a shell's pipeline would? Today it
   stops at SIGINT or SIGQUIT even if it began with them ignored. Under nohup it does ignore SIGHUP.
 
@@ -34,6 +32,8 @@
    that's still valid, and says why.
 7. **Saving never breaks my pipeline.** Each stage gets the bytes that a shell's pipe would give it,
    even when there's no room for a copy.
+8. **A default store that I can't use never stops or hangs my pipeline.**
+9. **Two runs never write to one store at the same time.**
 
 ## Other rules
 - A stage has succeeded if its shell exits with 0.
@@ -55,8 +55,10 @@
 - A damaged stream is removed, and the run starts from an earlier one. If one changes or can't be read
   after the stages have started, they're stopped before they get a wrong byte, and the exit code is 2.
 - A copy that the disk refuses is given up, and the pipeline goes on. So it does if an old copy can't be
-  removed, and then nothing new is saved. If the store's folder can't be made, locked or listed, no
-  stage runs and the exit code is 2.
+  removed, and then nothing new is saved.
+- A run that does without its store prints no plan and no report on its streams, only the one line that
+  says why and any failures. A dry run prints that line too. Declared inputs that are missing or can't
+  be read are still refused, apart from any .repipe inside a declared folder.
 - The allowance counts the sizes of repipe's own files, and not disk blocks. Other files in the store
   are left alone. A new store is private to its user.
 - Runs that share a store take turns. A dry run doesn't wait. A stage that runs repipe on another file of

@@ -50,16 +50,19 @@ data Tree {
   folders: Map<(Int, Int), Text> = Map(),
 }
 
+type OwnStore = made(Metadata) | not_made | unavailable
+
 // `recipe` has a step for each of the stages, and `seen` has each one's files.
 pub type Snapshot { pub readonly recipe: Recipe, seen: List<List<Seen>>, pub watcher: Watcher }
 
-// The files that repipe keeps in `store_folder` are left out of any folder that holds them.
-pub fn snapshot(stages: [Stage], store_folder: Path) -> Snapshot {
+// The files that repipe keeps in `store_folder` are left out of any folder that holds them. With
+// none, so are all default stores, since whatever is wrong with one mustn't stop the run here.
+pub fn snapshot(stages: [Stage], store_folder: Path?) -> Snapshot {
   claim if succeeds {
     result.recipe.steps.size == stages.size and recipe.begins(result.recipe, stages)
   }
 
-  own_store = file_details.metadata(store_folder, follow: true)
+  own_store = find_store(store_folder)
   var steps = List<Step>(), seen = List<List<Seen>>(), watcher = Watcher.new()
   for stage in stages {
     var files = List<Seen>()
@@ -70,9 +73,14 @@ pub fn snapshot(stages: [Stage], store_folder: Path) -> Snapshot {
   Snapshot { recipe: Recipe { folder: io.real_path("."), steps }, seen, watcher }
 }
 
+fn find_store(folder: Path?) -> OwnStore {
+  path = folder else return :unavailable
+  :made(file_details.metadata(path, follow: true) else return :not_made)
+}
+
 fn read_step(
   stage: Stage,
-  own_store: Metadata?,
+  own_store: OwnStore,
   edit files: List<Seen>,
   edit watcher: Watcher,
 ) -> Step {
@@ -133,7 +141,7 @@ fn in_order(names: [Text]) -> List<Text> {
 
 // Follows links, as the stage would. The nearest names go first, so a folder that many links lead
 // to is read under its shortest path, and just once.
-fn read_input(name: Str, own_store: Metadata?, edit watcher: Watcher) -> Tree {
+fn read_input(name: Str, own_store: OwnStore, edit watcher: Watcher) -> Tree {
   // A misspelled name would otherwise count as unchanged forever.
   if look_up(name) is none { fail io.error(path_of(name), :missing) }
   var tree = Tree {}, unread = Deque<Text>()
@@ -141,6 +149,7 @@ fn read_input(name: Str, own_store: Metadata?, edit watcher: Watcher) -> Tree {
   unread.push_back(name)
   while unread.pop_front() is some(path) {
     for entry in tree.add(path, own_store, edit watcher) {
+      if own_store is :unavailable and entry == store.default_parent.text() { continue }
       tree.add_route("{path}/", entry, edit watcher)
       unread.push_back("{path}/{entry}")
     }
@@ -150,14 +159,14 @@ fn read_input(name: Str, own_store: Metadata?, edit watcher: Watcher) -> Tree {
 }
 
 // Returns the names in it, if it's a folder that's new to the tree.
-fn Tree.add(edit self, path: Str, own_store: Metadata?, edit watcher: Watcher) -> List<Text> {
+fn Tree.add(edit self, path: Str, own_store: OwnStore, edit watcher: Watcher) -> List<Text> {
   recent = recent_since()
   found = look_up(path) else {
     @files.push(Seen { path, digest: "missing", watch: :missing })
     return []
   }
 
-  is_store = own_store is some(folder) and folder.is_same_file(found)
+  is_store = own_store is :made(folder) and folder.is_same_file(found)
   watch: Watch = if is_store {
     :store
   } else if found.changed >= recent {

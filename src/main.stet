@@ -5,7 +5,7 @@ import cli
 import error
 import io
 import sockets { Signals }
-import ./inputs
+import ./inputs { Snapshot }
 import ./pipeline { Pipeline }
 import ./plan
 import ./progress
@@ -13,6 +13,7 @@ import ./report
 import ./runner
 import ./store { Store }
 import ./stream_file { Writer }
+import ./recipe
 
 // The claims on these three say when a copy may be started, added to and made a saved stream.
 claim never uses Writer.create except [Store.begin]
@@ -57,7 +58,16 @@ fn Options.allowance_for(self, described: Pipeline) -> Size {
 fn Options.store_folder(self) -> Path {
   if @store is some(given) { return given.path() }
   (whole, after_slash) = @file.text().cut_last('/')
-  ".repipe/{after_slash else whole}"
+  "{store.default_parent}/{after_slash else whole}"
+}
+
+// Returns none if this fails for the default store, which a pipeline can do without.
+fn Options.try_store<T: Owned>(self, attempt: fn(Path) -> T fails io.Error) -> T? {
+  attempt(@store_folder()) catch e {
+    if @store is not none { fail e }
+    Log.line("repipe: running without saving: {e}")
+    none
+  }
 }
 
 // Two runs on one store would each fill the allowance, so they take turns.
@@ -73,18 +83,37 @@ fn say(lines: [Text]) {
   for line in lines { io.print_error("repipe: {line}") }
 }
 
-// The last stage always runs, so what it depends on doesn't matter.
-fn take_snapshot(described: Pipeline, folder: Path) -> inputs.Snapshot {
-  inputs.snapshot(described.stages[..described.stages.size - 1], folder)
+// `may_use` is false if the store has already been found unavailable.
+fn open_store(options: Options, described: Pipeline, may_use: Bool) -> (Snapshot, Store) {
+  claim if succeeds {
+    result.0.recipe.steps.size == described.stages.size - 1
+      and recipe.begins(result.0.recipe, described.stages)
+      and result.1.recipe == result.0.recipe
+      and result.1.budget.allowance == options.allowance_for(described)
+  }
+
+  // The store may be among the inputs, so it's tried before they're read.
+  is_usable = may_use and options.try_store(folder => store.list(folder)) is not none
+
+  // The last stage always runs, so what it depends on doesn't matter.
+  stages = described.stages[..described.stages.size - 1]
+  snapshot = inputs.snapshot(stages, if is_usable { options.store_folder() } else { none })
+  allowance = options.allowance_for(described)
+  opened = if is_usable {
+    options.try_store(folder => Store.open(folder, snapshot.recipe, allowance))
+  } else {
+    none
+  }
+
+  found = opened else Store.unavailable(snapshot.recipe, allowance)
+  (snapshot, found)
 }
 
 fn print_plan(options: Options, described: Pipeline) {
   claim never uses programs
   claim never uses files except [files.read]
 
-  folder = options.store_folder()
-  snapshot = take_snapshot(described, folder)
-  var store = Store.open(folder, snapshot.recipe, options.allowance_for(described))
+  var (_, store) = open_store(options, described, may_use: true)
   skipped = store.pick_up()?.skipped_stages() else 0
   for line in plan.explain(described.stages, skipped, store) { Console.print(line) }
 }
@@ -103,20 +132,19 @@ fn run(options: Options, described: Pipeline) -> u8 {
   claim if succeeds { runner.run returned _ }
   claim never uses programs except [runner.run]
 
-  folder = options.store_folder()
-  _lock = lock_store(folder)
-  var snapshot = take_snapshot(described, folder)
-  var store = Store.open(folder, snapshot.recipe, options.allowance_for(described))
+  lock = options.try_store(lock_store)
+  var (snapshot, store) = open_store(options, described, may_use: lock is not none)
+  is_quiet = options.quiet or not store.is_available()
   resume = store.pick_up()
   skipped = resume?.skipped_stages() else 0
-  if not options.quiet { say(plan.explain(described.stages, skipped, store)) }
+  if not is_quiet { say(plan.explain(described.stages, skipped, store)) }
 
   // No copy is written until these are gone, but the pipeline needn't wait for that.
   store.remove_unwanted() catch e { Log.line("repipe: {e}") }
 
   ending = runner.run(described.stages, resume, edit snapshot, edit store, options.finish)
   store.leave_measures() catch e { Log.line("repipe: {e}") }
-  if not options.quiet { say(report.streams(store, skipped)) }
+  if not is_quiet { say(report.streams(store, skipped)) }
   match ending {
     :finished(stages) => {
       say(report.failures(stages))

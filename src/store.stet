@@ -15,6 +15,9 @@ import ./recipe { Digest, Recipe }
 import ./reuse
 import ./stream_file { Note, Reader, Writer }
 
+// It holds each pipeline's default store.
+pub const default_parent: Path = ".repipe"
+
 pub data Saved { key: Digest, note: Note, file_size: Size, saved_at: FileTime }
 
 // The size of a whole stream's file, and the time that it saves.
@@ -37,7 +40,8 @@ pub fn Resume.skipped_stages(self) -> Size { @note.recipe.steps.size }
 
 // Stages are counted from 0. `keys` has the key of each one's output, apart from the last stage's.
 pub type Store {
-  folder: Path,
+  // It's none for a run that does without, and then nothing is read, saved or removed.
+  folder: Path?,
   pub readonly recipe: Recipe,
   keys: List<Digest>,
   pub readonly budget: Budget,
@@ -65,10 +69,9 @@ pub fn Store.open(folder: Path, take recipe: Recipe, allowance: Size) -> Store {
     result.recipe == old recipe and result.budget.allowance == allowance
   }
 
-  keys = List.filled_by(recipe.steps.size, stage => recipe.through(stage).key())
-  var store = Store { folder, recipe, keys, budget: Budget.new(allowance) }
-  names = io.list_names(folder) catch io.Error { reason: :missing, .. } { [] }
-  for name in names { store.look_at(name) }
+  var store = Store.unavailable(recipe, allowance)
+  store.folder = folder
+  for name in list(folder) { store.look_at(name) }
 
   entries = store.saved.map(saved => {
     saved.entry(if reuse.is_valid(saved.note.recipe, store.recipe) { :current } else { :outdated })
@@ -76,6 +79,21 @@ pub fn Store.open(folder: Path, take recipe: Recipe, allowance: Size) -> Store {
 
   store.give_up(store.budget.add_all(entries))
   store
+}
+
+// Stands in for a store that can't be had.
+pub fn Store.unavailable(take recipe: Recipe, allowance: Size) -> Store {
+  claim result.recipe == old recipe and result.budget.allowance == allowance
+
+  keys = List.filled_by(recipe.steps.size, stage => recipe.through(stage).key())
+  Store { folder: none, recipe, keys, budget: Budget.new(allowance) }
+}
+
+pub fn Store.is_available(self) -> Bool { @folder is not none }
+
+// A store that hasn't been made yet is empty.
+pub fn list(folder: Path) -> List<Text> {
+  io.list_names(folder) catch io.Error { reason: :missing, .. } { [] }
 }
 
 // Any file that repipe didn't name is left alone.
@@ -125,6 +143,7 @@ fn parse_measure(extension: Str) -> Measure? {
 
 // Ends a run, by noting what's known of the results that aren't in the store.
 pub fn Store.leave_measures(edit self) {
+  if not @is_available() { return }
   @remove_unwanted()
   missed = @turned_out.keys().filter(stage => @is_missed(stage))
   for stage in missed { @leave_note(stage, "missed") }
@@ -143,7 +162,7 @@ fn Store.is_missed(self, stage: Size) -> Bool {
 }
 
 fn Store.leave_note(self, stage: Size, extension: Str) {
-  io.create_new("{@folder}/{@keys[stage]}.{extension}", replacing: none).close()
+  io.create_new(@path("{@keys[stage]}.{extension}"), replacing: none).close()
 }
 
 fn Store.read_saved(self, key: Str) -> Saved? {
@@ -248,6 +267,7 @@ pub fn Store.begin(edit self, stage: Size) {
     noted.steps.size == stage + 1 and reuse.is_unchanged(noted, old @recipe)
   }
 
+  if not @is_available() { return }
   _ = @losses.swap_remove(stage)
   _ = @unfinished.add(stage)
   {
@@ -387,7 +407,7 @@ pub fn Store.remove_unwanted(edit self) {
 
   var failure: io.Error? = none
   for name in replace(edit @unwanted, []) {
-    io.remove("{@folder}/{name}", durable: false) catch e {
+    io.remove(@path(name), durable: false) catch e {
       @unwanted.push(name)
       failure = e
     }
@@ -396,8 +416,13 @@ pub fn Store.remove_unwanted(edit self) {
   if failure is some(e) { fail e }
 }
 
-fn Store.part_path(self, key: Str) -> Path { "{@folder}/{key}.part" }
-fn Store.stream_path(self, key: Str) -> Path { "{@folder}/{key}.stream" }
+fn Store.path(self, name: Str) -> Path {
+  folder = @folder else panic("a store that's unavailable has no files")
+  "{folder}/{name}"
+}
+
+fn Store.part_path(self, key: Str) -> Path { @path("{key}.part") }
+fn Store.stream_path(self, key: Str) -> Path { @path("{key}.stream") }
 
 fn Saved.measure(self) -> Measure { Measure { file_size: @file_size, saves: @note.saves } }
 fn Saved.entry(self, standing: Standing) -> Entry { @measure().entry(@key, standing) }

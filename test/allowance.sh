@@ -92,11 +92,6 @@ seq 100000 > ".repipe/p/$(printf %064d 0).part"
 run 0; expect_output a
 [ "$(store_size)" -le 1024 ] || fail "the store is too large"
 
-scenario "a store that can't be made is refused before any stage runs"
-pipeline "$(logged 1 'echo a')" 'stage cat'
-touch .repipe
-run 2; expect_ran ''; expect_message .repipe/p
-
 scenario "a stream of 5 GiB gets through, past the allowance"
 pipeline 'allowance 10M' "stage $(zeros 5G)" 'stage wc -c'
 run 0; expect_output 5368709120; expect_no_room 1
