@@ -41,3 +41,13 @@ for obstacle in 'touch .repipe' 'mkfifo .repipe' 'ln -s .repipe .repipe' 'ln -s 
   sed -i 's/^input \./input absent/' p
   run 2; expect_ran ''; expect_message absent
 done
+
+scenario "a pipeline that runs another of the same name"
+mkdir sub; printf 'stage echo hi\nstage cat\n' > sub/p
+pipeline 'stage timeout 20 "$PROGRAM" sub/p' 'stage cat'
+run 0; expect_output hi; expect_message 'repipe: running without saving: '
+
+scenario "a pipeline that runs another with the same --store"
+printf '%s\n' "$(logged inner 'echo hi')" 'stage cat' > q
+pipeline 'stage timeout 20 "$PROGRAM" q --store held' 'stage cat'
+run 2 --store held; expect_output ''; expect_ran ''; expect_message 'held by a run'
