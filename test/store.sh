@@ -51,3 +51,38 @@ scenario "a pipeline that runs another with the same --store"
 printf '%s\n' "$(logged inner 'echo hi')" 'stage cat' > q
 pipeline 'stage timeout 20 "$PROGRAM" q --store held' 'stage cat'
 run 2 --store held; expect_output ''; expect_ran ''; expect_message 'held by a run'
+
+# Each of these runs the script named inner. In the last two, the processes in between have gone.
+for starter in 'sh inner' 'sh -c "sh inner; true"; true' 'env -i PATH="$PATH" /bin/sh inner' \
+  '"$PROGRAM" middle -q' '"$PROGRAM" middle -q --store .repipe/p || "$PROGRAM" same/p -q' \
+  '(sh inner &)' 'setsid -f sh inner'; do
+  scenario "a run never waits for one that it was started from, or uses its store ($starter)"
+  mkdir sub same; ln -s .repipe/p alias
+  printf '%s\n' "$(logged inner 'echo hi')" 'stage cat' > sub/p
+  printf 'stage sh inner\nstage cat\n' | tee middle > same/p
+  cat > inner <<END
+timeout 20 '$PROGRAM' sub/p --store alias 2> refusal; echo \$?
+ls -i .repipe/p > before
+timeout 20 '$PROGRAM' sub/p --allowance 0 2> warning; echo \$?
+ls -i .repipe/p | cmp - before
+END
+  pipeline 'stage echo saved' 'stage cat'
+  run 0
+  pipeline 'stage echo saved' "stage cat; $starter" 'stage xargs'
+  run 0; expect_output 'saved 2 hi 0'; expect_ran inner
+  grep -q 'held by a run' refusal || fail "the refusal was: $(cat refusal)"
+  mv warning err; expect_just_the_warning
+done
+
+scenario "a run that another started still takes turns with an unrelated one"
+mkfifo go
+pipeline "$(logged 1 'touch started; cat go; echo a')" 'stage cat'
+"$PROGRAM" p > first 2>&1 &
+eventually test -e started
+# The shell in between has the store open, but hasn't locked it.
+echo 'stage exec 7< .repipe/p; "$PROGRAM" p; true' > outer
+"$PROGRAM" outer > out 2> err &
+eventually grep -qs 'waiting for another run' err
+: > go
+wait
+expect_ran 1; expect_output a
