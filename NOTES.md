@@ -61,8 +61,7 @@
   be read are still refused, apart from any .repipe inside a declared folder.
 - The allowance counts the sizes of repipe's own files, and not disk blocks. Other files in the store
   are left alone. A new store is private to its user.
-- Runs that share a store take turns. A dry run doesn't wait. A stage that runs repipe on another file of
-  the same name has to give it a `--store`, or it waits forever.
+- Runs that share a store take turns. A dry run doesn't wait.
 - At SIGTERM, SIGHUP or SIGQUIT the stages get SIGTERM, and SIGKILL 2 s later, and then so do the processes
   that they started, even daemons. At SIGINT they first get 2 s to end by themselves. repipe then ends by
   that signal. A run that finishes leaves such processes alone. If SIGKILL ends repipe, the stages' shells

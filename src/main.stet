@@ -12,6 +12,7 @@ import ./progress
 import ./report
 import ./runner
 import ./store { Store }
+import ./store_lock
 import ./stream_file { Writer }
 import ./recipe
 
@@ -62,20 +63,11 @@ fn Options.store_folder(self) -> Path {
 }
 
 // Returns none if this fails for the default store, which a pipeline can do without.
-fn Options.try_store<T: Owned>(self, attempt: fn(Path) -> T fails io.Error) -> T? {
+fn Options.try_store<T: Owned>(self, attempt: fn(Path) -> T fails io.Error | error.Error) -> T? {
   attempt(@store_folder()) catch e {
     if @store is not none { fail e }
     Log.line("repipe: running without saving: {e}")
     none
-  }
-}
-
-// Two runs on one store would each fill the allowance, so they take turns.
-fn lock_store(folder: Path) -> io.Lock {
-  io.make_private_folders(folder, durable: false)
-  io.lock("{folder}/", wait: 0s) catch io.Error { reason: :busy, .. } {
-    Log.line("repipe: waiting for another run that uses {folder}")
-    io.lock("{folder}/")
   }
 }
 
@@ -132,7 +124,7 @@ fn run(options: Options, described: Pipeline) -> u8 {
   claim if succeeds { runner.run returned _ }
   claim never uses programs except [runner.run]
 
-  lock = options.try_store(lock_store)
+  lock = options.try_store(store_lock.lock)
   var (snapshot, store) = open_store(options, described, may_use: lock is not none)
   is_quiet = options.quiet or not store.is_available()
   resume = store.pick_up()
