@@ -71,3 +71,18 @@ run 0 --store elsewhere/deep; expect_ran 1
 run 0 --store elsewhere/deep; expect_ran ''
 [ ! -e .repipe ] && [ "$(stat -c %a elsewhere/deep)" = 700 ] || fail "the store isn't private"
 run 2 --allowance lots; expect_message 'has to be a size'
+
+scenario "output that can't be written"
+pipeline 'stage echo hi' 'stage cat'
+for command in 'p --dry-run > /dev/full' 'p --dry-run >&-' 'p --dry-run 1< p' '--help > /dev/full'; do
+  code=0
+  eval "\"\$PROGRAM\" $command" 2> err || code=$?
+  [ "$code" = 2 ] || fail "$command: expected exit code 2, but got $code"
+  expect_message 'repipe: standard output'
+done
+
+scenario "a dry run whose reader has left ends quietly, as any command does"
+pipeline 'stage echo hi' 'stage cat'
+{ eventually test -e gone; "$PROGRAM" p --dry-run 2> err || echo $? > out; } | { exec <&-; touch gone; }
+expect_output 141
+[ ! -s err ] || fail "it wasn't quiet"
