@@ -156,8 +156,9 @@ fn read_and_run(options: Options) -> u8 {
   0
 }
 
-fn main() -> u8 {
-  options = cli.read<Options>("repipe") catch e { return cli.report(e) }
+fn obey_command_line() -> u8 {
+  // `report` prints the help, since `read` would end the program before its output is checked.
+  options = cli.read<Options>("repipe", prints_help: false) catch e { return cli.report(e) }
   read_and_run(options) catch e {
     match e {
       pipeline.Invalid(invalid) => io.report(trouble, "repipe: {options.file}: {invalid}")
@@ -165,4 +166,10 @@ fn main() -> u8 {
       error.Error(cause) => io.report(trouble, "repipe: {cause}")
     }
   }
+}
+
+fn main() -> u8 {
+  code = obey_command_line()
+  :failed(cause) = Stdout.flush() else return code
+  io.report(trouble, "repipe: standard output can't be written: {cause}")
 }
