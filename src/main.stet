@@ -64,6 +64,8 @@ fn Options.store_folder(self) -> Path {
 
 // Returns none if this fails for the default store, which a pipeline can do without.
 fn Options.try_store<T: Owned>(self, attempt: fn(Path) -> T fails io.Error | error.Error) -> T? {
+  claim if succeeds and result is none { @store is none }
+
   attempt(@store_folder()) catch e {
     if @store is not none { fail e }
     Log.line("repipe: running without saving: {e}")
@@ -82,6 +84,10 @@ fn open_store(options: Options, described: Pipeline, may_use: Bool) -> (Snapshot
       and recipe.begins(result.0.recipe, described.stages)
       and result.1.recipe == result.0.recipe
       and result.1.budget.allowance == options.allowance_for(described)
+  }
+
+  claim if succeeds {
+    if result.1.is_available() { may_use } else { options.store is none or not may_use }
   }
 
   // The store may be among the inputs, so it's tried before they're read.
@@ -118,6 +124,12 @@ fn run(options: Options, described: Pipeline) -> u8 {
         runner.stages_behind(picked) == runner.stages_behind(resume)
       }
       and store.budget.allowance == options.allowance_for(described)
+  }
+
+  // A store is only used once its lock has been taken, and one that the user named is never
+  // skipped.
+  claim before runner.run(_, _, _, store, _) {
+    if store.is_available() { store_lock.lock returned _ } else { options.store is none }
   }
 
   claim runner.run.calls.size <= 1 and Store.pick_up.calls.size <= 1

@@ -59,14 +59,16 @@ pub type Store {
   unwanted: List<Text> = [],
 }
   claim every method {
-    @recipe == old @recipe and @budget.allowance == old @budget.allowance
+    @recipe == old @recipe
+      and @budget.allowance == old @budget.allowance
+      and (@folder is none) == (old @folder is none)
   }
 
 // Finds what's in the folder, and what fits the allowance. This and `pick_up` change nothing on the
 // disk, so they need no lock. For the other methods, the caller has to hold the folder's lock.
 pub fn Store.open(folder: Path, take recipe: Recipe, allowance: Size) -> Store {
   claim if succeeds {
-    result.recipe == old recipe and result.budget.allowance == allowance
+    result.recipe == old recipe and result.budget.allowance == allowance and result.is_available()
   }
 
   var store = Store.unavailable(recipe, allowance)
@@ -84,6 +86,7 @@ pub fn Store.open(folder: Path, take recipe: Recipe, allowance: Size) -> Store {
 // Stands in for a store that can't be had.
 pub fn Store.unavailable(take recipe: Recipe, allowance: Size) -> Store {
   claim result.recipe == old recipe and result.budget.allowance == allowance
+  claim not result.is_available()
 
   keys = List.filled_by(recipe.steps.size, stage => recipe.through(stage).key())
   Store { folder: none, recipe, keys, budget: Budget.new(allowance) }
