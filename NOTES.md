@@ -1,22 +1,10 @@
 # Notes
 
 ## Open questions about the spec
-- **Should a failure early in a `|` inside one stage count?** Today only the shell's exit code does, so
-  `stage gzip -dc torn.gz | sort` is saved as a result. /bin/sh may have no pipefail. Running the stages
-  in bash with it would catch this, but would need bash, and would fail a stage such as `yes | head`.
-- **Should `slow | head | more work` save anything after `head`?** The spec asks that all earlier stages
-  finished successfully, and one that was cut short hasn't. So nothing from there on is saved, unless
-  the run has `--finish` and a stream before `head` is still being copied when it ends.
-- **Should a stage that fails at once cost the streams before it?** It's a departing reader, so they're
-  cut short as in a shell. `--finish` saves them, but isn't the default, since it keeps earlier stages
-  and their side effects going after a failure.
-- **How exact must the choice of streams be?** Size and time are only known at a stream's end, and the
-  allowance holds throughout. So on a first run, copies compete by their worth so far, and one may
-  displace a good stream and then outgrow the allowance. The next run goes by what that one measured.
-  A copy may also displace a good stream and then fail or be cut short, which costs that stream once.
-  Giving new copies only spare room would avoid both, but a better stream would always need a second run.
-- **Should a run that a script started with `&` ignore Ctrl-C,** as a shell's pipeline would? Today it
-  stops at SIGINT or SIGQUIT even if it began with them ignored. Under nohup it does ignore SIGHUP.
+- **Should runs that wait for each other, where neither started the other, give up their turns?** Today
+  they take turns, like any others, and so can wait forever in spite of rule 8. That
+  takes two runs at once whose stages each run the other's pipeline, or `repipe a/p | repipe b/p` with
+  more output than the pipe holds. A `--store` of its own for each run avoids it.
 
 ## Rules that must always hold
 1. **Picking up never changes my result.** A saved stream is reused only if the commands and declared
@@ -36,7 +24,10 @@
 9. **Two runs never write to one store at the same time.**
 
 ## Other rules
-- A stage has succeeded if its shell exits with 0.
+- /bin/sh runs a stage, and its exit code alone says whether the stage succeeded.
+- Nothing is saved from a stage that was cut short, or from any after it. That goes for the stages
+  before `head`, and before one that fails at once, unless `--finish` lets them end. It only does so
+  while one of their streams is still being copied.
 - The stages get repipe's environment, apart from the STET_ variables that its runtime withholds.
 - The last stage always runs, and writes straight to repipe's standard output. Its inputs aren't read.
 - Streams that were saved from another working folder aren't reused.
@@ -44,10 +35,8 @@
   count, and nor do the files that repipe keeps in the pipeline's own store. Two links to one folder
   differ from two copies of it. A pipe or a device among the inputs is refused.
 - An unset variable differs from an empty one. Only a hash of its value is saved.
-- If a declared file changes while its stage runs, even back again, no stream from that stage on is saved.
-  The same goes for a link or a folder on the way to it that's swapped, a link's missing target that
-  comes and goes, and a file that comes and goes in a store that's among the inputs. Files that are only
-  made beside an input, or in the folders above it, don't count.
+- An input also counts as changed during its stage if a link's missing target comes and goes, or if a
+  file comes and goes in a store that's among the inputs.
 - A stream keeps its room while it's being read. If it would keep out a later one that's worth more for
   its size and saves over twice as long, the next run gives it up and starts from an earlier stage.
 - Once a stream has lost its room in a run that left a later one unfinished, new streams only get spare
@@ -61,7 +50,10 @@
   be read are still refused, apart from any .repipe inside a declared folder.
 - The allowance counts the sizes of repipe's own files, and not disk blocks. Other files in the store
   are left alone. A new store is private to its user.
-- Runs that share a store take turns. A dry run doesn't wait.
+- A dry run doesn't wait for the store or look at who holds it, so inside a run that does, it still shows
+  what's saved. If its reader has left, it ends quietly by SIGPIPE.
+- SIGINT and SIGQUIT stop a run even if it began with them ignored, as when a script starts it with `&`.
+  Under nohup it does ignore SIGHUP.
 - At SIGTERM, SIGHUP or SIGQUIT the stages get SIGTERM, and SIGKILL 2 s later, and then so do the processes
   that they started, even daemons. At SIGINT they first get 2 s to end by themselves. repipe then ends by
   that signal. A run that finishes leaves such processes alone. If SIGKILL ends repipe, the stages' shells

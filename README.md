@@ -41,8 +41,17 @@ repipe: the store holds 43.7 MiB of 50.0 MiB
 
 **repipe only knows what you declare.** If a stage reads a script, a data file or a variable, list it.
 A skipped stage doesn't run at all, so the files that it would write aren't written. The first stage
-reads /dev/null, and not repipe's standard input. Give each command its own stage, since a failure early
-in a `|` inside one stage goes unseen.
+reads /dev/null, and not repipe's standard input.
+
+**A stage has succeeded if /bin/sh exits with 0,** and a shell's exit code is that of the last command
+in a `|`. So the output of `stage gzip -dc torn.gz | sort` is saved and reused, although gzip failed.
+To avoid that, give each command its own stage:
+```text
+stage gzip -dc torn.gz
+  input torn.gz
+stage sort
+```
+Or, if you have bash, write `stage bash -o pipefail -c 'gzip -dc torn.gz | sort'`.
 
 ## Options
 | Option | Meaning |
@@ -55,12 +64,42 @@ in a `|` inside one stage goes unseen.
 
 The exit code is that of the last stage that failed, or 0. A stage that SIGPIPE ends after the next
 one has stopped reading doesn't count as failed. It's 2 if repipe itself can't go on, as when a
-declared input is missing. Ctrl-C stops the stages, and keeps the streams that were already finished.
+declared input is missing or a dry run's output can't be written. Ctrl-C stops the stages, and keeps
+the streams that were already finished.
+
+## When the store can't be had
+Runs that share a store take turns. A store is unavailable if its folder can't be made, locked or
+listed, or if it's held by a run that this one was started from, at any depth.
+- If that's the default store, every stage runs, and no stream is read, saved or removed. Even with
+  `--quiet`, standard error gets the line `repipe: running without saving: REASON`. A dry run that can't
+  list the store shows every stage as run.
+- If `--store` named it, no stage runs, and the exit code is 2.
+
+repipe finds the runs that it was started from in /proc. It waits for one that it can't see there, such
+as another user's or one outside its container.
+
+## Inputs that change during a run
+If a declared file changes while its stage runs, or a folder or link on the way to it is swapped, nothing
+is saved from that stage on, even if it's all put back. A stage may make files beside its input and in the
+folders above it. repipe tells the two apart by having Linux report them, through inotify.
+
+It can't on a network or FUSE disk, for a folder that you may not list, or once inotify has run out of
+watches or lost reports. **There, whatever the folders' times can't rule out counts as a swap.** So a
+stream is only saved if each folder on the way, or else its parent, has been left alone since 2 s before
+the run. So must the folder where a link's missing target would be, and a store that's among the inputs
+stops the saving.
+
+Two things go unseen: a mount that comes and goes, and an unreported change to a declared file, folder
+or link that's undone within the same tick of the disk's clock as the change before it.
 
 ## Which streams are kept
 Everything is kept while there's room. After that, streams from earlier versions of the pipeline go
 first, and then those that save the least time for each byte. The time that a stream saves is how long
 its reader had to wait for it. The allowance covers unfinished copies and the notes on each stream too.
+
+A stream's size and time are only known at its end, so a new copy competes by what it's worth so far. It
+may displace a good stream and then outgrow the allowance, fail or be cut short, which costs that stream
+once. Later runs go by what was measured, so a better stream may need one extra run to get its room.
 
 ## What's proved
 The proofs begin at the parsed pipeline, and don't say that a run succeeds.
@@ -88,6 +127,9 @@ The proofs begin at the parsed pipeline, and don't say that a run succeeds.
   high, and a stream is never worth more than one that saves more time for each byte. That the two
   don't simply tie is only tested. So is measuring the times, and the size and time by which the store
   ranks each stream.
+- **A run only uses a store once it has taken a lock,** and never does without one that
+  `--store` named. That it's that store's lock, that it's held to the end, and that a run without a
+  store touches no stream, are only tested.
 - The exit code of a run that finishes is worked out from the last stage that's recorded as failed,
   and is 0 only if there's none. That main returns it is only tested.
 - Working out a dry run starts no program and changes no file. That it foretells the run is only tested.
@@ -99,8 +141,12 @@ each block is passed on, and that a copy is as long as its stream, before it's k
 - src/store_model.tests checks the files on a simulated disk after each of many drawn actions. A stream
   may only be missing if it didn't fit beside better ones, and the latest has to be picked up.
   src/store.tests adds crashes, disk errors, power cuts and later stages that keep failing.
-- src/inputs.tests swaps each name on the way to an input and puts it back, and draws folders that link
-  to each other. src/relay.tests draws delays of a writer and a reader, and checks the time saved.
+- src/inputs.tests swaps each name on the way to an input and puts it back, among new files, with and
+  without the system's reports and with the disk's clock stopped. Network disks are only simulated. It
+  also draws folders that link to each other.
+- src/relay.tests draws delays of a writer and a reader, and checks the time saved.
+- test/store.sh and src/main.tests put obstacles in the store's way, and the first starts one run from
+  another in many ways.
 - test/model.sh makes 200 random edits to a real pipeline. After each, it checks which stages ran, the
   exit code and the dry run against a model, and the output and each new saved stream against the shell.
 - The other scripts in test/ try signals, departing readers, links, inputs and saved streams that change

@@ -65,6 +65,16 @@ run 1; expect_ran '1 2 3'
 touch fixed
 run 0; expect_ran '2 3'; expect_output a
 
+scenario "a failure early in a | is only seen if the commands are stages of their own"
+seq 100000 | gzip | head -c 1000 > torn.gz
+pipeline "$(logged 1 'gzip -dc torn.gz | sort')" 'input torn.gz' 'stage wc -l'
+run 0; expect_ran 1
+run 0; expect_ran ''
+rm -r .repipe
+pipeline 'stage gzip -dc torn.gz' 'input torn.gz' 'stage sort' 'stage wc -l'
+run 1
+has_streams 0 || fail "a stream was saved"
+
 scenario "a stage that fails after its output has ended"
 pipeline "$(logged 1 'echo a; exec >&-; sleep 0.5; exit 1')" "$(logged 2 cat)" 'stage cat'
 run 1; expect_ran '1 2'
