@@ -61,11 +61,11 @@ pub fn Watcher.has_seen(self, lookout: Lookout) -> Bool? {
 
 pub fn Watcher.is_active(self) -> Bool { @handle is not none and not @has_lost_reports }
 
-// Takes in reports until it's canceled, so that the system needn't drop any. The pause lets them
-// gather, or each write in a watched folder would wake this program.
+// Takes in reports until it's canceled, so that the system needn't drop any. While they're few, a
+// pause lets them gather, or each write in a watched folder would wake this program.
 pub fn Watcher.listen(edit self) {
-  while @handle is some(handle) and @take_in(Watch.read(handle)) is not none {
-    if tasks.sleep(1ms) is not :woke { return }
+  while @handle is some(handle) and @take_in(Watch.read(handle)) is some(count) {
+    if tasks.sleep(if count < 100 { 1ms } else { 0s }) is not :woke { return }
   }
 }
 
