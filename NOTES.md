@@ -1,15 +1,12 @@
 # Notes
 
 ## Open questions about the spec
-- **Should runs that wait for each other, where neither started the other, give up their turns?** Today
-  they take turns, like any others, and so can wait forever in spite of rule 8. That
-  takes two runs at once whose stages each run the other's pipeline, or `repipe a/p | repipe b/p` with
-  more output than the pipe holds. A `--store` of its own for each run avoids it.
+None.
 
 ## Rules that must always hold
 1. **Picking up never changes my result.** A saved stream is reused only if the commands and declared
    inputs of its stage, and of every stage before it, are unchanged. That holds even if a folder on the
-   way to an input was swapped and put back.
+   way to an input was swapped and put back. A probe's command and output count among those inputs.
 2. **A failure is never remembered as a result.** A stream is saved only if its stage and every stage
    before it finished successfully.
 3. **Part of a stream never passes for all of it,** whether its reader left, the run was interrupted
@@ -17,11 +14,15 @@
 4. **It never takes more disk than I allowed,** not even for a moment in the middle of a run.
 5. **The space goes to the streams that save me the most time for their size.**
 6. **I don't sit through a stage that I needn't.** A run starts from the latest stream in the store
-   that's still valid, and says why.
+   that's still valid, hasn't expired and comes before any `--redo` stage, and says why.
 7. **Saving never breaks my pipeline.** Each stage gets the bytes that a shell's pipe would give it,
    even when there's no room for a copy.
-8. **A default store that I can't use never stops or hangs my pipeline.**
+8. **A default store that I can't use never stops or hangs my pipeline.** One that's held by a run that
+   this one wasn't started from can still be used, so this run waits its turn.
 9. **Two runs never write to one store at the same time.**
+10. **No stream is picked up once it has expired,** however recently it was saved.
+11. **What `--redo` threw away never comes back,** even if that run fails or is killed.
+12. **A dry run starts no stage and leaves the store alone.**
 
 ## Other rules
 - /bin/sh runs a stage, and its exit code alone says whether the stage succeeded.
@@ -34,6 +35,17 @@
 - A declared folder counts by its names and contents at any depth, following links. Modes and times don't
   count, and nor do the files that repipe keeps in the pipeline's own store. Two links to one folder
   differ from two copies of it. A pipe or a device among the inputs is refused.
+- Probes run once the run has its turn at the store, and before the declared files are read, so a probe
+  may fetch one. Reordering or repeating a stage's probes doesn't change the stage.
+- As with a stage, a probe that exits with 0 isn't over until its output is closed.
+- A stage's probes run again, one at a time, once it and every stage before it have succeeded and their
+  output has been read, even if there's no room for a copy. The run waits for them. A skipped stage's
+  probes only run once.
+- An `expires` line judges every stream that was made from its stage as it is now, even one whose later
+  stages have been edited since. Other streams are left alone. On the last stage it does nothing.
+- A stream that was made from a copy with no recorded ages has none for the stages behind that copy.
+- `--redo` removes nothing if a probe fails or a declared input is refused. A stream that it couldn't
+  remove isn't used by that run, but a later one may pick it up.
 - An unset variable differs from an empty one. Only a hash of its value is saved.
 - An input also counts as changed during its stage if a link's missing target comes and goes, or if a
   file comes and goes in a store that's among the inputs.
@@ -46,8 +58,9 @@
 - A copy that the disk refuses is given up, and the pipeline goes on. So it does if an old copy can't be
   removed, and then nothing new is saved.
 - A run that does without its store prints no plan and no report on its streams, only the one line that
-  says why and any failures. A dry run prints that line too. Declared inputs that are missing or can't
-  be read are still refused, apart from any .repipe inside a declared folder.
+  says why and any failures, such as that `--redo` removed nothing. A dry run prints that line too.
+  Declared inputs that are missing or can't be read are still refused, apart from any .repipe inside a
+  declared folder.
 - The allowance counts the sizes of repipe's own files, and not disk blocks. Other files in the store
   are left alone. A new store is private to its user.
 - A dry run doesn't wait for the store or look at who holds it, so inside a run that does, it still shows
@@ -58,3 +71,5 @@
   that they started, even daemons. At SIGINT they first get 2 s to end by themselves. repipe then ends by
   that signal. A run that finishes leaves such processes alone. If SIGKILL ends repipe, the stages' shells
   are killed, but a command that one of them started may run on and see its input end.
+- Probes are stopped in the same way, and so is what they started, unless the signal comes while repipe
+  is reading inputs and streams, between the probes and the stages.
