@@ -78,6 +78,11 @@ listed, or if it's held by a run that this one was started from, at any depth.
 repipe finds the runs that it was started from in /proc. It waits for one that it can't see there, such
 as another user's or one outside its container.
 
+**Runs that wait for each other, where neither started the other, can wait forever.** Their store isn't
+unavailable, so they keep taking turns. That happens to `repipe a/p | repipe b/p` with more output than
+the pipe holds, since both use .repipe/p, and to two runs at once whose stages each run the other's
+pipeline. The cure is to give each run a `--store` of its own.
+
 ## Inputs that change during a run
 If a declared file changes while its stage runs, or a folder or link on the way to it is swapped, nothing
 is saved from that stage on, even if it's all put back. A stage may make files beside its input and in the

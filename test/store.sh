@@ -86,3 +86,18 @@ eventually grep -qs 'waiting for another run' err
 : > go
 wait
 expect_ran 1; expect_output a
+
+scenario "runs that wait for each other keep taking turns, and a store for each is the cure"
+mkdir a b
+printf 'stage touch started; seq 100000\nstage cat\n' > a/p
+printf 'stage echo hi\nstage cat\n' > b/p
+"$PROGRAM" a/p -q 2> /dev/null | {
+  eventually test -e started
+  "$PROGRAM" b/p -q > out 2> err &
+  eventually grep -qs 'waiting for another run' err
+  "$PROGRAM" b/p -q --store own > cured
+  cat > /dev/null
+  wait
+}
+expect_output hi
+[ "$(cat cured)" = hi ] && ! grep -q 'without saving' err || fail "a run did without its turn"
