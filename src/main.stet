@@ -11,6 +11,7 @@ import ./plan
 import ./progress
 import ./report
 import ./runner
+import ./staleness { Terms }
 import ./store { Store }
 import ./store_lock
 import ./stream_file { Writer }
@@ -31,6 +32,7 @@ data Options {
   store: cli.File?,  // where to keep the streams (default: .repipe/ and FILE's name)
   allowance: Allowance?,  // the most to keep there, such as 500M (default: what FILE says, or 1G)
   finish: Bool,  // let a stage whose reader has left finish, so that its output can be saved
+  redo: Int?,  // throw away what's saved from stage N on, and run those stages again
   dry_run: Bool,  // only print which stages would run, and why
   quiet: Bool,  // only report failures
 }
@@ -39,6 +41,7 @@ Options is cli.Cli {
   file as "FILE"
   store as "--store FOLDER"
   allowance as "--allowance SIZE"
+  redo as "--redo N"
   dry_run as "-n --dry-run"
   quiet as "-q --quiet"
 }
@@ -54,6 +57,14 @@ const trouble: u8 = 2
 fn Options.allowance_for(self, described: Pipeline) -> Size {
   given = @allowance else return described.allowance else default_allowance
   pipeline.parse_size(given) else panic("an Allowance is a size")
+}
+
+// Fails if --redo doesn't name one of the stages.
+fn Options.terms_for(self, described: Pipeline) -> Terms {
+  number = @redo else return Terms {}
+  count = described.stages.size
+  if not 1 <= number <= count { fail error.other("--redo has to be from 1 to {count}") }
+  Terms { redo: number - 1 }
 }
 
 fn Options.store_folder(self) -> Path {
@@ -78,7 +89,12 @@ fn say(lines: [Text]) {
 }
 
 // `may_use` is false if the store has already been found unavailable.
-fn open_store(options: Options, described: Pipeline, may_use: Bool) -> (Snapshot, Store) {
+fn open_store(
+  options: Options,
+  described: Pipeline,
+  terms: Terms,
+  may_use: Bool,
+) -> (Snapshot, Store) {
   claim if succeeds {
     result.0.recipe.steps.size == described.stages.size - 1
       and recipe.begins(result.0.recipe, described.stages)
@@ -98,25 +114,25 @@ fn open_store(options: Options, described: Pipeline, may_use: Bool) -> (Snapshot
   snapshot = inputs.snapshot(stages, if is_usable { options.store_folder() } else { none })
   allowance = options.allowance_for(described)
   opened = if is_usable {
-    options.try_store(folder => Store.open(folder, snapshot.recipe, allowance))
+    options.try_store(folder => Store.open(folder, snapshot.recipe, allowance, terms))
   } else {
     none
   }
 
-  found = opened else Store.unavailable(snapshot.recipe, allowance)
+  found = opened else Store.unavailable(snapshot.recipe, allowance, terms)
   (snapshot, found)
 }
 
-fn print_plan(options: Options, described: Pipeline) {
+fn print_plan(options: Options, described: Pipeline, terms: Terms) {
   claim never uses programs
   claim never uses files except [files.read]
 
-  var (_, store) = open_store(options, described, may_use: true)
+  var (_, store) = open_store(options, described, terms, may_use: true)
   skipped = store.pick_up()?.skipped_stages() else 0
   for line in plan.explain(described.stages, skipped, store) { Console.print(line) }
 }
 
-fn run(options: Options, described: Pipeline) -> u8 {
+fn run(options: Options, described: Pipeline, terms: Terms) -> u8 {
   // The runner gets the user's own pipeline and allowance, and starts where the store said to.
   claim before runner.run(stages, resume, _, store, _) {
     stages == described.stages
@@ -137,7 +153,13 @@ fn run(options: Options, described: Pipeline) -> u8 {
   claim never uses programs except [runner.run]
 
   lock = options.try_store(store_lock.lock)
-  var (snapshot, store) = open_store(options, described, may_use: lock is not none)
+  var (snapshot, store) = open_store(options, described, terms, may_use: lock is not none)
+  if terms.redo is not none {
+    store.remove_redone() catch e {
+      Log.line("repipe: --redo couldn't remove the old streams: {e}")
+    }
+  }
+
   is_quiet = options.quiet or not store.is_available()
   resume = store.pick_up()
   skipped = resume?.skipped_stages() else 0
@@ -163,8 +185,9 @@ fn run(options: Options, described: Pipeline) -> u8 {
 
 fn read_and_run(options: Options) -> u8 {
   described = pipeline.parse(io.read_text(options.file.path()))
-  if not options.dry_run { return run(options, described) }
-  print_plan(options, described)
+  terms = options.terms_for(described)
+  if not options.dry_run { return run(options, described, terms) }
+  print_plan(options, described, terms)
   0
 }
 

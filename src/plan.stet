@@ -10,7 +10,7 @@ data Change { stage: Size, what: Text }
 
 // Returns a line for each stage.
 pub fn explain(stages: [Stage], skipped: Size, store: Store) -> List<Text> {
-  change = closest_change(store.saved, store.recipe, skipped)
+  change = closest_change(store.saved + store.stale, store.recipe, skipped)
   rows = List.filled_by(stages.size, index => {
     reason = if index < skipped {
       if store.saved_output(index) is some(saved) {
@@ -18,6 +18,8 @@ pub fn explain(stages: [Stage], skipped: Size, store: Store) -> List<Text> {
       } else {
         "unchanged"
       }
+    } else if store.terms.redo is some(first) and index >= first {
+      "--redo {first + 1} asks for it"
     } else if index == stages.size - 1 {
       "the last stage always runs"
     } else {

@@ -7,12 +7,14 @@
 //
 // A copy may also take a result's room and then never finish. That leaves KEY.missed, with the
 // result's key. Until a run finishes every stream, one that isn't measured only gets spare room.
+import error
 import io
 import system { FileTime }
 import ./budget { Budget, Entry, Standing, Worth }
 import ./progress { Flaw, Progress }
 import ./recipe { Digest, Recipe }
 import ./reuse
+import ./staleness { Terms }
 import ./stream_file { Note, Reader, Writer }
 
 // It holds each pipeline's default store.
@@ -44,8 +46,11 @@ pub type Store {
   folder: Path?,
   pub readonly recipe: Recipe,
   keys: List<Digest>,
+  pub readonly terms: Terms,
   pub readonly budget: Budget,
   pub readonly saved: List<Saved> = [],
+  // The streams that the terms ruled out. They're only remembered to explain the plan.
+  pub readonly stale: List<Saved> = [],
   copies: Map<Size, Writer> = Map(),
   pub readonly losses: Map<Size, Loss> = Map(),
   measures: Map<Size, Measure> = Map(),
@@ -60,18 +65,24 @@ pub type Store {
 }
   claim every method {
     @recipe == old @recipe
+      and @terms == old @terms
       and @budget.allowance == old @budget.allowance
       and (@folder is none) == (old @folder is none)
   }
 
 // Finds what's in the folder, and what fits the allowance. This and `pick_up` change nothing on the
 // disk, so they need no lock. For the other methods, the caller has to hold the folder's lock.
-pub fn Store.open(folder: Path, take recipe: Recipe, allowance: Size) -> Store {
+pub fn Store.open(
+  folder: Path,
+  take recipe: Recipe,
+  allowance: Size,
+  terms: Terms = Terms {},
+) -> Store {
   claim if succeeds {
     result.recipe == old recipe and result.budget.allowance == allowance and result.is_available()
   }
 
-  var store = Store.unavailable(recipe, allowance)
+  var store = Store.unavailable(recipe, allowance, terms)
   store.folder = folder
   for name in list(folder) { store.look_at(name) }
 
@@ -84,12 +95,12 @@ pub fn Store.open(folder: Path, take recipe: Recipe, allowance: Size) -> Store {
 }
 
 // Stands in for a store that can't be had.
-pub fn Store.unavailable(take recipe: Recipe, allowance: Size) -> Store {
+pub fn Store.unavailable(take recipe: Recipe, allowance: Size, terms: Terms) -> Store {
   claim result.recipe == old recipe and result.budget.allowance == allowance
   claim not result.is_available()
 
   keys = List.filled_by(recipe.steps.size, stage => recipe.through(stage).key())
-  Store { folder: none, recipe, keys, budget: Budget.new(allowance) }
+  Store { folder: none, recipe, keys, terms, budget: Budget.new(allowance) }
 }
 
 pub fn Store.is_available(self) -> Bool { @folder is not none }
@@ -120,13 +131,24 @@ fn Store.look_at(edit self, name: Str) {
 
   if extension == "stream" {
     if (@read_saved(key) catch _ { none }) is some(saved) {
-      if @keys.find(key) is some(stage) { @measures[stage] = saved.measure() }
-      @saved.push(saved)
+      @admit(saved)
     } else {
       @unwanted.push(name)
       if @keys.find(key) is some(stage) { @losses[stage] = :damaged }
     }
   }
+}
+
+// A stale stream takes no room, and isn't a measure of the one that will replace it.
+fn Store.admit(edit self, take saved: Saved) {
+  if @terms.throws_away(saved.note) {
+    @unwanted.push("{saved.key}.stream")
+    @stale.push(saved)
+    return
+  }
+
+  if @keys.find(saved.key) is some(stage) { @measures[stage] = saved.measure() }
+  @saved.push(saved)
 }
 
 // Whether repipe could have given a file this name.
@@ -416,6 +438,19 @@ pub fn Store.remove_unwanted(edit self) {
     }
   }
 
+  if failure is some(e) { fail e }
+}
+
+// Removes the streams that --redo throws away, so that not even a power cut brings them back.
+pub fn Store.remove_redone(edit self) {
+  folder = @folder else fail error.other("the store is unavailable")
+  var failure: io.Error? = none
+  @remove_unwanted() catch e {
+    // One whose note couldn't be read may be from any stage.
+    if @unwanted.any(name => name.ends_with(".stream")) { failure = e }
+  }
+
+  io.sync(folder)
   if failure is some(e) { fail e }
 }
 

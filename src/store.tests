@@ -6,10 +6,10 @@ import ./recipe { Step }
 with Fs, Disk, FileInfo, FileControl = FakeDisk.new()
 
 // Each word is a stage's command.
-fn open_store(commands: Str, allowance: Size) -> Store {
+fn open_store(commands: Str, allowance: Size, terms: Terms = Terms {}) -> Store {
   io.make_folders("store")
   steps = commands.words().map(command => Step { command })
-  Store.open("store", Recipe { folder: "/work", steps }, allowance)
+  Store.open("store", Recipe { folder: "/work", steps }, allowance, terms)
 }
 
 fn bytes_on_disk() -> Int {
@@ -295,4 +295,31 @@ test "whatever the disk does, the allowance holds and no wrong stream is picked 
   var later = open_store("c", 1500)
   later.save(0, 1000, 1s)
   expect picked_up("c", 1500) == output_of(0, 1000) and bytes_on_disk() <= 1500
+}
+
+test "what --redo threw away doesn't come back, even after a power cut" {
+  for commands in ["a b c", "a X c", "Y b c"] {
+    var earlier = open_store(commands, 10_000)
+    for stage in 0..3 {
+      if earlier.saved_output(stage) is none { earlier.save(stage, 100, 1s) }
+    }
+  }
+
+  io.sync_tree("store")
+  first = each(0..3)
+  var store = open_store("a b", 10_000, Terms { redo: first })
+  expect (store.pick_up()?.skipped_stages() else 0) == first
+  store.remove_redone()
+  Disk.restart(each(0..9))
+  for commands in ["a b c", "a X c", "Y b c"] {
+    expect picked_up(commands) == if first == 0 { none } else { some(output_of(first - 1, 100)) }
+  }
+}
+
+test "a stream that --redo throws away takes no room from the one before it" {
+  var store = open_store("a b", 10_000)
+  store.save(0, 1000, 1s)
+  store.save(1, 1000, 1h)
+  var next = open_store("a b", 1500, Terms { redo: 1 })
+  expect next.picked_up() == output_of(0, 1000)
 }

@@ -28,6 +28,12 @@ run() {
 expect_output() { [ "$(cat out)" = "$1" ] || fail "expected '$1', but got '$(head -c 200 out)'"; }
 expect_message() { grep -qF -- "$1" err || fail "expected the message '$1'"; }
 
+# expect_reason STAGE TEXT checks why the plan said that a stage runs.
+expect_reason() {
+  awk -F '  +' -v stage="repipe: stage $1" '$1 == stage && $2 == "run" { print $3 }' err | grep -qF -- "$2" \
+    || fail "expected '$2' in the reason for stage $1"
+}
+
 # A stage from `logged` notes its name in the file ran whenever it runs.
 logged() { echo "stage echo $1 >> ran; $2"; }
 
