@@ -51,6 +51,8 @@ pub type Store {
   pub readonly saved: List<Saved> = [],
   // The streams that the terms ruled out. They're only remembered to explain the plan.
   pub readonly stale: List<Saved> = [],
+  // When each stage started, in this run or in the one behind the stream that was picked up.
+  starts: List<Moment?>,
   copies: Map<Size, Writer> = Map(),
   pub readonly losses: Map<Size, Loss> = Map(),
   measures: Map<Size, Measure> = Map(),
@@ -100,7 +102,8 @@ pub fn Store.unavailable(take recipe: Recipe, allowance: Size, terms: Terms) -> 
   claim not result.is_available()
 
   keys = List.filled_by(recipe.steps.size, stage => recipe.through(stage).key())
-  Store { folder: none, recipe, keys, terms, budget: Budget.new(allowance) }
+  starts = List<Moment?>.filled(keys.size, none)
+  Store { folder: none, recipe, keys, terms, starts, budget: Budget.new(allowance) }
 }
 
 pub fn Store.is_available(self) -> Bool { @folder is not none }
@@ -230,6 +233,7 @@ pub fn Store.pick_up(edit self) -> Resume? {
 
     if (@open_intact(saved) catch _ { none }) is some(stream) {
       @give_up(@budget.put(saved.entry(:being_read)))
+      for stage, start in saved.note.starts { @starts[stage] = start }
       return Resume { note: saved.note, stream }
     }
 
@@ -285,19 +289,22 @@ pub fn Store.saved_output(self, stage: Size) -> Saved? {
 
 pub fn Store.is_copying(self, stage: Size) -> Bool { @copies.has(stage) }
 
-// Starts a copy of the stage's output. From here on, trouble with the disk only costs that copy.
+// Starts a copy of the stage's output, just before the stage starts. From here on, trouble with the
+// disk only costs that copy.
 pub fn Store.begin(edit self, stage: Size) {
   // The copy is noted with its own stage's step and every earlier one, and with no later one.
-  claim before Writer.create(_, noted) {
+  claim before Writer.create(_, noted, _) {
     noted.steps.size == stage + 1 and reuse.is_unchanged(noted, old @recipe)
   }
 
   if not @is_available() { return }
   _ = @losses.swap_remove(stage)
   _ = @unfinished.add(stage)
+  @starts[stage] = Clock.now()
   {
     @remove_unwanted()
-    @copies[stage] = Writer.create(@part_path(@keys[stage]), @recipe.through(stage))
+    path = @part_path(@keys[stage])
+    @copies[stage] = Writer.create(path, @recipe.through(stage), @starts[..stage + 1])
   } catch e {
     @losses[stage] = :disk_failed("{e}")
   }

@@ -1,5 +1,6 @@
 import sim
 import system { FakeDisk }
+import tasks
 import ./helpers { contents_of }
 import ./recipe { Step }
 
@@ -322,4 +323,18 @@ test "a stream that --redo throws away takes no room from the one before it" {
   store.save(1, 1000, 1h)
   var next = open_store("a b", 1500, Terms { redo: 1 })
   expect next.picked_up() == output_of(0, 1000)
+}
+
+test "a stream carries each stage's start, even through a saved copy" {
+  sim.set_max_delay(0ms)
+  var store = open_store("a", 10_000)
+  first = Clock.now()
+  store.begin(0)
+  _ = tasks.sleep(1h)
+  store.keep_as_result(0, 0, 1h)
+
+  var next = open_store("a b", 10_000)
+  expect next.pick_up() is not none
+  next.save(1, 100, 1s)
+  expect open_store("a b", 10_000).saved_output(1)?.note.starts == [some(first), some(first + 1h)]
 }

@@ -1,3 +1,4 @@
+import codec
 import system { FakeDisk }
 import ./recipe { Step }
 
@@ -8,8 +9,8 @@ fn sample_recipe() -> Recipe {
 }
 
 // Also checks that the file has the size that the writer foretold.
-fn write(chunks: [List<u8>]) -> Note {
-  var writer = Writer.create("copy", sample_recipe())
+fn write(chunks: [List<u8>], start: Moment? = Moment.from_seconds(1_800_000_000)) -> Note {
+  var writer = Writer.create("copy", sample_recipe(), [start])
   for chunk in chunks { writer.add(chunk) }
   foretold = writer.size + writer.overhead
   note = writer.finish(1.5s)
@@ -25,8 +26,9 @@ fn is_accepted() -> Bool {
 }
 
 test "a stream reads back with its note" (chunks: List<List<u8>>) {
-  note = write(chunks)
-  expect read_note(io.open("copy")) == note and note.saves == 1.5s
+  start: Moment? = each(none, Moment.epoch(), Clock.now())
+  note = write(chunks, start)
+  expect read_note(io.open("copy")) == note and note.saves == 1.5s and note.starts == [start]
   expect io.read("copy")[..note.size] == chunks.flat_map(chunk => copy chunk)
   expect is_accepted()
 }
@@ -49,4 +51,16 @@ test "a change to any byte is noticed, apart from the time saved" {
     io.save("copy", damaged)
     expect not is_accepted()
   }
+}
+
+// The build from before start times wrote this, for `stage echo old` with `env U`.
+test "an older file is read, with its start unknown, and its recipe keeps its key" {
+  hex =
+    "6f6c640a82b36c019d412fa1022e9eebd9a103df30503bf9ac4155c03d4a58406533623063343432393866633163"
+      + "3134396166626634633839393666623932343237616534316534363439623933346361343935393931623738353262"
+      + "383535486563686f206f6c640400000000000000650000000000000019bb35037ddf9c627f03000000000000"
+  io.save("copy", codec.from_hex(hex) else panic("it's hex"))
+  note = read_note(io.open("copy")) else panic("it was refused")
+  expect note.starts == [none] and Reader.open(io.open("copy"), note) is not none
+  expect note.recipe.key() == "51be876b17efd31d88c7f390bf454940e476d2e0a72540a69f57e854426609c5"
 }
