@@ -61,10 +61,11 @@ fn Options.allowance_for(self, described: Pipeline) -> Size {
 
 // Fails if --redo doesn't name one of the stages.
 fn Options.terms_for(self, described: Pipeline) -> Terms {
-  number = @redo else return Terms {}
+  lifetimes = described.stages.map(stage => stage.lifetime)
+  number = @redo else return Terms { lifetimes }
   count = described.stages.size
   if not 1 <= number <= count { fail error.other("--redo has to be from 1 to {count}") }
-  Terms { redo: number - 1 }
+  Terms { lifetimes, redo: number - 1 }
 }
 
 fn Options.store_folder(self) -> Path {

@@ -5,17 +5,24 @@
 //       input access.log.gz
 //     stage grep "$PATTERN"
 //       env PATTERN
+//       expires 12h
 import settings
 import shlex
 import system
 
 // A shell command, with the files and the environment variables that it's declared to depend on.
-pub data Stage { command: Text, inputs: List<Text> = [], variables: List<Text> = [] }
+// `lifetime` is how long its output may be reused for.
+pub data Stage {
+  command: Text,
+  inputs: List<Text> = [],
+  variables: List<Text> = [],
+  lifetime: Duration? = none,
+}
 
 pub data Pipeline { stages: List<Stage>, allowance: Size? = none } where stages.size > 0
 
 pub table Mistake | message: Str {
-  unknown_keyword | "expected stage, input, env or allowance"
+  unknown_keyword | "expected stage, input, env, expires or allowance"
   nothing_follows | "something has to follow the keyword"
   before_stage    | "this has to come after the stage that it's for"
   open_quote      | "a quote isn't closed"
@@ -23,6 +30,8 @@ pub table Mistake | message: Str {
   bad_variable    | "expected the names of variables, without $ or ="
   bad_size        | "expected a size, such as 500M or 2G"
   repeated        | "the allowance is given twice"
+  bad_duration    | "expected a whole number and then s, m, h or d, such as 12h"
+  expires_twice   | "the stage already has an expires"
   has_nul         | "there's a NUL character"
 }
 
@@ -39,6 +48,23 @@ pub Invalid is Shown {
 
 // Reads a size such as 4096, 500M or 1.5G. The units are powers of 1,024.
 pub fn parse_size(text: Str) -> Size? { Size.of(try settings.SizeBase.binary.parse_size(text)) }
+
+table TimeUnit | length: Duration {
+  s            | 1s
+  m            | 1m
+  h            | 1h
+  d            | 24h
+}
+
+// The number may have any length, since a Duration stops growing at some 36,000 years.
+fn parse_duration(text: Str) -> Duration? {
+  digits = text[..try text.bytes.find_where(b => not b.is_digit())]
+  unit = try TimeUnit.from_name(text[digits.size..])
+  if digits.is_empty() { return none }
+  var total = 0s
+  for digit in digits.bytes { total = total * 10 + unit.length * Int(digit - '0') }
+  total
+}
 
 pub fn parse(text: Str) -> Pipeline {
   var stages = List<Stage>(), allowance: Size? = none
@@ -77,6 +103,12 @@ fn parse_line(line: Str, edit stages: List<Stage>, edit allowance: Size?) {
       if not names.all(name => is_variable_name(name)) { fail Mistake.bad_variable }
       edit stage = stages.last() else fail Mistake.before_stage
       stage.variables.append(names)
+    }
+    "expires" => {
+      lifetime = parse_duration(words_of(rest).join(" ")) else fail Mistake.bad_duration
+      edit stage = stages.last() else fail Mistake.before_stage
+      if stage.lifetime is not none { fail Mistake.expires_twice }
+      stage.lifetime = lifetime
     }
     "allowance" => {
       if allowance is not none { fail Mistake.repeated }

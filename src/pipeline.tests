@@ -8,11 +8,12 @@ test "declarations belong to the stage above them" {
       input d  # a folder
     stage\tgrep "$WORD"
     env WORD LC_ALL
+    expires 90m  # often enough
     """
   expect parse(text) == Pipeline {
     stages: [
       Stage { command: "cat a 'b c' # both", inputs: ["a", "b c", "d"] },
-      Stage { command: `grep "$WORD"`, variables: ["WORD", "LC_ALL"] },
+      Stage { command: `grep "$WORD"`, variables: ["WORD", "LC_ALL"], lifetime: 90m },
     ],
     allowance: 1536,
   }
@@ -32,10 +33,26 @@ test "each mistake is reported with its line" {
   expect parse("allowance -1") fails Invalid.line(1, :bad_size)
   expect parse("allowance 1000000P") fails Invalid.line(1, :bad_size)
   expect parse("allowance 1\nallowance 2") fails Invalid.line(2, :repeated)
+  expect parse("expires 1h\nstage a") fails Invalid.line(1, :before_stage)
+  expect parse("stage a\nexpires") fails Invalid.line(2, :nothing_follows)
+  expect parse("stage a\nexpires 1h\nexpires 1h") fails Invalid.line(3, :expires_twice)
   expect parse("stage a\u{0}") fails Invalid.line(1, :has_nul)
 }
 
+test "a duration is a whole number of any size, and one of four units" (count: u32) {
+  (unit, seconds) = each(("s", 1), ("m", 60), ("h", 3600), ("d", 86_400))
+  expect parse_duration("{count}{unit}") == Duration.from_seconds(count * seconds)
+  expect parse_duration("00{unit}") == 0s
+  expect parse_duration("{"9".repeat(40)}{unit}") == Duration.from_seconds(Int.max_value())
+}
+
+test "any other duration is refused" {
+  text =
+    each("5", "s", "1.5h", "-1s", "+1s", "1 h", "1H", "1ms", "1w", "1h30m", "1h 1h", "1_0s", "٣s")
+  expect parse("stage a\nexpires {text}") fails Invalid.line(2, :bad_duration)
+}
+
 test "no text makes the parser panic" (rest: Text) {
-  keyword = each("", "stage ", "input ", "env ", "allowance ")
+  keyword = each("", "stage ", "input ", "env ", "expires ", "allowance ")
   _ = parse("stage a\n{keyword}{rest}") catch _ { return }
 }

@@ -11,6 +11,7 @@ data Change { stage: Size, what: Text }
 // Returns a line for each stage.
 pub fn explain(stages: [Stage], skipped: Size, store: Store) -> List<Text> {
   change = closest_change(store.saved + store.stale, store.recipe, skipped)
+  expired = Set.of(store.stale.filter_map(saved => store.expired_stage(saved.note)))
   rows = List.filled_by(stages.size, index => {
     reason = if index < skipped {
       if store.saved_output(index) is some(saved) {
@@ -22,6 +23,8 @@ pub fn explain(stages: [Stage], skipped: Size, store: Store) -> List<Text> {
       "--redo {first + 1} asks for it"
     } else if index == stages.size - 1 {
       "the last stage always runs"
+    } else if expired.has(index) {
+      "its output has expired"
     } else {
       why_it_runs(index, store, change)
     }
@@ -40,6 +43,7 @@ pub fn explain(stages: [Stage], skipped: Size, store: Store) -> List<Text> {
 
 fn why_it_runs(stage: Size, store: Store, change: Change?) -> Text {
   if store.losses.get(stage) is some(loss) {
+    if loss is :expires_at_once(_) { return report.reason(loss, stage) }
     return "its copy is no use: {report.reason(loss, stage)}"
   }
 

@@ -42,6 +42,10 @@ pub fn reason(loss: Loss, stage: Size) -> Text {
     :spoiled(by, :cut_short) => "stage {by + 2} stopped reading early"
     :input_changed(path) => "{path} changed during the run"
     :interrupted => "the run was interrupted"
+    :expired(by) if by == stage => "it has expired"
+    :expired(by) => "it's made from stage {by + 1}'s output, which has expired"
+    :expires_at_once(by) if by == stage => "it counts as expired at once"
+    :expires_at_once(by) => "stage {by + 1}'s output counts as expired at once"
   }
 }
 

@@ -1,14 +1,48 @@
-// Decides which saved streams have gone stale, even if nothing behind them is known to have
-// changed.
+// Decides which saved streams are stale, although nothing behind them is known to have changed.
+import ./recipe { Recipe }
 import ./stream_file { Note }
 
 // What the user asks of the saved streams. Stages are counted from 0.
 pub data Terms {
+  // Each stage's `expires`. They aren't part of a recipe, so the present ones judge older streams.
+  lifetimes: List<Duration?> = [],
   // The first of the stages that --redo has run again.
   redo: Size? = none,
 }
 
-pub fn Terms.redoes(self, stage: Int) -> Bool { @redo is some(first) and stage >= first }
-
 // Which version of the pipeline made the stream doesn't matter.
-pub fn Terms.throws_away(self, note: Note) -> Bool { @redoes(note.recipe.steps.size - 1) }
+pub fn Terms.throws_away(self, note: Note) -> Bool {
+  @redo is some(first) and note.recipe.steps.size > first
+}
+
+// Returns the first of the pipeline's stages whose output the stream was made from too long ago.
+// From where the stream's recipe differs from `wanted`, its stages aren't the pipeline's.
+pub fn Terms.expired_stage(self, note: Note, wanted: Recipe, now: Moment) -> Size? {
+  if note.recipe.folder != wanted.folder { return none }
+  for stage, step in note.recipe.steps {
+    if wanted.steps.get(stage) != step { return none }
+    if @lifetimes.get(stage) is some(some(lifetime))
+        and has_expired(note.starts[stage], lifetime, now) {
+      return stage
+    }
+  }
+
+  none
+}
+
+fn has_expired(start: Moment?, lifetime: Duration, now: Moment) -> Bool {
+  age = now - (start else return true)
+  age >= lifetime or age < 0s
+}
+
+// Returns a stage, up to this one, whose output no later run could use.
+pub fn Terms.expires_at_once(self, stage: Size) -> Size? {
+  @lifetimes.first_items(stage + 1).find_where(lifetime => lifetime == 0s)
+}
+
+test "an age has to be known, not negative, and short of the lifetime" {
+  start = Moment.from_seconds(1_800_000_000)
+  expect not has_expired(start, 1h, start) and not has_expired(start, 1h, start + 1h - 1us)
+  expect has_expired(start, 1h, start + 1h) and has_expired(start, 0s, start)
+  expect has_expired(start, 1h, start - 1us) and has_expired(none, 1h, start)
+}

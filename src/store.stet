@@ -34,6 +34,8 @@ pub type Loss =
   | spoiled(by: Size, Flaw)
   | input_changed(Text)
   | interrupted
+  | expired(by: Size)
+  | expires_at_once(by: Size)
 
 // A saved stream that has been checked, and is open to be read.
 pub type Resume { pub note: Note, pub stream: Reader }
@@ -47,6 +49,8 @@ pub type Store {
   pub readonly recipe: Recipe,
   keys: List<Digest>,
   pub readonly terms: Terms,
+  // The streams' ages are judged once, as of this time.
+  pub readonly opened_at: Moment,
   pub readonly budget: Budget,
   pub readonly saved: List<Saved> = [],
   // The streams that the terms ruled out. They're only remembered to explain the plan.
@@ -68,6 +72,7 @@ pub type Store {
   claim every method {
     @recipe == old @recipe
       and @terms == old @terms
+      and @opened_at == old @opened_at
       and @budget.allowance == old @budget.allowance
       and (@folder is none) == (old @folder is none)
   }
@@ -88,6 +93,13 @@ pub fn Store.open(
   store.folder = folder
   for name in list(folder) { store.look_at(name) }
 
+  // No earlier stream should make way for one that won't be copied.
+  for stage in 0..store.keys.size {
+    by = terms.expires_at_once(stage) else continue
+    store.losses[stage] = :expires_at_once(by)
+    _ = store.measures.swap_remove(stage)
+  }
+
   entries = store.saved.map(saved => {
     saved.entry(if reuse.is_valid(saved.note.recipe, store.recipe) { :current } else { :outdated })
   })
@@ -103,7 +115,15 @@ pub fn Store.unavailable(take recipe: Recipe, allowance: Size, terms: Terms) -> 
 
   keys = List.filled_by(recipe.steps.size, stage => recipe.through(stage).key())
   starts = List<Moment?>.filled(keys.size, none)
-  Store { folder: none, recipe, keys, terms, starts, budget: Budget.new(allowance) }
+  Store {
+    folder: none,
+    recipe,
+    keys,
+    terms,
+    opened_at: Clock.now(),
+    starts,
+    budget: Budget.new(allowance),
+  }
 }
 
 pub fn Store.is_available(self) -> Bool { @folder is not none }
@@ -144,14 +164,21 @@ fn Store.look_at(edit self, name: Str) {
 
 // A stale stream takes no room, and isn't a measure of the one that will replace it.
 fn Store.admit(edit self, take saved: Saved) {
-  if @terms.throws_away(saved.note) {
+  own_stage = @keys.find(saved.key)
+  expired = @expired_stage(saved.note)
+  if own_stage is some(stage) and expired is some(by) { @losses[stage] = :expired(by) }
+  if expired is not none or @terms.throws_away(saved.note) {
     @unwanted.push("{saved.key}.stream")
     @stale.push(saved)
     return
   }
 
-  if @keys.find(saved.key) is some(stage) { @measures[stage] = saved.measure() }
+  if own_stage is some(stage) { @measures[stage] = saved.measure() }
   @saved.push(saved)
+}
+
+pub fn Store.expired_stage(self, note: Note) -> Size? {
+  @terms.expired_stage(note, @recipe, @opened_at)
 }
 
 // Whether repipe could have given a file this name.
@@ -297,7 +324,7 @@ pub fn Store.begin(edit self, stage: Size) {
     noted.steps.size == stage + 1 and reuse.is_unchanged(noted, old @recipe)
   }
 
-  if not @is_available() { return }
+  if not @is_available() or @terms.expires_at_once(stage) is not none { return }
   _ = @losses.swap_remove(stage)
   _ = @unfinished.add(stage)
   @starts[stage] = Clock.now()
@@ -342,6 +369,7 @@ pub fn Store.keep(edit self, stages: [Progress], stage: Size, size: Size, saves:
   proved require progress.is_result(stages, stage)
   claim before Writer.finish(writer, _) { was_room_made(stage, writer.size + writer.overhead) }
 
+  if @terms.expires_at_once(stage) is not none { return }
   key = @keys[stage]
   file_size = size + stream_file.overhead(@recipe.through(stage))
   @measures[stage] = Measure { file_size, saves }

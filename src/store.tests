@@ -338,3 +338,23 @@ test "a stream carries each stage's start, even through a saved copy" {
   next.save(1, 100, 1s)
   expect open_store("a b", 10_000).saved_output(1)?.note.starts == [some(first), some(first + 1h)]
 }
+
+test "a line only judges the streams that were made from its stage as it is now" {
+  for commands in ["a b", "a X", "Y b"] {
+    var earlier = open_store(commands, 10_000)
+    earlier.save(1, 100, 1s)
+  }
+
+  _ = tasks.sleep(1h)
+  var store = open_store("a b", 10_000, Terms { lifetimes: [1h, none] })
+  expect store.pick_up() is none and store.losses.get(1) == :expired(0)
+  store.remove_unwanted()
+  expect picked_up("a b") is none and picked_up("a X") is none
+  expect picked_up("Y b") == output_of(1, 100)
+}
+
+test "a stream doesn't make way for a far better one that expires at once" {
+  run_from_first(600, 21s)
+  var store = open_store("a b", 1500, Terms { lifetimes: [none, 0s] })
+  expect store.picked_up() == output_of(0, 1000)
+}
