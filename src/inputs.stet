@@ -7,7 +7,7 @@ import sha256
 import system { FileTime }
 import unix { Metadata }
 import ./pipeline { Stage }
-import ./recipe { Digest, Input, Recipe, Step }
+import ./recipe { Digest, Input, Reading, Recipe, Step }
 import ./store
 import ./watcher { Concern, Lookout, Watcher }
 
@@ -57,16 +57,18 @@ pub type Snapshot { pub readonly recipe: Recipe, seen: List<List<Seen>>, pub wat
 
 // The files that repipe keeps in `store_folder` are left out of any folder that holds them. With
 // none, so are all default stores, since whatever is wrong with one mustn't stop the run here.
-pub fn snapshot(stages: [Stage], store_folder: Path?) -> Snapshot {
+pub fn snapshot(stages: [Stage], store_folder: Path?, readings: [Reading] = []) -> Snapshot {
   claim if succeeds {
     result.recipe.steps.size == stages.size and recipe.begins(result.recipe, stages)
   }
 
   own_store = find_store(store_folder)
   var steps = List<Step>(), seen = List<List<Seen>>(), watcher = Watcher.new()
-  for stage in stages {
+  for index, stage in stages {
     var files = List<Seen>()
-    steps.push(read_step(stage, own_store, edit files, edit watcher))
+    var step = read_step(stage, own_store, edit files, edit watcher)
+    step.inputs.append(probed_inputs(readings, index))
+    steps.push(step)
     seen.push(files)
   }
 
@@ -105,6 +107,13 @@ fn read_step(
   }
 
   Step { command: stage.command, inputs }
+}
+
+// As with the other inputs, their order and any repeats don't count.
+fn probed_inputs(readings: [Reading], stage: Size) -> List<Input> {
+  own = readings.filter(reading => reading.stage == stage)
+  pairs = Set.of(own.map(reading => (reading.command, reading.digest))).keys().sorted()
+  pairs.map(((name, digest)) => Input { kind: :probe, name, digest })
 }
 
 // Returns a file of the stage's that has changed since the snapshot, even if it was changed back,

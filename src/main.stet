@@ -5,12 +5,15 @@ import cli
 import error
 import io
 import sockets { Signals }
+import unix { SignalKind }
 import ./inputs { Snapshot }
 import ./pipeline { Pipeline }
 import ./plan
+import ./probes
 import ./progress
 import ./report
 import ./runner
+import ./shell
 import ./staleness { Terms }
 import ./store { Store }
 import ./store_lock
@@ -94,6 +97,7 @@ fn open_store(
   options: Options,
   described: Pipeline,
   terms: Terms,
+  bystanders: shell.Bystanders,
   may_use: Bool,
 ) -> (Snapshot, Store) {
   claim if succeeds {
@@ -112,7 +116,9 @@ fn open_store(
 
   // The last stage always runs, so what it depends on doesn't matter.
   stages = described.stages[..described.stages.size - 1]
-  snapshot = inputs.snapshot(stages, if is_usable { options.store_folder() } else { none })
+  readings = if is_usable { probes.read_all(stages, bystanders) } else { [] }
+  snapshot =
+    inputs.snapshot(stages, if is_usable { options.store_folder() } else { none }, readings)
   allowance = options.allowance_for(described)
   opened = if is_usable {
     options.try_store(folder => Store.open(folder, snapshot.recipe, allowance, terms))
@@ -125,17 +131,18 @@ fn open_store(
 }
 
 fn print_plan(options: Options, described: Pipeline, terms: Terms) {
-  claim never uses programs
-  claim never uses files except [files.read]
+  claim never uses programs except [shell.adopt_orphans, probes.read_all]
+  claim shell.start never called
+  claim never uses files except [files.read, shell.start_probe]
 
-  var (_, store) = open_store(options, described, terms, may_use: true)
+  var (_, store) = open_store(options, described, terms, shell.adopt_orphans(), may_use: true)
   skipped = store.pick_up()?.skipped_stages() else 0
   for line in plan.explain(described.stages, skipped, store) { Console.print(line) }
 }
 
 fn run(options: Options, described: Pipeline, terms: Terms) -> u8 {
   // The runner gets the user's own pipeline and allowance, and starts where the store said to.
-  claim before runner.run(stages, resume, _, store, _) {
+  claim before runner.run(stages, resume, _, store, _, _) {
     stages == described.stages
       and any Store.pick_up returned picked {
         runner.stages_behind(picked) == runner.stages_behind(resume)
@@ -145,16 +152,18 @@ fn run(options: Options, described: Pipeline, terms: Terms) -> u8 {
 
   // A store is only used once its lock has been taken, and one that the user named is never
   // skipped.
-  claim before runner.run(_, _, _, store, _) {
+  claim before runner.run(_, _, _, store, _, _) {
     if store.is_available() { store_lock.lock returned _ } else { options.store is none }
   }
 
   claim runner.run.calls.size <= 1 and Store.pick_up.calls.size <= 1
   claim if succeeds { runner.run returned _ }
-  claim never uses programs except [runner.run]
+  claim never uses programs except [shell.adopt_orphans, probes.read_all, runner.run]
 
   lock = options.try_store(store_lock.lock)
-  var (snapshot, store) = open_store(options, described, terms, may_use: lock is not none)
+  bystanders = shell.adopt_orphans()
+  var (snapshot, store) =
+    open_store(options, described, terms, bystanders, may_use: lock is not none)
   if terms.redo is not none {
     store.remove_redone() catch e {
       Log.line("repipe: --redo couldn't remove the old streams: {e}")
@@ -169,7 +178,8 @@ fn run(options: Options, described: Pipeline, terms: Terms) -> u8 {
   // No copy is written until these are gone, but the pipeline needn't wait for that.
   store.remove_unwanted() catch e { Log.line("repipe: {e}") }
 
-  ending = runner.run(described.stages, resume, edit snapshot, edit store, options.finish)
+  ending =
+    runner.run(described.stages, resume, edit snapshot, edit store, options.finish, bystanders)
   store.leave_measures() catch e { Log.line("repipe: {e}") }
   if not is_quiet { say(report.streams(store, skipped)) }
   match ending {
@@ -177,11 +187,13 @@ fn run(options: Options, described: Pipeline, terms: Terms) -> u8 {
       say(report.failures(stages))
       progress.exit_code(stages)
     }
-    :interrupted(signal) => {
-      Signals.exit_with_signal(signal)
-      signal.exit_code()
-    }
+    :interrupted(signal) => exit_by(signal)
   }
+}
+
+fn exit_by(signal: SignalKind) -> u8 {
+  Signals.exit_with_signal(signal)
+  signal.exit_code()
 }
 
 fn read_and_run(options: Options) -> u8 {
@@ -198,6 +210,11 @@ fn obey_command_line() -> u8 {
   read_and_run(options) catch e {
     match e {
       pipeline.Invalid(invalid) => io.report(trouble, "repipe: {options.file}: {invalid}")
+      probes.Stop(:failed(stage, command, status)) => {
+        say([report.probe_failure(stage, command, status)])
+        trouble
+      }
+      probes.Stop(:interrupted(signal)) => exit_by(signal)
       io.Error(cause) => io.report(trouble, "repipe: {cause}")
       error.Error(cause) => io.report(trouble, "repipe: {cause}")
     }

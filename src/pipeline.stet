@@ -5,24 +5,26 @@
 //       input access.log.gz
 //     stage grep "$PATTERN"
 //       env PATTERN
+//       probe grep --version
 //       expires 12h
 import settings
 import shlex
 import system
 
-// A shell command, with the files and the environment variables that it's declared to depend on.
-// `lifetime` is how long its output may be reused for.
+// A shell command, with the files, environment variables and probes that it's declared to depend
+// on. `lifetime` is how long its output may be reused for.
 pub data Stage {
   command: Text,
   inputs: List<Text> = [],
   variables: List<Text> = [],
+  probes: List<Text> = [],
   lifetime: Duration? = none,
 }
 
 pub data Pipeline { stages: List<Stage>, allowance: Size? = none } where stages.size > 0
 
 pub table Mistake | message: Str {
-  unknown_keyword | "expected stage, input, env, expires or allowance"
+  unknown_keyword | "expected stage, input, env, probe, expires or allowance"
   nothing_follows | "something has to follow the keyword"
   before_stage    | "this has to come after the stage that it's for"
   open_quote      | "a quote isn't closed"
@@ -88,10 +90,7 @@ fn parse_line(line: Str, edit stages: List<Stage>, edit allowance: Size?) {
   keyword_end = content.find_in(blank) else content.size
   rest = content[keyword_end..].trim_start()
   match content[..keyword_end] {
-    "stage" => {
-      if rest.is_empty() or rest.starts_with("#") { fail Mistake.nothing_follows }
-      stages.push(Stage { command: rest })
-    }
+    "stage" => stages.push(Stage { command: command_of(rest) })
     "input" => {
       names = words_of(rest)
       if names.any(name => name.is_empty()) { fail Mistake.empty_name }
@@ -103,6 +102,11 @@ fn parse_line(line: Str, edit stages: List<Stage>, edit allowance: Size?) {
       if not names.all(name => is_variable_name(name)) { fail Mistake.bad_variable }
       edit stage = stages.last() else fail Mistake.before_stage
       stage.variables.append(names)
+    }
+    "probe" => {
+      command = command_of(rest)
+      edit stage = stages.last() else fail Mistake.before_stage
+      stage.probes.push(command)
     }
     "expires" => {
       lifetime = parse_duration(words_of(rest).join(" ")) else fail Mistake.bad_duration
@@ -116,6 +120,11 @@ fn parse_line(line: Str, edit stages: List<Stage>, edit allowance: Size?) {
     }
     else => fail Mistake.unknown_keyword
   }
+}
+
+fn command_of(text: Str) -> Text {
+  if text.is_empty() or text.starts_with("#") { fail Mistake.nothing_follows }
+  text
 }
 
 fn words_of(text: Str) -> List<Text> {

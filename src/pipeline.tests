@@ -6,13 +6,19 @@ test "declarations belong to the stage above them" {
     stage cat a 'b c' # both
       input a 'b c'
       input d  # a folder
+      probe git rev-parse 'HEAD' # as it is
+      probe date
     stage\tgrep "$WORD"
     env WORD LC_ALL
     expires 90m  # often enough
     """
   expect parse(text) == Pipeline {
     stages: [
-      Stage { command: "cat a 'b c' # both", inputs: ["a", "b c", "d"] },
+      Stage {
+        command: "cat a 'b c' # both",
+        inputs: ["a", "b c", "d"],
+        probes: ["git rev-parse 'HEAD' # as it is", "date"],
+      },
       Stage { command: `grep "$WORD"`, variables: ["WORD", "LC_ALL"], lifetime: 90m },
     ],
     allowance: 1536,
@@ -33,6 +39,8 @@ test "each mistake is reported with its line" {
   expect parse("allowance -1") fails Invalid.line(1, :bad_size)
   expect parse("allowance 1000000P") fails Invalid.line(1, :bad_size)
   expect parse("allowance 1\nallowance 2") fails Invalid.line(2, :repeated)
+  expect parse("probe a\nstage a") fails Invalid.line(1, :before_stage)
+  expect parse("stage a\nprobe # later") fails Invalid.line(2, :nothing_follows)
   expect parse("expires 1h\nstage a") fails Invalid.line(1, :before_stage)
   expect parse("stage a\nexpires") fails Invalid.line(2, :nothing_follows)
   expect parse("stage a\nexpires 1h\nexpires 1h") fails Invalid.line(3, :expires_twice)
@@ -53,6 +61,6 @@ test "any other duration is refused" {
 }
 
 test "no text makes the parser panic" (rest: Text) {
-  keyword = each("", "stage ", "input ", "env ", "expires ", "allowance ")
+  keyword = each("", "stage ", "input ", "env ", "probe ", "expires ", "allowance ")
   _ = parse("stage a\n{keyword}{rest}") catch _ { return }
 }

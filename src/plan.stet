@@ -1,7 +1,7 @@
 // Explains, before a run, which stages are skipped and why the others have to run.
 import unicode
 import ./pipeline { Stage }
-import ./recipe { Recipe, Step }
+import ./recipe { Input, Recipe, Step }
 import ./report
 import ./store { Saved, Store }
 
@@ -81,13 +81,23 @@ fn difference(before: Step, now: Step) -> Text? {
   if before.command != now.command { return "its command has changed" }
   if before.inputs == now.inputs { return none }
 
-  changed = now.inputs.first_where(input => {
-    before.inputs.any(had => had.kind == input.kind and had.name == input.name and had != input)
-  })
+  (had_probes, probes) = (probes_of(before), probes_of(now))
+  if had_probes != probes {
+    probe = first_changed(had_probes, probes) else return "it declares other probes"
+    return "its probe `{probe.name}` prints something else"
+  }
 
-  match changed {
+  match first_changed(before.inputs, now.inputs) {
     none => "it declares other inputs"
     some(input) if input.kind is :variable => "${input.name} has changed"
     some(input) => "{input.name} has changed"
   }
+}
+
+fn probes_of(step: Step) -> List<Input> { step.inputs.filter(input => input.kind is :probe) }
+
+fn first_changed(before: [Input], now: [Input]) -> Input? {
+  copy now.first_where(input => {
+    before.any(had => had.kind == input.kind and had.name == input.name and had != input)
+  })
 }

@@ -7,10 +7,14 @@ import ./pipeline { Stage }
 // A SHA-256 hash, in hex.
 pub type Digest = Text
 
-pub type InputKind = file | variable
+pub type InputKind = file | variable | probe
 
-// A declared file, folder or variable, and a hash of what it held.
+// A declared file, folder or variable and a hash of what it held, or a probe's command and a hash
+// of what it printed.
 pub data Input { kind: InputKind, name: Text, digest: Digest }
+
+// What one of a stage's probes printed.
+pub data Reading { stage: Size, command: Text, digest: Digest }
 
 pub data Step { command: Text, inputs: List<Input> = [] }
 
@@ -65,6 +69,7 @@ test "a change to any part of a recipe changes its key" {
     [Step { command: "b" }, Step { command: "a" }],
     [Step { command: "ab", inputs: [input] }],
     [Step { command: "ab", inputs: [Input { ..input, kind: :variable }] }],
+    [Step { command: "ab", inputs: [Input { ..input, kind: :probe }] }],
     [Step { command: "ab", inputs: [Input { ..input, name: "b" }] }],
     [Step { command: "ab", inputs: [Input { ..input, digest: "2" }] }],
   ]

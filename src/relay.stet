@@ -4,10 +4,8 @@ import error
 import exec
 import net
 import ./progress { Flow }
+import ./shell
 import ./stream_file { Reader }
-
-// What a pipe holds on Linux.
-const chunk_size = 64 << 10
 
 type Source = stage(net.Conn) | saved(Reader) | closed
 
@@ -91,7 +89,7 @@ fn Relay.end(edit self, flow: Flow) {
 
 fn Source.fetch(edit self, edit into: List<u8>) -> Fetched {
   match edit self {
-    :stage(pipe) => match Net.read_some(pipe, edit into, chunk_size) {
+    :stage(pipe) => match Net.read_some(pipe, edit into, shell.pipe_size) {
       :ok(0) => :nothing_yet
       :ok(_) => :chunk
       :closed => :end

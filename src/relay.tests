@@ -33,7 +33,7 @@ test "each of a slow writer's pauses counts as time saved" {
 // Returns whether there was anything to read.
 fn Bench.read(self) -> Bool {
   var received = List<u8>()
-  Net.read_some(@reader, edit received, chunk_size) is :ok(count) and count > 0
+  Net.read_some(@reader, edit received, shell.pipe_size) is :ok(count) and count > 0
 }
 
 // Either the reader has nothing to read for this long, or the writer has no room to write.

@@ -1,6 +1,6 @@
 // Says, after a run, what became of each stream and which stages failed.
 import printf
-import ./progress { Progress }
+import ./progress { Progress, Status }
 import ./store { Loss, Saved, Store }
 
 // Returns a line for each stream that this run made or gave up, and one for the store.
@@ -20,15 +20,24 @@ pub fn streams(store: Store, skipped: Size) -> List<Text> {
 pub fn failures(stages: [Progress]) -> List<Text> {
   var lines = List<Text>()
   for index, stage in stages {
-    if not stage.has_failed() { continue }
-    match stage.status {
-      :exited(code) => lines.push("stage {index + 1} failed with exit code {code}")
-      :killed(signal) => lines.push("stage {index + 1} was killed by signal {signal}")
-      :running => panic("a stage that failed has ended")
+    if stage.has_failed() {
+      lines.push("stage {index + 1} {how_it_failed(stage.status)}")
     }
   }
 
   lines
+}
+
+pub fn probe_failure(stage: Size, command: Str, status: Status) -> Text {
+  "stage {stage + 1}'s probe `{command}` {how_it_failed(status)}"
+}
+
+fn how_it_failed(status: Status) -> Text {
+  match status {
+    :exited(code) => "failed with exit code {code}"
+    :killed(signal) => "was killed by signal {signal}"
+    :running => panic("a command that failed has ended")
+  }
 }
 
 pub fn reason(loss: Loss, stage: Size) -> Text {

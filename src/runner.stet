@@ -1,7 +1,6 @@
 // The event loop, which starts the stages, carries the streams between them, and copies those to
 // the store. Each copy is kept as soon as it's a result, so it survives whatever happens after
 // that.
-import error
 import exec
 import net
 import sockets { SignalQueue }
@@ -50,6 +49,7 @@ pub fn run(
   edit snapshot: Snapshot,
   edit store: Store,
   finishes: Bool,
+  bystanders: shell.Bystanders,
 ) -> Ending {
   // Streams are saved and picked up under the recipe of these very stages.
   proved require snapshot.recipe.steps.size == stages.size - 1
@@ -75,10 +75,8 @@ pub fn run(
   claim never uses Store.keep except [Runner.settle_copies]
   claim never uses Runner.settle_copies except [Runner.run_until_signal]
 
-  // SIGCHLD is what says that a stage has ended. `Exec.wait_for_any` could too, but it would keep
-  // the loop spinning for as long as a stage is paused.
-  sockets.receive_signals([:chld, :int, :term, :hup, :quit], signals => {
-    var runner = Runner { finishes, bystanders: shell.adopt_orphans() }
+  sockets.receive_signals(shell.signals_to_receive, signals => {
+    var runner = Runner { finishes, bystanders }
     signal = {
       runner.start(stages, resume.take(), edit store)
       runner.run_until_signal(edit snapshot, edit store, signals)
@@ -230,19 +228,10 @@ fn wait_and_listen(
   signals: SignalQueue,
   edit watcher: Watcher,
 ) -> SignalKind? {
-  if not watcher.is_active() { return wait_for_any(awaited, signals) }
-  tasks.cancel_when_with(edit watcher, () => wait_for_any(awaited, signals), (edit w) => w.listen())
-}
-
-// Returns the signal, if that's what ended the wait.
-fn wait_for_any(awaited: [exec.Awaited], signals: SignalQueue) -> SignalKind? {
-  if awaited.is_empty() { return signals.next() }
-  (outcome, signal) = tasks.race(() => Exec.wait_for_any(awaited), () => signals.next())
-  match outcome {
-    :ready(_) | :canceled => {}
-    :unknown => _ = tasks.sleep(1ms)
-    :timed_out | :malformed => fail error.other("can't wait for the stages")
-  }
-
-  signal
+  if not watcher.is_active() { return shell.wait_for_any(awaited, signals) }
+  tasks.cancel_when_with(
+    edit watcher,
+    () => shell.wait_for_any(awaited, signals),
+    (edit w) => w.listen(),
+  )
 }

@@ -1,13 +1,21 @@
-// Starts a stage's command, finds out how it ended, or stops it.
+// Starts a stage's or a probe's command, finds out how it ended, or stops it.
 import error
 import exec
 import net
+import sockets { SignalQueue }
 import tasks
-import unix
+import unix { SignalKind }
 import ./progress { Status }
 
 // How long the stages get to clean up after a signal.
 const grace = 2s
+
+// What a pipe holds on Linux.
+pub const pipe_size = 64 << 10
+
+// SIGCHLD is what says that a child has ended. `Exec.wait_for_any` could too, but it would keep a
+// loop spinning for as long as the child is paused.
+pub const signals_to_receive: List<SignalKind> = [:chld, :int, :term, :hup, :quit]
 
 // Returns a pipe's reading end and its writing end.
 pub fn make_pipe() -> (net.Conn, net.Conn) {
@@ -20,6 +28,15 @@ pub fn make_pipe() -> (net.Conn, net.Conn) {
 // With no `input`, the command reads /dev/null, since repipe's own standard input isn't declared
 // and could change unseen. With no `output`, it writes straight to repipe's standard output.
 pub fn start(command: Str, take input: net.Conn?, take output: net.Conn?) -> exec.Child {
+  start_shell(command, input, output)
+}
+
+// It's apart from `start`, so that a claim can tell a probe from a stage.
+pub fn start_probe(command: Str, take output: net.Conn) -> exec.Child {
+  start_shell(command, none, output)
+}
+
+fn start_shell(command: Str, take input: net.Conn?, take output: net.Conn?) -> exec.Child {
   options = exec.Start {
     input: if input is some(pipe) { :conn(pipe.id()) } else { :discard },
     output: if output is some(pipe) { :conn(pipe.id()) } else { :inherit },
@@ -47,6 +64,19 @@ pub fn poll(child: exec.Child) -> Status {
   }
 }
 
+// Returns the signal, if that's what ended the wait.
+pub fn wait_for_any(awaited: [exec.Awaited], signals: SignalQueue) -> SignalKind? {
+  if awaited.is_empty() { return signals.next() }
+  (outcome, signal) = tasks.race(() => Exec.wait_for_any(awaited), () => signals.next())
+  match outcome {
+    :ready(_) | :canceled => {}
+    :unknown => _ = tasks.sleep(1ms)
+    :timed_out | :malformed => fail error.other("can't wait for the stages")
+  }
+
+  signal
+}
+
 // The IDs of the children that repipe's caller left it, as `repipe FILE > >(gzip)` does.
 pub type Bystanders = List<Int>
 
@@ -68,7 +98,7 @@ pub fn reap_orphans() -> Bool {
 // already, so they then get time to act on it before another signal breaks in.
 pub fn stop_all(children: [exec.ChildId], bystanders: Bystanders, after_ctrl_c: Bool) {
   if after_ctrl_c { wait_for_all(children) }
-  for signal in [unix.SignalKind.term, :kill] {
+  for signal in [SignalKind.term, :kill] {
     // This only fails for a child that has ended, or that has become another user.
     for child in children { _ = Exec.signal(child, signal, group: false) }
     wait_for_all(children)
@@ -81,7 +111,7 @@ pub fn stop_all(children: [exec.ChildId], bystanders: Bystanders, after_ctrl_c: 
 
 // Each one that ends may leave orphans of its own, even just as they're being listed.
 fn stop_orphans(bystanders: Bystanders) {
-  for signal in [unix.SignalKind.term, :kill] {
+  for signal in [SignalKind.term, :kill] {
     deadline = Clock.monotonic() + grace
     var signaled = Set<Int>()
     while Clock.monotonic() < deadline {

@@ -7,7 +7,7 @@ ulimit -c 0
 
 # Starts p as a terminal would, in a process group of its own that doesn't ignore Ctrl-C.
 start() {
-  env --default-signal=INT,QUIT setsid "$PROGRAM" p > out 2> err &
+  env --default-signal=INT,QUIT setsid "$PROGRAM" p "$@" > out 2> err &
   pid=$!
 }
 
@@ -121,3 +121,34 @@ run 0
 pipeline 'stage seq 1000000' 'stage truncate -s 500000 .repipe/p/*.stream; cat > /dev/null; touch saw_end'
 run 2; expect_message .stream
 [ ! -e saw_end ] || fail "a stage took part of its input for all of it"
+
+for options in '--redo 1' --dry-run; do
+  for case in INT:130 TERM:143 HUP:129 QUIT:131; do
+    scenario "SIG${case%:*} stops a probe and what the probes started, and no stage runs ($options)"
+    pipeline 'stage echo a' 'stage cat'
+    run 0
+    pipeline "$(logged 1 'echo a')" 'probe setsid sleep 60 > /dev/null & echo $! > daemon' \
+      'probe trap "touch cleaned; exit 0" INT TERM; sleep 60 & echo $! > sleeper; wait' 'stage cat'
+    start $options
+    eventually test -s sleeper
+    if [ "$case" = INT:130 ]; then kill -INT "-$pid"; else kill "-${case%:*}" "$pid"; fi
+    expect_end "${case#*:}"; expect_ran ''
+    has_ended "$(cat daemon)" && has_ended "$(cat sleeper)" || fail "a process was left running"
+    [ -e cleaned ] && has_streams 1 || fail "the probe didn't clean up, or a stream was removed"
+  done
+done
+
+scenario "a probe that never stops printing can be stopped"
+pipeline 'stage echo a' 'probe touch ready; yes' 'stage cat'
+start
+eventually test -e ready
+kill -TERM "$pid"
+expect_end 143
+
+scenario "a signal during the stages stops what a probe started too"
+pipeline 'stage touch ready; exec sleep 60' 'probe sleep 60 > /dev/null & echo $! > daemon' 'stage cat'
+start
+eventually test -e ready
+kill -TERM "$pid"
+expect_end 143
+has_ended "$(cat daemon)" || fail "a process was left running"

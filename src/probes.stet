@@ -1,0 +1,100 @@
+// Runs the probes, which are commands whose output stands for a source that has no file to declare.
+import codec
+import error
+import exec
+import net
+import sha256
+import sockets { SignalQueue }
+import unix { SignalKind }
+import ./pipeline { Stage }
+import ./progress { Status }
+import ./recipe { Digest, Reading }
+import ./shell
+
+// Why the probes weren't all read.
+pub type Stop = failed(stage: Size, command: Text, Status) | interrupted(SignalKind)
+
+type Outcome = printed(Digest) | failed(Status)
+
+// `output` is none once it has been read to its end.
+type Probe {
+  child: exec.Child,
+  output: net.Conn?,
+  hash: sha256.Sha256 = sha256.Sha256.new(),
+  status: Status = :running,
+}
+
+// Runs the stages' probes one at a time, in order. However it ends, none is left running.
+pub fn read_all(stages: [Stage], bystanders: shell.Bystanders) -> List<Reading> {
+  if stages.all(stage => stage.probes.is_empty()) { return [] }
+  sockets.receive_signals(shell.signals_to_receive, signals => {
+    var readings = List<Reading>()
+    for stage, described in stages {
+      for command in described.probes {
+        match run_to_end(command, bystanders, signals) {
+          :printed(digest) => readings.push(Reading { stage, command, digest })
+          :failed(status) => fail Stop.failed(stage, command, status)
+        }
+      }
+    }
+
+    readings
+  })
+}
+
+fn run_to_end(command: Str, bystanders: shell.Bystanders, signals: SignalQueue) -> Outcome {
+  var probe = Probe.start(command)
+  loop {
+    probe.advance()
+
+    // As with a stage, the signals that came before its end are read before it's believed.
+    var signal = signals.next(wait: 0s)
+    if signal is none {
+      if probe.outcome() is some(outcome) { return outcome }
+      signal = shell.wait_for_any(probe.awaited(), signals)
+    }
+
+    match signal {
+      none => {}
+      some(:chld) => _ = shell.reap_orphans()
+      some(kind) => {
+        shell.stop_all(probe.children(), bystanders, after_ctrl_c: kind is :int)
+        fail Stop.interrupted(kind)
+      }
+    }
+  }
+}
+
+fn Probe.start(command: Str) -> Probe {
+  (output, sink) = shell.make_pipe()
+  Probe { child: shell.start_probe(command, sink), output }
+}
+
+// Takes in a chunk of the output, and finds out whether the shell has ended. It never waits.
+fn Probe.advance(edit self) {
+  if @status is :running { @status = shell.poll(@child) }
+  pipe = @output else return
+  var chunk = List<u8>()
+  match Net.read_some(pipe, edit chunk, shell.pipe_size) {
+    :ok(_) => @hash.add(chunk)
+    :closed => @output = none
+    :broken => fail error.other("a probe's output couldn't be read")
+  }
+}
+
+// Returns none while it's still going.
+fn Probe.outcome(self) -> Outcome? {
+  match @status {
+    :running => none
+    :exited(0) => if @output is none { :printed(codec.hex(@hash.digest())) } else { none }
+    :exited(_) | :killed(_) => :failed(@status)
+  }
+}
+
+fn Probe.awaited(self) -> List<exec.Awaited> {
+  if @output is some(pipe) { [:readable(pipe.id())] } else { [] }
+}
+
+fn Probe.children(self) -> List<exec.ChildId> {
+  if @status is :running { [@child.id()] } else { [] }
+}
