@@ -53,7 +53,12 @@ data Tree {
 type OwnStore = made(Metadata) | not_made | unavailable
 
 // `recipe` has a step for each of the stages, and `seen` has each one's files.
-pub type Snapshot { pub readonly recipe: Recipe, seen: List<List<Seen>>, pub watcher: Watcher }
+pub type Snapshot {
+  pub readonly recipe: Recipe,
+  pub readonly readings: List<Reading>,
+  seen: List<List<Seen>>,
+  pub watcher: Watcher,
+}
 
 // The files that repipe keeps in `store_folder` are left out of any folder that holds them. With
 // none, so are all default stores, since whatever is wrong with one mustn't stop the run here.
@@ -72,7 +77,7 @@ pub fn snapshot(stages: [Stage], store_folder: Path?, readings: [Reading] = []) 
     seen.push(files)
   }
 
-  Snapshot { recipe: Recipe { folder: io.real_path("."), steps }, seen, watcher }
+  Snapshot { recipe: Recipe { folder: io.real_path("."), steps }, readings, seen, watcher }
 }
 
 fn find_store(folder: Path?) -> OwnStore {

@@ -65,6 +65,48 @@ fn run_to_end(command: Str, bystanders: shell.Bystanders, signals: SignalQueue) 
   }
 }
 
+// Runs probes again, one at a time, to find out whether they still print what they did. It never
+// waits, so the streams can flow meanwhile.
+pub type Rechecks {
+  due: List<Reading> = [],
+  // It's for the first of those.
+  running: Probe? = none,
+}
+
+pub fn Rechecks.new() -> Rechecks { Rechecks {} }
+
+pub fn Rechecks.add(edit self, readings: [Reading]) { @due.extend(readings) }
+
+// Whether a probe of this stage, or of an earlier one, has yet to answer.
+pub fn Rechecks.holds_up(self, stage: Size) -> Bool { @due.any(reading => reading.stage <= stage) }
+
+pub fn Rechecks.is_idle(self) -> Bool { @due.is_empty() }
+
+pub fn Rechecks.advance(edit self) {
+  if edit @running is some(probe) { probe.advance() }
+}
+
+// Goes on from a probe that has ended to the next, and returns the readings that no longer hold.
+pub fn Rechecks.take_changed(edit self) -> List<Reading> {
+  var changed = List<Reading>()
+  if @running is some(probe) {
+    outcome = probe.outcome() else return changed
+    @running = none
+    reading = @due.remove(0)
+    if outcome != :printed(reading.digest) { changed.push(reading) }
+  }
+
+  while @running is none and @due.first() is some(next) {
+    @running = Probe.start(next.command) catch _ { none }
+    if @running is none { changed.push(@due.remove(0)) }
+  }
+
+  changed
+}
+
+pub fn Rechecks.awaited(self) -> List<exec.Awaited> { @running?.awaited() else [] }
+pub fn Rechecks.children(self) -> List<exec.ChildId> { @running?.children() else [] }
+
 fn Probe.start(command: Str) -> Probe {
   (output, sink) = shell.make_pipe()
   Probe { child: shell.start_probe(command, sink), output }

@@ -50,6 +50,7 @@ pub fn reason(loss: Loss, stage: Size) -> Text {
     :spoiled(by, :failure) => "stage {by + 1} failed"
     :spoiled(by, :cut_short) => "stage {by + 2} stopped reading early"
     :input_changed(path) => "{path} changed during the run"
+    :probe_changed(command) => "the probe `{command}` now fails or prints something else"
     :interrupted => "the run was interrupted"
     :expired(by) if by == stage => "it has expired"
     :expired(by) => "it's made from stage {by + 1}'s output, which has expired"

@@ -8,12 +8,13 @@ import tasks
 import unix { SignalKind }
 import ./inputs { Snapshot }
 import ./pipeline { Stage }
+import ./probes { Rechecks }
 import ./progress { Progress }
 import ./recipe
 import ./relay { Relay }
 import ./reuse
 import ./shell
-import ./store { Resume, Store }
+import ./store { Loss, Resume, Store }
 import ./watcher { Watcher }
 
 // The maps' keys are the stages' positions. The last stage has no relay.
@@ -31,7 +32,10 @@ type Runner {
   // How many stages were skipped, and the time that this saved.
   skipped: Size = 0,
   head_start: Duration = 0s,
-  // The outputs of this many stages have been found to be results.
+  // The stages whose output is a result, and whose inputs have since been looked at again.
+  checked: Set<Size> = Set(),
+  rechecks: Rechecks = Rechecks.new(),
+  // The outputs of this many stages are results that wait for no probe.
   settled: Size = 0,
 }
 
@@ -69,7 +73,7 @@ pub fn run(
     stages_behind(old resume) + shell.start.calls.size == stages.size
   }
 
-  claim never uses exec.start except [shell.start]
+  claim never uses exec.start except [shell.start, shell.start_probe]
 
   // No stream is kept by a route that the claims on these two don't cover.
   claim never uses Store.keep except [Runner.settle_copies]
@@ -91,7 +95,7 @@ pub fn run(
   })
 }
 
-// Returns none once every stage and stream has ended.
+// Returns none once every stage, stream and probe has ended.
 fn Runner.run_until_signal(
   edit self,
   edit snapshot: Snapshot,
@@ -113,7 +117,7 @@ fn Runner.run_until_signal(
     if signal is none {
       @settle_copies(edit snapshot, edit store)
       awaited = @awaited()
-      if awaited.is_empty() and @children.is_empty() { return none }
+      if awaited.is_empty() and @children.is_empty() and @rechecks.is_idle() { return none }
       signal = wait_and_listen(awaited, signals, edit snapshot.watcher)
     }
 
@@ -127,7 +131,7 @@ fn Runner.run_until_signal(
 
 // The pipes stay open meanwhile, so that no stage takes part of its input for all of it.
 fn Runner.stop(self, signal: SignalKind?, edit store: Store) {
-  children = @children.map((_, child) => child.id())
+  children = @children.map((_, child) => child.id()) + @rechecks.children()
   shell.stop_all(children, @bystanders, after_ctrl_c: signal is some(:int))
   for index, _ in @relays { store.abandon(index, :interrupted) }
 }
@@ -184,43 +188,54 @@ fn Runner.move_streams(edit self, edit store: Store) {
 fn Runner.poll_children(edit self) {
   for index, child in @children { @stages[index].status = shell.poll(child) }
   @children.retain((index, _) => @stages[index].status is :running)
+  @rechecks.advance()
 }
 
 // Keeps the copies that have become results, and gives up those that no longer can.
 fn Runner.settle_copies(edit self, edit snapshot: Snapshot, edit store: Store) {
-  // If one of a stage's files has changed, there's no copy left to keep from that stage on.
-  claim before Store.keep(keeper, _, stage, _, _) {
-    last Snapshot.changed_file(_, stage) returned found
-      and (found is none
-        or every later in stage..(old @stages).size - 1 { not keeper.is_copying(later) })
-  }
-
-  stream_count = @stages.size - 1
-  for index in @settled..stream_count {
+  for index in @settled..@stream_count() {
     match progress.verdict(@stages, index) {
       :undecided => {}
       :spoiled(by, flaw) => store.abandon(index, :spoiled(by, flaw))
-      :result => {
-        if snapshot.changed_file(index) is some(path) {
-          for later in index..stream_count {
-            invariant every done in index..later { not store.is_copying(done) }
-
-            store.abandon(later, :input_changed(path))
-          }
-        }
-
-        relay = @relays[index]
-        store.keep(@stages, index, relay.size, @head_start + relay.waited)
-        @settled = index + 1
-      }
+      :result => if @checked.add(index) { @check_inputs(index, edit snapshot, edit store) }
     }
   }
+
+  for reading in @rechecks.take_changed() {
+    @abandon_from(reading.stage, :probe_changed(reading.command), edit store)
+  }
+
+  for index in @settled..@stream_count() {
+    if progress.verdict(@stages, index) is not :result or @rechecks.holds_up(index) { break }
+    relay = @relays[index]
+    store.keep(@stages, index, relay.size, @head_start + relay.waited)
+    @settled = index + 1
+  }
 }
+
+// The files go first, since a probe may write one, and the stage has done with them by now.
+fn Runner.check_inputs(edit self, stage: Size, edit snapshot: Snapshot, edit store: Store) {
+  if snapshot.changed_file(stage) is some(path) {
+    @abandon_from(stage, :input_changed(path), edit store)
+  }
+
+  @rechecks.add(snapshot.readings.filter(reading => reading.stage == stage))
+}
+
+fn Runner.abandon_from(self, stage: Size, loss: Loss, edit store: Store) {
+  for later in stage..@stream_count() {
+    invariant every done in stage..later { not store.is_copying(done) }
+
+    store.abandon(later, loss)
+  }
+}
+
+fn Runner.stream_count(self) -> Int { @stages.size - 1 }
 
 fn Runner.awaited(self) -> List<exec.Awaited> {
   var awaited = @feed?.awaited() else []
   for _, relay in @relays { awaited.append(relay.awaited()) }
-  awaited
+  awaited + @rechecks.awaited()
 }
 
 fn wait_and_listen(

@@ -33,6 +33,7 @@ pub type Loss =
   | disk_failed(Text)
   | spoiled(by: Size, Flaw)
   | input_changed(Text)
+  | probe_changed(Text)
   | interrupted
   | expired(by: Size)
   | expires_at_once(by: Size)

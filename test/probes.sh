@@ -56,6 +56,45 @@ for failure in 'exit 3' 'kill -KILL $$' 'no_such_command "a b"'; do
   run 0; expect_output old
 done
 
+scenario "a stage's probes run again if it ran and succeeded"
+pipeline 'stage echo a' 'probe echo 1 >> ran' 'stage cat; exit $CODE' 'probe echo 2 >> ran' 'stage cat'
+export CODE=1
+run 1; expect_ran '1 1 2'
+CODE=0
+run 0; expect_ran '1 2 2'
+run 0; expect_ran '1 2'
+
+for change in 'echo 2 > version' 'rm version' 'touch broken'; do
+  for at in 1 2; do
+    scenario "nothing is saved from a stage whose probe has changed meanwhile ($change, stage $at)"
+    if [ "$at" = 1 ]; then pipeline; else pipeline 'stage echo a'; fi
+    printf '%s\n' "stage cat - db; sh change" 'probe true' 'probe sleep 0.1; cat version && test ! -e broken' \
+      'stage cat' 'probe true' 'stage tail -n 1' >> p
+    echo old > db; echo 1 > version; echo "$change" > change
+    run 0; expect_output old; expect_message "stage $((at + 1))'s output isn't kept: the probe"
+    has_streams $((at - 1)) || fail "the wrong streams were saved"
+    echo new > db; echo 1 > version; : > change; rm -f broken
+    run 0; expect_output new
+    echo newer > db
+    run 0; expect_output new
+  done
+done
+
+# The later stages can't end until the probe has begun, and it can't end until they have.
+scenario "the streams flow while a probe runs again, and nothing is saved until it has answered"
+mkfifo begun ended
+pipeline 'stage echo a; touch again' \
+  'probe if [ -e again ]; then : > begun; cat ended; sleep 0.2; ls .repipe/p > seen; fi; seq 100000' \
+  'stage cat - begun; head -c 5M /dev/zero' 'stage wc -c; : > ended'
+run 0; expect_output 5242882
+! grep -q stream seen && has_streams 2 || fail "the store held: $(cat seen)"
+
+scenario "a probe may fetch a declared file"
+pipeline "$(logged 1 'cat copy')" 'input copy' 'probe cp db copy' 'stage cat'
+echo old > db; run 0; expect_ran 1
+run 0; expect_ran ''; expect_output old
+echo new > db; run 0; expect_ran 1; expect_output new
+
 scenario "a run without its store has no use for probes"
 pipeline 'stage echo hi' 'probe touch probed; exit 1' 'stage cat'
 touch .repipe

@@ -152,3 +152,17 @@ eventually test -e ready
 kill -TERM "$pid"
 expect_end 143
 has_ended "$(cat daemon)" || fail "a process was left running"
+
+for case in INT:130 TERM:143 KILL:137; do
+  scenario "SIG${case%:*} stops a probe that's running again, and its stage's stream isn't kept"
+  mkfifo never
+  pipeline 'stage echo a' 'stage cat; touch again' \
+    'probe trap "exit 0" INT TERM; if [ -e again ]; then echo $$ > probe; read _ < never; fi' 'stage cat'
+  start
+  eventually test -s probe
+  eventually has_streams 1
+  if [ "$case" = INT:130 ]; then kill -INT "-$pid"; else kill "-${case%:*}" "$pid"; fi
+  expect_end "${case#*:}"
+  eventually has_ended "$(cat probe)"
+  has_streams 1 || fail "the stream was saved"
+done
