@@ -1,15 +1,18 @@
 // Judges the store by the files on its disk, after each of many drawn actions. The model comes from
 // README.md and NOTES.md. It doesn't choose among streams itself, so a tie may go either way, but
 // it accepts no loss that the rules don't call for.
+import clock { FakeClock }
 import io
 import system { FakeDisk }
 import ./helpers { contents_of }
 import ./progress { Progress }
 import ./recipe { Recipe, Step }
+import ./staleness { Terms }
 import ./store { Store }
 import ./stream_file
 
 with Fs, Disk, FileInfo, FileControl = FakeDisk.new()
+with Clock = FakeClock { frozen: true }
 
 // Each letter is a stage's command, and a stream is named by the letters behind it.
 const versions: List<Text> = ["abc", "abY", "aXc"]
@@ -29,17 +32,25 @@ type Version = Size where it < 3
 type Room = Size where it <= 12  // in hundreds of bytes
 data Run { version: Version, room: Room, actions: List<Action>, is_killed: Bool }
 
+// The clock may have gone back since the run before.
+type Hours = Int where -1 <= it <= 2
+type Lifetime = Size where it <= 3  // in hours
+data Demands { wait: Hours = 0, lifetimes: [Lifetime?; 3] = [none; 3], redo: Stage? = none }
+
 // The room that a stream asks for, and the time that it saves.
 data Bid { size: Size = 0, seconds: Size = 0 }
 
 fn Bid.is_worth_more(self, other: Bid) -> Bool { @seconds * other.size > other.seconds * @size }
 
 type State = copying | saved | damaged
-data Stream { contents: List<u8> = [], bid: Bid = Bid {}, state: State = :copying }
+
+// `born` has the hour at which each stage behind it started.
+data Stream { born: List<Int>, contents: List<u8> = [], bid: Bid = Bid {}, state: State = :copying }
 
 type Model {
   commands: Text = "",
   allowance: Size = 0,
+  hour: Int = 0,
   // What has to be on the disk.
   streams: Map<Text, Stream> = Map(),
   being_read: Text? = none,
@@ -106,19 +117,43 @@ fn Model.check(edit self, edit store: Store) {
   expect store.budget.used <= @allowance
 }
 
-fn Model.open(edit self, run: Run) -> Store {
+fn Model.is_stale(self, name: Str, stream: Stream, demands: Demands) -> Bool {
+  if demands.redo is some(first) and name.size >= first + 1 { return true }
+  for stage, born in stream.born {
+    lifetime = demands.lifetimes[stage] else continue
+    if name.starts_with(@output_of(stage)) and not born <= @hour < born + lifetime { return true }
+  }
+
+  false
+}
+
+fn Demands.allows_copy(self, stage: Int) -> Bool { not @lifetimes[..stage + 1].has(0) }
+
+fn Model.open(edit self, run: Run, demands: Demands) -> Store {
   (@commands, @allowance) = (versions[run.version], 100 * run.room)
+  @hour += demands.wait
+  Clock.ms += demands.wait * 3_600_000
   @being_read = none
   @written.clear()
   @streams.retain((_, stream) => stream.state is not :copying)
-  for name, stream in @streams { @measured[name] = stream.bid }
-  @measured.retain((name, _) => @commands.starts_with(name))
+  for name, stream in copy @streams {
+    if @is_stale(name, stream, demands) {
+      _ = @streams.swap_remove(name)
+      _ = @measured.swap_remove(name)
+    } else {
+      @measured[name] = stream.bid
+    }
+  }
+
+  @measured.retain((name, _) => @commands.starts_with(name) and demands.allows_copy(name.size - 1))
   @turned_out.retain(name => @commands.starts_with(name))
   @is_wary = not @turned_out.is_empty()
   @unfinished.clear()
 
   io.make_folders("store")
-  var store = Store.open("store", recipe_of(@commands), @allowance)
+  lifetimes = demands.lifetimes.map(hours => hours.map(count => 1h * count))
+  terms = Terms { lifetimes, redo: demands.redo }
+  var store = Store.open("store", recipe_of(@commands), @allowance, terms)
   @check(edit store)
   store
 }
@@ -247,13 +282,19 @@ fn Model.end(edit self, edit store: Store) {
   if not @turned_out.is_empty() { @measured.retain((name, _) => not @unfinished.has(name)) }
 }
 
-fn judge(runs: [Run]) {
+fn judge(runs: [Run]) { judge_with(runs.map(run => (run, Demands {}))) }
+
+fn judge_with(runs: [(Run, Demands)]) {
   var model = Model {}
-  for run in runs {
-    var store = model.open(run)
-    for stage in model.pick_up(edit store)..3 {
+  for (run, demands) in runs {
+    var store = model.open(run, demands)
+    skipped = model.pick_up(edit store)
+    var born: List<Int> = if model.being_read is some(name) { model.streams[name].born } else { [] }
+    for stage in skipped..3 {
       store.begin(stage)
-      model.streams[model.output_of(stage)] = Stream {}
+      born.push(model.hour)
+      if not demands.allows_copy(stage) { continue }
+      model.streams[model.output_of(stage)] = Stream { born }
       model.written[stage] = 0
       _ = model.unfinished.add(model.output_of(stage))
     }
@@ -269,6 +310,26 @@ fn judge(runs: [Run]) {
 }
 
 test "the best streams are kept, and the latest is picked up" (runs: List<Run>) { judge(runs) }
+
+test "the same goes for runs with expires and --redo" (runs: List<(Run, Demands)>) {
+  judge_with(runs)
+}
+
+fn whole_run(version: Version) -> Run {
+  actions = List.filled_by(3, at => Action.finish(at, 1, 1))
+  Run { version, room: 12, actions, is_killed: false }
+}
+
+test "the same goes for every age at which a line meets a stream made from a saved copy" {
+  var lifetimes: [Lifetime?; 3] = [none; 3]
+  lifetimes[each(0..3)] = each(0, 1, 2, 3)
+  judge_with([
+    (whole_run(0), Demands {}),
+    (whole_run(each(1, 2)), Demands { wait: 1 }),
+    (whole_run(each(0, 1, 2)), Demands { wait: each(-1, 0, 1), lifetimes }),
+    (whole_run(0), Demands {}),
+  ])
+}
 
 type Output { chunk: Chunk, seconds: Seconds }
 

@@ -24,6 +24,7 @@ command_of() {
     4) command='cat - extra' declaration='input extra' ;;
     5) command="if [ \"\$BROKEN\" ]; then head -n 20000; exit 1$1; else cat; fi" ;;
     6) command='cat; echo "$WORD"' declaration='env WORD' ;;
+    7) command='cat - source' declaration='probe cat source' ;;
     sum) command='cksum' ;;
   esac
 }
@@ -31,17 +32,21 @@ command_of() {
 # Writes p, and names each stage's output by everything that's behind it.
 describe() {
   pipeline "allowance $allowance"
-  name=
+  name= behind=
   for stage in 1 2 3 4 5; do
     command_of "$stage"
     { logged "$stage" "$command"; echo "$declaration"; } >> p
+    if [ "$stage" = "$fleeting" ]; then echo 'expires 0s'; else echo 'expires 1d'; fi >> p
     case $declaration in
       input*) declared=$(cksum < "${declaration#input }") ;;
       env*) declared=$WORD ;;
+      probe*) declared=$(cat source) ;;
       *) declared= ;;
     esac
     name=$(echo "$name $command $declared" | md5sum | cut -c 1-32)
     ln -sfn "known/$name" "output$stage"
+    behind="$behind known/$name"
+    echo "$behind" > "behind/$name"
   done
 }
 
@@ -56,6 +61,23 @@ damage_latest() {
     rm "$(readlink "output$stage")"
     damaged=$((damaged + 1))
     return
+  done
+}
+
+stage_of() { grep -ao 'echo . >> ran' "$1" | wc -l; }
+
+# Forgets the streams that this run has to remove, and lists their files in `stale`. Those of an
+# earlier version go too, if they were made from the output that now expires at once.
+forget_stale() {
+  stale=
+  for link in known/*; do
+    [ -e "$link" ] || continue
+    if [ "$(stage_of "$link")" -ge "${redo:-6}" ] \
+      || { [ "$fleeting" ] && grep -q "$(readlink "output$fleeting")" "behind/${link#known/}"; }; then
+      stale="$stale $(readlink "$link" | cut -c 4-)"
+      rm "$link"
+      staled=$((staled + 1))
+    fi
   done
 }
 
@@ -100,8 +122,13 @@ foresee() {
 
 # Checks each stream that the run saved, and remembers it. The older files are dated 1970.
 check_new_streams() {
+  for file in $stale; do
+    [ ! -e "$file" ] || [ "$(stat -c %Y "$file")" != 0 ] || fail "a stale stream was left"
+  done
+
   for file in $(find .repipe/p -name '*.stream' -newermt @1); do
-    stage=$(grep -ao 'echo . >> ran' "$file" | wc -l)
+    stage=$(stage_of "$file")
+    [ "$stage" -lt "${fleeting:-6}" ] || fail "stage $stage's output was saved, to expire at once"
     [ "$stage" -lt "$first_failed" ] || fail "stage $stage's output was saved after a failure"
     size=$(tail -c 32 "$file" | od -An -tu8 -N 8 --endian=little)
     [ "$(head -c $((size)) "$file" | cksum)" = "$(sh "through$stage" | cksum)" ] \
@@ -112,21 +139,23 @@ check_new_streams() {
 
   if [ "$allowance" = "$plenty" ] && [ -z "$may_cut_short" ]; then
     for stage in $(seq $((skipped + 1)) 4); do
+      [ "$stage" -lt "${fleeting:-6}" ] || break
       [ "$stage" -ge "$first_failed" ] || is_saved "$stage" || fail "stage $stage's output was lost"
     done
   fi
 }
 
 scenario "random edits"
-mkdir -p -m 700 known .repipe/p
+mkdir -p -m 700 known behind .repipe/p
 seq 40000 > data
 echo 0 > extra
+echo 0 > source
 export WORD=0 BROKEN=
 plenty=10M
-second=0 third=5 fourth=2 allowance=$plenty skips=0 failures=0 damaged=0
+second=7 third=5 fourth=2 allowance=$plenty skips=0 failures=0 damaged=0 staled=0 probed=0
 for round in $(seq 200); do
   scenario="random edits, round $round"
-  draw 7; choice=$drawn
+  draw 8; choice=$drawn
   draw 11
   case $drawn in
     0) second=$choice ;;
@@ -141,19 +170,30 @@ for round in $(seq 200); do
     9) damage_latest ;;
   esac
 
+  redo= fleeting=
+  draw 5; choice=$((drawn + 1))
+  draw 12
+  case $drawn in
+    0 | 1 | 2) echo "$choice" > source ;;
+    3) redo=$choice ;;
+    4) fleeting=$choice ;;
+    5) fourth=7 ;;
+  esac
+
   describe
+  forget_stale
   limit=$(numfmt --from=iec "$allowance")
   finish=
   [ $((round % 2)) = 0 ] || finish=--finish
 
   before=$(list_store)
-  run 0 --dry-run $finish; expect_ran ''
+  run 0 --dry-run $finish ${redo:+--redo $redo}; expect_ran ''
   [ "$(list_store)" = "$before" ] || fail "the dry run changed the store"
   mv out plan
   check_plan
 
   foresee
-  run "$failure" $finish
+  run "$failure" $finish ${redo:+--redo $redo}
   sed -n '1,5s/^repipe: //p' err | cmp -s - plan || fail "the dry run said: $(cat plan)"
   expect_ran "$(seq -s ' ' $((skipped + 1)) 5)"
   expect_output "$(sh through5)"
@@ -162,7 +202,9 @@ for round in $(seq 200); do
 
   [ "$skipped" = 0 ] || skips=$((skips + 1))
   [ "$failure" = 0 ] || failures=$((failures + 1))
+  ! grep -q 'prints something else' plan || probed=$((probed + 1))
 done
 
 [ "$skips" -ge 50 ] || fail "only $skips runs skipped a stage"
 [ "$failures" -ge 10 ] && [ "$damaged" -ge 5 ] || fail "only $failures failed, $damaged were damaged"
+[ "$staled" -ge 20 ] && [ "$probed" -ge 5 ] || fail "only $staled went stale, $probed probes changed"
