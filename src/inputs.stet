@@ -67,6 +67,14 @@ pub fn snapshot(stages: [Stage], store_folder: Path?, readings: [Reading] = []) 
     result.recipe.steps.size == stages.size and recipe.begins(result.recipe, stages)
   }
 
+  claim if succeeds {
+    every index, step in result.recipe.steps {
+      every command: Text {
+        recipe.has_input(step.inputs, :probe, command) == recipe.was_read(readings, index, command)
+      }
+    }
+  }
+
   own_store = find_store(store_folder)
   var steps = List<Step>(), seen = List<List<Seen>>(), watcher = Watcher.new()
   for index, stage in stages {
@@ -92,6 +100,9 @@ fn read_step(
   edit watcher: Watcher,
 ) -> Step {
   claim if succeeds { recipe.is_step_for(result, stage) }
+  claim if succeeds {
+    every input in result.inputs { input.kind is not :probe }
+  }
 
   var inputs = List<Input>()
   file_names = in_order(stage.inputs)
@@ -116,6 +127,11 @@ fn read_step(
 
 // As with the other inputs, their order and any repeats don't count.
 fn probed_inputs(readings: [Reading], stage: Size) -> List<Input> {
+  claim every input in result { input.kind is :probe }
+  claim every command: Text {
+    recipe.has_input(result, :probe, command) == recipe.was_read(readings, stage, command)
+  }
+
   own = readings.filter(reading => reading.stage == stage)
   pairs = Set.of(own.map(reading => (reading.command, reading.digest))).keys().sorted()
   pairs.map(((name, digest)) => Input { kind: :probe, name, digest })

@@ -62,8 +62,21 @@ fn Options.allowance_for(self, described: Pipeline) -> Size {
   pipeline.parse_size(given) else panic("an Allowance is a size")
 }
 
+spec fn are_asked_for(terms: Terms, options: Options, described: Pipeline) -> Bool {
+  terms.lifetimes.size == described.stages.size
+    and every i, stage in described.stages { terms.lifetimes[i] == stage.lifetime }
+    and if options.redo is some(number) {
+      terms.redo is some(first) and first + 1 == number
+    } else {
+      terms.redo is none
+    }
+}
+
 // Fails if --redo doesn't name one of the stages.
 fn Options.terms_for(self, described: Pipeline) -> Terms {
+  claim fails == (@redo is some(number) and not 1 <= number <= described.stages.size)
+  claim if succeeds { are_asked_for(result, self, described) }
+
   lifetimes = described.stages.map(stage => stage.lifetime)
   number = @redo else return Terms { lifetimes }
   count = described.stages.size
@@ -111,6 +124,11 @@ fn open_store(
     if result.1.is_available() { may_use } else { options.store is none or not may_use }
   }
 
+  claim if succeeds { result.1.terms == terms and store.has_none_stale(result.1) }
+  claim if succeeds and result.1.is_available() {
+    recipe.has_probes(result.1.recipe, described.stages)
+  }
+
   // The store may be among the inputs, so it's tried before they're read.
   is_usable = may_use and options.try_store(folder => store.list(folder)) is not none
 
@@ -141,6 +159,8 @@ fn print_plan(options: Options, described: Pipeline, terms: Terms) {
 }
 
 fn run(options: Options, described: Pipeline, terms: Terms) -> u8 {
+  proved require are_asked_for(terms, options, described)
+
   // The runner gets the user's own pipeline and allowance, and starts where the store said to.
   claim before runner.run(stages, resume, _, store, _, _) {
     stages == described.stages
@@ -148,6 +168,18 @@ fn run(options: Options, described: Pipeline, terms: Terms) -> u8 {
         runner.stages_behind(picked) == runner.stages_behind(resume)
       }
       and store.budget.allowance == options.allowance_for(described)
+  }
+
+  // It never starts from a stream that has expired, or that --redo throws away.
+  claim before runner.run(_, resume, _, store, _, _) {
+    if resume is some(saved) { staleness.may_serve(saved.note, terms, store.opened_at) }
+  }
+
+  claim before runner.run { terms.redo is none or Store.remove_redone called }
+
+  // A store is only used once every probe has been read, and has its place in the recipe.
+  claim before runner.run(_, _, _, store, _, _) {
+    if store.is_available() { recipe.has_probes(store.recipe, described.stages) }
   }
 
   // A store is only used once its lock has been taken, and one that the user named is never

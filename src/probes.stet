@@ -24,13 +24,43 @@ type Probe {
   status: Status = :running,
 }
 
+spec fn is_declared(reading: Reading, stages: [Stage]) -> Bool {
+  reading.stage < stages.size and stages[reading.stage].probes.has(reading.command)
+}
+
 // Runs the stages' probes one at a time, in order. However it ends, none is left running.
 pub fn read_all(stages: [Stage], bystanders: shell.Bystanders) -> List<Reading> {
+  claim if succeeds {
+    every index, stage in stages {
+      every command: Text {
+        recipe.was_read(result, index, command) == stage.probes.has(command)
+      }
+    }
+  }
+
+  claim before shell.start_probe(command, _) {
+    any stage in stages { stage.probes.has(command) }
+  }
+
   if stages.all(stage => stage.probes.is_empty()) { return [] }
   sockets.receive_signals(shell.signals_to_receive, signals => {
     var readings = List<Reading>()
     for stage, described in stages {
-      for command in described.probes {
+      invariant every reading in readings { is_declared(reading, stages) }
+      invariant every done in 0..stage {
+        every command in stages[done].probes { recipe.was_read(readings, done, command) }
+      }
+
+      for at, command in described.probes {
+        invariant every reading in readings { is_declared(reading, stages) }
+        invariant every done in 0..stage {
+          every earlier in stages[done].probes { recipe.was_read(readings, done, earlier) }
+        }
+
+        invariant every earlier in described.probes[..at] {
+          recipe.was_read(readings, stage, earlier)
+        }
+
         match run_to_end(command, bystanders, signals) {
           :printed(digest) => readings.push(Reading { stage, command, digest })
           :failed(status) => fail Stop.failed(stage, command, status)
@@ -88,6 +118,13 @@ pub fn Rechecks.advance(edit self) {
 
 // Goes on from a probe that has ended to the next, and returns the readings that no longer hold.
 pub fn Rechecks.take_changed(edit self) -> List<Reading> {
+  // A reading is only let go once its probe has printed the same again.
+  claim every reading in old @due {
+    @due.has(reading)
+      or result.has(reading)
+      or any Probe.outcome returned some(:printed(digest)) { digest == reading.digest }
+  }
+
   var changed = List<Reading>()
   if @running is some(probe) {
     outcome = probe.outcome() else return changed
@@ -126,6 +163,8 @@ fn Probe.advance(edit self) {
 
 // Returns none while it's still going.
 fn Probe.outcome(self) -> Outcome? {
+  claim (result is some(:printed(_))) == (@status is :exited(0) and @output is none)
+
   match @status {
     :running => none
     :exited(0) => if @output is none { :printed(codec.hex(@hash.digest())) } else { none }

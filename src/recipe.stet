@@ -23,7 +23,7 @@ pub data Recipe { folder: Text, steps: List<Step> }
 
 pub Recipe is Bytes { is_saved = true }
 
-spec fn has_input(inputs: [Input], kind: InputKind, name: Str) -> Bool {
+pub spec fn has_input(inputs: [Input], kind: InputKind, name: Str) -> Bool {
   any input in inputs { input.kind == kind and input.name == name }
 }
 
@@ -43,6 +43,19 @@ pub spec fn is_step_for(step: Step, stage: Stage) -> Bool {
 pub spec fn begins(recipe: Recipe, stages: [Stage]) -> Bool {
   recipe.steps.size <= stages.size
     and every i in 0..recipe.steps.size { is_step_for(recipe.steps[i], stages[i]) }
+}
+
+pub spec fn was_read(readings: [Reading], stage: Int, command: Str) -> Bool {
+  any reading in readings { reading.stage == stage and reading.command == command }
+}
+
+// Whether each step has an input for each of its stage's probes, and for no other.
+pub spec fn has_probes(recipe: Recipe, stages: [Stage]) -> Bool {
+  recipe.steps.size <= stages.size and every i, step in recipe.steps {
+    every command: Text {
+      has_input(step.inputs, :probe, command) == stages[i].probes.has(command)
+    }
+  }
 }
 
 pub fn digest_of(contents: [u8]) -> Digest { codec.hex(sha256.sha256(contents)) }

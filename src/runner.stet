@@ -107,6 +107,9 @@ fn Runner.run_until_signal(
     after Runner.poll_children returned _ { SignalQueue.next returned none }
   }
 
+  // A copy that has been dropped stays so.
+  claim Store.begin never called
+
   loop {
     @move_streams(edit store)
     @poll_children()
@@ -191,9 +194,47 @@ fn Runner.poll_children(edit self) {
   @rechecks.advance()
 }
 
+spec fn was_checked(stage: Size) -> Bool { Snapshot.changed_file(_, stage) returned _ }
+
+// Whether there's no copy left from any stage on whose file or probe was found to have changed.
+spec fn has_dropped_changed(store: Store, stream_count: Int) -> Bool {
+  has_dropped_for_files(store, stream_count)
+    and every Rechecks.take_changed returned changed {
+      every reading in changed { has_no_copies(store, reading.stage, stream_count) }
+    }
+}
+
+spec fn has_dropped_for_files(store: Store, stream_count: Int) -> Bool {
+  every Snapshot.changed_file(_, stage) returned found {
+    found is none or has_no_copies(store, stage, stream_count)
+  }
+}
+
+spec fn has_no_copies(store: Store, from: Size, to: Int) -> Bool {
+  every stage in from..to { not store.is_copying(stage) }
+}
+
 // Keeps the copies that have become results, and gives up those that no longer can.
 fn Runner.settle_copies(edit self, edit snapshot: Snapshot, edit store: Store) {
+  // A copy isn't kept until its stage's inputs have been checked, in this call or an earlier one,
+  // and the probes have answered.
+  claim before Store.keep(keeper, _, stage, _, _) {
+    ((old @checked).has(stage) or was_checked(stage))
+      and last Rechecks.holds_up(_, stage) returned false
+      and has_dropped_changed(keeper, (old self).stream_count())
+  }
+
+  claim every stage in @checked { (old @checked).has(stage) or was_checked(stage) }
+  claim has_dropped_changed(store, @stream_count())
+
   for index in @settled..@stream_count() {
+    invariant every stage in @checked { (old @checked).has(stage) or was_checked(stage) }
+    invariant every done in @settled..index {
+      if progress.is_result(@stages, done) { @checked.has(done) }
+    }
+
+    invariant has_dropped_for_files(store, @stream_count())
+
     match progress.verdict(@stages, index) {
       :undecided => {}
       :spoiled(by, flaw) => store.abandon(index, :spoiled(by, flaw))
@@ -201,11 +242,17 @@ fn Runner.settle_copies(edit self, edit snapshot: Snapshot, edit store: Store) {
     }
   }
 
-  for reading in @rechecks.take_changed() {
+  changed = @rechecks.take_changed()
+  for at, reading in changed {
+    invariant has_dropped_for_files(store, @stream_count())
+    invariant every done in changed[..at] { has_no_copies(store, done.stage, @stream_count()) }
+
     @abandon_from(reading.stage, :probe_changed(reading.command), edit store)
   }
 
   for index in @settled..@stream_count() {
+    invariant has_dropped_changed(store, @stream_count())
+
     if progress.verdict(@stages, index) is not :result or @rechecks.holds_up(index) { break }
     relay = @relays[index]
     store.keep(@stages, index, relay.size, @head_start + relay.waited)
@@ -223,6 +270,11 @@ fn Runner.check_inputs(edit self, stage: Size, edit snapshot: Snapshot, edit sto
 }
 
 fn Runner.abandon_from(self, stage: Size, loss: Loss, edit store: Store) {
+  claim has_no_copies(store, stage, @stream_count())
+  claim every other: Size {
+    if store.is_copying(other) { (old store).is_copying(other) }
+  }
+
   for later in stage..@stream_count() {
     invariant every done in stage..later { not store.is_copying(done) }
 

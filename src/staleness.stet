@@ -1,5 +1,6 @@
 // Decides which saved streams are stale, although nothing behind them is known to have changed.
 import ./recipe { Recipe }
+import ./reuse
 import ./stream_file { Note }
 
 // What the user asks of the saved streams. Stages are counted from 0.
@@ -10,6 +11,25 @@ pub data Terms {
   redo: Size? = none,
 }
 
+// Whether the age is known, isn't negative and hasn't reached the lifetime.
+spec fn is_fresh(start: Moment?, lifetime: Duration, now: Moment) -> Bool {
+  start is some(at) and 0 <= now.micros() - at.micros() < lifetime.micros()
+}
+
+spec fn is_unexpired(note: Note, lifetimes: [Duration?], now: Moment) -> Bool {
+  every stage, given in lifetimes {
+    if stage < note.recipe.steps.size and given is some(lifetime) {
+      stage < note.starts.size and is_fresh(note.starts[stage], lifetime, now)
+    }
+  }
+}
+
+// Whether the terms let a run start from one of the pipeline's own streams.
+pub spec fn may_serve(note: Note, terms: Terms, now: Moment) -> Bool {
+  is_unexpired(note, terms.lifetimes, now)
+    and if terms.redo is some(first) { note.recipe.steps.size <= first }
+}
+
 // Which version of the pipeline made the stream doesn't matter.
 pub fn Terms.throws_away(self, note: Note) -> Bool {
   @redo is some(first) and note.recipe.steps.size > first
@@ -18,6 +38,10 @@ pub fn Terms.throws_away(self, note: Note) -> Bool {
 // Returns the first of the pipeline's stages whose output the stream was made from too long ago.
 // From where the stream's recipe differs from `wanted`, its stages aren't the pipeline's.
 pub fn Terms.expired_stage(self, note: Note, wanted: Recipe, now: Moment) -> Size? {
+  claim if reuse.is_unchanged(note.recipe, wanted) {
+    (result is none) == is_unexpired(note, @lifetimes, now)
+  }
+
   if note.recipe.folder != wanted.folder { return none }
   for stage, step in note.recipe.steps {
     if wanted.steps.get(stage) != step { return none }
@@ -31,6 +55,8 @@ pub fn Terms.expired_stage(self, note: Note, wanted: Recipe, now: Moment) -> Siz
 }
 
 fn has_expired(start: Moment?, lifetime: Duration, now: Moment) -> Bool {
+  claim result == not is_fresh(start, lifetime, now)
+
   age = now - (start else return true)
   age >= lifetime or age < 0s
 }

@@ -78,6 +78,14 @@ pub type Store {
       and (@folder is none) == (old @folder is none)
   }
 
+pub spec fn has_none_stale(store: Store) -> Bool {
+  every saved in store.saved {
+    if reuse.is_unchanged(saved.note.recipe, store.recipe) {
+      staleness.may_serve(saved.note, store.terms, store.opened_at)
+    }
+  }
+}
+
 // Finds what's in the folder, and what fits the allowance. This and `pick_up` change nothing on the
 // disk, so they need no lock. For the other methods, the caller has to hold the folder's lock.
 pub fn Store.open(
@@ -90,9 +98,15 @@ pub fn Store.open(
     result.recipe == old recipe and result.budget.allowance == allowance and result.is_available()
   }
 
+  claim if succeeds { result.terms == old terms and has_none_stale(result) }
+
   var store = Store.unavailable(recipe, allowance, terms)
   store.folder = folder
-  for name in list(folder) { store.look_at(name) }
+  for name in list(folder) {
+    invariant has_none_stale(store)
+
+    store.look_at(name)
+  }
 
   // No earlier stream should make way for one that won't be copied.
   for stage in 0..store.keys.size {
@@ -113,6 +127,7 @@ pub fn Store.open(
 pub fn Store.unavailable(take recipe: Recipe, allowance: Size, terms: Terms) -> Store {
   claim result.recipe == old recipe and result.budget.allowance == allowance
   claim not result.is_available()
+  claim result.terms == old terms and result.saved.is_empty()
 
   keys = List.filled_by(recipe.steps.size, stage => recipe.through(stage).key())
   starts = List<Moment?>.filled(keys.size, none)
@@ -136,6 +151,8 @@ pub fn list(folder: Path) -> List<Text> {
 
 // Any file that repipe didn't name is left alone.
 fn Store.look_at(edit self, name: Str) {
+  claim if has_none_stale(old self) { has_none_stale(self) }
+
   (key, some(extension)) = name.cut('.') else return
   if not recipe.is_digest(key) { return }
   if extension == "part" { @unwanted.push(name) }
@@ -165,6 +182,16 @@ fn Store.look_at(edit self, name: Str) {
 
 // A stale stream takes no room, and isn't a measure of the one that will replace it.
 fn Store.admit(edit self, take saved: Saved) {
+  claim if reuse.is_unchanged((old saved).note.recipe, @recipe) {
+    if staleness.may_serve((old saved).note, @terms, @opened_at) {
+      @saved == old @saved + [old saved]
+    } else {
+      @saved == old @saved
+    }
+  }
+
+  claim if has_none_stale(old self) { has_none_stale(self) }
+
   own_stage = @keys.find(saved.key)
   expired = @expired_stage(saved.note)
   if own_stage is some(stage) and expired is some(by) { @losses[stage] = :expired(by) }
@@ -242,6 +269,10 @@ pub fn Store.pick_up(edit self) -> Resume? {
     any Reader.open(_, note) returned some(_) { note == resume.note }
   }
 
+  claim if result is some(resume) and has_none_stale(old self) {
+    staleness.may_serve(resume.note, @terms, @opened_at)
+  }
+
   // No later stream that's valid is passed over without a reason.
   claim every saved in old @saved {
     if reuse.is_unchanged(saved.note.recipe, old @recipe) and not was_turned_down(saved.key) {
@@ -251,6 +282,7 @@ pub fn Store.pick_up(edit self) -> Resume? {
 
   loop {
     invariant every saved in old @saved { @saved.has(saved) or was_turned_down(saved.key) }
+    invariant every saved in @saved { (old @saved).has(saved) }
 
     at = try reuse.latest_valid(@saved.map(saved => saved.note.recipe), @recipe)
     saved = @saved[at]
@@ -369,6 +401,9 @@ pub fn Store.add(edit self, stage: Size, chunk: [u8], saves: Duration) {
 pub fn Store.keep(edit self, stages: [Progress], stage: Size, size: Size, saves: Duration) {
   proved require progress.is_result(stages, stage)
   claim before Writer.finish(writer, _) { was_room_made(stage, writer.size + writer.overhead) }
+  claim every other: Size {
+    if @is_copying(other) { (old self).is_copying(other) }
+  }
 
   if @terms.expires_at_once(stage) is not none { return }
   key = @keys[stage]
@@ -403,6 +438,8 @@ fn Store.make_room(edit self, stage: Size, more: Size, saves: Duration) {
     has_room(self, stage, writer.size + more + writer.overhead)
   }
 
+  claim every other, _ in @copies { (old @copies).has(other) }
+
   writer = @copies.get(stage) else return
   so_far = Measure {
     file_size: writer.size + more + writer.overhead,
@@ -417,6 +454,8 @@ fn Store.make_room(edit self, stage: Size, more: Size, saves: Duration) {
 
 fn Store.give_up(edit self, entries: [Entry]) {
   claim identical(@budget, old @budget) and @keys == old @keys
+  claim every saved in @saved { (old @saved).has(saved) }
+  claim every stage, _ in @copies { (old @copies).has(stage) }
   claim every stage, key in @keys {
     if @copies.has(stage) {
       identical(@copies.get(stage), (old @copies).get(stage))
@@ -429,6 +468,8 @@ fn Store.give_up(edit self, entries: [Entry]) {
 
 fn Store.discard(edit self, key: Text, loss: Loss) {
   claim every saved in old @saved { saved.key == key or @saved.has(saved) }
+  claim every saved in @saved { (old @saved).has(saved) }
+  claim every stage, _ in @copies { (old @copies).has(stage) }
 
   @budget.remove(key)
   @forget(Set.of([key]), loss)
@@ -436,6 +477,7 @@ fn Store.discard(edit self, key: Text, loss: Loss) {
 
 // Drops streams that the budget no longer has, and leaves their files for `remove_unwanted`.
 fn Store.forget(edit self, keys: Set<Text>, loss: Loss) {
+  claim every saved in @saved { (old @saved).has(saved) }
   claim every stage, _ in @copies { (old @copies).has(stage) }
   claim every stage, key in @keys {
     if @copies.has(stage) {
