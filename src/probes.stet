@@ -46,16 +46,8 @@ pub fn read_all(stages: [Stage], bystanders: shell.Bystanders) -> List<Reading> 
   sockets.receive_signals(shell.signals_to_receive, signals => {
     var readings = List<Reading>()
     for stage, described in stages {
-      invariant every reading in readings { is_declared(reading, stages) }
-      invariant every done in 0..stage {
-        every command in stages[done].probes { recipe.was_read(readings, done, command) }
-      }
-
       for at, command in described.probes {
         invariant every reading in readings { is_declared(reading, stages) }
-        invariant every done in 0..stage {
-          every earlier in stages[done].probes { recipe.was_read(readings, done, earlier) }
-        }
 
         invariant every earlier in described.probes[..at] {
           recipe.was_read(readings, stage, earlier)

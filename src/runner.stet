@@ -275,11 +275,7 @@ fn Runner.abandon_from(self, stage: Size, loss: Loss, edit store: Store) {
     if store.is_copying(other) { (old store).is_copying(other) }
   }
 
-  for later in stage..@stream_count() {
-    invariant every done in stage..later { not store.is_copying(done) }
-
-    store.abandon(later, loss)
-  }
+  for later in stage..@stream_count() { store.abandon(later, loss) }
 }
 
 fn Runner.stream_count(self) -> Int { @stages.size - 1 }

@@ -102,11 +102,7 @@ pub fn Store.open(
 
   var store = Store.unavailable(recipe, allowance, terms)
   store.folder = folder
-  for name in list(folder) {
-    invariant has_none_stale(store)
-
-    store.look_at(name)
-  }
+  for name in list(folder) { store.look_at(name) }
 
   // No earlier stream should make way for one that won't be copied.
   for stage in 0..store.keys.size {
