@@ -65,7 +65,7 @@ pub fn read_all(stages: [Stage], bystanders: shell.Bystanders) -> List<Reading> 
 }
 
 fn run_to_end(command: Str, bystanders: shell.Bystanders, signals: SignalQueue) -> Outcome {
-  var probe = Probe.start(command)
+  var probe = Probe.start(command) catch e { fail error.other("probe {command}: {e}") }
   loop {
     probe.advance()
 

@@ -56,6 +56,10 @@ for failure in 'exit 3' 'kill -KILL $$' 'no_such_command "a b"'; do
   run 0; expect_output old
 done
 
+scenario "a probe that's too long to start is named too"
+pipeline "$(logged 1 'echo a')" "probe : huge $(seq -s ' ' 1000000)" 'stage cat'
+run 2; expect_ran ''; expect_message ': huge 1 2 3'
+
 scenario "a stage's probes run again if it ran and succeeded"
 pipeline 'stage echo a' 'probe echo 1 >> ran' 'stage cat; exit $CODE' 'probe echo 2 >> ran' 'stage cat'
 export CODE=1
