@@ -3,6 +3,7 @@
 // Runs the pipeline in FILE, from the latest of its saved streams that's still valid.
 import cli
 import error
+import exec
 import io
 import sockets { Signals }
 import unix { SignalKind }
@@ -150,6 +151,7 @@ fn open_store(
 
 fn print_plan(options: Options, described: Pipeline, terms: Terms) {
   claim never uses programs except [shell.adopt_orphans, probes.read_all]
+  claim never uses exec.start except [shell.start_probe]
   claim shell.start never called
   claim never uses files except [files.read, shell.start_probe]
 

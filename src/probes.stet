@@ -100,7 +100,13 @@ pub fn Rechecks.new() -> Rechecks { Rechecks {} }
 pub fn Rechecks.add(edit self, readings: [Reading]) { @due.extend(readings) }
 
 // Whether a probe of this stage, or of an earlier one, has yet to answer.
-pub fn Rechecks.holds_up(self, stage: Size) -> Bool { @due.any(reading => reading.stage <= stage) }
+pub fn Rechecks.holds_up(self, stage: Size) -> Bool {
+  claim if not result {
+    every reading in @due { reading.stage > stage }
+  }
+
+  @due.any(reading => reading.stage <= stage)
+}
 
 pub fn Rechecks.is_idle(self) -> Bool { @due.is_empty() }
 
