@@ -36,6 +36,8 @@ repipe: the store holds 43.7 MiB of 50.0 MiB
 | `stage COMMAND` | The next stage. /bin/sh runs it in the current folder. |
 | `input NAME...` | Files or folders that the stage above depends on, compared by their contents. Quote names as in a shell. Patterns such as `*.csv` aren't expanded, so name the folder. |
 | `env NAME...` | Environment variables that the stage above depends on. |
+| `probe COMMAND` | A command whose standard output the stage above depends on. A stage may have any number. |
+| `expires DURATION` | How long the output of the stage above may be reused, as a whole number and then `s`, `m`, `h` or `d`. A stage may have one. |
 | `allowance SIZE` | The most that the saved streams may take. It's 1G unless you say, and K, M and G are powers of 1,024. |
 | `# text` | A comment. |
 
@@ -56,7 +58,8 @@ Or, if you have bash, write `stage bash -o pipefail -c 'gzip -dc torn.gz | sort'
 ## Options
 | Option | Meaning |
 |-|-|
-| `-n`, `--dry-run` | Prints which stages would run and why, and changes nothing. |
+| `-n`, `--dry-run` | Prints which stages would run and why. It runs the probes once, but starts no stage and leaves the store alone. |
+| `--redo N` | Throws away what's saved from stage N on, and runs those stages again. |
 | `--finish` | When a stage stops reading, as one with a typo does, lets the stages before it finish so that their streams can be saved. Without it they get SIGPIPE, as in a shell. |
 | `--allowance SIZE` | Overrides the file's allowance. `--allowance 0` discards what's saved and runs every stage. |
 | `--store FOLDER` | Where to keep the streams, in place of .repipe/NAME, where NAME is the pipeline file's. You can delete that folder between runs. |
@@ -64,8 +67,40 @@ Or, if you have bash, write `stage bash -o pipefail -c 'gzip -dc torn.gz | sort'
 
 The exit code is that of the last stage that failed, or 0. A stage that SIGPIPE ends after the next
 one has stopped reading doesn't count as failed. It's 2 if repipe itself can't go on, as when a
-declared input is missing or a dry run's output can't be written. Ctrl-C stops the stages, and keeps
-the streams that were already finished.
+declared input is missing, a probe fails or a dry run's output can't be written. Ctrl-C stops the stages,
+and keeps the streams that were already finished.
+
+## Sources that go stale
+A query or a download has no file to declare. There are three ways to say that it must run again, and
+they combine freely.
+```text
+stage psql -Atc 'select * from orders'
+  probe psql -Atc 'select max(updated_at), count(*) from orders'
+  expires 1d
+stage sort
+```
+
+**`probe COMMAND`** counts the command and its standard output among the stage's inputs. Only a hash of
+the output is saved.
+- Probes run like stages, but first, one at a time in the file's order, reading /dev/null. If one fails,
+  no stage runs, no stream is removed, and the exit code is 2.
+- Once a stage has succeeded, its probes run again while the streams flow on. If one now fails or prints
+  something else, nothing is saved from that stage on, and the exit code is unaffected. **A change
+  that's undone between the two times goes unseen,** so probe something that never goes back, if you can.
+- The last stage's probes never run, and nor do any in a run without its store.
+
+**`expires DURATION`** limits the age of the stage's output, which counts from when the stage started.
+Every stream that's made from that output carries its age, even one that a later run made from a saved copy.
+- A stream has expired once that age has reached DURATION, or if it's negative because the clock went
+  back, or unknown, as it is in streams that repipe saved before it had `expires`. That's judged once, when
+  the plan is made, and the expired streams are removed before any stage starts.
+- Adding, editing or removing the line doesn't change the stage. The present line judges what's saved.
+- With `expires 0s`, nothing is copied from that stage on.
+
+**`--redo N`** runs stage N and all after it, from the latest valid stream before N, and saves them as
+usual. N is from 1 to the number of stages. First it removes every stream in the store from stage N or
+later, whichever version of the pipeline made it, so they stay gone even if the run fails or is killed.
+If it can't, it says so even with `--quiet`, and the run goes on. A later run may then pick up what was left.
 
 ## When the store can't be had
 Runs that share a store take turns. A store is unavailable if its folder can't be made, locked or
@@ -110,20 +145,25 @@ once. Later runs go by what was measured, so a better stream may need one extra 
 The proofs begin at the parsed pipeline, and don't say that a run succeeds.
 
 - **What's picked up belongs to this pipeline.** The stream that a run starts from was noted with the
-  pipeline's own command for its stage and every earlier one, with just the files and variables that
-  they declare, and with the same folder and input hashes as this run found. A new copy is noted in the
-  same way. Working out the hashes and the folder is only tested.
+  pipeline's own command for its stage and every earlier one, with just the files, variables and
+  probes that they declare, and with the same folder and input hashes as this run found. A new copy is
+  noted in the same way. Working out the hashes and the folder is only tested.
+- **It hasn't expired, and it comes before any `--redo` stage.** That's by the pipeline's present
+  `expires` lines, the start times noted with the stream, and the time at which the store was opened.
+  Reading the clock, noting those times, carrying them through a saved copy, and removing the stale
+  streams from the disk are only tested.
 - **The run starts at the stage just after that stream,** and then starts each of the rest once, in
   order. That the pipes join them up, and carry the saved bytes to the first, is only tested.
-- **It's the latest stream that will do.** Of the valid streams that the store found and has room for, a
-  later one is only passed over if it can't be read, fails its checksum, or is given up for a stream
-  after it that's worth more for its size and saves over twice as long. Finding the streams on disk,
-  and that the one given up was really in the way, are only tested.
+- **It's the latest stream that will do.** Of the valid streams that the store found, and that aren't stale
+  and have room, a later one is only passed over if it can't be read, fails its checksum, or is given up
+  for a stream after it that's worth more for its size and saves over twice as long. Finding the streams
+  on disk, and that the one given up was really in the way, are only tested.
 - **Only results are kept.** A copy is only finished once its stage and every earlier one are recorded
-  as having exited with 0, with their output read to its end. If a stage's file is found to have
-  changed, the copies from that stage on are dropped first. Nothing is kept until the signals that came
-  before its stage's end have been read. Recording all that from real processes, pipes and files is only
-  tested.
+  as having exited with 0, with their output read to its end. It isn't finished while a probe of
+  those stages is due to answer again. If a stage's file or probe is found to have changed, the copies
+  from that stage on are dropped first. Nothing is kept until the signals that came before its stage's
+  end have been read. Recording all that from real processes, pipes and files, and that each probe is
+  asked again, are only tested.
 - **Room is made before it's used.** The sizes in the store's accounts never add up to more than the
   allowance. Before each write to a copy, the accounts count its bytes and its note, and the files that
   were listed for removal are gone. Reading the allowance from the file and the options, and that every
@@ -137,22 +177,27 @@ The proofs begin at the parsed pipeline, and don't say that a run succeeds.
   store touches no stream, are only tested.
 - The exit code of a run that finishes is worked out from the last stage that's recorded as failed,
   and is 0 only if there's none. That main returns it is only tested.
-- Working out a dry run starts no program and changes no file. That it foretells the run is only tested.
+- Working out a dry run starts no stage, and no program but probes. It changes no file itself, though a
+  probe may. That it foretells the run is only tested.
 
 Two things are checked on every run: a saved stream's checksum, before any stage starts and again before
 each block is passed on, and that a copy is as long as its stream, before it's kept.
 
 ## What's tested
 - src/store_model.tests checks the files on a simulated disk after each of many drawn actions. A stream
-  may only be missing if it didn't fit beside better ones, and the latest has to be picked up.
-  src/store.tests adds crashes, disk errors, power cuts and later stages that keep failing.
+  may only be missing if it didn't fit beside better ones, and the latest has to be picked up. Its runs
+  draw `expires` and `--redo` too, under a clock that may go back. src/store.tests adds crashes, disk
+  errors, power cuts, even just after `--redo`, and later stages that keep failing.
+- src/stream_file.tests reads a file that was saved before streams had ages.
 - src/inputs.tests swaps each name on the way to an input and puts it back, among new files, with and
   without the system's reports and with the disk's clock stopped. Network disks are only simulated. It
   also draws folders that link to each other.
 - src/relay.tests draws delays of a writer and a reader, and checks the time saved.
 - test/store.sh and src/main.tests put obstacles in the store's way, and the first starts one run from
   another in many ways.
-- test/model.sh makes 200 random edits to a real pipeline. After each, it checks which stages ran, the
-  exit code and the dry run against a model, and the output and each new saved stream against the shell.
+- test/model.sh makes 200 random edits to a real pipeline, with probes, `expires` and `--redo`. After
+  each, it checks which stages ran, the exit code and the dry run against a model, and the output and
+  each new saved stream against the shell.
+- test/probes.sh, test/expiry.sh and test/redo.sh try each of those three on real commands and a real clock.
 - The other scripts in test/ try signals, departing readers, links, inputs and saved streams that change
   during a run, simultaneous runs and a stream of 5 GiB.
