@@ -8,7 +8,8 @@ None.
    inputs of its stage, and of every stage before it, are unchanged. That holds even if a folder on the
    way to an input was swapped and put back. A probe's command and output count among those inputs.
 2. **A failure is never remembered as a result.** A stream is saved only if its stage and every stage
-   before it finished successfully.
+   before it finished successfully. It's only reused while the present `ok` lines still count each of
+   their exit codes as a success, even if it was made from a saved copy.
 3. **Part of a stream never passes for all of it,** whether its reader left, the run was interrupted
    or the copy was damaged.
 4. **It never takes more disk than I allowed,** not even for a moment in the middle of a run.
@@ -23,9 +24,16 @@ None.
 10. **No stream is picked up once it has expired,** however recently it was saved.
 11. **What `--redo` threw away never comes back,** even if that run fails or is killed.
 12. **A dry run starts no stage and leaves the store alone.**
+13. **A stage that exits with a code that I've listed for it is never reported as failed.**
+14. **Listing one more code never makes me sit through a stage that I could have skipped.**
 
 ## Other rules
 - /bin/sh runs a stage, and its exit code alone says whether the stage succeeded.
+- An `ok` code is written in decimal digits, with no sign. Leading zeros don't matter.
+- A stage that's cut short and exits with a listed code hasn't failed, but its output still isn't saved.
+- Taking a code off a stage's list costs only the streams that were made after it exited with that code.
+  A run removes those that it could otherwise start from, so listing the code again doesn't bring them
+  back. Those of other versions of the pipeline are left until that version runs.
 - Nothing is saved from a stage that was cut short, or from any after it. That goes for the stages
   before `head`, and before one that fails at once, unless `--finish` lets them end. It only does so
   while one of their streams is still being copied.
