@@ -7,7 +7,7 @@ test "a pipeline file that's missing or wrong is refused" with scenarios {
       == CommandResult { exit_code: 2, stderr: "repipe: \"none\": no such file or folder\n" }
     expect run_command("wrong") == CommandResult {
       exit_code: 2,
-      stderr: "repipe: wrong: line 2: expected stage, input, env, probe, expires or allowance\n",
+      stderr: "repipe: wrong: line 2: expected stage, input, env, probe, expires, ok or allowance\n",
     }
 
     expect run_command("--help").stdout.contains("usage")

@@ -5,26 +5,33 @@
 //       input access.log.gz
 //     stage grep "$PATTERN"
 //       env PATTERN
+//       ok 1
 //       probe grep --version
 //       expires 12h
 import settings
 import shlex
 import system
 
+// An exit code that may count as a success. A shell uses the higher ones for its own trouble and
+// for signals.
+pub type OkCode = u8 where it <= 125
+
 // A shell command, with the files, environment variables and probes that it's declared to depend
-// on. `lifetime` is how long its output may be reused for.
+// on. `lifetime` is how long its output may be reused for, and `ok_codes` are the exit codes
+// that it may succeed with, besides 0.
 pub data Stage {
   command: Text,
   inputs: List<Text> = [],
   variables: List<Text> = [],
   probes: List<Text> = [],
   lifetime: Duration? = none,
+  ok_codes: List<OkCode> = [],
 }
 
 pub data Pipeline { stages: List<Stage>, allowance: Size? = none } where stages.size > 0
 
 pub table Mistake | message: Str {
-  unknown_keyword | "expected stage, input, env, probe, expires or allowance"
+  unknown_keyword | "expected stage, input, env, probe, expires, ok or allowance"
   nothing_follows | "something has to follow the keyword"
   before_stage    | "this has to come after the stage that it's for"
   open_quote      | "a quote isn't closed"
@@ -34,6 +41,7 @@ pub table Mistake | message: Str {
   repeated        | "the allowance is given twice"
   bad_duration    | "expected a whole number and then s, m, h or d, such as 12h"
   expires_twice   | "the stage already has an expires"
+  bad_code        | "expected exit codes from 0 to 125"
   has_nul         | "there's a NUL character"
 }
 
@@ -67,6 +75,8 @@ fn parse_duration(text: Str) -> Duration? {
   for digit in digits.bytes { total = total * 10 + unit.length * Int(digit - '0') }
   total
 }
+
+fn parse_code(text: Str) -> OkCode? { OkCode.of(try text.parse_digits(10)) }
 
 pub fn parse(text: Str) -> Pipeline {
   var stages = List<Stage>(), allowance: Size? = none
@@ -113,6 +123,11 @@ fn parse_line(line: Str, edit stages: List<Stage>, edit allowance: Size?) {
       edit stage = stages.last() else fail Mistake.before_stage
       if stage.lifetime is not none { fail Mistake.expires_twice }
       stage.lifetime = lifetime
+    }
+    "ok" => {
+      codes = words_of(rest).map(word => parse_code(word) else fail Mistake.bad_code)
+      edit stage = stages.last() else fail Mistake.before_stage
+      for code in codes { stage.ok_codes.push_unique(code) }
     }
     "allowance" => {
       if allowance is not none { fail Mistake.repeated }

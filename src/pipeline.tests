@@ -44,6 +44,9 @@ test "each mistake is reported with its line" {
   expect parse("expires 1h\nstage a") fails Invalid.line(1, :before_stage)
   expect parse("stage a\nexpires") fails Invalid.line(2, :nothing_follows)
   expect parse("stage a\nexpires 1h\nexpires 1h") fails Invalid.line(3, :expires_twice)
+  expect parse("ok 1\nstage a") fails Invalid.line(1, :before_stage)
+  expect parse("stage a\nok") fails Invalid.line(2, :nothing_follows)
+  expect parse("stage a\nok # later") fails Invalid.line(2, :nothing_follows)
   expect parse("stage a\u{0}") fails Invalid.line(1, :has_nul)
 }
 
@@ -60,7 +63,23 @@ test "any other duration is refused" {
   expect parse("stage a\nexpires {text}") fails Invalid.line(2, :bad_duration)
 }
 
+test "a stage's ok lines add up, and are its own" {
+  stages = parse("stage a\nok 7 0 7  # none found\nok 125 007\nstage b\nstage c\nok\t1").stages
+  expect stages.map(stage => stage.ok_codes) == [[7, 0, 125], [], [1]]
+}
+
+test "a code is a whole number from 0 to 125" {
+  for number in -300..=300 {
+    expect parse_code("{number}").map(code => Int(code))
+      == if 0 <= number <= 125 { some(number) } else { none }
+  }
+
+  text = each("126", "257", "-1", "-0", "+1", "1,2", "1-3", "1.0", "0x1", "1_0", "one", "''", "٣")
+  expect parse("stage a\nok 1 {text}") fails Invalid.line(2, :bad_code)
+  expect parse("stage a\nok 18446744073709551617") fails Invalid.line(2, :bad_code)
+}
+
 test "no text makes the parser panic" (rest: Text) {
-  keyword = each("", "stage ", "input ", "env ", "probe ", "expires ", "allowance ")
+  keyword = each("", "stage ", "input ", "env ", "probe ", "expires ", "ok ", "allowance ")
   _ = parse("stage a\n{keyword}{rest}") catch _ { return }
 }

@@ -1,11 +1,16 @@
 // What has become of each stage and its output, and what follows from that.
+import ./pipeline { OkCode }
 
 pub type Status = running | exited(u8) | killed(u8)
 
 // A stream is `whole` once it has been read to its end, and `cut_short` if its reader left first.
 pub type Flow = flowing | whole | cut_short
 
-pub data Progress { status: Status = :running, output: Flow = :flowing }
+pub data Progress {
+  status: Status = :running,
+  output: Flow = :flowing,
+  ok_codes: List<OkCode> = [],
+}
 
 const sigpipe: u8 = 13
 
@@ -18,17 +23,33 @@ pub fn Status.code(self) -> u8? {
   }
 }
 
+pub spec fn has_succeeded(stage: Progress) -> Bool {
+  stage.status is :exited(code) and (code == 0 or any listed in stage.ok_codes { listed == code })
+}
+
+// Whether an exit code is a success, for a stage that lists these.
+pub fn is_ok(code: u8, ok_codes: [OkCode]) -> Bool {
+  code == 0 or ok_codes.any(listed => listed == code)
+}
+
+fn Progress.has_ended_badly(self) -> Bool {
+  match @status {
+    :running => false
+    :exited(code) => not is_ok(code, @ok_codes)
+    :killed(_) => true
+  }
+}
+
 // A stage that SIGPIPE ends after its reader has left, as in `yes | head`, did nothing wrong.
 pub fn Progress.has_failed(self) -> Bool {
-  claim if @status is :running | :exited(0) { not result }
-  claim if @status is not :running | :exited(0) | :exited(141) | :killed(13) | :killed(141) {
-    result
+  claim if @status is :running or has_succeeded(self) { not result }
+  claim if @status is not :running | :exited(141) | :killed(13) | :killed(141) {
+    result or has_succeeded(self)
   }
 
   claim if @status is :exited(141) | :killed(13) { result == (@output is not :cut_short) }
 
-  code = @status.code() else return false
-  code != 0 and not (code == 128 + sigpipe and @output is :cut_short)
+  @has_ended_badly() and not (@status.code() == 128 + sigpipe and @output is :cut_short)
 }
 
 // Returns the code of the last stage that failed, as a shell does with pipefail, or else 0.
@@ -47,9 +68,8 @@ pub fn exit_code(stages: [Progress]) -> u8 {
 // Whether the output of the stage at `index` is a result that a later run can rely on. A stage can
 // ignore SIGPIPE and exit with 0, so its status isn't enough.
 pub spec fn is_result(stages: [Progress], index: Int) -> Bool {
-  0 <= index < stages.size and every i in 0..index + 1 {
-    stages[i].status is :exited(0) and stages[i].output is :whole
-  }
+  0 <= index < stages.size
+    and every i in 0..index + 1 { has_succeeded(stages[i]) and stages[i].output is :whole }
 }
 
 // `spoiled` has the first stage that didn't succeed or was cut short.
@@ -64,7 +84,8 @@ pub fn verdict(stages: [Progress], index: Size) -> Verdict {
   // No copy is given up for a stage that's still going, or that ended well.
   claim if result is :spoiled(by, _) {
     by <= index
-      and (stages[by].output is :cut_short or stages[by].status is not :running | :exited(0))
+      and (stages[by].output is :cut_short
+        or not (stages[by].status is :running or has_succeeded(stages[by])))
   }
 
   behind = stages[..index + 1]
@@ -76,9 +97,7 @@ pub fn verdict(stages: [Progress], index: Size) -> Verdict {
   if is_done { :result } else { :undecided }
 }
 
-fn Progress.is_spoiled(self) -> Bool {
-  @output is :cut_short or not (@status is :running | :exited(0))
-}
+fn Progress.is_spoiled(self) -> Bool { @output is :cut_short or @has_ended_badly() }
 
 test "a stream is a result once it and everything before it has ended well" {
   passed = Progress { status: :exited(0), output: :whole }
@@ -103,4 +122,17 @@ test "SIGPIPE is a failure unless the stage's reader left" {
   expect exit_code([Progress { status, output: :cut_short }]) == 0
   expect exit_code([Progress { status, output: :whole }]) == 141
   expect exit_code([Progress { status: :exited(1), output: :cut_short }]) == 1
+}
+
+test "a listed code is a success, but doesn't excuse a signal or a stream that's cut short" {
+  listed = Progress { status: :exited(9), output: :whole, ok_codes: [1, 9] }
+  expect exit_code([listed]) == 0 and verdict([listed], 0) == :result
+
+  cut = Progress { ..listed, output: :cut_short }
+  expect exit_code([cut]) == 0 and verdict([cut], 0) == :spoiled(0, :cut_short)
+
+  status: Status = each(:exited(2), :killed(9))
+  failed = Progress { ..listed, status }
+  expect exit_code([failed, listed]) == status.code()
+  expect verdict([failed, listed], 1) == :spoiled(0, :failure)
 }

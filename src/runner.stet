@@ -143,7 +143,7 @@ fn Runner.start(edit self, stages: [Stage], take resume: Resume?, edit store: St
   var input = if take resume is some(saved) { some(@start_feed(saved)) } else { none }
   for index in @skipped..stages.size {
     command = stages[index].command
-    @stages.push(Progress {})
+    @stages.push(Progress { ok_codes: stages[index].ok_codes })
     if index == stages.size - 1 {
       @children[index] = shell.start(command, input.take(), none)
     } else {
