@@ -140,7 +140,7 @@ fn Runner.stop(self, signal: SignalKind?, edit store: Store) {
 }
 
 fn Runner.start(edit self, stages: [Stage], take resume: Resume?, edit store: Store) {
-  var input = if take resume is some(saved) { some(@start_feed(saved)) } else { none }
+  var input = if take resume is some(saved) { some(@start_feed(stages, saved)) } else { none }
   for index in @skipped..stages.size {
     command = stages[index].command
     @stages.push(Progress { ok_codes: stages[index].ok_codes })
@@ -158,12 +158,16 @@ fn Runner.start(edit self, stages: [Stage], take resume: Resume?, edit store: St
 }
 
 // Returns the input for the first stage that runs.
-fn Runner.start_feed(edit self, take resume: Resume) -> net.Conn {
+fn Runner.start_feed(edit self, stages: [Stage], take resume: Resume) -> net.Conn {
   @skipped = resume.skipped_stages()
   Resume { note, stream } = take resume
   @settled = @skipped
   @head_start = note.saves
-  @stages = List.filled(@skipped, Progress { status: :exited(0), output: :whole })
+  @stages = List.filled_by(@skipped, index => Progress {
+    status: :exited(note.codes[index]),
+    output: :whole,
+    ok_codes: stages[index].ok_codes,
+  })
 
   (input, sink) = shell.make_pipe()
   @feed = Relay.from_saved(stream, sink)

@@ -396,7 +396,7 @@ pub fn Store.add(edit self, stage: Size, chunk: [u8], saves: Duration) {
 // Makes the copy a saved stream, unless it has been given up. `size` is that of the whole stream.
 pub fn Store.keep(edit self, stages: [Progress], stage: Size, size: Size, saves: Duration) {
   proved require progress.is_result(stages, stage)
-  claim before Writer.finish(writer, _) { was_room_made(stage, writer.size + writer.overhead) }
+  claim before Writer.finish(writer, _, _) { was_room_made(stage, writer.size + writer.overhead) }
   claim every other: Size {
     if @is_copying(other) { (old self).is_copying(other) }
   }
@@ -410,7 +410,8 @@ pub fn Store.keep(edit self, stages: [Progress], stage: Size, size: Size, saves:
     @make_room(stage, 0, saves)
     writer = @copies.swap_remove(stage) else return
     if writer.size != size { panic("a copy that's still there has all of its stream") }
-    note = writer.finish(saves)
+    codes = stages[..stage + 1].map(ended => ended.status.code() else panic("it has succeeded"))
+    note = writer.finish(codes, saves)
     io.rename(@part_path(key), @stream_path(key), durable: false)
     saved = Saved { key, note, file_size, saved_at: FileTime.of(Clock.now()) }
     @saved.push(saved)

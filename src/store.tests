@@ -2,6 +2,7 @@ import sim
 import system { FakeDisk }
 import tasks
 import ./helpers { contents_of }
+import ./pipeline { OkCode }
 import ./recipe { Step }
 
 with Fs, Disk, FileInfo, FileControl = FakeDisk.new()
@@ -337,6 +338,22 @@ test "a stream carries each stage's start, even through a saved copy" {
   expect next.pick_up() is not none
   next.save(1, 100, 1s)
   expect open_store("a b", 10_000).saved_output(1)?.note.starts == [some(first), some(first + 1h)]
+}
+
+// Saves the output of the last of these stages, each of which lists the code that it exited with.
+fn Store.save_after(edit self, codes: [OkCode]) {
+  stages = codes.map(code => Progress { status: :exited(code), output: :whole, ok_codes: [code] })
+  stage = codes.size - 1
+  @begin(stage)
+  @add(stage, output_of(stage, 100), 1s)
+  @keep(stages, stage, 100, 1s)
+}
+
+test "a stream is noted with the exit code of each stage behind it" (codes: [OkCode; 3]) {
+  var store = open_store("a b c", 10_000)
+  store.save_after(codes)
+  note = stream_file.read_note(io.open(store.stream_path(store.keys[2])))
+  expect note?.codes == codes.map(code => u8(code))
 }
 
 test "a line only judges the streams that were made from its stage as it is now" {

@@ -1,6 +1,8 @@
-// The file that holds a copy of a stream. It has the stream's bytes, its recipe, and then numbers
-// of 64 bits:
-// - When each of its stages started, and a checksum of those times. Older files lack these.
+// The file that holds a copy of a stream. It has the stream's bytes, its recipe, and then numbers,
+// which have 64 bits unless they're exit codes:
+// - Its history: when each of its stages started, a byte for each one's exit code, and a checksum
+//   of all those. Older files lack the codes, which could only be 0 then, and the oldest lack it
+//   all.
 // - The footer: the stream's size, the recipe's, the stream's checksum, and the microseconds saved.
 //
 // Nothing is synced. After a power cut a file may be torn, and it then fails the checks here.
@@ -16,8 +18,15 @@ const block_size = 64 << 10
 const unknown_start = u64.max_value()
 
 // What a file says about the stream in it. `starts` has when each of the recipe's stages started
-// to make what this stream was made from, if that's known.
-pub data Note { recipe: Recipe, starts: List<Moment?>, size: Size, checksum: u64, saves: Duration }
+// to make what this stream was made from, if that's known, and `codes` has how each exited.
+pub data Note {
+  recipe: Recipe,
+  starts: List<Moment?>,
+  codes: List<u8>,
+  size: Size,
+  checksum: u64,
+  saves: Duration,
+}
 
 pub type Writer {
   file: io.File,
@@ -31,10 +40,10 @@ pub type Writer {
 
 // How much larger a file is than the stream in it.
 pub fn overhead(recipe: Recipe) -> Size {
-  bytes.encode(recipe).size + starts_size(recipe) + footer_size
+  bytes.encode(recipe).size + history_size(recipe.steps.size) + footer_size
 }
 
-fn starts_size(recipe: Recipe) -> Size { 8 * (recipe.steps.size + 1) }
+fn history_size(stage_count: Size) -> Size { 9 * stage_count + 8 }
 
 pub fn Writer.create(path: Path, take recipe: Recipe, take starts: List<Moment?>) -> Writer {
   require starts.size == recipe.steps.size
@@ -48,12 +57,20 @@ pub fn Writer.add(edit self, chunk: [u8]) {
   @size += chunk.size
 }
 
-pub fn Writer.finish(take self, saves: Duration) -> Note {
-  require saves >= 0s
+pub fn Writer.finish(take self, codes: [u8], saves: Duration) -> Note {
+  require codes.size == @recipe.steps.size, saves >= 0s
 
-  note = Note { recipe: @recipe, starts: @starts, size: @size, checksum: @hash.digest(), saves }
+  note = Note {
+    recipe: @recipe,
+    starts: @starts,
+    codes,
+    size: @size,
+    checksum: @hash.digest(),
+    saves,
+  }
+
   encoded = bytes.encode(@recipe)
-  var ending = encoded + encode_starts(@starts)
+  var ending = encoded + encode_history(@starts, codes)
   for number in [u64(@size), u64(encoded.size), note.checksum, u64(saves.micros())] {
     ending.put_le64(number)
   }
@@ -69,20 +86,17 @@ pub fn read_note(file: io.File) -> Note? {
   footer = try file.read_exact(footer_at, footer_size)
   size = try Size.of(try footer.le64(0))
   recipe_size = try Size.of(try footer.le64(8))
-  starts_at = size + recipe_size
-  if starts_at > footer_at { return none }
+  history_at = size + recipe_size
+  if history_at > footer_at { return none }
 
   recipe = try bytes.try_decode<Recipe>(try file.read_exact(size, recipe_size))
-  starts = if starts_at == footer_at {
-    List<Moment?>.filled(recipe.steps.size, none)
-  } else {
-    if starts_at + starts_size(recipe) != footer_at { return none }
-    try decode_starts(try file.read_exact(starts_at, starts_size(recipe)))
-  }
-
+  if footer_at - history_at > history_size(recipe.steps.size) { return none }
+  history = try file.read_exact(history_at, footer_at - history_at)
+  (starts, codes) = try decode_history(history, recipe.steps.size)
   Note {
     recipe,
     starts,
+    codes,
     size,
     checksum: try footer.le64(16),
     saves: try Duration.checked_from_micros(try Size.of(try footer.le64(24))),
@@ -90,20 +104,28 @@ pub fn read_note(file: io.File) -> Note? {
 }
 
 // Each takes the same room, so that a file's size is known before its stages start.
-fn encode_starts(starts: [Moment?]) -> List<u8> {
+fn encode_history(starts: [Moment?], codes: [u8]) -> List<u8> {
   var encoded = List<u8>()
   for start in starts { encoded.put_le64(micros_of(start) else unknown_start) }
+  encoded.extend(codes)
   encoded.put_le64(xxh.xxh64(encoded))
   encoded
 }
 
 fn micros_of(start: Moment?) -> u64? { u64.of((try start).micros()) }
 
-// A time that was damaged could make an old stream pass for a fresh one.
-fn decode_starts(encoded: [u8]) -> List<Moment?>? {
-  times = encoded[..encoded.size - 8]
-  if encoded.le64(times.size) != xxh.xxh64(times) { return none }
-  times.chunks(8).map(time => Moment.checked_from_micros(try Int.of(try time.le64(0))))
+// Damage here could make an old stream pass for a fresh one, or a failure for a success.
+fn decode_history(encoded: [u8], stage_count: Size) -> (List<Moment?>, List<u8>)? {
+  zeros = List.filled(stage_count, u8(0))
+  if encoded.is_empty() { return (List<Moment?>.filled(stage_count, none), zeros) }
+
+  checksum_at = encoded.size - 8
+  times = try encoded.slice(0, 8 * stage_count)
+  codes = try encoded.slice(times.size, checksum_at)
+  if encoded.le64(checksum_at) != xxh.xxh64(encoded[..checksum_at]) { return none }
+  starts = times.chunks(8).map(time => Moment.checked_from_micros(try Int.of(try time.le64(0))))
+  if codes.is_empty() { return (starts, zeros) }
+  if codes.size == stage_count { (starts, copy codes) } else { none }
 }
 
 // Gives out a stream's bytes, and only those, even if the file changes while it's being read.

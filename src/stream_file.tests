@@ -9,11 +9,15 @@ fn sample_recipe() -> Recipe {
 }
 
 // Also checks that the file has the size that the writer foretold.
-fn write(chunks: [List<u8>], start: Moment? = Moment.from_seconds(1_800_000_000)) -> Note {
+fn write(
+  chunks: [List<u8>],
+  start: Moment? = Moment.from_seconds(1_800_000_000),
+  code: u8 = 1,
+) -> Note {
   var writer = Writer.create("copy", sample_recipe(), [start])
   for chunk in chunks { writer.add(chunk) }
   foretold = writer.size + writer.overhead
-  note = writer.finish(1.5s)
+  note = writer.finish([code], 1.5s)
   expect io.read("copy").size == foretold
   note
 }
@@ -25,10 +29,11 @@ fn is_accepted() -> Bool {
     and Reader.open(file, note) is not none
 }
 
-test "a stream reads back with its note" (chunks: List<List<u8>>) {
+test "a stream reads back with its note" (chunks: List<List<u8>>, code: u8) {
   start: Moment? = each(none, Moment.epoch(), Clock.now())
-  note = write(chunks, start)
+  note = write(chunks, start, code)
   expect read_note(io.open("copy")) == note and note.saves == 1.5s and note.starts == [start]
+  expect note.codes == [code]
   expect io.read("copy")[..note.size] == chunks.flat_map(chunk => copy chunk)
   expect is_accepted()
 }
@@ -61,6 +66,19 @@ test "an older file is read, with its start unknown, and its recipe keeps its ke
       + "383535486563686f206f6c640400000000000000650000000000000019bb35037ddf9c627f03000000000000"
   io.save("copy", codec.from_hex(hex) else panic("it's hex"))
   note = read_note(io.open("copy")) else panic("it was refused")
+  expect note.codes == [0]
   expect note.starts == [none] and Reader.open(io.open("copy"), note) is not none
   expect note.recipe.key() == "51be876b17efd31d88c7f390bf454940e476d2e0a72540a69f57e854426609c5"
+}
+
+// The build from before exit codes wrote this, for `stage echo old` and then `stage cat`.
+test "an older file is read with its starts, and with every code as 0" {
+  hex = "6f6c640a82b36c019d412fa2022e9eebd960486563686f206f6c646043636174a2e9d65577640600d0ebd65577"
+    + "6406008ea8820d265976ee04000000000000001c0000000000000019bb35037ddf9c625408000000000000"
+  io.save("copy", codec.from_hex(hex) else panic("it's hex"))
+  note = read_note(io.open("copy")) else panic("it was refused")
+  expect note.codes == [0, 0] and Reader.open(io.open("copy"), note) is not none
+  expect note.starts.map(start => start?.micros())
+    == [some(1_799_313_564_297_634), some(1_799_313_564_298_192)]
+  expect note.recipe.key() == "3fedf299bad5fd3a4bdbe3e4bf6b25f93c065ef7a316fbb126f7819c0689745c"
 }

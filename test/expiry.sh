@@ -50,7 +50,7 @@ scenario "a stream from before ages were noted serves, unless an expires applies
 pipeline "$(logged 1 'echo a')" 'stage cat'
 run 0; expect_ran 1
 file=$(echo .repipe/p/*.stream)
-{ head -c -48 "$file"; tail -c 32 "$file"; } > older; mv older "$file"
+{ head -c -49 "$file"; tail -c 32 "$file"; } > older; mv older "$file"
 pipeline "$(logged 1 'echo a')" "$(logged 2 cat)" 'expires 1d' 'stage cat'
 run 0; expect_ran 2
 run 0; expect_ran ''; expect_output a
