@@ -66,6 +66,8 @@ fn Options.allowance_for(self, described: Pipeline) -> Size {
 spec fn are_asked_for(terms: Terms, options: Options, described: Pipeline) -> Bool {
   terms.lifetimes.size == described.stages.size
     and every i, stage in described.stages { terms.lifetimes[i] == stage.lifetime }
+    and terms.ok_codes.size == described.stages.size
+    and every i, stage in described.stages { terms.ok_codes[i] == stage.ok_codes }
     and if options.redo is some(number) {
       terms.redo is some(first) and first + 1 == number
     } else {
@@ -79,10 +81,11 @@ fn Options.terms_for(self, described: Pipeline) -> Terms {
   claim if succeeds { are_asked_for(result, self, described) }
 
   lifetimes = described.stages.map(stage => stage.lifetime)
-  number = @redo else return Terms { lifetimes }
+  ok_codes = described.stages.map(stage => stage.ok_codes)
+  number = @redo else return Terms { lifetimes, ok_codes }
   count = described.stages.size
   if not 1 <= number <= count { fail error.other("--redo has to be from 1 to {count}") }
-  Terms { lifetimes, redo: number - 1 }
+  Terms { lifetimes, ok_codes, redo: number - 1 }
 }
 
 fn Options.store_folder(self) -> Path {
@@ -172,7 +175,8 @@ fn run(options: Options, described: Pipeline, terms: Terms) -> u8 {
       and store.budget.allowance == options.allowance_for(described)
   }
 
-  // It never starts from a stream that has expired, or that --redo throws away.
+  // It never starts from a stream that has expired, that --redo throws away, or that was made after
+  // an exit code that's no longer listed.
   claim before runner.run(_, resume, _, store, _, _) {
     if resume is some(saved) { staleness.may_serve(saved.note, terms, store.opened_at) }
   }

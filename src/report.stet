@@ -56,6 +56,7 @@ pub fn reason(loss: Loss, stage: Size) -> Text {
     :expired(by) => "it's made from stage {by + 1}'s output, which has expired"
     :expires_at_once(by) if by == stage => "it counts as expired at once"
     :expires_at_once(by) => "stage {by + 1}'s output counts as expired at once"
+    :unlisted(by, code) => "stage {by + 1} exited with {code}, which is no longer listed as ok"
   }
 }
 

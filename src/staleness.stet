@@ -1,4 +1,6 @@
 // Decides which saved streams are stale, although nothing behind them is known to have changed.
+import ./pipeline { OkCode }
+import ./progress
 import ./recipe { Recipe }
 import ./reuse
 import ./stream_file { Note }
@@ -7,6 +9,8 @@ import ./stream_file { Note }
 pub data Terms {
   // Each stage's `expires`. They aren't part of a recipe, so the present ones judge older streams.
   lifetimes: List<Duration?> = [],
+  // Each stage's `ok` codes, which aren't part of a recipe either.
+  ok_codes: List<List<OkCode>> = [],
   // The first of the stages that --redo has run again.
   redo: Size? = none,
 }
@@ -24,15 +28,37 @@ spec fn is_unexpired(note: Note, lifetimes: [Duration?], now: Moment) -> Bool {
   }
 }
 
+// Whether each stage behind the stream exited with 0, or with a code that it lists now.
+spec fn has_no_failure(note: Note, ok_codes: [List<OkCode>]) -> Bool {
+  every stage, code in note.codes {
+    code == 0 or (stage < ok_codes.size and any listed in ok_codes[stage] { listed == code })
+  }
+}
+
 // Whether the terms let a run start from one of the pipeline's own streams.
 pub spec fn may_serve(note: Note, terms: Terms, now: Moment) -> Bool {
   is_unexpired(note, terms.lifetimes, now)
+    and has_no_failure(note, terms.ok_codes)
     and if terms.redo is some(first) { note.recipe.steps.size <= first }
 }
 
 // Which version of the pipeline made the stream doesn't matter.
 pub fn Terms.throws_away(self, note: Note) -> Bool {
   @redo is some(first) and note.recipe.steps.size > first
+}
+
+// Returns the first stage behind one of the pipeline's own streams whose exit code is no longer
+// listed. Another version's stream is judged when that version runs, by the lines that it has then.
+pub fn Terms.failed_stage(self, note: Note, wanted: Recipe) -> Size? {
+  claim (result is none)
+    == (has_no_failure(note, @ok_codes) or not reuse.is_unchanged(note.recipe, wanted))
+
+  if not reuse.is_valid(note.recipe, wanted) { return none }
+  for stage, code in note.codes {
+    if not progress.is_ok(code, @ok_codes.get(stage) else []) { return stage }
+  }
+
+  none
 }
 
 // Returns the first of the pipeline's stages whose output the stream was made from too long ago.

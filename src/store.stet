@@ -37,6 +37,7 @@ pub type Loss =
   | interrupted
   | expired(by: Size)
   | expires_at_once(by: Size)
+  | unlisted(by: Size, code: u8)
 
 // A saved stream that has been checked, and is open to be read.
 pub type Resume { pub note: Note, pub stream: Reader }
@@ -190,8 +191,13 @@ fn Store.admit(edit self, take saved: Saved) {
 
   own_stage = @keys.find(saved.key)
   expired = @expired_stage(saved.note)
-  if own_stage is some(stage) and expired is some(by) { @losses[stage] = :expired(by) }
-  if expired is not none or @terms.throws_away(saved.note) {
+  failed = @terms.failed_stage(saved.note, @recipe)
+  if own_stage is some(stage) {
+    if expired is some(by) { @losses[stage] = :expired(by) }
+    if failed is some(by) { @losses[stage] = :unlisted(by, saved.note.codes[by]) }
+  }
+
+  if expired is not none or failed is not none or @terms.throws_away(saved.note) {
     @unwanted.push("{saved.key}.stream")
     @stale.push(saved)
     return

@@ -356,6 +356,17 @@ test "a stream is noted with the exit code of each stage behind it" (codes: [OkC
   expect note?.codes == codes.map(code => u8(code))
 }
 
+test "a stream is only picked up while each stage behind it lists the code that it exited with" {
+  var earlier = open_store("a b", 10_000)
+  earlier.save_after([0])
+  earlier.save_after([0, 2])
+
+  var store = open_store("a b", 10_000, Terms { ok_codes: [[], [1, 2]] })
+  expect store.picked_up() == output_of(1, 100)
+  store = open_store("a b", 10_000, Terms { ok_codes: [[2], [1]] })
+  expect store.picked_up() == output_of(0, 100) and store.losses.get(1) == :unlisted(1, 2)
+}
+
 test "a line only judges the streams that were made from its stage as it is now" {
   for commands in ["a b", "a X", "Y b"] {
     var earlier = open_store(commands, 10_000)

@@ -35,6 +35,26 @@ reading 'cat db; exit 1' 'ok 1'; run 0; expect_output new
 echo newer > db
 reading 'cat db; exit 1' 'ok 4 1'; run 0; expect_output new
 
+scenario "a stream isn't picked up once its code is off the list, even if it was made from a copy"
+listing() { pipeline "$(logged 1 'echo a')" "$(logged 2 'cat; exit 1')" "$1" "$(logged 3 "$2")" 'stage cat'; }
+listing 'ok 1' cat; run 0; expect_ran '1 2 3'
+listing 'ok 1' rev; run 0; expect_ran 3
+listing 'ok 2' rev; run 0 --dry-run
+grep -q '^stage 2  run .*exited with 1' out && has_streams 4 || fail "the dry run said: $(cat out)"
+run 1; expect_ran '2 3'; expect_output a; expect_message 'stage 2 failed with exit code 1'
+expect_reason 2 'stage 2 exited with 1'; expect_reason 3 'stage 2 exited with 1'
+has_streams 2 || fail "the store holds: $(ls .repipe/p)"
+
+# The first version's stream was left, and is judged by the lines that that version has when it runs.
+listing 'ok 1' cat; run 0; expect_ran ''
+listing '' cat; run 1; expect_ran '2 3'
+
+scenario "taking off a code that the stage didn't exit with costs nothing"
+pipeline "$(logged 1 'echo a')" 'ok 1' "$(logged 2 'cat; exit 2')" 'ok 1 2' 'stage cat'
+run 0; expect_ran '1 2'
+pipeline "$(logged 1 'echo a')" "$(logged 2 'cat; exit 2')" 'ok 2' 'stage cat'
+run 0; expect_ran ''; expect_output a
+
 scenario "another code, another stage's code and a signal are still failures"
 pipeline 'stage echo hi; exit 3' 'ok 1 2' 'stage cat' 'ok 3'
 run 3 --quiet; expect_output hi; expect_message 'stage 1 failed with exit code 3'
