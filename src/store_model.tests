@@ -5,6 +5,7 @@ import clock { FakeClock }
 import io
 import system { FakeDisk }
 import ./helpers { contents_of }
+import ./pipeline { OkCode }
 import ./progress { Progress }
 import ./recipe { Recipe, Step }
 import ./staleness { Terms }
@@ -35,7 +36,16 @@ data Run { version: Version, room: Room, actions: List<Action>, is_killed: Bool 
 // The clock may have gone back since the run before.
 type Hours = Int where -1 <= it <= 2
 type Lifetime = Size where it <= 3  // in hours
-data Demands { wait: Hours = 0, lifetimes: [Lifetime?; 3] = [none; 3], redo: Stage? = none }
+
+// A stage may have `ok 1`, and may then exit with 1.
+type OkLine = absent | unused | used
+
+data Demands {
+  wait: Hours = 0,
+  lifetimes: [Lifetime?; 3] = [none; 3],
+  redo: Stage? = none,
+  ok_lines: [OkLine; 3] = [:absent; 3],
+}
 
 // The room that a stream asks for, and the time that it saves.
 data Bid { size: Size = 0, seconds: Size = 0 }
@@ -44,13 +54,21 @@ fn Bid.is_worth_more(self, other: Bid) -> Bool { @seconds * other.size > other.s
 
 type State = copying | saved | damaged
 
-// `born` has the hour at which each stage behind it started.
-data Stream { born: List<Int>, contents: List<u8> = [], bid: Bid = Bid {}, state: State = :copying }
+// `born` has the hour at which each stage behind it started, and `codes` how each exited.
+data Stream {
+  born: List<Int>,
+  codes: List<u8>,
+  contents: List<u8> = [],
+  bid: Bid = Bid {},
+  state: State = :copying,
+}
 
 type Model {
   commands: Text = "",
   allowance: Size = 0,
   hour: Int = 0,
+  // How each stage exits in this run, or did in the one behind the stream that was picked up.
+  codes: List<u8> = [],
   // What has to be on the disk.
   streams: Map<Text, Stream> = Map(),
   being_read: Text? = none,
@@ -119,6 +137,12 @@ fn Model.check(edit self, edit store: Store) {
 
 fn Model.is_stale(self, name: Str, stream: Stream, demands: Demands) -> Bool {
   if demands.redo is some(first) and name.size >= first + 1 { return true }
+  for stage, code in stream.codes {
+    if @commands.starts_with(name) and code == 1 and demands.ok_lines[stage] is :absent {
+      return true
+    }
+  }
+
   for stage, born in stream.born {
     lifetime = demands.lifetimes[stage] else continue
     if name.starts_with(@output_of(stage)) and not born <= @hour < born + lifetime { return true }
@@ -152,7 +176,9 @@ fn Model.open(edit self, run: Run, demands: Demands) -> Store {
 
   io.make_folders("store")
   lifetimes = demands.lifetimes.map(hours => hours.map(count => 1h * count))
-  terms = Terms { lifetimes, redo: demands.redo }
+  ok_codes =
+    demands.ok_lines.map(line => List<OkCode>.filled(if line is :absent { 0 } else { 1 }, 1))
+  terms = Terms { lifetimes, ok_codes, redo: demands.redo }
   var store = Store.open("store", recipe_of(@commands), @allowance, terms)
   @check(edit store)
   store
@@ -236,7 +262,7 @@ fn Model.add(edit self, edit store: Store, stage: Stage, size: Size, seconds: Si
 fn Model.keep(edit self, edit store: Store, stage: Stage, seconds: Size) {
   name = @output_of(stage)
   size = @written.swap_remove(stage) else panic("the stage is running")
-  passed = List.filled(stage + 1, Progress { status: :exited(0), output: :whole })
+  passed = @codes.map(code => Progress { status: :exited(code), output: :whole, ok_codes: [1] })
   store.keep(passed, stage, size, 1s * seconds)
   bid = Bid { size: size + overhead(name), seconds }
   @measured[name] = bid
@@ -290,11 +316,13 @@ fn judge_with(runs: [(Run, Demands)]) {
     var store = model.open(run, demands)
     skipped = model.pick_up(edit store)
     var born: List<Int> = if model.being_read is some(name) { model.streams[name].born } else { [] }
+    model.codes = if model.being_read is some(name) { model.streams[name].codes } else { [] }
     for stage in skipped..3 {
       store.begin(stage)
       born.push(model.hour)
+      model.codes.push(if demands.ok_lines[stage] is :used { 1 } else { 0 })
       if not demands.allows_copy(stage) { continue }
-      model.streams[model.output_of(stage)] = Stream { born }
+      model.streams[model.output_of(stage)] = Stream { born, codes: model.codes }
       model.written[stage] = 0
       _ = model.unfinished.add(model.output_of(stage))
     }
@@ -311,7 +339,7 @@ fn judge_with(runs: [(Run, Demands)]) {
 
 test "the best streams are kept, and the latest is picked up" (runs: List<Run>) { judge(runs) }
 
-test "the same goes for runs with expires and --redo" (runs: List<(Run, Demands)>) {
+test "the same goes for runs with expires, ok and --redo" (runs: List<(Run, Demands)>) {
   judge_with(runs)
 }
 
@@ -329,6 +357,15 @@ test "the same goes for every age at which a line meets a stream made from a sav
     (whole_run(each(0, 1, 2)), Demands { wait: each(-1, 0, 1), lifetimes }),
     (whole_run(0), Demands {}),
   ])
+}
+
+test "the same goes for every way to add or remove an ok line" {
+  stage = each(0..3)
+  judge_with([0, each(0, 1, 2), 0].map(version => {
+    var ok_lines: [OkLine; 3] = [:absent; 3]
+    ok_lines[stage] = each(OkLine.all)
+    (whole_run(version), Demands { ok_lines })
+  }))
 }
 
 type Output { chunk: Chunk, seconds: Seconds }

@@ -12,6 +12,7 @@ draw() {
 
 # Stage 1 reads the data, stages 2 to 4 are drawn from these, and stage 5 sums it up.
 # BROKEN isn't declared, so a stream that was saved before it was set may still be used.
+# Nor is CODE, so a stream is judged by the code that its stages exited with when they ran.
 command_of() {
   kind=$(echo "data $second $third $fourth sum" | cut -d ' ' -f "$1")
   declaration=
@@ -25,6 +26,7 @@ command_of() {
     5) command="if [ \"\$BROKEN\" ]; then head -n 20000; exit 1$1; else cat; fi" ;;
     6) command='cat; echo "$WORD"' declaration='env WORD' ;;
     7) command='cat - source' declaration='probe cat source' ;;
+    8) command='cat; exit $CODE' declaration="ok $listed" ;;
     sum) command='cksum' ;;
   esac
 }
@@ -66,6 +68,14 @@ damage_latest() {
 
 stage_of() { grep -ao 'echo . >> ran' "$1" | wc -l; }
 
+is_listed() { case " $listed " in *" $1 "*) ;; *) false ;; esac; }
+
+# codes/NAME has the codes that the stages behind a saved stream exited with.
+has_unlisted_code() {
+  for exited in $(cat "codes/${1#known/}"); do is_listed "$exited" || return 0; done
+  false
+}
+
 # Forgets the streams that this run has to remove, and lists their files in `stale`. Those of an
 # earlier version go too, if they were made from the output that now expires at once.
 forget_stale() {
@@ -78,6 +88,15 @@ forget_stale() {
       rm "$link"
       staled=$((staled + 1))
     fi
+  done
+
+  for stage in 1 2 3 4; do
+    is_saved "$stage" || continue
+    link=$(readlink "output$stage")
+    has_unlisted_code "$link" || continue
+    stale="$stale $(readlink "$link" | cut -c 4-)"
+    rm "$link"
+    unlisted=$((unlisted + 1))
   done
 }
 
@@ -99,12 +118,23 @@ check_plan() {
 
 # Works out what the stages do when the first $skipped come from a run that succeeded.
 foresee() {
-  line=true failure=0 first_failed=6 may_cut_short=
+  line=true failure=0 first_failed=6 may_cut_short= codes=
+  [ "$skipped" = 0 ] || codes=$(cat "codes/$(basename "$(readlink "output$skipped")")")
+  [ -z "$(echo "$codes" | tr -d ' 0')" ] || excused=$((excused + 1))
   for stage in 1 2 3 4 5; do
     command_of "$stage"
     if [ "$stage" -le "$skipped" ]; then command="BROKEN=; $command"; fi
     line="$line | { $command; }"
     echo "$line" > "through$stage"
+
+    if [ "$kind" = 8 ] && [ "$stage" -gt "$skipped" ]; then
+      codes="$codes $CODE"
+      if ! is_listed "$CODE"; then
+        failure=$CODE
+        [ "$first_failed" -lt "$stage" ] || first_failed=$stage
+      fi
+    fi
+    echo "$codes" > "codes$stage"
 
     leaves_early=
     if [ "$kind" = 3 ]; then leaves_early=yes; fi
@@ -134,6 +164,7 @@ check_new_streams() {
     [ "$(head -c $((size)) "$file" | cksum)" = "$(sh "through$stage" | cksum)" ] \
       || fail "stage $stage's saved stream isn't its whole output"
     touch -d @0 "$file"
+    cp "codes$stage" "codes/$(basename "$(readlink "output$stage")")"
     ln -sf "../$file" "$(readlink "output$stage")"
   done
 
@@ -146,13 +177,14 @@ check_new_streams() {
 }
 
 scenario "random edits"
-mkdir -p -m 700 known behind .repipe/p
+mkdir -p -m 700 known behind codes .repipe/p
 seq 40000 > data
 echo 0 > extra
 echo 0 > source
-export WORD=0 BROKEN=
+export WORD=0 BROKEN= CODE=1
 plenty=10M
 second=7 third=5 fourth=2 allowance=$plenty skips=0 failures=0 damaged=0 staled=0 probed=0
+listed='0 1' excused=0 unlisted=0
 for round in $(seq 200); do
   scenario="random edits, round $round"
   draw 8; choice=$drawn
@@ -178,6 +210,16 @@ for round in $(seq 200); do
     3) redo=$choice ;;
     4) fleeting=$choice ;;
     5) fourth=7 ;;
+  esac
+
+  draw 3; choice=$drawn
+  draw 16
+  case $drawn in
+    0) second=8 ;;
+    1) third=8 ;;
+    2) CODE=$choice ;;
+    3 | 4) listed="0 $choice" ;;
+    5 | 6 | 7 | 8) listed='2 0 1' ;;
   esac
 
   describe
@@ -208,3 +250,5 @@ done
 [ "$skips" -ge 50 ] || fail "only $skips runs skipped a stage"
 [ "$failures" -ge 10 ] && [ "$damaged" -ge 5 ] || fail "only $failures failed, $damaged were damaged"
 [ "$staled" -ge 20 ] && [ "$probed" -ge 5 ] || fail "only $staled went stale, $probed probes changed"
+[ "$excused" -ge 10 ] && [ "$unlisted" -ge 5 ] \
+  || fail "only $excused runs skipped a listed code, $unlisted streams lost theirs"
