@@ -18,6 +18,8 @@ pub fn streams(store: Store, skipped: Size) -> List<Text> {
 }
 
 pub fn failures(stages: [Progress]) -> List<Text> {
+  claim result.size == stages.count(stage => stage.has_failed())
+
   var lines = List<Text>()
   for index, stage in stages {
     if stage.has_failed() {

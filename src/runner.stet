@@ -46,6 +46,12 @@ pub spec fn stages_behind(resume: Resume?) -> Int {
   if resume is some(saved) { saved.note.recipe.steps.size } else { 0 }
 }
 
+// Whether each stage is judged by the codes that are listed for it, and by no other stage's.
+spec fn has_own_codes(recorded: [Progress], stages: [Stage]) -> Bool {
+  recorded.size == stages.size
+    and every i, stage in stages { recorded[i].ok_codes == stage.ok_codes }
+}
+
 // Runs the stages that come after `resume`. However it ends, no stage is left running.
 pub fn run(
   stages: [Stage],
@@ -72,6 +78,8 @@ pub fn run(
   claim if succeeds {
     stages_behind(old resume) + shell.start.calls.size == stages.size
   }
+
+  claim if succeeds and result is :finished(recorded) { has_own_codes(recorded, stages) }
 
   claim never uses exec.start except [shell.start, shell.start_probe]
 

@@ -42,6 +42,21 @@ pub spec fn may_serve(note: Note, terms: Terms, now: Moment) -> Bool {
     and if terms.redo is some(first) { note.recipe.steps.size <= first }
 }
 
+// Listing more codes never rules out a stream that could have been picked up.
+pub proof fn more_codes_lose_no_stream(
+  note: Note,
+  terms: Terms,
+  more: List<List<OkCode>>,
+  now: Moment,
+) {
+  require more.size == terms.ok_codes.size
+  require every stage, codes in terms.ok_codes {
+    every code in codes { more[stage].has(code) }
+  }
+
+  claim if may_serve(note, terms, now) { may_serve(note, Terms { ..terms, ok_codes: more }, now) }
+}
+
 // Which version of the pipeline made the stream doesn't matter.
 pub fn Terms.throws_away(self, note: Note) -> Bool {
   @redo is some(first) and note.recipe.steps.size > first

@@ -403,6 +403,12 @@ pub fn Store.add(edit self, stage: Size, chunk: [u8], saves: Duration) {
 pub fn Store.keep(edit self, stages: [Progress], stage: Size, size: Size, saves: Duration) {
   proved require progress.is_result(stages, stage)
   claim before Writer.finish(writer, _, _) { was_room_made(stage, writer.size + writer.overhead) }
+
+  // The copy is noted with the code that each stage behind it exited with.
+  claim before Writer.finish(_, noted, _) {
+    noted.size == stage + 1 and every i, code in noted { stages[i].status == :exited(code) }
+  }
+
   claim every other: Size {
     if @is_copying(other) { (old self).is_copying(other) }
   }
