@@ -31,6 +31,8 @@ None.
 - /bin/sh runs a stage, and its exit code alone says whether the stage succeeded.
 - An `ok` code is written in decimal digits, with no sign. Leading zeros don't matter.
 - A stage that's cut short and exits with a listed code hasn't failed, but its output still isn't saved.
+- A stream that a listed code lets be saved competes for room like any other, since rule 5 comes before
+  rule 14. So where the allowance is tight, it may cost an earlier stream its place.
 - Taking a code off a stage's list costs only the streams that were made after it exited with that code.
   A run removes those that it could otherwise start from, so listing the code again doesn't bring them
   back. Those of other versions of the pipeline are left until that version runs.

@@ -38,6 +38,7 @@ repipe: the store holds 43.7 MiB of 50.0 MiB
 | `env NAME...` | Environment variables that the stage above depends on. |
 | `probe COMMAND` | A command whose standard output the stage above depends on. A stage may have any number. |
 | `expires DURATION` | How long the output of the stage above may be reused, as a whole number and then `s`, `m`, `h` or `d`. A stage may have one. |
+| `ok CODE...` | Exit codes besides 0 that the stage above may succeed with, each from 0 to 125. A stage may have several such lines, which add up. |
 | `allowance SIZE` | The most that the saved streams may take. It's 1G unless you say, and K, M and G are powers of 1,024. |
 | `# text` | A comment. |
 
@@ -45,9 +46,9 @@ repipe: the store holds 43.7 MiB of 50.0 MiB
 A skipped stage doesn't run at all, so the files that it would write aren't written. The first stage
 reads /dev/null, and not repipe's standard input.
 
-**A stage has succeeded if /bin/sh exits with 0,** and a shell's exit code is that of the last command
-in a `|`. So the output of `stage gzip -dc torn.gz | sort` is saved and reused, although gzip failed.
-To avoid that, give each command its own stage:
+**A stage has succeeded if /bin/sh exits with 0 or one of its `ok` codes,** and a shell's exit code is
+that of the last command in a `|`. So the output of `stage gzip -dc torn.gz | sort` is saved and reused,
+although gzip failed. To avoid that, give each command its own stage:
 ```text
 stage gzip -dc torn.gz
   input torn.gz
@@ -69,6 +70,25 @@ The exit code is that of the last stage that failed, or 0. A stage that SIGPIPE 
 one has stopped reading doesn't count as failed. It's 2 if repipe itself can't go on, as when a
 declared input is missing, a probe fails or a dry run's output can't be written. Ctrl-C stops the stages,
 and keeps the streams that were already finished.
+
+## Other exit codes
+`diff` exits with 1 when its files differ, and `grep` does when nothing matches. To count that as an
+answer, list the code:
+```text
+stage diff old.txt new.txt
+  input old.txt new.txt
+  ok 1
+stage grep '^>'
+  ok 1
+```
+- A stage that exits with a listed code isn't reported, and doesn't set repipe's exit code. Its output
+  and the streams after it are saved, compete for room and are picked up as usual.
+- Any other code, such as diff's 2, or death by a signal is still a failure. The line doesn't cover
+  another stage, or any probe.
+- The line isn't part of the command, so adding it, or a code to it, leaves every saved stream usable.
+- Each stream carries the codes that its stages exited with, even through a saved copy. **If you take one
+  of those off its stage's list, the stream isn't picked up,** and the run removes it. Taking off a code
+  that the stage didn't exit with costs nothing.
 
 ## Sources that go stale
 A query or a download has no file to declare. There are three ways to say that it must run again, and
@@ -152,6 +172,10 @@ The proofs begin at the parsed pipeline, and don't say that a run succeeds.
   `expires` lines, the start times noted with the stream, and the time at which the store was opened.
   Reading the clock, noting those times, carrying them through a saved copy, and removing the stale
   streams from the disk are only tested.
+- **Each exit code that's noted with it is 0, or is listed for its stage now.** Listing more codes never
+  makes a stream stale, and a new copy is given the codes that its stages are recorded with. Writing them
+  and reading them back, carrying them through a saved copy, and that an `ok` line leaves the input hashes
+  and a stream's key alone, are only tested.
 - **The run starts at the stage just after that stream,** and then starts each of the rest once, in
   order. That the pipes join them up, and carry the saved bytes to the first, is only tested.
 - **It's the latest stream that will do.** Of the valid streams that the store found, and that aren't stale
@@ -159,11 +183,11 @@ The proofs begin at the parsed pipeline, and don't say that a run succeeds.
   for a stream after it that's worth more for its size and saves over twice as long. Finding the streams
   on disk, and that the one given up was really in the way, are only tested.
 - **Only results are kept.** A copy is only finished once its stage and every earlier one are recorded
-  as having exited with 0, with their output read to its end. It isn't finished while a probe of
-  those stages is due to answer again. If a stage's file or probe is found to have changed, the copies
-  from that stage on are dropped first. Nothing is kept until the signals that came before its stage's
-  end have been read. Recording all that from real processes, pipes and files, and that each probe is
-  asked again, are only tested.
+  as having exited with 0 or a listed code, with their output read to its end. It isn't finished while a
+  probe of those stages is due to answer again. If a stage's file or probe is found to have changed, the
+  copies from that stage on are dropped first. Nothing is kept until the signals that came before its
+  stage's end have been read. Recording all that from real processes, pipes and files, and that each
+  probe is asked again, are only tested.
 - **Room is made before it's used.** The sizes in the store's accounts never add up to more than the
   allowance. Before each write to a copy, the accounts count its bytes and its note, and the files that
   were listed for removal are gone. Reading the allowance from the file and the options, and that every
@@ -175,6 +199,9 @@ The proofs begin at the parsed pipeline, and don't say that a run succeeds.
 - **A run only uses a store once it has taken a lock,** and never does without one that
   `--store` named. That it's that store's lock, that it's held to the end, and that a run without a
   store touches no stream, are only tested.
+- **A stage that's recorded as exiting with a listed code never counts as failed.** When a run finishes,
+  each stage is judged by its own list, and there are just as many failure messages as stages that
+  failed. What the messages say, and that main prints them, are only tested.
 - The exit code of a run that finishes is worked out from the last stage that's recorded as failed,
   and is 0 only if there's none. That main returns it is only tested.
 - Working out a dry run starts no stage, and no program but probes. It changes no file itself, though a
@@ -186,18 +213,19 @@ each block is passed on, and that a copy is as long as its stream, before it's k
 ## What's tested
 - src/store_model.tests checks the files on a simulated disk after each of many drawn actions. A stream
   may only be missing if it didn't fit beside better ones, and the latest has to be picked up. Its runs
-  draw `expires` and `--redo` too, under a clock that may go back. src/store.tests adds crashes, disk
-  errors, power cuts, even just after `--redo`, and later stages that keep failing.
-- src/stream_file.tests reads a file that was saved before streams had ages.
+  draw `expires`, `ok` and `--redo` too, under a clock that may go back. src/store.tests adds crashes,
+  disk errors, power cuts, even just after `--redo`, and later stages that keep failing.
+- src/stream_file.tests reads files that were saved before streams had ages, and before they had codes.
 - src/inputs.tests swaps each name on the way to an input and puts it back, among new files, with and
   without the system's reports and with the disk's clock stopped. Network disks are only simulated. It
   also draws folders that link to each other.
 - src/relay.tests draws delays of a writer and a reader, and checks the time saved.
 - test/store.sh and src/main.tests put obstacles in the store's way, and the first starts one run from
   another in many ways.
-- test/model.sh makes 200 random edits to a real pipeline, with probes, `expires` and `--redo`. After
-  each, it checks which stages ran, the exit code and the dry run against a model, and the output and
-  each new saved stream against the shell.
-- test/probes.sh, test/expiry.sh and test/redo.sh try each of those three on real commands and a real clock.
+- test/model.sh makes 200 random edits to a real pipeline, with probes, `expires`, `ok` and `--redo`.
+  After each, it checks which stages ran, the exit code and the dry run against a model, and the output
+  and each new saved stream against the shell.
+- test/probes.sh, test/expiry.sh, test/ok.sh and test/redo.sh try each of those four on real commands and
+  a real clock.
 - The other scripts in test/ try signals, departing readers, links, inputs and saved streams that change
   during a run, simultaneous runs and a stream of 5 GiB.
