@@ -162,50 +162,47 @@ may displace a good stream and then outgrow the allowance, fail or be cut short,
 once. Later runs go by what was measured, so a better stream may need one extra run to get its room.
 
 ## What's proved
-The proofs begin at the parsed pipeline, and don't say that a run succeeds.
+The proofs are about repipe's own records of the pipeline, the stages and the streams. That the records
+match the real world is only tested. That covers reading the pipeline file, the options and the clock,
+hashing the inputs and noticing that one has changed, following the processes, passing the right bytes to
+each stage and each copy, and writing and reading each stream's note. No proof says that a run succeeds, or
+that a stream gets saved.
 
-- **What's picked up belongs to this pipeline.** The stream that a run starts from was noted with the
-  pipeline's own command for its stage and every earlier one, with just the files, variables and
-  probes that they declare, and with the same folder and input hashes as this run found. A new copy is
-  noted in the same way. Working out the hashes and the folder is only tested.
-- **It hasn't expired, and it comes before any `--redo` stage.** That's by the pipeline's present
-  `expires` lines, the start times noted with the stream, and the time at which the store was opened.
-  Reading the clock, noting those times, carrying them through a saved copy, and removing the stale
-  streams from the disk are only tested.
-- **Each exit code that's noted with it is 0, or is listed for its stage now.** Listing more codes never
-  makes a stream stale, and a new copy is given the codes that its stages are recorded with. Writing them
-  and reading them back, carrying them through a saved copy, and that an `ok` line leaves the input hashes
-  and a stream's key alone, are only tested.
-- **The run starts at the stage just after that stream,** and then starts each of the rest once, in
-  order. That the pipes join them up, and carry the saved bytes to the first, is only tested.
-- **It's the latest stream that will do.** Of the valid streams that the store found, and that aren't stale
-  and have room, a later one is only passed over if it can't be read, fails its checksum, or is given up
-  for a stream after it that's worth more for its size and saves over twice as long. Finding the streams
-  on disk, and that the one given up was really in the way, are only tested.
-- **Only results are kept.** A copy is only finished once its stage and every earlier one are recorded
-  as having exited with 0 or a listed code, with their output read to its end. It isn't finished while a
-  probe of those stages is due to answer again. If a stage's file or probe is found to have changed, the
-  copies from that stage on are dropped first. Nothing is kept until the signals that came before its
-  stage's end have been read. Recording all that from real processes, pipes and files, and that each
-  probe is asked again, are only tested.
-- **Room is made before it's used.** The sizes in the store's accounts never add up to more than the
-  allowance. Before each write to a copy, the accounts count its bytes and its note, and the files that
-  were listed for removal are gone. Reading the allowance from the file and the options, and that every
-  other file on disk is either counted or listed, are only tested.
-- **The accounts only turn a stream out if it doesn't fit** beside the kept ones that rank at least as
-  high, and a stream is never worth more than one that saves more time for each byte. That the two
-  don't simply tie is only tested. So is measuring the times, and the size and time by which the store
-  ranks each stream.
-- **A run only uses a store once it has taken a lock,** and never does without one that
-  `--store` named. That it's that store's lock, that it's held to the end, and that a run without a
-  store touches no stream, are only tested.
-- **A stage that's recorded as exiting with a listed code never counts as failed.** When a run finishes,
-  each stage is judged by its own list, and there are just as many failure messages as stages that
-  failed. What the messages say, and that main prints them, are only tested.
-- The exit code of a run that finishes is worked out from the last stage that's recorded as failed,
-  and is 0 only if there's none. That main returns it is only tested.
-- Working out a dry run starts no stage, and no program but probes. It changes no file itself, though a
-  probe may. That it foretells the run is only tested.
+- **What's picked up belongs to this pipeline.** A run only starts from a stream whose note has this
+  working folder and, for its stage and every earlier one, the same command, declared files, variables and
+  probes, with the same hashes. A new copy's note is made from those too.
+- **It hasn't expired, and it comes before any `--redo` stage.** That's by the present `expires` lines and
+  the start times in its note. Carrying those times through a saved copy, and removing stale streams from
+  the disk, are only tested.
+- **Each exit code in its note is 0, or is listed for its stage now.** A new copy's note gets the codes
+  that its stages are recorded with, and listing more codes never makes a stream stale. That the codes
+  carry through a saved copy, and that an `ok` line doesn't count as a change to its stage, are only tested.
+- **The run starts at the stage just after that stream,** and then starts each of the rest once, in order.
+- **It's the latest stream that will do,** out of those that repipe has listed as usable. A later one is
+  only passed over if it's reported as unreadable or damaged, or to make room for a stream after it that, when
+  last measured, saved more time for its size and over twice as long. That the list has every valid stream
+  that fits, that only damaged streams are reported so, and that the room was really needed, are only tested.
+- **Only results are kept.** A copy is only kept once its stage and every earlier one have exited with 0
+  or a listed code, and their output has been read to its end. It isn't kept if one of their files or probes
+  was found to have changed, or while such a probe has yet to answer again. repipe looks for a signal such
+  as Ctrl-C before it keeps one. That each probe is asked again is only tested.
+- **Room is made before it's used.** The sizes in repipe's accounts never add up to more than the
+  allowance. Before each write to a copy, the accounts have room for its bytes and its note, and no file is
+  still waiting to be removed. That the disk matches the accounts is only tested, including the size of a
+  note, and that a removed file is really gone.
+- **The accounts only turn a stream out if it doesn't fit** beside others that rank at least as high. A
+  stream is never valued above one that saves more time for each byte, though the proof allows a tie. The
+  sizes and times that it's ranked by are only tested. They may be from an earlier run, and the others
+  may be copies that are never kept, so it isn't proved that the best streams end up in the store.
+- **No stage starts with a store in use until a lock has been taken,** and a run never does without a store
+  that `--store` named. That the lock keeps other runs out of that store, from before it's first read to
+  the end, is only tested. So is that a run without a store touches no stream.
+- **A stage that exits with a listed code never counts as failed.** When a run finishes, each stage is
+  judged by its own list, and there are just as many failure messages as stages that failed. The exit code
+  is that of the last stage that failed, and is 0 only if there's none. What the messages say, and that repipe
+  prints them and exits with that code, are only tested.
+- **A dry run starts no stage,** and no program but probes. It changes no file itself, though a probe may.
+  That it foretells the run is only tested.
 
 Two things are checked on every run: a saved stream's checksum, before any stage starts and again before
 each block is passed on, and that a copy is as long as its stream, before it's kept.
