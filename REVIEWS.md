@@ -104,3 +104,102 @@ README.md or NOTES.md gives each of these, and I saw each happen.
 - **The allowance doesn't count disk blocks.** Tiny streams under `--allowance 100K` took 2.5 MiB of disk.
 - **After SIGKILL, a later stage may take part of its input for all of it.** `sort -o result` wrote a
   partial file.
+
+## 2027-01-07, a second review, at 929e653
+
+### What I tried
+I looked where the review above didn't, on the built program, as root. These behaved as README.md and
+NOTES.md say:
+- A terminal: `less` as the last stage, prompts on /dev/tty from a stage and a probe, Ctrl-Z and `fg`,
+  `stty tostop`, Ctrl-C in a shell's loop and while waiting for the store, and a hangup.
+- 1,000 Ctrl-Cs at a stage that answers by exiting with a listed code. None left a stream.
+- 100 rounds of three runs at once under SIGKILL at random times, each followed by a check of the result
+  and the allowance. A store that's removed while a run waits for it, and a daemon that outlives its run.
+- Odd names for the pipeline file and the store, inputs such as `link/../f` and `-`, an input that's changed
+  through a hard link, stages that reopen /dev/stdin and /dev/stdout, and millions of small writes.
+
+I didn't try another user, a network disk or a disk that's really full.
+
+### Bugs, worst first
+They're numbered on from those above.
+
+**7. A probe that fetches a file does so again while a later stage reads it, and the result is wrong.**
+Run `seq 1000000 > remote`, and then this with an empty store:
+```text
+stage head -n 1 f
+  input f
+  probe cp remote f
+stage cat - f
+  input f
+stage wc -l
+```
+- Right: 1000001, as a run that skips stage 1 prints (rules 1 and 7). NOTES.md says that a probe may fetch
+  a declared file, `remote` never changes, and both stages declare f. README.md does say that probes run
+  again while the streams flow, but not that this makes fetching unsafe.
+- Seen: ten runs out of ten with `-q` printed a number from 23697 to 278017, and exited with 0 and no
+  warning. It's a race, but this slower fetch makes it certain: use `probe (sleep 1; cat remote) > f`, and
+  end with `stage sleep 0.5; cat; wc -l < f` as stage 2. The first run counts 0 lines and the second 1000000.
+  Even without `-q`, the first says nothing is amiss.
+
+**8. A file of the user's in a `--store` folder is deleted if its name looks like one of repipe's.**
+With `stage echo hi` and `stage cat`:
+```sh
+mkdir -m 700 cache; echo mine > cache/$(echo x | sha256sum | cut -c1-64).part
+repipe p --store cache
+```
+- Right: the file stays. NOTES.md says that "other files in the store are left alone". It takes a folder
+  that's shared with something that names its files by SHA-256, such as a cache of unfinished downloads.
+- Seen: it's removed without a word. So is one that ends in `.stream`.
+
+**9. While a later stage is being edited, its oversized output keeps a good stream out on every run.**
+```text
+allowance 1M
+stage sleep 1; head -c 600000 /dev/zero
+stage cat > /dev/null; seq 300001
+stage wc -l
+```
+Run it four times, and change the number before each, as someone who's mending stage 2 would.
+- Right: stage 1 is soon skipped (rules 5 and 6). Its stream is valid and fits, and stage 2's never does.
+  README.md says that a copy that outgrows the allowance "costs that stream once".
+- Seen: stage 1 runs every time, and each run ends with "the store holds 0 B of 1.0 MiB". So it does with
+  `seq $N`, `env N` and a new N each time. It's only saved once stage 2 is run twice unchanged. Unlike in
+  bug 2, stage 2 succeeds and nothing changes during a run.
+
+**10. With many `input` names, each old version in the store makes the plan slower, until it takes minutes.**
+```sh
+mkdir d; (cd d; seq -f 'f%06g.csv' 20000 | xargs touch)
+{ echo 'stage cat d/*'; for f in d/*; do echo "input $f"; done; echo 'stage wc -l'; } > p
+for i in $(seq 200); do echo $i >> d/f020000.csv; repipe p -q; done
+time repipe p
+```
+- Right: about a second. The first run takes 0.6 s, and one with `-q` on the final store takes 1.1 s. A list
+  like this is the only way to declare some of a folder's files, since patterns aren't expanded.
+- Seen: 80 s, for a run that skips stage 1. Each old version adds 0.4 s. Unlike in bug 3, there are just
+  201 streams, and the store is a third full.
+
+**11. A copy that the disk refuses keeps its space until the run ends.** With
+`stage head -c 5000000 /dev/zero` and `stage cat > /dev/null; sleep 5; ls -l .repipe/p`, run
+`(ulimit -f 1000; repipe p -q)`.
+- Right: the store is empty by then. NOTES.md says that such a copy "is given up, and the pipeline goes on",
+  and a disk that the copy has filled needs that space back for the stages' own files (rule 7).
+- Seen: the .part file is still there, at 1,024,000 bytes. I saw this under a limit on file sizes, so I
+  haven't seen a stage fail for lack of the space.
+
+**12. `--quiet` isn't quiet if the store is an ordinary folder.** With umask 022, run
+`mkdir s; repipe p -q --store s`.
+- Right: nothing on standard error, since `-q` "reports only failures" and the run works.
+- Seen: every run prints `The folder "s" should be private, but it's open to other users. Run chmod 700 on
+  it. (said once an hour)`. It gives the same advice for a shared folder with mode 1777, as /tmp has.
+
+### Known gaps that could hurt, for the owner to decide
+README.md or NOTES.md gives or implies each of these, and I saw each happen.
+- **A run without its store doesn't fetch.** With `stage cat f`, `input f` and `probe cp remote f`, and a
+  file in .repipe's place, the run prints the old f and exits with 0, after only "running without saving".
+  If there's no f yet, it exits with 2, although rule 8 says that such a store never stops a pipeline.
+- **One odd entry in a declared folder stops the whole pipeline,** and there's no way to leave it out. I saw
+  that for a socket, a link to /dev/null and a link to itself, which `ln -s foo d/` makes. The last is
+  refused even with `--allowance 0`, as "the path or the operation is invalid".
+- **Time under Ctrl-Z counts as time saved.** After a pause of 15 s, a stream that saves 2.5 s was noted as
+  saving 17.5 s, and took the room of one that's over twice as good for its size.
+- **Ctrl-C in a pager ends the run.** `seq 1000 | less` carries on in a shell, where that key only cancels a
+  search. As a last stage, `less` is ended, and the exit code is 130.
