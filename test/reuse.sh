@@ -119,6 +119,26 @@ pipeline 'stage sleep 0.05; echo b > data; cat data; echo a > data; touch -d @0 
 run 0; expect_output b
 has_streams 0 || fail "a stream was saved"
 
+# Only the first write through a map changes the file's times, and none is reported.
+scenario "an input that's changed through a memory map"
+echo old > f
+pipeline 'stage touch started; until test -e go; do sleep 0.05; done; cat f' 'input f' 'stage cat'
+python3 - > out 2> err <<'END'
+import mmap, os, subprocess, time
+file = open('f', 'r+b')
+mapped = mmap.mmap(file.fileno(), 0)
+mapped[:] = b'old\n'
+time.sleep(2.5)
+run = subprocess.Popen([os.environ['PROGRAM'], 'p'])
+while not os.path.exists('started') and run.poll() is None: time.sleep(0.05)
+mapped[:] = b'new\n'
+open('go', 'w').close()
+run.wait()
+END
+expect_output new; expect_message 'f changed during the run'
+echo old > f
+run 0; expect_output old
+
 # Each case has a link, where it's pointed for a while, and the declared name that leads through it.
 for case in 'link:../new/file:links/link' 'folder:../new:links/folder/file' \
   'link:../new/file:chain' 'link:../new/file:absolute' 'link:../new/file:tree'; do
