@@ -183,6 +183,22 @@ test "whatever a stage might have read differently is noticed, even once it's pu
   if is_different { expect before.changed_file(0) is not none }
 }
 
+test "contents that differ once the stage has ended are noticed, though nothing else shows it" {
+  make_links()
+  input = declarable[each(0..declarable.size)]
+  file: Text = each("a", "b", "tree/one", "tree/deep/two", "tree/store/mine")
+  Fs.max_watches = each(none, some(0))
+  _ = tasks.sleep(each(0s, 1m))
+  var before = snapshot_of([input])
+  was_in_doubt = before.changed_file(0) is not none
+
+  // This is like a write through a memory map, or by a disk that keeps no times.
+  stamp = stamp_at(file)
+  Fs.files[file] = copy "new".bytes
+  expect stamp_at(file) == stamp
+  expect (before.changed_file(0) is not none) == (was_in_doubt or differs_from(before, input))
+}
+
 test "a stage may write beside its input, and in each folder above it" {
   list_disk_as("ext4")
   make_links()
