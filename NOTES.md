@@ -59,6 +59,7 @@ None.
 - An unset variable differs from an empty one. Only a hash of its value is saved.
 - An input also counts as changed during its stage if a link's missing target comes and goes, or if a
   file comes and goes in a store that's among the inputs.
+- While a stage's files are being read again, the streams pause and a signal waits.
 - A stream keeps its room while it's being read. If it would keep out a later one that's worth more for
   its size and saves over twice as long, the next run gives it up and starts from an earlier stage.
 - Once a stream has lost its room in a run that left a later one unfinished, new streams only get spare

@@ -149,8 +149,14 @@ stream is only saved if each folder on the way, or else its parent, has been lef
 the run. So must the folder where a link's missing target would be, and a store that's among the inputs
 stops the saving.
 
-Two things go unseen: a mount that comes and goes, and an unreported change to a declared file, folder
-or link that's undone within the same tick of the disk's clock as the change before it.
+Once a stage has ended, its declared files are read again, and nothing is saved from that stage on if their
+contents differ, however they were changed. A skipped stage's files are only read once.
+
+**These changes go unseen,** if they're undone by the time of that second reading:
+- one that leaves the file's times alone, as a write through a memory map may
+- a mount that comes and goes
+- an unreported change to a declared file, folder or link, in the same tick of the disk's clock as the
+  change before it
 
 ## Which streams are kept
 Everything is kept while there's room. After that, streams from earlier versions of the pipeline go
@@ -215,7 +221,7 @@ each block is passed on, and that a copy is as long as its stream, before it's k
 - src/stream_file.tests reads files that were saved before streams had ages, and before they had codes.
 - src/inputs.tests swaps each name on the way to an input and puts it back, among new files, with and
   without the system's reports and with the disk's clock stopped. Network disks are only simulated. It
-  also draws folders that link to each other.
+  also draws folders that link to each other, and changes files without a trace but their contents.
 - src/relay.tests draws delays of a writer and a reader, and checks the time saved.
 - test/store.sh and src/main.tests put obstacles in the store's way, and the first starts one run from
   another in many ways.
@@ -225,4 +231,4 @@ each block is passed on, and that a copy is as long as its stream, before it's k
 - test/probes.sh, test/expiry.sh, test/ok.sh and test/redo.sh try each of those four on real commands and
   a real clock.
 - The other scripts in test/ try signals, departing readers, links, inputs and saved streams that change
-  during a run, simultaneous runs and a stream of 5 GiB.
+  during a run, a memory map, simultaneous runs and a stream of 5 GiB.

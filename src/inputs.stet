@@ -17,12 +17,13 @@ const coarsest_tick = 2s
 // Linux refuses a path that leads through more links than this.
 const max_links = 40
 
-// What the system alters whenever a file is written or replaced. No program can set `changed`.
+// What the system alters when a file is written or replaced. No program can set `changed`, but a
+// write through a memory map may leave it alone.
 data Stamp { device: Int, inode: Int, size: Int, modified: FileTime, changed: FileTime }
 
 // How to tell that a file or folder is still as it was found.
 // - `missing`: it's a link that leads nowhere.
-// - `recent`: it had just changed, so its contents have to be read again too.
+// - `contents`: it has to have kept its stamp, and it's read again too.
 // - `store`: repipe itself changes its stamp, so only the names of the other files in it count.
 // - `link`: it's a link on the way to a file, and the stamp is the link's own.
 // - `lookout`: it's a folder in which most changes don't matter, so the system has to report them.
@@ -32,7 +33,7 @@ data Stamp { device: Int, inode: Int, size: Int, modified: FileTime, changed: Fi
 type Watch =
   | missing
   | stamp(Stamp)
-  | recent(Stamp)
+  | contents(Stamp)
   | store
   | link(Stamp)
   | lookout(Lookout?, witnesses: List<(Text, Stamp)>)
@@ -153,7 +154,7 @@ fn Seen.is_unchanged(self, watcher: Watcher) -> Bool {
     :missing => false
     :repeat => true
     :stamp(stamp) | :link(stamp) => stamp_of(found) == stamp
-    :recent(stamp) => stamp_of(found) == stamp and digest_of(@path, found) == @digest
+    :contents(stamp) => stamp_of(found) == stamp and digest_of(@path, found) == @digest
     :store => digest_of_names(names_in(@path, is_store: true)) == @digest
     :backstop(lookout) => watcher.has_seen(lookout) != true
     :lookout(lookout, witnesses) => {
@@ -197,14 +198,7 @@ fn Tree.add(edit self, path: Str, own_store: OwnStore, edit watcher: Watcher) ->
   }
 
   is_store = own_store is :made(folder) and folder.is_same_file(found)
-  watch: Watch = if is_store {
-    :store
-  } else if found.changed >= recent {
-    :recent(stamp_of(found))
-  } else {
-    :stamp(stamp_of(found))
-  }
-
+  watch: Watch = if is_store { :store } else { :contents(stamp_of(found)) }
   if found.kind is not :folder {
     @files.push(Seen { path, digest: digest_of(path, found), watch })
     return []
@@ -216,8 +210,12 @@ fn Tree.add(edit self, path: Str, own_store: OwnStore, edit watcher: Watcher) ->
   }
 
   @folders[(found.device, found.inode)] = path
-  if is_store { @add_lookout(path, :other_files, edit watcher) }
-  if watch is :recent(_) { @add_backstop(path, path, :other_files, edit watcher) }
+  if is_store {
+    @add_lookout(path, :other_files, edit watcher)
+  } else if found.changed >= recent {
+    @add_backstop(path, path, :other_files, edit watcher)
+  }
+
   names = names_in(path, is_store)
   @files.push(Seen { path, digest: digest_of_names(names), watch })
   names

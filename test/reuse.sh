@@ -139,6 +139,12 @@ expect_output new; expect_message 'f changed during the run'
 echo old > f
 run 0; expect_output old
 
+scenario "a run that skips a stage reads its input just once"
+head -c 10000000 /dev/zero > big
+pipeline 'stage echo a' 'input big' 'stage cat > /dev/null; awk "/^rchar/ { print int(\$2 / 1e7) }" /proc/$PPID/io'
+run 0
+run 0; expect_output 1
+
 # Each case has a link, where it's pointed for a while, and the declared name that leads through it.
 for case in 'link:../new/file:links/link' 'folder:../new:links/folder/file' \
   'link:../new/file:chain' 'link:../new/file:absolute' 'link:../new/file:tree'; do
