@@ -1,5 +1,5 @@
 #!/bin/sh
-# Runs that can't have their store.
+# Runs that can't have their store, or that share it with the user's files.
 set -eu
 . "$(dirname "$0")/helpers.sh"
 
@@ -101,3 +101,15 @@ printf 'stage echo hi\nstage cat\n' > b/p
 }
 expect_output hi
 [ "$(cat cured)" = hi ] && ! grep -q 'without saving' err || fail "a run did without its turn"
+
+scenario "files of the user's that are named by a hash are left alone"
+mkdir -m 700 cache
+part=cache/$(echo x | sha256sum | cut -c 1-64).part stream=cache/$(echo y | sha256sum | cut -c 1-64).stream
+echo mine > "$part"; echo 'mine too' > "$stream"
+pipeline "$(logged 1 'echo hi')" 'stage cat'
+run 0 --store cache; expect_ran 1
+run 0 --store cache; expect_ran ''; expect_output hi
+run 0 --store cache --redo 1; expect_ran 1
+run 0 --store cache --allowance 0; expect_ran 1
+[ "$(cat "$part" "$stream" | xargs)" = 'mine mine too' ] || fail "a file of the user's was changed"
+[ "$(ls cache | grep -c 'stream$')" = 1 ] || fail "the store holds: $(ls cache)"
