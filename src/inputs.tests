@@ -72,6 +72,19 @@ test "other files in the store count, and so does a stream that's outside it" {
   expect before.changed_file(0) is not none
 }
 
+test "a file of the user's in the store counts, even if it's named by a hash" {
+  name = path_of("tree/store/{recipe.digest_of("a")}.{each("part", "stream", "missed")}")
+  was_there = each(true, false)
+  if was_there { io.save(name, "old") }
+  var before = snapshot_of(["tree"])
+  _ = tasks.sleep(1s)
+  io.create_new("aside", replacing: none).add("new")
+  io.rename("aside", name)
+  expect snapshot_of(["tree"]).recipe != before.recipe
+  if not was_there { io.remove(name) }
+  expect before.changed_file(0) is not none
+}
+
 test "a missing input is refused" {
   expect snapshot_of(["c"]) fails io.Error { reason: :missing, .. }
 }

@@ -61,6 +61,43 @@ test "a copy that was never kept is removed, and other files are left alone" {
   expect io.list_names("store") == ["notes.part"]
 }
 
+// Another program might name a file by any hash, even by the one that a stream has.
+const usual_endings: List<Text> = ["part", "stream", "missed", "1.2.measured", "tmp"]
+
+type Ending = Size where it < usual_endings.size
+data UsersFile { has_streams_key: Bool, ending: Ending, contents: List<u8> }
+type Use = save | redo | no_allowance | killed
+
+test "whatever runs do, the user's files stay as they are and cost no stream" (
+  files: List<UsersFile>,
+  runs: List<Use>,
+) {
+  key = open_store("a", 0).recipe.key()
+  theirs = Map.of(files, file => {
+    hash = if file.has_streams_key { key } else { recipe.digest_of(file.contents) }
+    (Text("store/{hash}.{usual_endings[file.ending]}"), file.contents)
+  })
+
+  for name, contents in theirs { Fs.files[name] = contents }
+  for run in runs + [Use.save, Use.save] {
+    terms = Terms { redo: if run is :redo { 0 } else { none } }
+    var store = open_store("a", if run is :no_allowance { 0 } else { 200 }, terms)
+    if run is :redo { store.remove_redone() }
+    if run is :killed {
+      store.begin(0)
+    } else {
+      if store.pick_up() is none { store.save(0, 100, 1s) }
+      store.leave_measures()
+    }
+
+    for name, contents in theirs { expect Fs.files.get(name) == contents }
+  }
+
+  // What repipe left unfinished has gone, and so have its notes.
+  expect Fs.files.size == theirs.size + 1
+  expect picked_up("a", 200) == output_of(0, 100)
+}
+
 test "every file that can be removed is, whichever others can't be" (is_stuck: [Bool; 4]) {
   var stuck = List<Text>()
   io.make_folders("store")
