@@ -26,6 +26,7 @@ None.
 12. **A dry run starts no stage and leaves the store alone.**
 13. **A stage that exits with a code that I've listed for it is never reported as failed.**
 14. **Listing one more code never makes me sit through a stage that I could have skipped.**
+15. **My own files in a store are left alone,** within the limit that README.md gives.
 
 ## Other rules
 - /bin/sh runs a stage, and its exit code alone says whether the stage succeeded.
@@ -72,8 +73,8 @@ None.
   says why and any failures, such as that `--redo` removed nothing. A dry run prints that line too.
   Declared inputs that are missing or can't be read are still refused, apart from any .repipe inside a
   declared folder.
-- The allowance counts the sizes of repipe's own files, and not disk blocks. Other files in the store
-  are left alone. A new store is private to its user.
+- The allowance counts the sizes of repipe's own files, and not disk blocks. A new store is private to
+  its user.
 - A dry run doesn't wait for the store or look at who holds it, so inside a run that does, it still shows
   what's saved. If its reader has left, it ends quietly by SIGPIPE.
 - SIGINT and SIGQUIT stop a run even if it began with them ignored, as when a script starts it with `&`.

@@ -122,6 +122,16 @@ usual. N is from 1 to the number of stages. First it removes every stream in the
 later, whichever version of the pipeline made it, so they stay gone even if the run fails or is killed.
 If it can't, it says so even with `--quiet`, and the run goes on. A later run may then pick up what was left.
 
+## Your own files in a store
+repipe puts `.repipe.` in the name of every file that it makes, and leaves other files alone. **The limit is
+that it takes any file for its own, and may delete it, if its name is 64 hex digits and then
+`.repipe.part`, `.repipe.stream`, `.repipe.missed` or `.repipe.NUMBER.NUMBER.measured`.**
+
+Streams from before that rule are named HEX.stream. Such a file is only repipe's if it ends with a note that
+can be read and whose hash is HEX, and it then serves like any other stream. The rest of what older versions
+left, such as an unfinished copy or a stream whose note is damaged, counts as yours. It stays, outside the
+allowance, until you delete it.
+
 ## When the store can't be had
 Runs that share a store take turns. A store is unavailable if its folder can't be made, locked or
 listed, or if it's held by a run that this one was started from, at any depth.
@@ -217,7 +227,8 @@ each block is passed on, and that a copy is as long as its stream, before it's k
 - src/store_model.tests checks the files on a simulated disk after each of many drawn actions. A stream
   may only be missing if it didn't fit beside better ones, and the latest has to be picked up. Its runs
   draw `expires`, `ok` and `--redo` too, under a clock that may go back. src/store.tests adds crashes,
-  disk errors, power cuts, even just after `--redo`, and later stages that keep failing.
+  disk errors, power cuts, even just after `--redo`, and later stages that keep failing. It also draws
+  files of the user's that are named by hashes, and reads streams with older names.
 - src/stream_file.tests reads files that were saved before streams had ages, and before they had codes.
 - src/inputs.tests swaps each name on the way to an input and puts it back, among new files, with and
   without the system's reports and with the disk's clock stopped. Network disks are only simulated. It

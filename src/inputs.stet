@@ -284,7 +284,8 @@ fn Tree.digest(self) -> Digest {
 }
 
 fn names_in(folder: Str, is_store: Bool) -> List<Text> {
-  io.list_names(path_of(folder)).filter(name => not (is_store and store.is_own_file(name)))
+  path = path_of(folder)
+  io.list_names(path).filter(name => not (is_store and store.is_own_file(path, name)))
 }
 
 fn digest_of_names(names: [Text]) -> Digest { "folder {recipe.digest_of(names.join("/"))}" }

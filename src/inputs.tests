@@ -53,7 +53,7 @@ test "repipe's own files aren't part of the folder that holds them" {
   folder: Text = each("tree", "tree/store")
   var before = snapshot_of([folder])
   _ = tasks.sleep(1s)
-  name = "{recipe.digest_of("a")}.{each("part", "stream", "1.2.measured", "missed")}"
+  name = "{recipe.digest_of("a")}.repipe.{each("part", "stream", "1.2.measured", "missed")}"
   io.create_new("tree/store/{name}", replacing: none).add("new")
   expect snapshot_of([folder]).recipe == before.recipe
   expect before.changed_file(0) is none
@@ -65,7 +65,7 @@ test "other files in the store count, and so does a stream that's outside it" {
   match each(0..3) {
     0 => io.save("tree/store/mine", "new")
     1 => io.save("tree/store/notes.stream", "")
-    else => io.save("tree/{recipe.digest_of("a")}.stream", "")
+    else => io.save("tree/{recipe.digest_of("a")}.repipe.stream", "")
   }
 
   expect snapshot_of(["tree"]).recipe != before.recipe

@@ -1,6 +1,9 @@
 // The folder of saved streams. A copy is written to KEY.part, and renamed to KEY.stream once it's a
 // result. The budget has room for every byte before it's written.
 //
+// The folder may hold the user's files too, so KEY stands for a stream's key and then ".repipe".
+// Older streams have the bare key, and are known by the note inside them.
+//
 // A stream's worth isn't known until it ends, so a copy competes by what it's worth so far. That
 // can mislead, as when it displaces a good stream and then outgrows the allowance. So a result that
 // isn't kept leaves an empty file, KEY.BYTES.MICROSECONDS.measured, and the next run knows better.
@@ -8,6 +11,7 @@
 // A copy may also take a result's room and then never finish. That leaves KEY.missed, with the
 // result's key. Until a run finishes every stream, one that isn't measured only gets spare room.
 import error
+import file_details
 import io
 import system { FileTime }
 import ./budget { Budget, Entry, Standing, Worth }
@@ -20,7 +24,8 @@ import ./stream_file { Note, Reader, Writer }
 // It holds each pipeline's default store.
 pub const default_parent: Path = ".repipe"
 
-pub data Saved { key: Digest, note: Note, file_size: Size, saved_at: FileTime }
+// `name` is its file's.
+pub data Saved { key: Digest, name: Text, note: Note, file_size: Size, saved_at: FileTime }
 
 // The size of a whole stream's file, and the time that it saves.
 data Measure { file_size: Size, saves: Duration }
@@ -146,12 +151,18 @@ pub fn list(folder: Path) -> List<Text> {
   io.list_names(folder) catch io.Error { reason: :missing, .. } { [] }
 }
 
-// Any file that repipe didn't name is left alone.
+// Any file that isn't known to be repipe's is left alone.
 fn Store.look_at(edit self, name: Str) {
   claim if has_none_stale(old self) { has_none_stale(self) }
 
-  (key, some(extension)) = name.cut('.') else return
-  if not recipe.is_digest(key) { return }
+  (key, extension) = parse_name(name) else {
+    older = read_older_stream(@path(name), name) else return
+
+    // The names are sorted, so a newer stream with the same key came just before.
+    if @saved.last()?.key == older.key { @unwanted.push(name) } else { @admit(older) }
+    return
+  }
+
   if extension == "part" { @unwanted.push(name) }
   if parse_measure(extension) is some(measure) {
     if @keys.find(key) is some(stage) { @measures[stage] = measure }
@@ -168,7 +179,7 @@ fn Store.look_at(edit self, name: Str) {
   }
 
   if extension == "stream" {
-    if (@read_saved(key) catch _ { none }) is some(saved) {
+    if (read_saved(@path(name), name, key) catch _ { none }) is some(saved) {
       @admit(saved)
     } else {
       @unwanted.push(name)
@@ -198,7 +209,7 @@ fn Store.admit(edit self, take saved: Saved) {
   }
 
   if expired is not none or failed is not none or @terms.throws_away(saved.note) {
-    @unwanted.push("{saved.key}.stream")
+    @unwanted.push(saved.name)
     @stale.push(saved)
     return
   }
@@ -211,11 +222,32 @@ pub fn Store.expired_stage(self, note: Note) -> Size? {
   @terms.expired_stage(note, @recipe, @opened_at)
 }
 
-// Whether repipe could have given a file this name.
-pub fn is_own_file(name: Str) -> Bool {
-  (key, some(extension)) = name.cut('.') else return false
-  recipe.is_digest(key)
-    and (extension is "part" | "stream" | "missed" or parse_measure(extension) is not none)
+fn file_name(key: Str, extension: Str) -> Text { "{key}.repipe.{extension}" }
+
+// Returns the key and the extension, if repipe could have given a file this name.
+fn parse_name(name: Str) -> (Str, Str)? {
+  (key, some(extension)) = name.cut_text(".repipe.") else return none
+  is_known = extension is "part" | "stream" | "missed" or parse_measure(extension) is not none
+  if is_known and recipe.is_digest(key) { (key, extension) } else { none }
+}
+
+// Every file that repipe makes has such a name.
+pub fn is_own_name(name: Str) -> Bool { parse_name(name) is not none }
+
+pub fn is_own_file(folder: Path, name: Str) -> Bool {
+  is_own_name(name) or read_older_stream("{folder}/{name}", name) is not none
+}
+
+// Returns none for any other file, and for one that can't be read.
+fn read_older_stream(path: Path, name: Str) -> Saved? {
+  key = try name.strip_suffix(".stream")
+  if not recipe.is_digest(key) { return none }
+  {
+    if file_details.metadata(path, follow: false)?.kind != :file { return none }
+    read_saved(path, name, key)
+  } catch _ {
+    none
+  }
 }
 
 fn parse_measure(extension: Str) -> Measure? {
@@ -247,14 +279,14 @@ fn Store.is_missed(self, stage: Size) -> Bool {
 }
 
 fn Store.leave_note(self, stage: Size, extension: Str) {
-  io.create_new(@path("{@keys[stage]}.{extension}"), replacing: none).close()
+  io.create_new(@path(file_name(@keys[stage], extension)), replacing: none).close()
 }
 
-fn Store.read_saved(self, key: Str) -> Saved? {
-  file = io.open(@stream_path(key))
+fn read_saved(path: Path, name: Str, key: Str) -> Saved? {
+  file = io.open(path)
   note = try stream_file.read_note(file)
   if note.recipe.key() != key { return none }
-  Saved { key, note, file_size: file.size(), saved_at: file.stat().modified }
+  Saved { key, name, note, file_size: file.size(), saved_at: file.stat().modified }
 }
 
 // Whether the stream with this key was tried, and found to be in the way, damaged or unreadable.
@@ -336,7 +368,7 @@ fn Store.open_intact(self, saved: Saved) -> Reader? {
 
   claim if fails { io.open failed _ or Reader.open failed _ }
 
-  Reader.open(io.open(@stream_path(saved.key)), saved.note)
+  Reader.open(io.open(@path(saved.name)), saved.note)
 }
 
 // Call this once the stream from `pick_up` is closed.
@@ -425,8 +457,8 @@ pub fn Store.keep(edit self, stages: [Progress], stage: Size, size: Size, saves:
     codes = stages[..stage + 1].map(ended => ended.status.code() else panic("it has succeeded"))
     note = writer.finish(codes, saves)
     io.rename(@part_path(key), @stream_path(key), durable: false)
-    saved = Saved { key, note, file_size, saved_at: FileTime.of(Clock.now()) }
-    @saved.push(saved)
+    name = file_name(key, "stream")
+    @saved.push(Saved { key, name, note, file_size, saved_at: FileTime.of(Clock.now()) })
   } catch e {
     @discard(key, :disk_failed("{e}"))
   }
@@ -494,8 +526,13 @@ fn Store.forget(edit self, keys: Set<Text>, loss: Loss) {
     }
   }
 
+  older = @saved.filter(saved => keys.has(saved.key) and not is_own_name(saved.name))
+  @unwanted.append(older.map(saved => saved.name))
   @saved.retain(saved => not keys.has(saved.key))
-  for key in keys { @unwanted.extend(["{key}.part", "{key}.stream"]) }
+  for key in keys {
+    @unwanted.extend([file_name(key, "part"), file_name(key, "stream")])
+  }
+
   for stage, key in @keys {
     invariant every other in 0..@keys.size {
       if @copies.has(other) {
@@ -546,8 +583,8 @@ fn Store.path(self, name: Str) -> Path {
   "{folder}/{name}"
 }
 
-fn Store.part_path(self, key: Str) -> Path { @path("{key}.part") }
-fn Store.stream_path(self, key: Str) -> Path { @path("{key}.stream") }
+fn Store.part_path(self, key: Str) -> Path { @path(file_name(key, "part")) }
+fn Store.stream_path(self, key: Str) -> Path { @path(file_name(key, "stream")) }
 
 fn Saved.measure(self) -> Measure { Measure { file_size: @file_size, saves: @note.saves } }
 fn Saved.entry(self, standing: Standing) -> Entry { @measure().entry(@key, standing) }

@@ -98,11 +98,43 @@ test "whatever runs do, the user's files stay as they are and cost no stream" (
   expect picked_up("a", 200) == output_of(0, 100)
 }
 
+// Returns the name that older versions gave the stream.
+fn save_older_stream() -> Text {
+  var store = open_store("a", 10_000)
+  store.save(0, 100, 1s)
+  name = "{store.keys[0]}.stream"
+  io.rename(store.stream_path(store.keys[0]), store.path(name))
+  name
+}
+
+test "a stream with an older name serves, and is removed like any other" {
+  name = save_older_stream()
+  expect picked_up("a") == output_of(0, 100) and is_own_file("store", name)
+
+  why = each("no room", "redo", "damaged")
+  if why == "damaged" { io.open_to_write("store/{name}").write_at(50, "x") }
+  terms = Terms { redo: if why == "redo" { 0 } else { none } }
+  var store = open_store("a", if why == "no room" { 0 } else { 10_000 }, terms)
+  expect store.pick_up() is none
+  store.remove_unwanted()
+  expect io.list_names("store").is_empty()
+}
+
+test "a stream that's there under both names is only kept once" {
+  name = save_older_stream()
+  var store = open_store("a", 10_000)
+  io.copy_file("store/{name}", store.stream_path(store.keys[0]))
+  store = open_store("a", 10_000)
+  store.remove_unwanted()
+  expect bytes_on_disk() == store.budget.used and io.list_names("store").size == 1
+  expect store.picked_up() == output_of(0, 100)
+}
+
 test "every file that can be removed is, whichever others can't be" (is_stuck: [Bool; 4]) {
   var stuck = List<Text>()
   io.make_folders("store")
   for at, extension in ["part", "stream", "part", "1.2.measured"] {
-    name = "{recipe.digest_of("{at}")}.{extension}"
+    name = file_name(recipe.digest_of("{at}"), extension)
     if is_stuck[at] {
       io.make_folders("store/{name}/inside")
       stuck.push(name)

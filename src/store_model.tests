@@ -89,7 +89,8 @@ fn recipe_of(name: Str) -> Recipe {
 fn overhead(name: Str) -> Size { stream_file.overhead(recipe_of(name)) }
 
 fn file_of(name: Str, stream: Stream) -> Text {
-  "store/{recipe_of(name).key()}.{if stream.state is :copying { "part" } else { "stream" }}"
+  extension = if stream.state is :copying { "part" } else { "stream" }
+  "store/{recipe_of(name).key()}.repipe.{extension}"
 }
 
 fn Model.output_of(self, stage: Stage) -> Text { @commands[..stage + 1] }
@@ -288,7 +289,7 @@ fn Model.act(edit self, edit store: Store, action: Action) {
       name = @output_of(stage)
       edit stream = @streams.get(name) else return
       if stream.state is :copying or stream.contents.is_empty() { return }
-      io.open_to_write("store/{recipe_of(name).key()}.stream").write_at(0, [255])
+      io.open_to_write("store/{recipe_of(name).key()}.repipe.stream").write_at(0, [255])
       stream.state = :damaged
     }
   }

@@ -15,7 +15,8 @@ const shared_disk_types: List<Text> = [
 
 // What would matter in a folder, apart from its being moved or removed.
 // - `name`: this name comes or goes, or its file is written.
-// - `other_files`: a name that isn't one of repipe's own comes or goes.
+// - `other_files`: a name that isn't one of repipe's own comes. One that goes for good shows in a
+//   listing, which can tell an older stream from a file of the user's.
 pub type Concern = nothing_else | name(Text) | other_files
 
 pub type Lookout { watch: Int, concern: Concern }
@@ -96,11 +97,11 @@ fn Watcher.take_in(edit self, answer: Watch.read) -> Size? {
 fn Watcher.note(edit self, change: Change) {
   name = system.decode_file_name(change.name)
   match change.kind {
-    :created | :removed | :moved_away | :moved_here => {
+    :created | :moved_here => {
       @sight(change.id, :name(name))
-      if not store.is_own_file(name) { @sight(change.id, :other_files) }
+      if not store.is_own_name(name) { @sight(change.id, :other_files) }
     }
-    :written => @sight(change.id, :name(name))
+    :removed | :moved_away | :written => @sight(change.id, :name(name))
     :watch_ended => _ = @ended.add(change.id)
     :events_lost | :unreadable => @has_lost_reports = true
     :closed_after_write | :metadata_changed => {}

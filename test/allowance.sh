@@ -79,7 +79,7 @@ expect_output 5242880; expect_message "stage 1's output isn't kept"
 scenario "a leftover that can't be removed stops new copies, but not the pipeline"
 pipeline "$(logged 1 'echo a')" 'stage cat'
 run 0; expect_ran 1
-mkdir -p ".repipe/p/$(printf %064d 0).part/stuck"
+mkdir -p ".repipe/p/$(printf %064d 0).repipe.part/stuck"
 pipeline "$(logged 1 'echo a')" 'stage tr a b' 'stage cat'
 run 0; expect_ran ''; expect_output b; expect_message "stage 2's output isn't kept"
 has_streams 1 || fail "a copy was written beside a file that isn't counted"
@@ -87,8 +87,8 @@ has_streams 1 || fail "a copy was written beside a file that isn't counted"
 scenario "a leftover that can't be removed doesn't keep others on the disk"
 pipeline 'allowance 1K' 'stage echo a' 'stage cat'
 mkdir -p -m 700 .repipe/p
-mkdir -p ".repipe/p/$(printf f%063d 0).part/stuck"
-seq 100000 > ".repipe/p/$(printf %064d 0).part"
+mkdir -p ".repipe/p/$(printf f%063d 0).repipe.part/stuck"
+seq 100000 > ".repipe/p/$(printf %064d 0).repipe.part"
 run 0; expect_output a
 [ "$(store_size)" -le 1024 ] || fail "the store is too large"
 

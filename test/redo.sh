@@ -51,10 +51,10 @@ run 0 --redo 2; expect_output 1
 scenario "a stream that can't be removed is reported, and the run goes on"
 pipeline "$(logged 1 'echo a')" 'stage cat'
 run 0; expect_ran 1
-mkdir -p ".repipe/p/$(printf %064d 0).part/stuck"
+mkdir -p ".repipe/p/$(printf %064d 0).repipe.part/stuck"
 run 0 --redo 1 --quiet; expect_ran 1
 ! grep -q -- --redo err || fail "a leftover was taken for a stream"
-mkdir -p ".repipe/p/$(printf %064d 0).stream/stuck"
+mkdir -p ".repipe/p/$(printf %064d 0).repipe.stream/stuck"
 run 0 --redo 1 --quiet; expect_ran 1; expect_output a; expect_message "--redo couldn't remove"
 
 scenario "so is a store that can't be had"

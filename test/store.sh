@@ -113,3 +113,22 @@ run 0 --store cache --redo 1; expect_ran 1
 run 0 --store cache --allowance 0; expect_ran 1
 [ "$(cat "$part" "$stream" | xargs)" = 'mine mine too' ] || fail "a file of the user's was changed"
 [ "$(ls cache | grep -c 'stream$')" = 1 ] || fail "the store holds: $(ls cache)"
+
+scenario "so are a folder, a pipe and a link with such names"
+mkdir -p -m 700 .repipe/p
+(cd .repipe/p; mkdir "$(printf %064d 1).stream"; mkfifo "$(printf %064d 2).stream"
+  ln -s ../../p "$(printf %064d 3).stream")
+pipeline "$(logged 1 'echo hi')" 'stage cat'
+run 0 --redo 1 --quiet; expect_ran 1
+[ ! -s err ] && has_streams 4 || fail "the store holds: $(ls .repipe/p)"
+
+scenario "a stream with an older name serves, and isn't an input when it goes"
+mkdir -m 700 data; echo a > data/file
+pipeline "$(logged 1 'cat data/file')" 'input data' 'stage cat'
+run 0 --store data; expect_ran 1
+older=$(echo data/*.stream | sed 's/\.repipe//')
+mv data/*.stream "$older"
+run 0 --store data; expect_ran ''; expect_output a
+run 0 --store data --redo 1; expect_ran 1
+[ ! -e "$older" ] || fail "the older stream was left"
+run 0 --store data; expect_ran ''
