@@ -52,6 +52,29 @@ run 0 --store data; expect_ran ''
 echo b > data/file
 run 0 --store data; expect_ran 1; expect_output b
 
+scenario "two pipelines that declare the folder that holds their stores"
+mkdir w; echo old > w/data
+for name in a b; do printf 'stage echo %s >> ../ran; cat data\ninput .\nstage cat\n' $name > w/$name; done
+run_in_w() { for name; do (cd w; "$PROGRAM" "$name"); done > out 2> err; }
+run_in_w a b; expect_ran 'a b'
+run_in_w a b a b; expect_ran ''
+echo new > w/data
+run_in_w a; expect_ran a; expect_output new
+
+scenario "a file in a .repipe only counts if it's declared by name"
+mkdir -p d/e/.repipe
+for case in 'd:old' 'd d/e/.repipe/f:new' 'd d/e/.repipe:new'; do
+  pipeline 'stage cat d/e/.repipe/f' "input ${case%:*}" 'stage cat'
+  echo old > d/e/.repipe/f; run 0; expect_output old
+  echo new > d/e/.repipe/f; run 0; expect_output "${case#*:}"
+done
+
+scenario "a stage that runs another pipeline in its declared folder"
+mkdir -p d/e; printf 'stage echo hi\nstage cat\n' > d/e/q
+pipeline "$(logged 1 'cd d/e; "$PROGRAM" q -q')" 'input d' 'stage cat'
+run 0; expect_ran 1
+run 0; expect_ran ''; expect_output hi
+
 scenario "the same pipeline in another folder"
 pipeline 'stage basename "$PWD"' 'stage cat'
 run 0
