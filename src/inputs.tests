@@ -294,6 +294,70 @@ test "no new file hides a swap, and none passes for one" (
   }
 }
 
+// The last is a file of the user's, which counts even if it comes and goes.
+type Deed = make_store | make_file | make_broken_link | remove | move_up | visit
+data Event { folder: Writable, deed: Deed }
+
+fn carry_out(event: Event) {
+  folder = writable[event.folder]
+  name = path_of("{folder}/.repipe")
+  is_free = file_details.metadata(name, follow: false) is none
+  match event.deed {
+    :make_store => if is_free or look_up("{name}", follow: false)?.kind == :folder {
+      io.make_folders("{name}/p")
+      io.save("{name}/p/stream", "{Clock.now()}")
+    }
+    :make_file => if is_free { io.create_new(name, replacing: none).add("new") }
+    :make_broken_link => if is_free { file_details.make_symlink(".repipe", name) }
+    :remove => io.remove_tree(name)
+    :move_up => if not is_free and look_up(".repipe", follow: false) is none {
+      io.rename(name, ".repipe")
+    }
+    :visit => {
+      io.save(path_of("{folder}/visitor"), "")
+      io.remove(path_of("{folder}/visitor"))
+    }
+  }
+}
+
+test "no .repipe in a declared folder counts, before or during a run, or hides what does" (
+  earlier: [Event; 3],
+  during: [Event; 3],
+  is_fresh: Bool,
+  has_reports: Bool,
+) {
+  io.make_folders("linked")
+  if not has_reports { Fs.max_watches = 0 }
+  without = recipe_of(["tree"])
+  for event in earlier { carry_out(event) }
+  if not is_fresh { _ = tasks.sleep(1m) }
+  var before = snapshot_of(["tree"])
+  expect before.recipe == without
+
+  for event in during {
+    _ = tasks.sleep(1s)
+    carry_out(event)
+  }
+
+  is_noticed = before.changed_file(0) is not none
+  if during.any(event => event.deed is :visit and writable[event.folder].starts_with("tree")) {
+    expect is_noticed
+  } else if has_reports {
+    expect not is_noticed
+  }
+}
+
+test "a path that's declared by name counts, even if it's in a .repipe" {
+  io.make_folders("tree/.repipe")
+  io.save("tree/.repipe/file", "old")
+  declared: List<Text> = ["tree", each("tree/.repipe", "tree/.repipe/file")]
+  var before = snapshot_of(declared)
+  _ = tasks.sleep(1s)
+  io.save("tree/.repipe/file", "new")
+  expect snapshot_of(declared).recipe != before.recipe
+  expect before.changed_file(0) is not none
+}
+
 type Folder = Size where it < 4
 data Link { from: Folder, to: Folder }
 
