@@ -60,6 +60,8 @@ None.
 - An unset variable differs from an empty one. Only a hash of its value is saved.
 - An input also counts as changed during its stage if a link's missing target comes and goes, or if a
   file comes and goes in a store that's among the inputs.
+- A link in a declared folder counts even if it leads into a .repipe.
+- Each folder among the inputs of a stage that runs takes one of the user's inotify watches.
 - While a stage's files are being read again, the streams pause and a signal waits.
 - A stream keeps its room while it's being read. If it would keep out a later one that's worth more for
   its size and saves over twice as long, the next run gives it up and starts from an earlier stage.
@@ -71,8 +73,7 @@ None.
   removed, and then nothing new is saved.
 - A run that does without its store prints no plan and no report on its streams, only the one line that
   says why and any failures, such as that `--redo` removed nothing. A dry run prints that line too.
-  Declared inputs that are missing or can't be read are still refused, apart from any .repipe inside a
-  declared folder.
+  Declared inputs that are missing or can't be read are still refused.
 - The allowance counts the sizes of repipe's own files, and not disk blocks. A new store is private to
   its user.
 - A dry run doesn't wait for the store or look at who holds it, so inside a run that does, it still shows

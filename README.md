@@ -43,6 +43,7 @@ repipe: the store holds 43.7 MiB of 50.0 MiB
 | `# text` | A comment. |
 
 **repipe only knows what you declare.** If a stage reads a script, a data file or a variable, list it.
+Anything named `.repipe` inside a declared folder doesn't count, at any depth, unless you name it or a path in it.
 A skipped stage doesn't run at all, so the files that it would write aren't written. The first stage
 reads /dev/null, and not repipe's standard input.
 
@@ -157,7 +158,7 @@ It can't on a network or FUSE disk, for a folder that you may not list, or once 
 watches or lost reports. **There, whatever the folders' times can't rule out counts as a swap.** So a
 stream is only saved if each folder on the way, or else its parent, has been left alone since 2 s before
 the run. So must the folder where a link's missing target would be, and a store that's among the inputs
-stops the saving.
+stops the saving. So does a `.repipe` that comes or goes in a declared folder during the run.
 
 Once a stage has ended, its declared files are read again, and nothing is saved from that stage on if their
 contents differ, however they were changed. A skipped stage's files are only read once.
@@ -232,7 +233,8 @@ each block is passed on, and that a copy is as long as its stream, before it's k
 - src/stream_file.tests reads files that were saved before streams had ages, and before they had codes.
 - src/inputs.tests swaps each name on the way to an input and puts it back, among new files, with and
   without the system's reports and with the disk's clock stopped. Network disks are only simulated. It
-  also draws folders that link to each other, and changes files without a trace but their contents.
+  also draws folders that link to each other and stores that come and go in them, and changes files
+  without a trace but their contents.
 - src/relay.tests draws delays of a writer and a reader, and checks the time saved.
 - test/store.sh and src/main.tests put obstacles in the store's way, and the first starts one run from
   another in many ways.

@@ -24,6 +24,7 @@ data Stamp { device: Int, inode: Int, size: Int, modified: FileTime, changed: Fi
 // How to tell that a file or folder is still as it was found.
 // - `missing`: it's a link that leads nowhere.
 // - `contents`: it has to have kept its stamp, and it's read again too.
+// - `folder`: the same goes for it, unless the system reports that only a .repipe came or went.
 // - `store`: repipe itself changes its stamp, so only the names of the other files in it count.
 // - `link`: it's a link on the way to a file, and the stamp is the link's own.
 // - `lookout`: it's a folder in which most changes don't matter, so the system has to report them.
@@ -34,6 +35,7 @@ type Watch =
   | missing
   | stamp(Stamp)
   | contents(Stamp)
+  | folder(Stamp, Lookout?)
   | store
   | link(Stamp)
   | lookout(Lookout?, witnesses: List<(Text, Stamp)>)
@@ -51,8 +53,6 @@ data Tree {
   folders: Map<(Int, Int), Text> = Map(),
 }
 
-type OwnStore = made(Metadata) | not_made | unavailable
-
 // `recipe` has a step for each of the stages, and `seen` has each one's files.
 pub type Snapshot {
   pub readonly recipe: Recipe,
@@ -61,8 +61,8 @@ pub type Snapshot {
   pub watcher: Watcher,
 }
 
-// The files that repipe keeps in `store_folder` are left out of any folder that holds them. With
-// none, so are all default stores, since whatever is wrong with one mustn't stop the run here.
+// The files that repipe keeps in `store_folder` are left out of any folder that holds them, and so
+// is anything named .repipe.
 pub fn snapshot(stages: [Stage], store_folder: Path?, readings: [Reading] = []) -> Snapshot {
   claim if succeeds {
     result.recipe.steps.size == stages.size and recipe.begins(result.recipe, stages)
@@ -89,14 +89,11 @@ pub fn snapshot(stages: [Stage], store_folder: Path?, readings: [Reading] = []) 
   Snapshot { recipe: Recipe { folder: io.real_path("."), steps }, readings, seen, watcher }
 }
 
-fn find_store(folder: Path?) -> OwnStore {
-  path = folder else return :unavailable
-  :made(file_details.metadata(path, follow: true) else return :not_made)
-}
+fn find_store(folder: Path?) -> Metadata? { file_details.metadata(try folder, follow: true) }
 
 fn read_step(
   stage: Stage,
-  own_store: OwnStore,
+  own_store: Metadata?,
   edit files: List<Seen>,
   edit watcher: Watcher,
 ) -> Step {
@@ -138,13 +135,39 @@ fn probed_inputs(readings: [Reading], stage: Size) -> List<Input> {
   pairs.map(((name, digest)) => Input { kind: :probe, name, digest })
 }
 
+// Call this before the stages from `first` on start. Only they need it, and a tree may be large.
+pub fn Snapshot.watch_folders(edit self, first: Size) {
+  for edit files in @seen[first..] {
+    for edit file in files { file.watch_folder(edit @watcher) }
+  }
+}
+
+// The stamp starts afresh. What has changed up to here shows in the names, unless it was undone.
+fn Seen.watch_folder(edit self, edit watcher: Watcher) {
+  if @watch is not :folder(_, none) { return }
+  lookout = watcher.add(path_of(@path), :entries) else return
+  stamp = (stamp_at(@path) catch _ { none }) else return
+  @watch = :folder(stamp, lookout)
+}
+
 // Returns a file of the stage's that has changed since the snapshot, even if it was changed back,
 // or that can't be checked. The stage may then have read something other than its recipe says.
 pub fn Snapshot.changed_file(edit self, stage: Size) -> Text? {
-  @watcher.catch_up()
-  changed =
-    try @seen[stage].first_where(file => not (file.is_unchanged(@watcher) catch _ { false }))
-  changed.path
+  first_changed(@seen[stage], edit @watcher)
+}
+
+fn first_changed(files: [Seen], edit watcher: Watcher) -> Text? {
+  watcher.catch_up()
+  for file in files {
+    if (file.is_unchanged(watcher) catch _ { false }) { continue }
+    if file.watch is not :folder(_, _) { return file.path }
+
+    // A later stage may have made a .repipe there while the files before it were being read.
+    watcher.catch_up()
+    if not (file.is_unchanged(watcher) catch _ { false }) { return file.path }
+  }
+
+  none
 }
 
 fn Seen.is_unchanged(self, watcher: Watcher) -> Bool {
@@ -155,6 +178,15 @@ fn Seen.is_unchanged(self, watcher: Watcher) -> Bool {
     :repeat => true
     :stamp(stamp) | :link(stamp) => stamp_of(found) == stamp
     :contents(stamp) => stamp_of(found) == stamp and digest_of(@path, found) == @digest
+    :folder(stamp, lookout) => {
+      is_untouched = if lookout is some(posted) and watcher.has_seen(posted) is some(seen) {
+        not seen and (stamp_of(found) == stamp or watcher.has_seen_store(posted))
+      } else {
+        stamp_of(found) == stamp
+      }
+
+      is_untouched and digest_of(@path, found) == @digest
+    }
     :store => digest_of_names(names_in(@path, is_store: true)) == @digest
     :backstop(lookout) => watcher.has_seen(lookout) != true
     :lookout(lookout, witnesses) => {
@@ -172,7 +204,7 @@ fn in_order(names: [Text]) -> List<Text> {
 
 // Follows links, as the stage would. The nearest names go first, so a folder that many links lead
 // to is read under its shortest path, and just once.
-fn read_input(name: Str, own_store: OwnStore, edit watcher: Watcher) -> Tree {
+fn read_input(name: Str, own_store: Metadata?, edit watcher: Watcher) -> Tree {
   // A misspelled name would otherwise count as unchanged forever.
   if look_up(name) is none { fail io.error(path_of(name), :missing) }
   var tree = Tree {}, unread = Deque<Text>()
@@ -180,7 +212,6 @@ fn read_input(name: Str, own_store: OwnStore, edit watcher: Watcher) -> Tree {
   unread.push_back(name)
   while unread.pop_front() is some(path) {
     for entry in tree.add(path, own_store, edit watcher) {
-      if own_store is :unavailable and entry == store.default_parent.text() { continue }
       tree.add_route("{path}/", entry, edit watcher)
       unread.push_back("{path}/{entry}")
     }
@@ -190,17 +221,14 @@ fn read_input(name: Str, own_store: OwnStore, edit watcher: Watcher) -> Tree {
 }
 
 // Returns the names in it, if it's a folder that's new to the tree.
-fn Tree.add(edit self, path: Str, own_store: OwnStore, edit watcher: Watcher) -> List<Text> {
-  recent = recent_since()
+fn Tree.add(edit self, path: Str, own_store: Metadata?, edit watcher: Watcher) -> List<Text> {
   found = look_up(path) else {
     @files.push(Seen { path, digest: "missing", watch: :missing })
     return []
   }
 
-  is_store = own_store is :made(folder) and folder.is_same_file(found)
-  watch: Watch = if is_store { :store } else { :contents(stamp_of(found)) }
   if found.kind is not :folder {
-    @files.push(Seen { path, digest: digest_of(path, found), watch })
+    @files.push(Seen { path, digest: digest_of(path, found), watch: :contents(stamp_of(found)) })
     return []
   }
 
@@ -210,13 +238,10 @@ fn Tree.add(edit self, path: Str, own_store: OwnStore, edit watcher: Watcher) ->
   }
 
   @folders[(found.device, found.inode)] = path
-  if is_store {
-    @add_lookout(path, :other_files, edit watcher)
-  } else if found.changed >= recent {
-    @add_backstop(path, path, :other_files, edit watcher)
-  }
-
+  is_store = own_store is some(folder) and folder.is_same_file(found)
+  if is_store { @add_lookout(path, :other_files, edit watcher) }
   names = names_in(path, is_store)
+  watch: Watch = if is_store { :store } else { :folder(stamp_of(found), none) }
   @files.push(Seen { path, digest: digest_of_names(names), watch })
   names
 }
@@ -242,7 +267,7 @@ fn Tree.add_route(edit self, folder: Str, route: Str, edit watcher: Watcher, dep
     }
 
     if found.kind is not :folder and found.changed >= recent_since() {
-      @add_backstop(path, "{parent}.", :name(name), edit watcher)
+      @add_backstop(path, "{parent}.", name, edit watcher)
     }
 
     if found.kind is :link and depth < max_links {
@@ -272,8 +297,8 @@ fn Tree.add_lookout(edit self, path: Str, concern: Concern, edit watcher: Watche
   @routes.push(Seen { path, watch: :lookout(lookout, witnesses) })
 }
 
-fn Tree.add_backstop(edit self, path: Str, folder: Str, concern: Concern, edit watcher: Watcher) {
-  lookout = watcher.add(path_of(folder), concern) else return
+fn Tree.add_backstop(edit self, path: Str, folder: Str, name: Str, edit watcher: Watcher) {
+  lookout = watcher.add(path_of(folder), :name(name)) else return
   @routes.push(Seen { path, watch: :backstop(lookout) })
 }
 
@@ -285,7 +310,9 @@ fn Tree.digest(self) -> Digest {
 
 fn names_in(folder: Str, is_store: Bool) -> List<Text> {
   path = path_of(folder)
-  io.list_names(path).filter(name => not (is_store and store.is_own_file(path, name)))
+  io.list_names(path).filter(name => {
+    name != store.default_parent.text() and not (is_store and store.is_own_file(path, name))
+  })
 }
 
 fn digest_of_names(names: [Text]) -> Digest { "folder {recipe.digest_of(names.join("/"))}" }

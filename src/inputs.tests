@@ -21,7 +21,9 @@ fn stop_the_clock() { sim.set_max_delay(0ms) }
 fn snapshot_of(inputs: [Text]) -> Snapshot {
   // Linux hands over the reports that it has at once, where a fake would otherwise keep us waiting.
   stop_the_clock()
-  snapshot([Stage { command: "cat", inputs }], "tree/store")
+  var taken = snapshot([Stage { command: "cat", inputs }], "tree/store")
+  taken.watch_folders(0)
+  taken
 }
 
 fn recipe_of(inputs: [Text]) -> Recipe { snapshot_of(inputs).recipe }
@@ -345,6 +347,19 @@ test "no .repipe in a declared folder counts, before or during a run, or hides w
   } else if has_reports {
     expect not is_noticed
   }
+}
+
+test "a .repipe may come before the stage starts, and doesn't hide a change to the folder itself" {
+  stop_the_clock()
+  var before = snapshot([Stage { command: "cat", inputs: ["tree"] }], "tree/store")
+  _ = tasks.sleep(1s)
+  io.make_folders("tree/.repipe")
+  before.watch_folders(0)
+  expect before.changed_file(0) is none
+
+  _ = tasks.sleep(1s)
+  file_details.chmod("tree", 0o700)
+  expect before.changed_file(0) == "tree"
 }
 
 test "a path that's declared by name counts, even if it's in a .repipe" {

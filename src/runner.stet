@@ -87,6 +87,7 @@ pub fn run(
   claim never uses Store.keep except [Runner.settle_copies]
   claim never uses Runner.settle_copies except [Runner.run_until_signal]
 
+  snapshot.watch_folders(resume?.skipped_stages() else 0)
   sockets.receive_signals(shell.signals_to_receive, signals => {
     var runner = Runner { finishes, bystanders }
     signal = {

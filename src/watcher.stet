@@ -15,9 +15,10 @@ const shared_disk_types: List<Text> = [
 
 // What would matter in a folder, apart from its being moved or removed.
 // - `name`: this name comes or goes, or its file is written.
-// - `other_files`: a name that isn't one of repipe's own comes. One that goes for good shows in a
-//   listing, which can tell an older stream from a file of the user's.
-pub type Concern = nothing_else | name(Text) | other_files
+// - `entries`: any name but .repipe comes or goes, or the folder's own mode or times are set.
+// - `other_files`: such a name comes, and isn't one of repipe's own. One that goes for good shows
+//   in a listing, which can tell an older stream from a file of the user's.
+pub type Concern = nothing_else | name(Text) | entries | other_files
 
 pub type Lookout { watch: Int, concern: Concern }
 
@@ -32,6 +33,8 @@ pub type Watcher {
   sightings: Map<Lookout, Bool> = Map(),
   // The watches whose folders were moved or removed.
   ended: Set<Int> = Set(),
+  // The watches in whose folders a .repipe came or went.
+  with_stores: Set<Int> = Set(),
   has_lost_reports: Bool = false,
 }
 
@@ -59,6 +62,8 @@ pub fn Watcher.has_seen(self, lookout: Lookout) -> Bool? {
   if @sightings[lookout] or @ended.has(lookout.watch) { return true }
   if @has_lost_reports { none } else { false }
 }
+
+pub fn Watcher.has_seen_store(self, lookout: Lookout) -> Bool { @with_stores.has(lookout.watch) }
 
 pub fn Watcher.is_active(self) -> Bool { @handle is not none and not @has_lost_reports }
 
@@ -97,14 +102,23 @@ fn Watcher.take_in(edit self, answer: Watch.read) -> Size? {
 fn Watcher.note(edit self, change: Change) {
   name = system.decode_file_name(change.name)
   match change.kind {
-    :created | :moved_here => {
+    :created | :removed | :moved_away | :moved_here => {
       @sight(change.id, :name(name))
-      if not store.is_own_name(name) { @sight(change.id, :other_files) }
+      if name == store.default_parent.text() {
+        _ = @with_stores.add(change.id)
+        return
+      }
+
+      @sight(change.id, :entries)
+      if change.kind is :created | :moved_here and not store.is_own_name(name) {
+        @sight(change.id, :other_files)
+      }
     }
-    :removed | :moved_away | :written => @sight(change.id, :name(name))
+    :written => @sight(change.id, :name(name))
     :watch_ended => _ = @ended.add(change.id)
     :events_lost | :unreadable => @has_lost_reports = true
-    :closed_after_write | :metadata_changed => {}
+    :metadata_changed => if name.is_empty() { @sight(change.id, :entries) }
+    :closed_after_write => {}
   }
 }
 

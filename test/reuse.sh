@@ -75,6 +75,12 @@ pipeline "$(logged 1 'cd d/e; "$PROGRAM" q -q')" 'input d' 'stage cat'
 run 0; expect_ran 1
 run 0; expect_ran ''; expect_output hi
 
+scenario "a later stage that makes a .repipe while the folder is being read again"
+mkdir -p d/e; truncate -s 200M d/big
+pipeline "$(logged 1 'echo hi')" 'input d' 'stage cat; sleep 0.03; mkdir -p d/e/.repipe'
+run 0; expect_ran 1
+run 0; expect_ran ''; expect_output hi
+
 scenario "the same pipeline in another folder"
 pipeline 'stage basename "$PWD"' 'stage cat'
 run 0
