@@ -1,0 +1,38 @@
+#!/bin/sh
+# However a probe fetches, and whichever stage declares what it writes, it never runs beside a stage.
+set -eu
+. "$(dirname "$0")/helpers.sh"
+
+reading='cat; sleep 0.1; cat d/f; echo read >> log'
+
+# The last fetch only makes a file for a moment, so it takes a declared folder to show it.
+for case in 'cp remote d/f:d/f' 'cp -p remote d/f:d/f' 'cp remote new; mv new d/f:d/f' \
+  'rm -f d/f; ln -s ../remote d/f:d/f' 'rm -r d; mkdir d; cp remote d/f:d/f' 'cp remote d/f:link' \
+  'cp remote d/f:d' 'cp remote d/new; rm d/new:d'; do
+  for declarer in 1 2 3; do
+    for was_there in yes no; do
+      [ "$was_there" = yes ] || [ "${case#*:}" = d/f ] || continue
+      scenario "${case%:*}, where stage $declarer declares ${case#*:} (was there: $was_there)"
+      mkdir d; ln -s d/f link; echo data > remote
+      [ "$was_there" = no ] || cp -p remote d/f
+      pipeline 'stage echo a' "probe echo fetch >> log; ${case%:*}"
+      for stage in 1 2 3; do
+        [ "$stage" = 1 ] || echo "stage $reading" >> p
+        [ "$stage" != "$declarer" ] || echo "input ${case#*:}" >> p
+      done
+
+      run 0; expect_output "$(printf 'a\ndata\ndata')"
+      [ "$(xargs < log)" = 'fetch read read fetch' ] || fail "the run did: $(xargs < log)"
+      has_streams 2 || fail "a stream wasn't saved"
+    done
+  done
+done
+
+# The last stage can't end until the probe has run again.
+for input in f . 'f absent pipe'; do
+  scenario "a probe that writes no declared file runs again at once, however new they are ($input)"
+  mkdir w; cd w; mkfifo pipe; echo hi > f
+  pipeline 'stage cat f' 'input f' 'probe echo again >> ../asked' \
+    'stage cat; until [ "$(wc -l < ../asked)" = 2 ]; do sleep 0.05; done' "input $input"
+  run 0; expect_output hi
+done
