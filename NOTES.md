@@ -7,6 +7,7 @@ None.
 1. **Picking up never changes my result.** A saved stream is reused only if the commands and declared
    inputs of its stage, and of every stage before it, are unchanged. That holds even if a folder on the
    way to an input was swapped and put back. A probe's command and output count among those inputs.
+   Nor does saving change my result, even if a probe fetches my input, within README.md's limits.
 2. **A failure is never remembered as a result.** A stream is saved only if its stage and every stage
    before it finished successfully. It's only reused while the present `ok` lines still count each of
    their exit codes as a success, even if it was made from a saved copy.
@@ -41,7 +42,8 @@ None.
   before `head`, and before one that fails at once, unless `--finish` lets them end. It only does so
   while one of their streams is still being copied.
 - The stages get repipe's environment, apart from the STET_ variables that its runtime withholds.
-- The last stage always runs, and writes straight to repipe's standard output. Its inputs aren't read.
+- The last stage always runs, and writes straight to repipe's standard output. Its inputs aren't read or
+  refused, and only count in telling whether the probes fetch.
 - Streams that were saved from another working folder aren't reused.
 - A declared folder counts by its names and contents at any depth, following links. Modes and times don't
   count, and nor do the files that repipe keeps in the pipeline's own store. Two links to one folder
@@ -52,6 +54,8 @@ None.
 - A stage's probes run again, one at a time, once it and every stage before it have succeeded and their
   output has been read, even if there's no room for a copy. The run waits for them. A skipped stage's
   probes only run once.
+- The probes also count as fetching if a name comes or goes in a declared folder, if a link or a folder on
+  the way to an input is replaced, or if something else writes to an input before the stages start.
 - An `expires` line judges every stream that was made from its stage as it is now, even one whose later
   stages have been edited since. Other streams are left alone. On the last stage it does nothing.
 - A stream that was made from a copy with no recorded ages has none for the stages behind that copy.

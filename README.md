@@ -110,6 +110,17 @@ the output is saved.
   that's undone between the two times goes unseen,** so probe something that never goes back, if you can.
 - The last stage's probes never run, and nor do any in a run without its store.
 
+**A probe may fetch a declared file,** as `probe cp remote f` does for `input f`. If a file that any stage
+declares was written while the probes first ran, or repipe can't rule that out, their second run waits until
+every stage has ended. Fetching has these limits:
+- **A run without its store doesn't fetch.** It uses the file that's there, and is refused if there's none.
+  Nor does a probe on the last stage. A dry run does fetch.
+- Nothing is saved from the first probed stage on until every stage has ended, so Ctrl-C loses those streams.
+- A probe still runs beside the later stages, and may change a file under them, if no stage declares that
+  file, if writing it left its times alone, or if it wrote nothing the first time. That can happen to
+  `rsync` or `cp -u` when the source changes in the middle of a run.
+- Nothing stops a dry run, or a run with another store, from fetching a file that this run is reading.
+
 **`expires DURATION`** limits the age of the stage's output, which counts from when the stage started.
 Every stream that's made from that output carries its age, even one that a later run made from a saved copy.
 - A stream has expired once that age has reached DURATION, or if it's negative because the clock went
@@ -203,6 +214,8 @@ that a stream gets saved.
   or a listed code, and their output has been read to its end. It isn't kept if one of their files or probes
   was found to have changed, or while such a probe has yet to answer again. repipe looks for a signal such
   as Ctrl-C before it keeps one. That each probe is asked again is only tested.
+- **Once the probes are known to fetch, none runs again beside a stage.** It waits until every stage has
+  ended and closed its output. Finding out that they fetch is only tested.
 - **Room is made before it's used.** The sizes in repipe's accounts never add up to more than the
   allowance. Before each write to a copy, the accounts have room for its bytes and its note, and no file is
   still waiting to be removed. That the disk matches the accounts is only tested, including the size of a
@@ -242,6 +255,6 @@ each block is passed on, and that a copy is as long as its stream, before it's k
   After each, it checks which stages ran, the exit code and the dry run against a model, and the output
   and each new saved stream against the shell.
 - test/probes.sh, test/expiry.sh, test/ok.sh and test/redo.sh try each of those four on real commands and
-  a real clock.
+  a real clock. test/fetching.sh tries each way to fetch a file, for each stage that might declare it.
 - The other scripts in test/ try signals, departing readers, links, inputs and saved streams that change
   during a run, a memory map, simultaneous runs and a stream of 5 GiB.

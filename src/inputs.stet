@@ -45,6 +45,8 @@ type Watch =
 data Seen { path: Text, digest: Digest = "", watch: Watch }
 
 data Tree {
+  // With no contents, it's only good for telling whether a file has been written.
+  has_contents: Bool,
   // What a declared name holds.
   files: List<Seen> = [],
   // What leads there, which is watched but doesn't count in a recipe.
@@ -89,6 +91,41 @@ pub fn snapshot(stages: [Stage], store_folder: Path?, readings: [Reading] = []) 
   Snapshot { recipe: Recipe { folder: io.real_path("."), steps }, readings, seen, watcher }
 }
 
+// The stages' files as they are at one time, without their contents.
+pub type Glance {
+  // It's none if some of them couldn't be looked at.
+  seen: List<Seen>?,
+  watcher: Watcher,
+}
+
+// It refuses nothing, since a file may be yet to be fetched.
+pub fn glance(stages: [Stage], store_folder: Path) -> Glance {
+  var seen = List<Seen>(), watcher = Watcher.new()
+  {
+    for name in in_order(stages.flat_map(stage => stage.inputs)) {
+      tree = read_input(name, find_store(store_folder), edit watcher, has_contents: false)
+      seen.append(tree.files + tree.routes)
+    }
+  } catch _ {
+    return Glance { seen: none, watcher }
+  }
+
+  recent = recent_since()
+  for edit file in seen {
+    if file.watch is :folder(stamp, _) and stamp.changed >= recent {
+      file.watch_folder(edit watcher)
+    }
+  }
+
+  Glance { seen, watcher }
+}
+
+// Whether one of the files has been written since, or may have been.
+pub fn Glance.sees_writes(take self) -> Bool {
+  var watcher = take @watcher
+  first_changed(@seen else return true, edit watcher) is not none
+}
+
 fn find_store(folder: Path?) -> Metadata? { file_details.metadata(try folder, follow: true) }
 
 fn read_step(
@@ -107,7 +144,9 @@ fn read_step(
   for at, name in file_names {
     invariant recipe.has_just(inputs, file_names[..at], [])
 
-    tree = read_input(name, own_store, edit watcher)
+    // A misspelled name would otherwise count as unchanged forever.
+    if look_up(name) is none { fail io.error(path_of(name), :missing) }
+    tree = read_input(name, own_store, edit watcher, has_contents: true)
     inputs.push(Input { kind: :file, name, digest: tree.digest() })
     files.append(tree.files + tree.routes)
   }
@@ -204,16 +243,14 @@ fn in_order(names: [Text]) -> List<Text> {
 
 // Follows links, as the stage would. The nearest names go first, so a folder that many links lead
 // to is read under its shortest path, and just once.
-fn read_input(name: Str, own_store: Metadata?, edit watcher: Watcher) -> Tree {
-  // A misspelled name would otherwise count as unchanged forever.
-  if look_up(name) is none { fail io.error(path_of(name), :missing) }
-  var tree = Tree {}, unread = Deque<Text>()
-  tree.add_route("", name, edit watcher)
-  unread.push_back(name)
-  while unread.pop_front() is some(path) {
-    for entry in tree.add(path, own_store, edit watcher) {
-      tree.add_route("{path}/", entry, edit watcher)
-      unread.push_back("{path}/{entry}")
+fn read_input(name: Str, own_store: Metadata?, edit watcher: Watcher, has_contents: Bool) -> Tree {
+  var tree = Tree { has_contents }, unread = Deque<(Text, Text)>()
+  unread.push_back(("", name))
+  while unread.pop_front() is some((folder, route)) {
+    path = "{folder}{route}"
+    found = tree.add_route(folder, route, edit watcher) else look_up(path)
+    for entry in tree.add(path, found, own_store, edit watcher) {
+      unread.push_back(("{path}/", entry))
     }
   }
 
@@ -221,14 +258,27 @@ fn read_input(name: Str, own_store: Metadata?, edit watcher: Watcher) -> Tree {
 }
 
 // Returns the names in it, if it's a folder that's new to the tree.
-fn Tree.add(edit self, path: Str, own_store: Metadata?, edit watcher: Watcher) -> List<Text> {
-  found = look_up(path) else {
+fn Tree.add(
+  edit self,
+  path: Str,
+  target: Metadata?,
+  own_store: Metadata?,
+  edit watcher: Watcher,
+) -> List<Text> {
+  found = target else {
     @files.push(Seen { path, digest: "missing", watch: :missing })
     return []
   }
 
   if found.kind is not :folder {
-    @files.push(Seen { path, digest: digest_of(path, found), watch: :contents(stamp_of(found)) })
+    @files.push(
+      if @has_contents {
+        Seen { path, digest: digest_of(path, found), watch: :contents(stamp_of(found)) }
+      } else {
+        Seen { path, watch: :stamp(stamp_of(found)) }
+      }
+    )
+
     return []
   }
 
@@ -247,8 +297,15 @@ fn Tree.add(edit self, path: Str, own_store: Metadata?, edit watcher: Watcher) -
 }
 
 // Adds all that `route` leads through, since a name that's swapped and put back leaves no trace on
-// the file at its end. It starts in `folder`, which is empty or ends in a slash.
-fn Tree.add_route(edit self, folder: Str, route: Str, edit watcher: Watcher, depth: Size = 0) {
+// the file at its end. It starts in `folder`, which is empty or ends in a slash. Returns what
+// it found, if that's a folder's entry and no link, to save looking it up twice.
+fn Tree.add_route(
+  edit self,
+  folder: Str,
+  route: Str,
+  edit watcher: Watcher,
+  depth: Size = 0,
+) -> Metadata? {
   // Swapping a declared folder's subfolder shows on that folder, so it needs no lookout.
   is_entry = depth == 0 and not folder.is_empty()
   var parent: Text = if route.starts_with("/") { "/" } else { folder }
@@ -263,24 +320,27 @@ fn Tree.add_route(edit self, folder: Str, route: Str, edit watcher: Watcher, dep
         @routes.push(Seen { path: parent.trim_suffix("/"), watch: :stamp(stamp) })
       }
 
-      return
+      return none
     }
 
     if found.kind is not :folder and found.changed >= recent_since() {
       @add_backstop(path, "{parent}.", name, edit watcher)
     }
 
+    if is_entry and found.kind is not :link { return found }
     if found.kind is :link and depth < max_links {
       @routes.push(Seen { path, watch: :link(stamp_of(found)) })
       target = system.decode_file_name(file_details.link_target(path_of(path)))
-      @add_route(parent, target, edit watcher, depth + 1)
-    } else if found.kind is :folder and name != "." and not is_entry {
+      _ = @add_route(parent, target, edit watcher, depth + 1)
+    } else if found.kind is :folder and name != "." {
       // Where `..` leads depends on where the folder before it is.
       @add_lookout(if name == ".." { "{parent}." } else { path }, :nothing_else, edit watcher)
     }
 
     parent = "{path}/"
   }
+
+  none
 }
 
 // A move changes the times of both a folder and its parent, and a name that comes or goes changes
@@ -297,9 +357,14 @@ fn Tree.add_lookout(edit self, path: Str, concern: Concern, edit watcher: Watche
   @routes.push(Seen { path, watch: :lookout(lookout, witnesses) })
 }
 
+// With no contents to compare, only the system's reports can rule out a write within that tick.
 fn Tree.add_backstop(edit self, path: Str, folder: Str, name: Str, edit watcher: Watcher) {
-  lookout = watcher.add(path_of(folder), :name(name)) else return
-  @routes.push(Seen { path, watch: :backstop(lookout) })
+  lookout = watcher.add(path_of(folder), :name(name))
+  if not @has_contents {
+    @routes.push(Seen { path: folder, watch: :lookout(lookout, witnesses: []) })
+  } else if lookout is some(posted) {
+    @routes.push(Seen { path, watch: :backstop(posted) })
+  }
 }
 
 fn recent_since() -> FileTime { FileTime.of(Clock.now() - coarsest_tick) }

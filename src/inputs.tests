@@ -214,6 +214,28 @@ test "contents that differ once the stage has ended are noticed, though nothing 
   expect (before.changed_file(0) is not none) == (was_in_doubt or differs_from(before, input))
 }
 
+test "a glance sees each write to a declared file, even within one tick, and no write beside it" {
+  stop_the_clock()
+  make_links()
+  input = declarable[each(0..declarable.size)]
+  file: Text = each("a", "b", "later", "tree/one", "tree/deep/two", "tree/store/mine")
+  has_reports = each(true, false)
+  if not has_reports { Fs.max_watches = 0 }
+  if file != "later" { io.save(path_of(file), "old") }
+  _ = tasks.sleep(each(0s, 1m))
+  before = snapshot_of([input])
+  glanced = glance([Stage { command: "cat", inputs: [input] }], "tree/store")
+
+  io.open_to_write(path_of(file)).write_at(0, "new")
+  sees_writes = glanced.sees_writes()
+  is_on_the_way = input == "linked" and file == "b"  // A link there leads to b/file.
+  if differs_from(before, input) or is_on_the_way {
+    expect sees_writes
+  } else if has_reports {
+    expect not sees_writes
+  }
+}
+
 test "a stage may write beside its input, and in each folder above it" {
   list_disk_as("ext4")
   make_links()

@@ -7,7 +7,7 @@ import exec
 import io
 import sockets { Signals }
 import unix { SignalKind }
-import ./inputs { Snapshot }
+import ./inputs { Glance, Snapshot }
 import ./pipeline { Pipeline }
 import ./plan
 import ./probes
@@ -109,14 +109,15 @@ fn say(lines: [Text]) {
   for line in lines { io.print_error("repipe: {line}") }
 }
 
-// `may_use` is false if the store has already been found unavailable.
+// `may_use` is false if the store has already been found unavailable. The glance is from just
+// before the probes ran.
 fn open_store(
   options: Options,
   described: Pipeline,
   terms: Terms,
   bystanders: shell.Bystanders,
   may_use: Bool,
-) -> (Snapshot, Store) {
+) -> (Snapshot, Store, Glance) {
   claim if succeeds {
     result.0.recipe.steps.size == described.stages.size - 1
       and recipe.begins(result.0.recipe, described.stages)
@@ -138,6 +139,10 @@ fn open_store(
 
   // The last stage always runs, so what it depends on doesn't matter.
   stages = described.stages[..described.stages.size - 1]
+
+  // But a probe may write one of its files, like any other stage's.
+  may_fetch = is_usable and not options.dry_run and probes.has_any(stages)
+  glance = inputs.glance(if may_fetch { described.stages[..] } else { [] }, options.store_folder())
   readings = if is_usable { probes.read_all(stages, bystanders) } else { [] }
   snapshot =
     inputs.snapshot(stages, if is_usable { options.store_folder() } else { none }, readings)
@@ -149,7 +154,7 @@ fn open_store(
   }
 
   found = opened else Store.unavailable(snapshot.recipe, allowance, terms)
-  (snapshot, found)
+  (snapshot, found, glance)
 }
 
 fn print_plan(options: Options, described: Pipeline, terms: Terms) {
@@ -158,7 +163,7 @@ fn print_plan(options: Options, described: Pipeline, terms: Terms) {
   claim shell.start never called
   claim never uses files except [files.read, shell.start_probe]
 
-  var (_, store) = open_store(options, described, terms, shell.adopt_orphans(), may_use: true)
+  var (_, store, _) = open_store(options, described, terms, shell.adopt_orphans(), may_use: true)
   skipped = store.pick_up()?.skipped_stages() else 0
   for line in plan.explain(described.stages, skipped, store) { Console.print(line) }
 }
@@ -167,7 +172,7 @@ fn run(options: Options, described: Pipeline, terms: Terms) -> u8 {
   proved require are_asked_for(terms, options, described)
 
   // The runner gets the user's own pipeline and allowance, and starts where the store said to.
-  claim before runner.run(stages, resume, _, store, _, _) {
+  claim before runner.run(stages, resume, _, store, _, _, _) {
     stages == described.stages
       and any Store.pick_up returned picked {
         runner.stages_behind(picked) == runner.stages_behind(resume)
@@ -177,20 +182,20 @@ fn run(options: Options, described: Pipeline, terms: Terms) -> u8 {
 
   // It never starts from a stream that has expired, that --redo throws away, or that was made after
   // an exit code that's no longer listed.
-  claim before runner.run(_, resume, _, store, _, _) {
+  claim before runner.run(_, resume, _, store, _, _, _) {
     if resume is some(saved) { staleness.may_serve(saved.note, terms, store.opened_at) }
   }
 
   claim before runner.run { terms.redo is none or Store.remove_redone called }
 
   // A store is only used once every probe has been read, and has its place in the recipe.
-  claim before runner.run(_, _, _, store, _, _) {
+  claim before runner.run(_, _, _, store, _, _, _) {
     if store.is_available() { recipe.has_probes(store.recipe, described.stages) }
   }
 
   // A store is only used once its lock has been taken, and one that the user named is never
   // skipped.
-  claim before runner.run(_, _, _, store, _, _) {
+  claim before runner.run(_, _, _, store, _, _, _) {
     if store.is_available() { store_lock.lock returned _ } else { options.store is none }
   }
 
@@ -200,7 +205,7 @@ fn run(options: Options, described: Pipeline, terms: Terms) -> u8 {
 
   lock = options.try_store(store_lock.lock)
   bystanders = shell.adopt_orphans()
-  var (snapshot, store) =
+  var (snapshot, store, glance) =
     open_store(options, described, terms, bystanders, may_use: lock is not none)
   if terms.redo is not none {
     store.remove_redone() catch e {
@@ -211,13 +216,23 @@ fn run(options: Options, described: Pipeline, terms: Terms) -> u8 {
   is_quiet = options.quiet or not store.is_available()
   resume = store.pick_up()
   skipped = resume?.skipped_stages() else 0
+
+  // Only the probes of the stages that run will run again.
+  fetches = snapshot.readings.any(reading => reading.stage >= skipped) and glance.sees_writes()
   if not is_quiet { say(plan.explain(described.stages, skipped, store)) }
 
   // No copy is written until these are gone, but the pipeline needn't wait for that.
   store.remove_unwanted() catch e { Log.line("repipe: {e}") }
 
-  ending =
-    runner.run(described.stages, resume, edit snapshot, edit store, options.finish, bystanders)
+  ending = runner.run(
+    described.stages,
+    resume,
+    edit snapshot,
+    edit store,
+    options.finish,
+    fetches,
+    bystanders,
+  )
   store.leave_measures() catch e { Log.line("repipe: {e}") }
   if not is_quiet { say(report.streams(store, skipped)) }
   match ending {

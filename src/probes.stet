@@ -28,6 +28,8 @@ spec fn is_declared(reading: Reading, stages: [Stage]) -> Bool {
   reading.stage < stages.size and stages[reading.stage].probes.has(reading.command)
 }
 
+pub fn has_any(stages: [Stage]) -> Bool { stages.any(stage => not stage.probes.is_empty()) }
+
 // Runs the stages' probes one at a time, in order. However it ends, none is left running.
 pub fn read_all(stages: [Stage], bystanders: shell.Bystanders) -> List<Reading> {
   claim if succeeds {
@@ -42,7 +44,7 @@ pub fn read_all(stages: [Stage], bystanders: shell.Bystanders) -> List<Reading> 
     any stage in stages { stage.probes.has(command) }
   }
 
-  if stages.all(stage => stage.probes.is_empty()) { return [] }
+  if not has_any(stages) { return [] }
   sockets.receive_signals(shell.signals_to_receive, signals => {
     var readings = List<Reading>()
     for stage, described in stages {

@@ -21,6 +21,8 @@ import ./watcher { Watcher }
 type Runner {
   // Whether a stage whose reader has left goes on, for as long as that may save a stream.
   finishes: Bool,
+  // Whether the probes may write a declared file, and so mustn't run beside a stage.
+  fetches: Bool,
   bystanders: shell.Bystanders,
   // The stages that are still running.
   children: Map<Size, exec.Child> = Map(),
@@ -59,6 +61,7 @@ pub fn run(
   edit snapshot: Snapshot,
   edit store: Store,
   finishes: Bool,
+  fetches: Bool,
   bystanders: shell.Bystanders,
 ) -> Ending {
   // Streams are saved and picked up under the recipe of these very stages.
@@ -89,7 +92,7 @@ pub fn run(
 
   snapshot.watch_folders(resume?.skipped_stages() else 0)
   sockets.receive_signals(shell.signals_to_receive, signals => {
-    var runner = Runner { finishes, bystanders }
+    var runner = Runner { finishes, fetches, bystanders }
     signal = {
       runner.start(stages, resume.take(), edit store)
       runner.run_until_signal(edit snapshot, edit store, signals)
@@ -193,9 +196,10 @@ fn Runner.move_streams(edit self, edit store: Store) {
   }
 
   // Cutting a stream short ends the stages before it too, so their copies count as well.
+  // One that only waits for its probes doesn't, since they may be waiting for the stages to end.
   var drains = false
   for index, edit relay in @relays {
-    drains = drains or (@finishes and store.is_copying(index))
+    drains = drains or (@finishes and store.is_copying(index) and not @checked.has(index))
     relay.advance(drains, (chunk, waited) => store.add(index, chunk, @head_start + waited))
     @stages[index].output = relay.flow
   }
@@ -227,6 +231,10 @@ spec fn has_no_copies(store: Store, from: Size, to: Int) -> Bool {
   every stage in from..to { not store.is_copying(stage) }
 }
 
+spec fn has_ended(runner: Runner) -> Bool {
+  runner.children.is_empty() and every _, relay in runner.relays { relay.flow is not :flowing }
+}
+
 // Keeps the copies that have become results, and gives up those that no longer can.
 fn Runner.settle_copies(edit self, edit snapshot: Snapshot, edit store: Store) {
   // A copy isn't kept until its stage's inputs have been checked, in this call or an earlier one,
@@ -236,6 +244,9 @@ fn Runner.settle_copies(edit self, edit snapshot: Snapshot, edit store: Store) {
       and last Rechecks.holds_up(_, stage) returned false
       and has_dropped_changed(keeper, (old self).stream_count())
   }
+
+  // Probes that fetch don't start while a stage is running, or its output is still open.
+  claim before shell.start_probe { not (old @fetches) or has_ended(old self) }
 
   claim every stage in @checked { (old @checked).has(stage) or was_checked(stage) }
   claim has_dropped_changed(store, @stream_count())
@@ -255,7 +266,8 @@ fn Runner.settle_copies(edit self, edit snapshot: Snapshot, edit store: Store) {
     }
   }
 
-  changed = @rechecks.take_changed()
+  is_busy = not @children.is_empty() or @relays.any((_, relay) => relay.flow is :flowing)
+  changed = if @fetches and is_busy { [] } else { @rechecks.take_changed() }
   for at, reading in changed {
     invariant has_dropped_for_files(store, @stream_count())
     invariant every done in changed[..at] { has_no_copies(store, done.stage, @stream_count()) }

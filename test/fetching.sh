@@ -36,3 +36,20 @@ for input in f . 'f absent pipe'; do
     'stage cat; until [ "$(wc -l < ../asked)" = 2 ]; do sleep 0.05; done' "input $input"
   run 0; expect_output hi
 done
+
+scenario "a stream that waits for a fetch outlasts a later stage's failure"
+echo data > remote
+pipeline "$(logged 1 'cat f')" 'input f' 'probe cp remote f' 'stage cat; exit 3' 'stage cat'
+run 3; expect_ran 1
+run 3; expect_ran ''; expect_output data
+
+scenario "--finish doesn't keep an endless stage going for its sake"
+echo data > remote
+pipeline 'allowance 1M' 'stage cat f' 'input f' 'probe cp remote f' 'stage cat; yes' 'stage head -n 1'
+run 0 --finish; expect_output data
+
+scenario "nothing is saved if a probe that fetches then prints something else"
+echo old > remote
+pipeline 'stage cat f' 'input f' 'probe cp remote f; cat f' 'stage cat; echo new > remote'
+run 0; expect_output old; expect_message "isn't kept: the probe"
+has_streams 0 || fail "a stream was saved"
