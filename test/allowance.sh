@@ -109,3 +109,25 @@ pipeline 'allowance 1M' "$(logged 1 "sleep 1; $(zeros 800K)")" "stage $drop; yes
 run 0; run 0; rm ran
 run 0; expect_ran ''; expect_output 3145728
 run 0; expect_ran ''
+
+scenario "nor does one that's too large, though its stage is edited before each run"
+for round in 1 2 3 4 5; do
+  pipeline 'allowance 1M' "$(logged 1 "sleep 0.7; $(zeros 600000)")" "stage $drop; seq 30000$round" \
+    'stage wc -l'
+  run 0; expect_output "30000$round"
+  if [ "$round" -le 2 ]; then rm -f ran; else expect_ran ''; fi
+done
+
+for cause in 'input work' 'probe date +%N'; do
+  scenario "nor does one whose source changes during every run, until it stops ($cause)"
+  mkdir work
+  pipeline 'allowance 1M' "$(logged 1 "sleep 0.2; $(zeros 600000)")" \
+    "$(logged 2 'cat > $SCRATCH; sleep 0.6; cat $SCRATCH; rm $SCRATCH')" "$cause" 'stage wc -c'
+  export SCRATCH=work/t
+  run 0; run 0; rm ran
+  for _ in 3 4 5; do run 0; expect_ran 2; expect_output 600000; done
+
+  SCRATCH=t; sed -i 's/^probe date.*/probe true/' p
+  run 0; run 0; rm ran
+  run 0; expect_ran ''; expect_output 600000
+done
