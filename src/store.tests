@@ -303,6 +303,73 @@ test "however often a later stage fails, it costs the stream before it once at m
   expect picked_up("a b", 1500) == output_of(1, 600)
 }
 
+// Runs three stages under an allowance of 1,300. The first stream is small and worth the most, and
+// the second is the good one. Returns whether that one was given up, at the run's start or later.
+fn loses_second_stream(command: Str, size: Size, saves: Duration, loss: Loss? = none) -> Bool {
+  var store = open_store("a b {command}", 1300)
+  skipped = store.pick_up()?.skipped_stages() else 0
+  gave_way = store.losses.has(1)
+  if skipped > 0 { store.put_down(skipped - 1) }
+  if skipped < 1 { store.save(0, 100, 1000s) }
+  if skipped < 2 { store.save(1, 700, 1001s) }
+  if skipped < 3 {
+    store.begin(2)
+    for chunk in output_of(2, size).chunks(100) { store.add(2, chunk, saves) }
+    if loss is some(found) { store.abandon(2, found) }
+
+    // The runner does this for any stage that succeeds, even if its inputs have changed.
+    if loss is not some(:spoiled(_, _) | :interrupted) { store.keep_as_result(2, size, saves) }
+  }
+
+  store.leave_measures()
+  gave_way or store.saved_output(1) is none
+}
+
+// One that's too large may fit the allowance, but not beside the first stream.
+type Fate = too_large | failure | cut_short | interrupted | input_changed | probe_changed
+type Version = Size where it < 3
+data Doomed { version: Version, fate: Fate, size: Hundreds, tens_of_seconds: u8 }
+
+fn Doomed.costs_second_stream(self) -> Bool {
+  loss: Loss? = match @fate {
+    :too_large => none
+    :failure => :spoiled(2, :failure)
+    :cut_short => :spoiled(2, :cut_short)
+    :interrupted => :interrupted
+    :input_changed => :input_changed("work")
+    :probe_changed => :probe_changed("date")
+  }
+
+  size = 100 * @size + if @fate is :too_large { 1100 } else { 0 }
+  loses_second_stream("{@version}", size, 1001s + 10s * Int(@tens_of_seconds), loss)
+}
+
+test "streams that are never kept cost a good one its room once at most, and a better one gets it" (
+  runs: List<Doomed>,
+) {
+  var losses = 0
+  for run in runs {
+    if run.costs_second_stream() { losses += 1 }
+  }
+
+  expect losses <= 1
+
+  for _ in 0..2 { _ = loses_second_stream("0", 600, 2500s) }
+  expect picked_up("a b 0", 1300) == output_of(2, 600)
+}
+
+test "a stream that the disk refuses gets a second try, and then costs a good one nothing more" {
+  saves = each(1800s, 2500s)
+  Fs.max_file_size = 850
+  expect loses_second_stream("c", 900, saves)
+
+  is_cured = each(true, false)
+  if is_cured { Fs.max_file_size = 10_000 }
+  expect loses_second_stream("c", 900, saves)
+  for _ in 0..5 { expect loses_second_stream("c", 900, saves) == is_cured }
+  expect (picked_up("a b c", 1300) == output_of(2, 900)) == is_cured
+}
+
 type Stage = Size where it < 3
 type Action = add(Stage, size: u8, seconds: u8) | keep(Stage) | abandon(Stage) | rerun(edited: Bool)
 
