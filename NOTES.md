@@ -28,6 +28,7 @@ None.
 13. **A stage that exits with a code that I've listed for it is never reported as failed.**
 14. **Listing one more code never makes me sit through a stage that I could have skipped.**
 15. **My own files in a store are left alone,** within the limit that README.md gives.
+16. **A stream that's never kept doesn't keep a good one out, run after run.**
 
 ## Other rules
 - /bin/sh runs a stage, and its exit code alone says whether the stage succeeded.
@@ -69,8 +70,10 @@ None.
 - While a stage's files are being read again, the streams pause and a signal waits.
 - A stream keeps its room while it's being read. If it would keep out a later one that's worth more for
   its size and saves over twice as long, the next run gives it up and starts from an earlier stage.
-- Once a stream has lost its room in a run that left a later one unfinished, new streams only get spare
-  room until they've finished once and been measured. That lasts until a run finishes every stream.
+- Once a stream has lost its room in a run that didn't keep another one, new streams only get spare room
+  until they've been measured, which takes a run in which they succeed and their inputs don't change. That
+  lasts until a run keeps every other stream that it makes. If all of a run's streams were results, a stream
+  only counts as lost if it would fit beside the better ones that were kept.
 - A damaged stream is removed, and the run starts from an earlier one. If one changes or can't be read
   after the stages have started, they're stopped before they get a wrong byte, and the exit code is 2.
 - A copy that the disk refuses is given up, and the pipeline goes on. So it does if an old copy can't be

@@ -137,7 +137,7 @@ If it can't, it says so even with `--quiet`, and the run goes on. A later run ma
 ## Your own files in a store
 repipe puts `.repipe.` in the name of every file that it makes, and leaves other files alone. **The limit is
 that it takes any file for its own, and may delete it, if its name is 64 hex digits and then
-`.repipe.part`, `.repipe.stream`, `.repipe.missed` or `.repipe.NUMBER.NUMBER.measured`.**
+`.repipe.part`, `.repipe.stream`, `.repipe.missed`, `.repipe.refused` or `.repipe.NUMBER.NUMBER.measured`.**
 
 Streams from before that rule are named HEX.stream. Such a file is only repipe's if it ends with a note that
 can be read and whose hash is HEX, and it then serves like any other stream. The rest of what older versions
@@ -186,8 +186,13 @@ first, and then those that save the least time for each byte. The time that a st
 its reader had to wait for it. The allowance covers unfinished copies and the notes on each stream too.
 
 A stream's size and time are only known at its end, so a new copy competes by what it's worth so far. It
-may displace a good stream and then outgrow the allowance, fail or be cut short, which costs that stream
-once. Later runs go by what was measured, so a better stream may need one extra run to get its room.
+may displace a good stream and then outgrow its room, fail, be cut short or have an input change. That costs
+the good stream once, however often the later stage is edited, until a run keeps every stream that it makes.
+Later runs go by what was measured, so a better stream may need a run or two more to get its room.
+
+A copy that takes a good stream's room, and that the disk then refuses, gets a second try.
+After that it only gets spare room, until its stage or one of
+its inputs changes, or you delete the store.
 
 ## What's proved
 The proofs are about repipe's own records of the pipeline, the stages and the streams. That the records
@@ -241,7 +246,7 @@ each block is passed on, and that a copy is as long as its stream, before it's k
 - src/store_model.tests checks the files on a simulated disk after each of many drawn actions. A stream
   may only be missing if it didn't fit beside better ones, and the latest has to be picked up. Its runs
   draw `expires`, `ok` and `--redo` too, under a clock that may go back. src/store.tests adds crashes,
-  disk errors, power cuts, even just after `--redo`, and later stages that keep failing. It also draws
+  disk errors, power cuts, even just after `--redo`, and later streams that keep coming to nothing. It also draws
   files of the user's that are named by hashes, and reads streams with older names.
 - src/stream_file.tests reads files that were saved before streams had ages, and before they had codes.
 - src/inputs.tests swaps each name on the way to an input and puts it back, among new files, with and

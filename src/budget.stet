@@ -93,6 +93,17 @@ pub fn Budget.add_all(edit self, added: [Entry]) -> List<Entry> {
   lost
 }
 
+// Whether it fits beside the other entries that deserve their room as much.
+pub fn Budget.has_room_for(self, entry: Entry) -> Bool {
+  rivals = @entries.sum(other => if other.key != entry.key and other.rank() <= entry.rank() {
+    other.size
+  } else {
+    0
+  })
+
+  entry.size <= @allowance - rivals
+}
+
 pub fn Budget.remove(edit self, key: Str) {
   claim @allowance == old @allowance and @used <= old @used
   claim every other in old @entries { other.key == key or @entries.has(other) }

@@ -55,7 +55,8 @@ test "repipe's own files aren't part of the folder that holds them" {
   folder: Text = each("tree", "tree/store")
   var before = snapshot_of([folder])
   _ = tasks.sleep(1s)
-  name = "{recipe.digest_of("a")}.repipe.{each("part", "stream", "1.2.measured", "missed")}"
+  name =
+    "{recipe.digest_of("a")}.repipe.{each("part", "stream", "1.2.measured", "missed", "refused")}"
   io.create_new("tree/store/{name}", replacing: none).add("new")
   expect snapshot_of([folder]).recipe == before.recipe
   expect before.changed_file(0) is none

@@ -8,8 +8,10 @@
 // can mislead, as when it displaces a good stream and then outgrows the allowance. So a result that
 // isn't kept leaves an empty file, KEY.BYTES.MICROSECONDS.measured, and the next run knows better.
 //
-// A copy may also take a result's room and then never finish. That leaves KEY.missed, with the
-// result's key. Until a run finishes every stream, one that isn't measured only gets spare room.
+// A copy may also take a result's room and then not be kept, and have another key the next time or
+// no measure. That leaves KEY.missed, with the result's key. While that's there, a stream that
+// isn't measured only gets spare room. KEY.refused says that the disk refused a copy, which no
+// measure could foretell, so that stream isn't measured again.
 import error
 import file_details
 import io
@@ -67,8 +69,13 @@ pub type Store {
   copies: Map<Size, Writer> = Map(),
   pub readonly losses: Map<Size, Loss> = Map(),
   measures: Map<Size, Measure> = Map(),
-  // The stages that this run has begun, and whose output isn't a result yet.
+  // The stages that this run has begun, and those of them whose output isn't a result yet.
+  begun: Set<Size> = Set(),
   unfinished: Set<Size> = Set(),
+  // The stages whose output won't be one, even if they succeed.
+  abandoned: Set<Size> = Set(),
+  // The stages that have a KEY.refused.
+  refused: Set<Size> = Set(),
   // The stages whose output has lost its room, in this run or as a KEY.missed says.
   turned_out: Set<Size> = Set(),
   // Whether there was a KEY.missed for any of them.
@@ -178,6 +185,11 @@ fn Store.look_at(edit self, name: Str) {
     @unwanted.push(name)
   }
 
+  if extension == "refused" {
+    if @keys.find(key) is some(stage) { _ = @refused.add(stage) }
+    @unwanted.push(name)
+  }
+
   if extension == "stream" {
     if (read_saved(@path(name), name, key) catch _ { none }) is some(saved) {
       @admit(saved)
@@ -227,7 +239,8 @@ fn file_name(key: Str, extension: Str) -> Text { "{key}.repipe.{extension}" }
 // Returns the key and the extension, if repipe could have given a file this name.
 fn parse_name(name: Str) -> (Str, Str)? {
   (key, some(extension)) = name.cut_text(".repipe.") else return none
-  is_known = extension is "part" | "stream" | "missed" or parse_measure(extension) is not none
+  is_known =
+    extension is "part" | "stream" | "missed" | "refused" or parse_measure(extension) is not none
   if is_known and recipe.is_digest(key) { (key, extension) } else { none }
 }
 
@@ -262,8 +275,15 @@ fn parse_measure(extension: Str) -> Measure? {
 pub fn Store.leave_measures(edit self) {
   if not @is_available() { return }
   @remove_unwanted()
-  missed = @turned_out.keys().filter(stage => @is_missed(stage))
+  unkept = @begun.keys().filter(stage => @saved_output(stage) is none)
+  @unfinished.extend(unkept.filter(stage => @refused.has(stage)))
+  missed = @turned_out.keys().filter(stage => @is_missed(stage, unkept))
   for stage in missed { @leave_note(stage, "missed") }
+  for stage in unkept {
+    is_refused = @refused.has(stage) or @losses.get(stage) is some(:disk_failed(_))
+    if is_refused and not missed.is_empty() { @leave_note(stage, "refused") }
+  }
+
   for stage, measure in @measures {
     is_misleading = @unfinished.has(stage) and not missed.is_empty()
     if is_misleading or @saved_output(stage) is not none { continue }
@@ -272,10 +292,14 @@ pub fn Store.leave_measures(edit self) {
 }
 
 // Whether a result that would fit may have lost its room to a stream that came to nothing.
-fn Store.is_missed(self, stage: Size) -> Bool {
+fn Store.is_missed(self, stage: Size, unkept: [Size]) -> Bool {
   measure = @measures.get(stage) else return false
-  is_result = not @unfinished.has(stage)
-  is_result and measure.file_size <= @budget.allowance and not @unfinished.is_empty()
+  if @unfinished.has(stage) or measure.file_size > @budget.allowance { return false }
+  if not @unfinished.is_empty() { return true }
+
+  // Every stream was finished, so it may just have lost to a better one that's been kept.
+  unkept.any(other => other != stage)
+    and @budget.has_room_for(measure.entry(@keys[stage], :current))
 }
 
 fn Store.leave_note(self, stage: Size, extension: Str) {
@@ -393,6 +417,7 @@ pub fn Store.begin(edit self, stage: Size) {
 
   if not @is_available() or @terms.expires_at_once(stage) is not none { return }
   _ = @losses.swap_remove(stage)
+  _ = @begun.add(stage)
   _ = @unfinished.add(stage)
   @starts[stage] = Clock.now()
   {
@@ -427,7 +452,7 @@ pub fn Store.add(edit self, stage: Size, chunk: [u8], saves: Duration) {
     @make_room(stage, chunk.size, saves)
     if edit @copies.get(stage) is some(writer) { writer.add(chunk) }
   } catch e {
-    @abandon(stage, :disk_failed("{e}"))
+    if @is_copying(stage) { @discard(@keys[stage], :disk_failed("{e}")) }
   }
 }
 
@@ -445,7 +470,7 @@ pub fn Store.keep(edit self, stages: [Progress], stage: Size, size: Size, saves:
     if @is_copying(other) { (old self).is_copying(other) }
   }
 
-  if @terms.expires_at_once(stage) is not none { return }
+  if @terms.expires_at_once(stage) is not none or @abandoned.has(stage) { return }
   key = @keys[stage]
   file_size = size + stream_file.overhead(@recipe.through(stage))
   @measures[stage] = Measure { file_size, saves }
@@ -464,12 +489,14 @@ pub fn Store.keep(edit self, stages: [Progress], stage: Size, size: Size, saves:
   }
 }
 
+// Says that the stage's output is no result, so it's neither kept nor measured.
 pub fn Store.abandon(edit self, stage: Size, loss: Loss) {
   claim not @is_copying(stage)
   claim every other: Size {
     if @is_copying(other) { (old self).is_copying(other) }
   }
 
+  _ = @abandoned.add(stage)
   if @is_copying(stage) { @discard(@keys[stage], loss) }
 }
 

@@ -62,7 +62,7 @@ test "a copy that was never kept is removed, and other files are left alone" {
 }
 
 // Another program might name a file by any hash, even by the one that a stream has.
-const usual_endings: List<Text> = ["part", "stream", "missed", "1.2.measured", "tmp"]
+const usual_endings: List<Text> = ["part", "stream", "missed", "refused", "1.2.measured", "tmp"]
 
 type Ending = Size where it < usual_endings.size
 data UsersFile { has_streams_key: Bool, ending: Ending, contents: List<u8> }
@@ -197,7 +197,8 @@ test "a stream that outgrew the allowance doesn't displace a good one again" {
   }
 
   expect picked_up("a b") == output_of(0, 1000)
-  expect io.list_names("store").size == 2
+  extensions = io.list_names("store").map(name => Text(name.cut_last('.').1 else ""))
+  expect extensions.sorted() == ["measured", "missed", "stream"]
 }
 
 test "a measure doesn't keep out a stream that has shrunk since" {

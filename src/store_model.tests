@@ -26,6 +26,7 @@ type Action =
   | add(Stage, Chunk, Seconds)
   | finish(Stage, Chunk, Seconds)
   | abandon(Stage)
+  | change_input(Stage, Seconds)
   | put_down
   | damage(Stage)
 
@@ -75,7 +76,9 @@ type Model {
   // How much each stage that's running has written, whether or not it's still being copied.
   written: Map<Size, Size> = Map(),
   measured: Map<Text, Bid> = Map(),
-  // The streams that this run began and didn't finish, and those that have lost their room.
+  // The streams that this run began, those of them that aren't results, and those that have lost
+  // their room.
+  begun: Set<Text> = Set(),
   unfinished: Set<Text> = Set(),
   turned_out: Set<Text> = Set(),
   is_wary: Bool = false,
@@ -173,6 +176,7 @@ fn Model.open(edit self, run: Run, demands: Demands) -> Store {
   @measured.retain((name, _) => @commands.starts_with(name) and demands.allows_copy(name.size - 1))
   @turned_out.retain(name => @commands.starts_with(name))
   @is_wary = not @turned_out.is_empty()
+  @begun.clear()
   @unfinished.clear()
 
   io.make_folders("store")
@@ -260,11 +264,14 @@ fn Model.add(edit self, edit store: Store, stage: Stage, size: Size, seconds: Si
   @check(edit store)
 }
 
+fn Model.passed(self) -> List<Progress> {
+  @codes.map(code => Progress { status: :exited(code), output: :whole, ok_codes: [1] })
+}
+
 fn Model.keep(edit self, edit store: Store, stage: Stage, seconds: Size) {
   name = @output_of(stage)
   size = @written.swap_remove(stage) else panic("the stage is running")
-  passed = @codes.map(code => Progress { status: :exited(code), output: :whole, ok_codes: [1] })
-  store.keep(passed, stage, size, 1s * seconds)
+  store.keep(@passed(), stage, size, 1s * seconds)
   bid = Bid { size: size + overhead(name), seconds }
   @measured[name] = bid
   _ = @unfinished.swap_remove(name)
@@ -284,6 +291,12 @@ fn Model.act(edit self, edit store: Store, action: Action) {
       store.abandon(stage, :interrupted)
       _ = @streams.swap_remove(@output_of(stage))
     }
+    // The stage succeeds, but what it made is no result, and says nothing about the next run's.
+    :change_input(stage, seconds) => if @written.swap_remove(stage) is some(size) {
+      store.abandon(stage, :input_changed("f"))
+      store.keep(@passed(), stage, size, 1s * seconds)
+      _ = @streams.swap_remove(@output_of(stage))
+    }
     :put_down => if @being_read.take() is some(name) { store.put_down(name.size - 1) }
     :damage(stage) => {
       name = @output_of(stage)
@@ -298,14 +311,18 @@ fn Model.act(edit self, edit store: Store, action: Action) {
 }
 
 // A run remembers the results that lost their room, if they'd fit and some stream came to nothing.
+// If that one was a result too, they have to fit beside the better streams that were kept.
 fn Model.end(edit self, edit store: Store) {
   store.leave_measures()
-  @turned_out.retain(name => {
-    is_result = not @unfinished.has(name)
-    fits = @measured.get(name) is some(bid) and bid.size <= @allowance
-    is_result and fits and not @unfinished.is_empty()
+  missed = @turned_out.keys().filter(name => {
+    bid = @measured.get(name) else return false
+    room = if @unfinished.is_empty() { @room_for(name, bid, @bids()) } else { @allowance }
+    is_another_lost =
+      @begun.any(other => other != name and (@unfinished.has(other) or not @streams.has(other)))
+    not @unfinished.has(name) and bid.size <= room and is_another_lost
   })
 
+  @turned_out = Set.of(missed)
   if not @turned_out.is_empty() { @measured.retain((name, _) => not @unfinished.has(name)) }
 }
 
@@ -325,6 +342,7 @@ fn judge_with(runs: [(Run, Demands)]) {
       if not demands.allows_copy(stage) { continue }
       model.streams[model.output_of(stage)] = Stream { born, codes: model.codes }
       model.written[stage] = 0
+      _ = model.begun.add(model.output_of(stage))
       _ = model.unfinished.add(model.output_of(stage))
     }
 
