@@ -62,6 +62,8 @@ pub type Store {
   pub readonly opened_at: Moment,
   pub readonly budget: Budget,
   pub readonly saved: List<Saved> = [],
+  // The file of each of those that has an older name, by its key.
+  older_names: Map<Digest, Text> = Map(),
   // The streams that the terms ruled out. They're only remembered to explain the plan.
   pub readonly stale: List<Saved> = [],
   // When each stage started, in this run or in the one behind the stream that was picked up.
@@ -227,6 +229,7 @@ fn Store.admit(edit self, take saved: Saved) {
   }
 
   if own_stage is some(stage) { @measures[stage] = saved.measure() }
+  if not is_own_name(saved.name) { @older_names[saved.key] = saved.name }
   @saved.push(saved)
 }
 
@@ -553,11 +556,10 @@ fn Store.forget(edit self, keys: Set<Text>, loss: Loss) {
     }
   }
 
-  older = @saved.filter(saved => keys.has(saved.key) and not is_own_name(saved.name))
-  @unwanted.append(older.map(saved => saved.name))
   @saved.retain(saved => not keys.has(saved.key))
   for key in keys {
     @unwanted.extend([file_name(key, "part"), file_name(key, "stream")])
+    if @older_names.swap_remove(key) is some(name) { @unwanted.push(name) }
   }
 
   for stage, key in @keys {
