@@ -1,7 +1,9 @@
 # Notes
 
 ## Open questions about the spec
-None.
+- Should a stream that the disk has refused twice ever get a good stream's room again? Only a try can show
+  that the disk has recovered, and each try costs the good stream, so rules 5 and 16 clash. For now it
+  doesn't, until its stage or inputs change or the store is deleted.
 
 ## Rules that must always hold
 1. **Picking up never changes my result.** A saved stream is reused only if the commands and declared
@@ -44,7 +46,7 @@ None.
   while one of their streams is still being copied.
 - The stages get repipe's environment, apart from the STET_ variables that its runtime withholds.
 - The last stage always runs, and writes straight to repipe's standard output. Its inputs aren't read or
-  refused, and only count in telling whether the probes fetch.
+  refused. They only count in telling whether the probes fetch.
 - Streams that were saved from another working folder aren't reused.
 - A declared folder counts by its names and contents at any depth, following links. Modes and times don't
   count, and nor do the files that repipe keeps in the pipeline's own store. Two links to one folder

@@ -43,9 +43,11 @@ repipe: the store holds 43.7 MiB of 50.0 MiB
 | `# text` | A comment. |
 
 **repipe only knows what you declare.** If a stage reads a script, a data file or a variable, list it.
-Anything named `.repipe` inside a declared folder doesn't count, at any depth, unless you name it or a path in it.
 A skipped stage doesn't run at all, so the files that it would write aren't written. The first stage
 reads /dev/null, and not repipe's standard input.
+
+Anything named `.repipe` inside a declared folder doesn't count, at any depth, and nor does what it holds.
+A path that you declare by name always counts.
 
 **A stage has succeeded if /bin/sh exits with 0 or one of its `ok` codes,** and a shell's exit code is
 that of the last command in a `|`. So the output of `stage gzip -dc torn.gz | sort` is saved and reused,
@@ -114,7 +116,7 @@ the output is saved.
 declares was written while the probes first ran, or repipe can't rule that out, their second run waits until
 every stage has ended. Fetching has these limits:
 - **A run without its store doesn't fetch.** It uses the file that's there, and is refused if there's none.
-  Nor does a probe on the last stage. A dry run does fetch.
+  A probe on the last stage never fetches either, but a dry run does.
 - Nothing is saved from the first probed stage on until every stage has ended, so Ctrl-C loses those streams.
 - A probe still runs beside the later stages, and may change a file under them, if no stage declares that
   file, if writing it left its times alone, or if it wrote nothing the first time. That can happen to
@@ -190,9 +192,8 @@ may displace a good stream and then outgrow its room, fail, be cut short or have
 the good stream once, however often the later stage is edited, until a run keeps every stream that it makes.
 Later runs go by what was measured, so a better stream may need a run or two more to get its room.
 
-A copy that takes a good stream's room, and that the disk then refuses, gets a second try.
-After that it only gets spare room, until its stage or one of
-its inputs changes, or you delete the store.
+A copy that takes a good stream's room, and that the disk then refuses, gets a second try. After that it
+only gets spare room, until its stage or one of its inputs changes, or you delete the store.
 
 ## What's proved
 The proofs are about repipe's own records of the pipeline, the stages and the streams. That the records
@@ -246,8 +247,8 @@ each block is passed on, and that a copy is as long as its stream, before it's k
 - src/store_model.tests checks the files on a simulated disk after each of many drawn actions. A stream
   may only be missing if it didn't fit beside better ones, and the latest has to be picked up. Its runs
   draw `expires`, `ok` and `--redo` too, under a clock that may go back. src/store.tests adds crashes,
-  disk errors, power cuts, even just after `--redo`, and later streams that keep coming to nothing. It also draws
-  files of the user's that are named by hashes, and reads streams with older names.
+  disk errors, power cuts, even just after `--redo`, and later streams that keep coming to nothing. It
+  also draws files of the user's that are named by hashes, and reads streams with older names.
 - src/stream_file.tests reads files that were saved before streams had ages, and before they had codes.
 - src/inputs.tests swaps each name on the way to an input and puts it back, among new files, with and
   without the system's reports and with the disk's clock stopped. Network disks are only simulated. It
@@ -260,6 +261,6 @@ each block is passed on, and that a copy is as long as its stream, before it's k
   After each, it checks which stages ran, the exit code and the dry run against a model, and the output
   and each new saved stream against the shell.
 - test/probes.sh, test/expiry.sh, test/ok.sh and test/redo.sh try each of those four on real commands and
-  a real clock. test/fetching.sh tries each way to fetch a file, for each stage that might declare it.
+  a real clock. test/fetching.sh fetches a file in several ways, for each stage that might declare it.
 - The other scripts in test/ try signals, departing readers, links, inputs and saved streams that change
   during a run, a memory map, simultaneous runs and a stream of 5 GiB.

@@ -86,6 +86,10 @@ pub fn run(
 
   claim never uses exec.start except [shell.start, shell.start_probe]
 
+  // No probe is started by a route that the claim about fetching doesn't cover.
+  claim never uses shell.start_probe except [Runner.settle_copies]
+  claim before Runner.settle_copies(runner, _, _) { runner.fetches == fetches }
+
   // No stream is kept by a route that the claims on these two don't cover.
   claim never uses Store.keep except [Runner.settle_copies]
   claim never uses Runner.settle_copies except [Runner.run_until_signal]
