@@ -1,11 +1,17 @@
 # repipe
 
-Runs a shell pipeline on Linux, and saves the streams between its stages as they flow. After an edit
-or a failure, the next run starts from the latest saved stream that's still valid.
+Fixing the last step of a long shell pipeline usually means sitting through all the steps before it again.
+repipe spares you that. It runs a pipeline on Linux, and saves the streams between its stages as they flow.
+After an edit or a failure, the next run starts from the latest saved stream that's still valid.
 
-Build it with `stet release -o out/repipe`, and put out/ on your PATH.
-
-## An example
+## Getting started
+In this folder, build repipe and put it on your PATH:
+```sh
+stet release -o out/repipe
+export PATH="$PWD/out:$PATH"
+```
+Then try this in an empty folder. It writes a pipeline to the file `digits`, runs it, edits its last stage
+and runs it again.
 ```sh
 seq 3000000 | gzip > numbers.gz
 cat > digits <<'END'
@@ -29,18 +35,20 @@ repipe: stage 4  run   the last stage always runs    tail -n 1
 9999992
 repipe: the store holds 43.7 MiB of 50.0 MiB
 ```
+The saved streams are kept in a folder that's called the *store*, which here is .repipe/digits. You can
+delete it between runs.
 
 ## The pipeline file
 | Line | Meaning |
 |-|-|
-| `stage COMMAND` | The next stage. /bin/sh runs it in the current folder. |
-| `input NAME...` | Files or folders that the stage above depends on, compared by their contents. Quote names as in a shell. Patterns such as `*.csv` aren't expanded, so name the folder. |
-| `env NAME...` | Environment variables that the stage above depends on. |
-| `probe COMMAND` | A command whose standard output the stage above depends on. A stage may have any number. |
-| `expires DURATION` | How long the output of the stage above may be reused, as a whole number and then `s`, `m`, `h` or `d`. A stage may have one. |
-| `ok CODE...` | Exit codes besides 0 that the stage above may succeed with, each from 0 to 125. A stage may have several such lines, which add up. |
-| `allowance SIZE` | The most that the saved streams may take. It's 1G unless you say, and K, M and G are powers of 1,024. |
-| `# text` | A comment. |
+| `stage COMMAND` | This adds a stage, which /bin/sh runs in the current folder. |
+| `input NAME...` | The stage above depends on these files or folders, which are compared by their contents. Quote names as in a shell. Patterns such as `*.csv` aren't expanded, so name the folder. |
+| `env NAME...` | The stage above depends on these environment variables. |
+| `probe COMMAND` | The stage above depends on what this command prints. A stage may have any number of probes. |
+| `expires DURATION` | The output of the stage above may only be reused for this long. Write a whole number and then `s`, `m`, `h` or `d`. A stage may have one such line. |
+| `ok CODE...` | The stage above may succeed with these exit codes, from 0 to 125, as well as with 0. A stage may have several such lines, which add up. |
+| `allowance SIZE` | The saved streams may take this much space at most. It's 1G unless you say, and K, M and G are powers of 1,024. |
+| `# text` | This is a comment. |
 
 **repipe only knows what you declare.** If a stage reads a script, a data file or a variable, list it.
 A skipped stage doesn't run at all, so the files that it would write aren't written. The first stage
@@ -59,22 +67,24 @@ stage sort
 ```
 Or, if you have bash, write `stage bash -o pipefail -c 'gzip -dc torn.gz | sort'`.
 
-## Options
+## Running it
+Run `repipe FILE`, with any of these options.
+
 | Option | Meaning |
 |-|-|
-| `-n`, `--dry-run` | Prints which stages would run and why. It runs the probes once, but starts no stage and leaves the store alone. |
-| `--redo N` | Throws away what's saved from stage N on, and runs those stages again. |
-| `--finish` | When a stage stops reading, as one with a typo does, lets the stages before it finish so that their streams can be saved. Without it they get SIGPIPE, as in a shell. |
-| `--allowance SIZE` | Overrides the file's allowance. `--allowance 0` discards what's saved and runs every stage. |
-| `--store FOLDER` | Where to keep the streams, in place of .repipe/NAME, where NAME is the pipeline file's. You can delete that folder between runs. |
-| `-q`, `--quiet` | Reports only failures. |
+| `-n`, `--dry-run` | It prints which stages would run and why. It runs the probes once, but starts no stage and leaves the store alone. |
+| `--redo N` | It throws away what's saved from stage N on, and runs those stages again. |
+| `--finish` | When a stage stops reading, as `head` or a stage with a typo does, the stages before it may finish, so that their streams can be saved. Without this they get SIGPIPE, as in a shell. |
+| `--allowance SIZE` | This overrides the file's allowance. `--allowance 0` discards what's saved and runs every stage. |
+| `--store FOLDER` | The streams are kept there, and not in .repipe/NAME, where NAME is the pipeline file's name. |
+| `-q`, `--quiet` | It leaves out the plan and the report on the streams, and prints only failures and warnings. |
 
 The exit code is that of the last stage that failed, or 0. A stage that SIGPIPE ends after the next
-one has stopped reading doesn't count as failed. It's 2 if repipe itself can't go on, as when a
+one has stopped reading doesn't count as failed. The code is 2 if repipe itself can't go on, as when a
 declared input is missing, a probe fails or a dry run's output can't be written. Ctrl-C stops the stages,
-and keeps the streams that were already finished.
+and keeps the streams that were already saved.
 
-## Other exit codes
+## Exit codes that aren't failures
 `diff` exits with 1 when its files differ, and `grep` does when nothing matches. To count that as an
 answer, list the code:
 ```text
@@ -89,8 +99,8 @@ stage grep '^>'
 - Any other code, such as diff's 2, or death by a signal is still a failure. The line doesn't cover
   another stage, or any probe.
 - The line isn't part of the command, so adding it, or a code to it, leaves every saved stream usable.
-- Each stream carries the codes that its stages exited with, even through a saved copy. **If you take one
-  of those off its stage's list, the stream isn't picked up,** and the run removes it. Taking off a code
+- Each stream carries the codes that its stages exited with, even through a saved copy. If you take one
+  of those off its stage's list, the stream isn't picked up, and the run removes it. Taking off a code
   that the stage didn't exit with costs nothing.
 
 ## Sources that go stale
@@ -106,94 +116,133 @@ stage sort
 **`probe COMMAND`** counts the command and its standard output among the stage's inputs. Only a hash of
 the output is saved.
 - Probes run like stages, but first, one at a time in the file's order, reading /dev/null. If one fails,
-  no stage runs, no stream is removed, and the exit code is 2.
+  no stage runs, no stream is removed, and the exit code is 2. The last stage's probes never run.
 - Once a stage has succeeded, its probes run again while the streams flow on. If one now fails or prints
-  something else, nothing is saved from that stage on, and the exit code is unaffected. **A change
-  that's undone between the two times goes unseen,** so probe something that never goes back, if you can.
-- The last stage's probes never run, and nor do any in a run without its store.
-
-**A probe may fetch a declared file,** as `probe cp remote f` does for `input f`. If a file that any stage
-declares was written while the probes first ran, or repipe can't rule that out, their second run waits until
-every stage has ended. Fetching has these limits:
-- **A run without its store doesn't fetch.** It uses the file that's there, and is refused if there's none.
-  A probe on the last stage never fetches either, but a dry run does.
-- Nothing is saved from the first probed stage on until every stage has ended, so Ctrl-C loses those streams.
-- A probe still runs beside the later stages, and may change a file under them, if no stage declares that
-  file, if writing it left its times alone, or if it wrote nothing the first time. That can happen to
-  `rsync` or `cp -u` when the source changes in the middle of a run.
-- Nothing stops a dry run, or a run with another store, from fetching a file that this run is reading.
+  something else, nothing is saved from that stage on, and the exit code is unaffected.
+- A probe may fetch a declared file, as `probe cp remote f` does for `input f`. If a file that any stage
+  declares was written while the probes first ran, or repipe can't rule that out, their second run waits
+  until every stage has ended.
 
 **`expires DURATION`** limits the age of the stage's output, which counts from when the stage started.
 Every stream that's made from that output carries its age, even one that a later run made from a saved copy.
-- A stream has expired once that age has reached DURATION, or if it's negative because the clock went
-  back, or unknown, as it is in streams that repipe saved before it had `expires`. That's judged once, when
-  the plan is made, and the expired streams are removed before any stage starts.
+- A stream has expired once that age has reached DURATION. That's judged once, when the plan is made, and
+  the expired streams are removed before any stage starts.
 - Adding, editing or removing the line doesn't change the stage. The present line judges what's saved.
 - With `expires 0s`, nothing is copied from that stage on.
 
-**`--redo N`** runs stage N and all after it, from the latest valid stream before N, and saves them as
-usual. N is from 1 to the number of stages. First it removes every stream in the store from stage N or
-later, whichever version of the pipeline made it, so they stay gone even if the run fails or is killed.
-If it can't, it says so even with `--quiet`, and the run goes on. A later run may then pick up what was left.
-
-## Your own files in a store
-repipe puts `.repipe.` in the name of every file that it makes, and leaves other files alone. **The limit is
-that it takes any file for its own, and may delete it, if its name is 64 hex digits and then
-`.repipe.part`, `.repipe.stream`, `.repipe.missed`, `.repipe.refused` or `.repipe.NUMBER.NUMBER.measured`.**
-
-Streams from before that rule are named HEX.stream. Such a file is only repipe's if it ends with a note that
-can be read and whose hash is HEX, and it then serves like any other stream. The rest of what older versions
-left, such as an unfinished copy or a stream whose note is damaged, counts as yours. It stays, outside the
-allowance, until you delete it.
-
-## When the store can't be had
-Runs that share a store take turns. A store is unavailable if its folder can't be made, locked or
-listed, or if it's held by a run that this one was started from, at any depth.
-- If that's the default store, every stage runs, and no stream is read, saved or removed. Even with
-  `--quiet`, standard error gets the line `repipe: running without saving: REASON`. A dry run that can't
-  list the store shows every stage as run.
-- If `--store` named it, no stage runs, and the exit code is 2.
-
-repipe finds the runs that it was started from in /proc. It waits for one that it can't see there, such
-as another user's or one outside its container.
-
-**Runs that wait for each other, where neither started the other, can wait forever.** Their store isn't
-unavailable, so they keep taking turns. That happens to `repipe a/p | repipe b/p` with more output than
-the pipe holds, since both use .repipe/p, and to two runs at once whose stages each run the other's
-pipeline. The cure is to give each run a `--store` of its own.
+**`--redo N`** runs stage N and all after it, from the latest valid stream before N, and their new streams
+compete for room as usual. N is from 1 to the number of stages. First it removes every stream in the store
+from stage N or later, whichever version of the pipeline made it, so they stay gone even if the run fails
+or is killed.
 
 ## Inputs that change during a run
 If a declared file changes while its stage runs, or a folder or link on the way to it is swapped, nothing
 is saved from that stage on, even if it's all put back. A stage may make files beside its input and in the
 folders above it. repipe tells the two apart by having Linux report them, through inotify.
 
-It can't on a network or FUSE disk, for a folder that you may not list, or once inotify has run out of
-watches or lost reports. **There, whatever the folders' times can't rule out counts as a swap.** So a
-stream is only saved if each folder on the way, or else its parent, has been left alone since 2 s before
-the run. So must the folder where a link's missing target would be, and a store that's among the inputs
-stops the saving. So does a `.repipe` that comes or goes in a declared folder during the run.
-
 Once a stage has ended, its declared files are read again, and nothing is saved from that stage on if their
 contents differ, however they were changed. A skipped stage's files are only read once.
 
-**These changes go unseen,** if they're undone by the time of that second reading:
-- one that leaves the file's times alone, as a write through a memory map may
-- a mount that comes and goes
-- an unreported change to a declared file, folder or link, in the same tick of the disk's clock as the
-  change before it
-
 ## Which streams are kept
-Everything is kept while there's room. After that, streams from earlier versions of the pipeline go
-first, and then those that save the least time for each byte. The time that a stream saves is how long
-its reader had to wait for it. The allowance covers unfinished copies and the notes on each stream too.
+Streams are normally all kept while there's room. After that, those from earlier versions of the pipeline
+go first, and then those that save the least time for each byte. The time that a stream saves is how long,
+by the clock, its reader had to wait for it. The allowance covers unfinished copies too, and the note at the
+end of each stream that says how it was made.
 
 A stream's size and time are only known at its end, so a new copy competes by what it's worth so far. It
 may displace a good stream and then outgrow its room, fail, be cut short or have an input change. That costs
 the good stream once, however often the later stage is edited, until a run keeps every stream that it makes.
 Later runs go by what was measured, so a better stream may need a run or two more to get its room.
 
-A copy that takes a good stream's room, and that the disk then refuses, gets a second try. After that it
-only gets spare room, until its stage or one of its inputs changes, or you delete the store.
+## The store
+Runs that share a store take turns. repipe puts `.repipe.` in the name of every file that it makes, and
+leaves your own files in a store alone.
+
+A store is unavailable if repipe can't make, lock or list its folder, refuses a link to it, or finds it
+held by a run that this one was started from, at any depth.
+- If that's the default store, every stage runs, no probe does, and no stream is read, saved or removed.
+  Even with `--quiet`, standard error gets the line `repipe: running without saving: REASON`. A dry run that
+  can't list the store shows every stage as run.
+- If `--store` named it, no stage runs, and the exit code is 2.
+
+## Limits
+These seldom matter in everyday use.
+
+### Changes that go unseen
+- A file's mode and times don't count, so a stage is still skipped after `chmod -x` on its declared script.
+- A change to a probe's output goes unseen if it's undone between the probe's two runs, so probe something
+  that never goes back, if you can.
+- Three kinds of change to an input go unseen if they're undone before its second reading. One leaves the
+  file's times alone, as a write through a memory map may. Another is a mount that comes and goes. The third
+  is an unreported change to a declared file, folder or link, in the same tick of the disk's clock as the
+  change before it.
+
+### Inputs
+- A pipe, a socket, a device or a link that leads to itself is refused as an input, even inside a declared
+  folder.
+- Each folder among the inputs of a stage that runs takes one of your inotify watches.
+- Linux can't report changes on a network or FUSE disk, for a folder that you may not list, or once inotify
+  has run out of watches or lost reports. There, whatever the folders' times can't rule out counts as a swap.
+  So a stream is only saved if each folder on the way, or else its parent, has been left alone since 2 s
+  before the run. So must the folder where a link's missing target would be. A store that's among the inputs
+  then stops the saving, and so does a `.repipe` that comes or goes in a declared folder during the run.
+
+### Probes that fetch
+- A run without its store doesn't fetch. It uses the file that's there, and is refused if there's none.
+  A probe on the last stage never fetches either, but a dry run does.
+- When probes fetch, nothing is saved from the first probed stage on until every stage has ended, so Ctrl-C
+  loses those streams.
+- A probe still runs beside the later stages, and may change a file under them, if no stage declares that
+  file, if writing it left its times alone, or if it wrote nothing the first time. That can happen to
+  `rsync` or `cp -u` when the source changes in the middle of a run.
+- Nothing stops a dry run, or a run with another store, from fetching a file that this run is reading.
+
+### Streams that are lost or left
+- A stream that was too large and has shrunk may need one more run to be saved.
+- Under a tight allowance, a stream that has always expired by the next run may still take a good one's room.
+- A copy that takes a good stream's room, and that the disk then refuses, gets a second try. After that it
+  only gets spare room, until its stage or one of its inputs changes, or you delete the store.
+- Time spent paused, as after Ctrl-Z, counts as time saved, so a stream may displace a better one.
+- Under an `expires` line, a stream also counts as expired if the clock has gone back to before its stage
+  started, or if its age is unknown because repipe saved it before it had `expires`.
+- If `--redo` can't remove the old streams, it says so even with `--quiet`, and the run goes on. A later run
+  may then pick up what was left.
+
+### The store's folder
+- The allowance counts the sizes of repipe's own files, and not disk blocks, so many tiny streams take more.
+- A copy that the disk refuses may hold its space until the run ends.
+- A link at .repipe/NAME to a folder elsewhere is refused. Name that folder with `--store` instead.
+- A store that's open to other users draws a warning, even with `--quiet`.
+- repipe takes any file in a store for its own, and may delete it, if its name is 64 hex digits and then
+  `.repipe.part`, `.repipe.stream`, `.repipe.missed`, `.repipe.refused` or `.repipe.NUMBER.NUMBER.measured`.
+- Older versions named their streams HEX.stream. Such a file is only repipe's if it ends with a note that
+  can be read and whose hash is HEX, and it then serves like any other stream. The rest of what they left,
+  such as an unfinished copy or a stream whose note is damaged, counts as yours. It stays, outside the
+  allowance, until you delete it.
+
+### Runs that share a store
+- Pipeline files with the same name share a default store, so `repipe b/p --redo 1` removes a/p's streams.
+- Runs that wait for each other, where neither started the other, can wait forever. That happens to
+  `repipe a/p | repipe b/p` with more output than the pipe holds, and to two runs at once whose stages each
+  run the other's pipeline. The cure is to give each run a `--store` of its own.
+- repipe finds the runs that it was started from in /proc. It waits for one that it can't see there, such
+  as another user's or one outside its container.
+
+### Signals
+- A run that began with SIGINT ignored, as when a script starts it with `&`, loses that signal while it waits
+  for its store or reads its inputs. SIGQUIT doesn't stop such a run while it waits, either.
+- Ctrl-C ends the whole run, and so it also ends a pager in the last stage.
+- If a signal comes between the probes and the stages, while repipe is reading inputs and streams, the
+  processes that the probes started aren't stopped.
+- If SIGKILL ends repipe, the stages' shells are killed, but a command that one of them started may run on
+  and see its input end.
+
+### Speed
+- Tens of thousands of saved streams make a run slow. So do thousands of `input` names with many old
+  versions in the store, unless the run is `--quiet`.
+- A run with probes looks at every declared file beforehand, even the last stage's, which takes time in a
+  large folder.
+- While a stage's files are being read again, the streams pause and a signal waits.
 
 ## What's proved
 The proofs are about repipe's own records of the pipeline, the stages and the streams. That the records
