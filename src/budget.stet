@@ -16,6 +16,19 @@ pub fn worth(saves: Duration, size: Size) -> Worth {
   Int(min(exact, Int.max_value()))
 }
 
+// The size of a whole stream's file, and the time that it saves.
+pub data Measure { file_size: Size, saves: Duration }
+
+fn Measure.worth(self) -> Worth { worth(@saves, @file_size) }
+
+pub fn Measure.is_far_better(self, other: Measure) -> Bool {
+  @worth() > other.worth() and @saves > other.saves * 2
+}
+
+pub fn Measure.entry(self, key: Str, standing: Standing) -> Entry {
+  Entry { key, size: @file_size, standing, worth: @worth() }
+}
+
 // Entries are served in the order of these, from the lowest.
 fn Entry.rank(self) -> (Int, Int) { (-Int(@standing), -@worth) }
 

@@ -8,7 +8,7 @@ import system { FileTime }
 import unix { Metadata }
 import ./pipeline { Stage }
 import ./recipe { Digest, Input, Reading, Recipe, Step }
-import ./store
+import ./store_names
 import ./watcher { Concern, Lookout, Watcher }
 
 // A disk's clock may tick this slowly, so a second change within it can leave a file's times alone.
@@ -376,7 +376,8 @@ fn Tree.digest(self) -> Digest {
 fn names_in(folder: Str, is_store: Bool) -> List<Text> {
   path = path_of(folder)
   io.list_names(path).filter(name => {
-    name != store.default_parent.text() and not (is_store and store.is_own_file(path, name))
+    name != store_names.default_parent.text()
+      and not (is_store and store_names.is_own_file(path, name))
   })
 }
 

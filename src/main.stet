@@ -17,7 +17,9 @@ import ./runner
 import ./shell
 import ./staleness { Terms }
 import ./store { Store }
+import ./store_folder
 import ./store_lock
+import ./store_names
 import ./stream_file { Writer }
 import ./recipe
 
@@ -91,7 +93,7 @@ fn Options.terms_for(self, described: Pipeline) -> Terms {
 fn Options.store_folder(self) -> Path {
   if @store is some(given) { return given.path() }
   (whole, after_slash) = @file.text().cut_last('/')
-  "{store.default_parent}/{after_slash else whole}"
+  "{store_names.default_parent}/{after_slash else whole}"
 }
 
 // Returns none if this fails for the default store, which a pipeline can do without.
@@ -135,7 +137,7 @@ fn open_store(
   }
 
   // The store may be among the inputs, so it's tried before they're read.
-  is_usable = may_use and options.try_store(folder => store.list(folder)) is not none
+  is_usable = may_use and options.try_store(folder => store_folder.list(folder)) is not none
 
   // The last stage always runs, so what it depends on doesn't matter.
   stages = described.stages[..described.stages.size - 1]

@@ -3,7 +3,8 @@ import unicode
 import ./pipeline { Stage }
 import ./recipe { Input, Recipe, Step }
 import ./report
-import ./store { Saved, Store }
+import ./store { Store }
+import ./stream_file { Saved }
 
 // The first stage at which a saved stream's recipe differs from the pipeline, and how.
 data Change { stage: Size, what: Text }

@@ -1,7 +1,8 @@
 // Says, after a run, what became of each stream and which stages failed.
 import printf
 import ./progress { Progress, Status }
-import ./store { Loss, Saved, Store }
+import ./store { Loss, Store }
+import ./stream_file { Saved }
 
 // Returns a line for each stream that this run made or gave up, and one for the store.
 pub fn streams(store: Store, skipped: Size) -> List<Text> {

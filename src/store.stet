@@ -1,8 +1,5 @@
-// The folder of saved streams. A copy is written to KEY.part, and renamed to KEY.stream once it's a
-// result. The budget has room for every byte before it's written.
-//
-// The folder may hold the user's files too, so KEY stands for a stream's key and then ".repipe".
-// Older streams have the bare key, and are known by the note inside them.
+// Decides which streams are saved, picked up and given up. The budget has room for every byte
+// before it's written.
 //
 // A stream's worth isn't known until it ends, so a copy competes by what it's worth so far. That
 // can mislead, as when it displaces a good stream and then outgrows the allowance. So a result that
@@ -12,25 +9,16 @@
 // no measure. That leaves KEY.missed, with the result's key. While that's there, a stream that
 // isn't measured only gets spare room. KEY.refused says that the disk refused a copy, which no
 // measure could foretell, so that stream isn't measured again.
-import error
-import file_details
 import io
 import system { FileTime }
-import ./budget { Budget, Entry, Standing, Worth }
+import ./budget { Budget, Entry, Measure, Standing }
 import ./progress { Flaw, Progress }
 import ./recipe { Digest, Recipe }
 import ./reuse
 import ./staleness { Terms }
-import ./stream_file { Note, Reader, Writer }
-
-// It holds each pipeline's default store.
-pub const default_parent: Path = ".repipe"
-
-// `name` is its file's.
-pub data Saved { key: Digest, name: Text, note: Note, file_size: Size, saved_at: FileTime }
-
-// The size of a whole stream's file, and the time that it saves.
-data Measure { file_size: Size, saves: Duration }
+import ./store_folder { Finding, Folder }
+import ./store_names { Hint }
+import ./stream_file { Note, Reader, Saved, Writer }
 
 // Why a stage's output isn't in the store.
 pub type Loss =
@@ -53,8 +41,7 @@ pub fn Resume.skipped_stages(self) -> Size { @note.recipe.steps.size }
 
 // Stages are counted from 0. `keys` has the key of each one's output, apart from the last stage's.
 pub type Store {
-  // It's none for a run that does without, and then nothing is read, saved or removed.
-  folder: Path?,
+  folder: Folder,
   pub readonly recipe: Recipe,
   keys: List<Digest>,
   pub readonly terms: Terms,
@@ -62,8 +49,6 @@ pub type Store {
   pub readonly opened_at: Moment,
   pub readonly budget: Budget,
   pub readonly saved: List<Saved> = [],
-  // The file of each of those that has an older name, by its key.
-  older_names: Map<Digest, Text> = Map(),
   // The streams that the terms ruled out. They're only remembered to explain the plan.
   pub readonly stale: List<Saved> = [],
   // When each stage started, in this run or in the one behind the stream that was picked up.
@@ -82,15 +67,13 @@ pub type Store {
   turned_out: Set<Size> = Set(),
   // Whether there was a KEY.missed for any of them.
   is_wary: Bool = false,
-  // The files that the budget no longer counts. Nothing more is written until they're gone.
-  unwanted: List<Text> = [],
 }
   claim every method {
     @recipe == old @recipe
       and @terms == old @terms
       and @opened_at == old @opened_at
       and @budget.allowance == old @budget.allowance
-      and (@folder is none) == (old @folder is none)
+      and @is_available() == (old self).is_available()
   }
 
 pub spec fn has_none_stale(store: Store) -> Bool {
@@ -104,7 +87,7 @@ pub spec fn has_none_stale(store: Store) -> Bool {
 // Finds what's in the folder, and what fits the allowance. This and `pick_up` change nothing on the
 // disk, so they need no lock. For the other methods, the caller has to hold the folder's lock.
 pub fn Store.open(
-  folder: Path,
+  path: Path,
   take recipe: Recipe,
   allowance: Size,
   terms: Terms = Terms {},
@@ -116,8 +99,10 @@ pub fn Store.open(
   claim if succeeds { result.terms == old terms and has_none_stale(result) }
 
   var store = Store.unavailable(recipe, allowance, terms)
-  store.folder = folder
-  for name in list(folder) { store.look_at(name) }
+  store.folder = Folder.new(path)
+  for name in store_folder.list(path) {
+    if store.folder.look_at(name) is some(finding) { store.take_in(finding) }
+  }
 
   // No earlier stream should make way for one that won't be copied.
   for stage in 0..store.keys.size {
@@ -127,7 +112,8 @@ pub fn Store.open(
   }
 
   entries = store.saved.map(saved => {
-    saved.entry(if reuse.is_valid(saved.note.recipe, store.recipe) { :current } else { :outdated })
+    is_current = reuse.is_valid(saved.note.recipe, store.recipe)
+    entry_of(saved, if is_current { :current } else { :outdated })
   })
 
   store.give_up(store.budget.add_all(entries))
@@ -143,7 +129,7 @@ pub fn Store.unavailable(take recipe: Recipe, allowance: Size, terms: Terms) -> 
   keys = List.filled_by(recipe.steps.size, stage => recipe.through(stage).key())
   starts = List<Moment?>.filled(keys.size, none)
   Store {
-    folder: none,
+    folder: Folder.new(none),
     recipe,
     keys,
     terms,
@@ -153,52 +139,26 @@ pub fn Store.unavailable(take recipe: Recipe, allowance: Size, terms: Terms) -> 
   }
 }
 
-pub fn Store.is_available(self) -> Bool { @folder is not none }
+pub fn Store.is_available(self) -> Bool { @folder.is_available() }
 
-// A store that hasn't been made yet is empty.
-pub fn list(folder: Path) -> List<Text> {
-  io.list_names(folder) catch io.Error { reason: :missing, .. } { [] }
-}
-
-// Any file that isn't known to be repipe's is left alone.
-fn Store.look_at(edit self, name: Str) {
+fn Store.take_in(edit self, take finding: Finding) {
   claim if has_none_stale(old self) { has_none_stale(self) }
 
-  (key, extension) = parse_name(name) else {
-    older = read_older_stream(@path(name), name) else return
-
-    // The names are sorted, so a newer stream with the same key came just before.
-    if @saved.last()?.key == older.key { @unwanted.push(name) } else { @admit(older) }
-    return
+  match take finding {
+    :stream(saved) => @admit(saved)
+    :damaged(key) => if @keys.find(key) is some(stage) { @losses[stage] = :damaged }
+    :hint(key, hint) => if @keys.find(key) is some(stage) { @recall(stage, hint) }
   }
+}
 
-  if extension == "part" { @unwanted.push(name) }
-  if parse_measure(extension) is some(measure) {
-    if @keys.find(key) is some(stage) { @measures[stage] = measure }
-    @unwanted.push(name)  // `leave_measures` writes those that are still of use.
-  }
-
-  if extension == "missed" {
-    if @keys.find(key) is some(stage) {
+fn Store.recall(edit self, stage: Size, hint: Hint) {
+  match hint {
+    :measured(measure) => @measures[stage] = measure
+    :missed => {
       _ = @turned_out.add(stage)
       @is_wary = true
     }
-
-    @unwanted.push(name)
-  }
-
-  if extension == "refused" {
-    if @keys.find(key) is some(stage) { _ = @refused.add(stage) }
-    @unwanted.push(name)
-  }
-
-  if extension == "stream" {
-    if (read_saved(@path(name), name, key) catch _ { none }) is some(saved) {
-      @admit(saved)
-    } else {
-      @unwanted.push(name)
-      if @keys.find(key) is some(stage) { @losses[stage] = :damaged }
-    }
+    :refused => _ = @refused.add(stage)
   }
 }
 
@@ -223,55 +183,17 @@ fn Store.admit(edit self, take saved: Saved) {
   }
 
   if expired is not none or failed is not none or @terms.throws_away(saved.note) {
-    @unwanted.push(saved.name)
+    @folder.drop_stream(saved.key)
     @stale.push(saved)
     return
   }
 
-  if own_stage is some(stage) { @measures[stage] = saved.measure() }
-  if not is_own_name(saved.name) { @older_names[saved.key] = saved.name }
+  if own_stage is some(stage) { @measures[stage] = measure_of(saved) }
   @saved.push(saved)
 }
 
 pub fn Store.expired_stage(self, note: Note) -> Size? {
   @terms.expired_stage(note, @recipe, @opened_at)
-}
-
-fn file_name(key: Str, extension: Str) -> Text { "{key}.repipe.{extension}" }
-
-// Returns the key and the extension, if repipe could have given a file this name.
-fn parse_name(name: Str) -> (Str, Str)? {
-  (key, some(extension)) = name.cut_text(".repipe.") else return none
-  is_known =
-    extension is "part" | "stream" | "missed" | "refused" or parse_measure(extension) is not none
-  if is_known and recipe.is_digest(key) { (key, extension) } else { none }
-}
-
-// Every file that repipe makes has such a name.
-pub fn is_own_name(name: Str) -> Bool { parse_name(name) is not none }
-
-pub fn is_own_file(folder: Path, name: Str) -> Bool {
-  is_own_name(name) or read_older_stream("{folder}/{name}", name) is not none
-}
-
-// Returns none for any other file, and for one that can't be read.
-fn read_older_stream(path: Path, name: Str) -> Saved? {
-  key = try name.strip_suffix(".stream")
-  if not recipe.is_digest(key) { return none }
-  {
-    if file_details.metadata(path, follow: false)?.kind != :file { return none }
-    read_saved(path, name, key)
-  } catch _ {
-    none
-  }
-}
-
-fn parse_measure(extension: Str) -> Measure? {
-  [size, micros, "measured"] = extension.split('.').list() else return none
-  Measure {
-    file_size: try Size.of(try size.to_u64()),
-    saves: try Duration.checked_from_micros(try Size.of(try micros.to_u64())),
-  }
 }
 
 // Ends a run, by noting what's known of the results that aren't in the store.
@@ -281,16 +203,16 @@ pub fn Store.leave_measures(edit self) {
   unkept = @begun.keys().filter(stage => @saved_output(stage) is none)
   @unfinished.extend(unkept.filter(stage => @refused.has(stage)))
   missed = @turned_out.keys().filter(stage => @is_missed(stage, unkept))
-  for stage in missed { @leave_note(stage, "missed") }
+  for stage in missed { @folder.leave_hint(@keys[stage], :missed) }
   for stage in unkept {
     is_refused = @refused.has(stage) or @losses.get(stage) is some(:disk_failed(_))
-    if is_refused and not missed.is_empty() { @leave_note(stage, "refused") }
+    if is_refused and not missed.is_empty() { @folder.leave_hint(@keys[stage], :refused) }
   }
 
   for stage, measure in @measures {
     is_misleading = @unfinished.has(stage) and not missed.is_empty()
     if is_misleading or @saved_output(stage) is not none { continue }
-    @leave_note(stage, "{measure.file_size}.{measure.saves.micros()}.measured")
+    @folder.leave_hint(@keys[stage], :measured(measure))
   }
 }
 
@@ -303,17 +225,6 @@ fn Store.is_missed(self, stage: Size, unkept: [Size]) -> Bool {
   // Every stream was finished, so it may just have lost to a better one that's been kept.
   unkept.any(other => other != stage)
     and @budget.has_room_for(measure.entry(@keys[stage], :current))
-}
-
-fn Store.leave_note(self, stage: Size, extension: Str) {
-  io.create_new(@path(file_name(@keys[stage], extension)), replacing: none).close()
-}
-
-fn read_saved(path: Path, name: Str, key: Str) -> Saved? {
-  file = io.open(path)
-  note = try stream_file.read_note(file)
-  if note.recipe.key() != key { return none }
-  Saved { key, name, note, file_size: file.size(), saved_at: file.stat().modified }
 }
 
 // Whether the stream with this key was tried, and found to be in the way, damaged or unreadable.
@@ -353,7 +264,7 @@ pub fn Store.pick_up(edit self) -> Resume? {
     }
 
     if (@open_intact(saved) catch _ { none }) is some(stream) {
-      @give_up(@budget.put(saved.entry(:being_read)))
+      @give_up(@budget.put(entry_of(saved, :being_read)))
       for stage, start in saved.note.starts { @starts[stage] = start }
       return Resume { note: saved.note, stream }
     }
@@ -375,12 +286,12 @@ fn Store.blocks_better_stream(self, saved: Saved) -> Bool {
   }
 
   later = @measures.filter_map((stage, measure) => {
-    is_wanted = stage >= saved.note.recipe.steps.size and measure.is_far_better(saved.measure())
+    is_wanted = stage >= saved.note.recipe.steps.size and measure.is_far_better(measure_of(saved))
     if is_wanted { measure.entry(@keys[stage], :current) } else { none }
   })
 
   var unread = copy @budget, being_read = copy @budget
-  _ = being_read.put(saved.entry(:being_read))
+  _ = being_read.put(entry_of(saved, :being_read))
   lost_anyway = unread.add_all(later)
   lost_if_read = being_read.add_all(later)
   later.any(entry => lost_if_read.has(entry) and not lost_anyway.has(entry))
@@ -395,13 +306,13 @@ fn Store.open_intact(self, saved: Saved) -> Reader? {
 
   claim if fails { io.open failed _ or Reader.open failed _ }
 
-  Reader.open(io.open(@path(saved.name)), saved.note)
+  Reader.open(io.open(@folder.stream_path(saved.key)), saved.note)
 }
 
 // Call this once the stream from `pick_up` is closed.
 pub fn Store.put_down(edit self, stage: Size) {
   saved = @saved_output(stage) else panic("a stream that's being read isn't given up")
-  @give_up(@budget.put(saved.entry(:current)))
+  @give_up(@budget.put(entry_of(saved, :current)))
 }
 
 pub fn Store.saved_output(self, stage: Size) -> Saved? {
@@ -425,7 +336,7 @@ pub fn Store.begin(edit self, stage: Size) {
   @starts[stage] = Clock.now()
   {
     @remove_unwanted()
-    path = @part_path(@keys[stage])
+    path = @folder.part_path(@keys[stage])
     @copies[stage] = Writer.create(path, @recipe.through(stage), @starts[..stage + 1])
   } catch e {
     @losses[stage] = :disk_failed("{e}")
@@ -435,7 +346,7 @@ pub fn Store.begin(edit self, stage: Size) {
 // Whether the budget counts this many bytes for the stage's copy, and the files that it has turned
 // out are gone.
 spec fn has_room(store: Store, stage: Size, size: Int) -> Bool {
-  store.unwanted.is_empty() and any entry in store.budget.entries {
+  store.folder.unwanted.is_empty() and any entry in store.budget.entries {
     store.keys.get(stage) == entry.key and entry.size >= size
   }
 }
@@ -484,9 +395,8 @@ pub fn Store.keep(edit self, stages: [Progress], stage: Size, size: Size, saves:
     if writer.size != size { panic("a copy that's still there has all of its stream") }
     codes = stages[..stage + 1].map(ended => ended.status.code() else panic("it has succeeded"))
     note = writer.finish(codes, saves)
-    io.rename(@part_path(key), @stream_path(key), durable: false)
-    name = file_name(key, "stream")
-    @saved.push(Saved { key, name, note, file_size, saved_at: FileTime.of(Clock.now()) })
+    @folder.turn_part_into_stream(key)
+    @saved.push(Saved { key, note, file_size, saved_at: FileTime.of(Clock.now()) })
   } catch e {
     @discard(key, :disk_failed("{e}"))
   }
@@ -558,8 +468,8 @@ fn Store.forget(edit self, keys: Set<Text>, loss: Loss) {
 
   @saved.retain(saved => not keys.has(saved.key))
   for key in keys {
-    @unwanted.extend([file_name(key, "part"), file_name(key, "stream")])
-    if @older_names.swap_remove(key) is some(name) { @unwanted.push(name) }
+    @folder.drop_part(key)
+    @folder.drop_stream(key)
   }
 
   for stage, key in @keys {
@@ -578,52 +488,21 @@ fn Store.forget(edit self, keys: Set<Text>, loss: Loss) {
   }
 }
 
-// Removes all that it can, and then fails if any is left.
+// Removes the files of all that has been given up, and fails if any is left.
 pub fn Store.remove_unwanted(edit self) {
-  claim if succeeds { @unwanted.is_empty() }
-  claim identical(self, Store { ..old self, unwanted: @unwanted })
+  claim if succeeds { @folder.unwanted.is_empty() }
+  claim identical(self, Store { ..old self, folder: @folder })
 
-  var failure: io.Error? = none
-  for name in replace(edit @unwanted, []) {
-    io.remove(@path(name), durable: false) catch e {
-      @unwanted.push(name)
-      failure = e
-    }
-  }
-
-  if failure is some(e) { fail e }
+  @folder.remove_unwanted()
 }
 
 // Removes the streams that --redo throws away, so that not even a power cut brings them back.
-pub fn Store.remove_redone(edit self) {
-  folder = @folder else fail error.other("the store is unavailable")
-  var failure: io.Error? = none
-  @remove_unwanted() catch e {
-    // One whose note couldn't be read may be from any stage.
-    if @unwanted.any(name => name.ends_with(".stream")) { failure = e }
-  }
+pub fn Store.remove_redone(edit self) { @folder.remove_streams_for_good() }
 
-  io.sync(folder)
-  if failure is some(e) { fail e }
+fn measure_of(saved: Saved) -> Measure {
+  Measure { file_size: saved.file_size, saves: saved.note.saves }
 }
 
-fn Store.path(self, name: Str) -> Path {
-  folder = @folder else panic("a store that's unavailable has no files")
-  "{folder}/{name}"
-}
-
-fn Store.part_path(self, key: Str) -> Path { @path(file_name(key, "part")) }
-fn Store.stream_path(self, key: Str) -> Path { @path(file_name(key, "stream")) }
-
-fn Saved.measure(self) -> Measure { Measure { file_size: @file_size, saves: @note.saves } }
-fn Saved.entry(self, standing: Standing) -> Entry { @measure().entry(@key, standing) }
-
-fn Measure.worth(self) -> Worth { budget.worth(@saves, @file_size) }
-
-fn Measure.is_far_better(self, other: Measure) -> Bool {
-  @worth() > other.worth() and @saves > other.saves * 2
-}
-
-fn Measure.entry(self, key: Str, standing: Standing) -> Entry {
-  Entry { key, size: @file_size, standing, worth: @worth() }
+fn entry_of(saved: Saved, standing: Standing) -> Entry {
+  measure_of(saved).entry(saved.key, standing)
 }

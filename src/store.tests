@@ -4,6 +4,7 @@ import tasks
 import ./helpers { contents_of }
 import ./pipeline { OkCode }
 import ./recipe { Step }
+import ./store_names { Kind }
 
 with Fs, Disk, FileInfo, FileControl = FakeDisk.new()
 
@@ -93,7 +94,7 @@ test "whatever runs do, the user's files stay as they are and cost no stream" (
     for name, contents in theirs { expect Fs.files.get(name) == contents }
   }
 
-  // What repipe left unfinished has gone, and so have its notes.
+  // What repipe left unfinished has gone, and so have its hints.
   expect Fs.files.size == theirs.size + 1
   expect picked_up("a", 200) == output_of(0, 100)
 }
@@ -103,13 +104,13 @@ fn save_older_stream() -> Text {
   var store = open_store("a", 10_000)
   store.save(0, 100, 1s)
   name = "{store.keys[0]}.stream"
-  io.rename(store.stream_path(store.keys[0]), store.path(name))
+  io.rename(store.folder.stream_path(store.keys[0]), "store/{name}")
   name
 }
 
 test "a stream with an older name serves, and is removed like any other" {
   name = save_older_stream()
-  expect picked_up("a") == output_of(0, 100) and is_own_file("store", name)
+  expect picked_up("a") == output_of(0, 100) and store_names.is_own_file("store", name)
 
   why = each("no room", "redo", "damaged")
   if why == "damaged" { io.open_to_write("store/{name}").write_at(50, "x") }
@@ -123,7 +124,7 @@ test "a stream with an older name serves, and is removed like any other" {
 test "a stream that's there under both names is only kept once" {
   name = save_older_stream()
   var store = open_store("a", 10_000)
-  io.copy_file("store/{name}", store.stream_path(store.keys[0]))
+  io.copy_file("store/{name}", "store/{store_names.name_of(store.keys[0], :stream)}")
   store = open_store("a", 10_000)
   store.remove_unwanted()
   expect bytes_on_disk() == store.budget.used and io.list_names("store").size == 1
@@ -133,8 +134,14 @@ test "a stream that's there under both names is only kept once" {
 test "every file that can be removed is, whichever others can't be" (is_stuck: [Bool; 4]) {
   var stuck = List<Text>()
   io.make_folders("store")
-  for at, extension in ["part", "stream", "part", "1.2.measured"] {
-    name = file_name(recipe.digest_of("{at}"), extension)
+  kinds: List<Kind> = [
+    :part,
+    :stream,
+    :part,
+    :hint(:measured(Measure { file_size: 1, saves: 2us })),
+  ]
+  for at, kind in kinds {
+    name = store_names.name_of(recipe.digest_of("{at}"), kind)
     if is_stuck[at] {
       io.make_folders("store/{name}/inside")
       stuck.push(name)
@@ -153,11 +160,11 @@ test "a damaged stream is passed over for the one before it" {
   var store = open_store("a b", 10_000)
   store.save(0, 100, 1s)
   store.save(1, 100, 2s)
-  path = store.stream_path(store.keys[1])
+  path = store.folder.stream_path(store.keys[1])
   match each(0..3) {
     0 => io.open_to_write(path).write_at(50, "x")
     1 => io.open_to_write(path).resize(100)
-    else => io.copy_file(store.stream_path(store.keys[0]), path)
+    else => io.copy_file(store.folder.stream_path(store.keys[0]), path)
   }
 
   var next = open_store("a b", 10_000)
@@ -489,7 +496,7 @@ fn Store.save_after(edit self, codes: [OkCode]) {
 test "a stream is noted with the exit code of each stage behind it" (codes: [OkCode; 3]) {
   var store = open_store("a b c", 10_000)
   store.save_after(codes)
-  note = stream_file.read_note(io.open(store.stream_path(store.keys[2])))
+  note = stream_file.read_note(io.open(store.folder.stream_path(store.keys[2])))
   expect note?.codes == codes.map(code => u8(code))
 }
 

@@ -8,8 +8,9 @@
 // Nothing is synced. After a power cut a file may be torn, and it then fails the checks here.
 import bytes
 import io
+import system { FileTime }
 import xxh
-import ./recipe { Recipe }
+import ./recipe { Digest, Recipe }
 
 const footer_size = 32
 const block_size = 64 << 10
@@ -27,6 +28,9 @@ pub data Note {
   checksum: u64,
   saves: Duration,
 }
+
+// A whole stream's file, as far as it's known without reading the stream.
+pub data Saved { key: Digest, note: Note, file_size: Size, saved_at: FileTime }
 
 pub type Writer {
   file: io.File,
@@ -101,6 +105,14 @@ pub fn read_note(file: io.File) -> Note? {
     checksum: try footer.le64(16),
     saves: try Duration.checked_from_micros(try Size.of(try footer.le64(24))),
   }
+}
+
+// Returns none unless the file has a note, and it's that of the stream with this key.
+pub fn read_saved(path: Path, key: Str) -> Saved? {
+  file = io.open(path)
+  note = try read_note(file)
+  if note.recipe.key() != key { return none }
+  Saved { key, note, file_size: file.size(), saved_at: file.stat().modified }
 }
 
 // Each takes the same room, so that a file's size is known before its stages start.

@@ -5,7 +5,7 @@ import io
 import system
 import tasks
 import unix { Change, Watch }
-import ./store
+import ./store_names
 
 // Others can change these disks without this machine's knowing, so their reports may be incomplete.
 const shared_disk_types: List<Text> = [
@@ -104,13 +104,13 @@ fn Watcher.note(edit self, change: Change) {
   match change.kind {
     :created | :removed | :moved_away | :moved_here => {
       @sight(change.id, :name(name))
-      if name == store.default_parent.text() {
+      if name == store_names.default_parent.text() {
         _ = @with_stores.add(change.id)
         return
       }
 
       @sight(change.id, :entries)
-      if change.kind is :created | :moved_here and not store.is_own_name(name) {
+      if change.kind is :created | :moved_here and not store_names.is_own_name(name) {
         @sight(change.id, :other_files)
       }
     }
