@@ -235,7 +235,7 @@ fn run(options: Options, described: Pipeline, terms: Terms) -> u8 {
     fetches,
     bystanders,
   )
-  store.leave_measures() catch e { Log.line("repipe: {e}") }
+  store.leave_hints() catch e { Log.line("repipe: {e}") }
   if not is_quiet { say(report.streams(store, skipped)) }
   match ending {
     :finished(stages) => {

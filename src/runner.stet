@@ -284,7 +284,10 @@ fn Runner.settle_copies(edit self, edit snapshot: Snapshot, edit store: Store) {
 
     if progress.verdict(@stages, index) is not :result or @rechecks.holds_up(index) { break }
     relay = @relays[index]
-    store.keep(@stages, index, relay.size, @head_start + relay.waited)
+    if store.is_pending(index) {
+      store.keep(@stages, index, relay.size, @head_start + relay.waited)
+    }
+
     @settled = index + 1
   }
 }

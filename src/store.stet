@@ -1,23 +1,14 @@
 // Decides which streams are saved, picked up and given up. The budget has room for every byte
 // before it's written.
-//
-// A stream's worth isn't known until it ends, so a copy competes by what it's worth so far. That
-// can mislead, as when it displaces a good stream and then outgrows the allowance. So a result that
-// isn't kept leaves an empty file, KEY.BYTES.MICROSECONDS.measured, and the next run knows better.
-//
-// A copy may also take a result's room and then not be kept, and have another key the next time or
-// no measure. That leaves KEY.missed, with the result's key. While that's there, a stream that
-// isn't measured only gets spare room. KEY.refused says that the disk refused a copy, which no
-// measure could foretell, so that stream isn't measured again.
 import io
 import system { FileTime }
 import ./budget { Budget, Entry, Measure, Standing }
+import ./lessons { Lessons }
 import ./progress { Flaw, Progress }
 import ./recipe { Digest, Recipe }
 import ./reuse
 import ./staleness { Terms }
 import ./store_folder { Finding, Folder }
-import ./store_names { Hint }
 import ./stream_file { Note, Reader, Saved, Writer }
 
 // Why a stage's output isn't in the store.
@@ -55,18 +46,7 @@ pub type Store {
   starts: List<Moment?>,
   copies: Map<Size, Writer> = Map(),
   pub readonly losses: Map<Size, Loss> = Map(),
-  measures: Map<Size, Measure> = Map(),
-  // The stages that this run has begun, and those of them whose output isn't a result yet.
-  begun: Set<Size> = Set(),
-  unfinished: Set<Size> = Set(),
-  // The stages whose output won't be one, even if they succeed.
-  abandoned: Set<Size> = Set(),
-  // The stages that have a KEY.refused.
-  refused: Set<Size> = Set(),
-  // The stages whose output has lost its room, in this run or as a KEY.missed says.
-  turned_out: Set<Size> = Set(),
-  // Whether there was a KEY.missed for any of them.
-  is_wary: Bool = false,
+  lessons: Lessons,
 }
   claim every method {
     @recipe == old @recipe
@@ -108,7 +88,7 @@ pub fn Store.open(
   for stage in 0..store.keys.size {
     by = terms.expires_at_once(stage) else continue
     store.losses[stage] = :expires_at_once(by)
-    _ = store.measures.swap_remove(stage)
+    store.lessons.forget_measure(stage)
   }
 
   entries = store.saved.map(saved => {
@@ -136,6 +116,7 @@ pub fn Store.unavailable(take recipe: Recipe, allowance: Size, terms: Terms) -> 
     opened_at: Clock.now(),
     starts,
     budget: Budget.new(allowance),
+    lessons: Lessons.new(recipe.steps.size),
   }
 }
 
@@ -147,18 +128,7 @@ fn Store.take_in(edit self, take finding: Finding) {
   match take finding {
     :stream(saved) => @admit(saved)
     :damaged(key) => if @keys.find(key) is some(stage) { @losses[stage] = :damaged }
-    :hint(key, hint) => if @keys.find(key) is some(stage) { @recall(stage, hint) }
-  }
-}
-
-fn Store.recall(edit self, stage: Size, hint: Hint) {
-  match hint {
-    :measured(measure) => @measures[stage] = measure
-    :missed => {
-      _ = @turned_out.add(stage)
-      @is_wary = true
-    }
-    :refused => _ = @refused.add(stage)
+    :hint(key, hint) => if @keys.find(key) is some(stage) { @lessons.recall(stage, hint) }
   }
 }
 
@@ -188,7 +158,7 @@ fn Store.admit(edit self, take saved: Saved) {
     return
   }
 
-  if own_stage is some(stage) { @measures[stage] = measure_of(saved) }
+  if own_stage is some(stage) { @lessons.recall(stage, :measured(measure_of(saved))) }
   @saved.push(saved)
 }
 
@@ -196,35 +166,14 @@ pub fn Store.expired_stage(self, note: Note) -> Size? {
   @terms.expired_stage(note, @recipe, @opened_at)
 }
 
-// Ends a run, by noting what's known of the results that aren't in the store.
-pub fn Store.leave_measures(edit self) {
+// Ends a run, by telling the next one about the streams that weren't kept.
+pub fn Store.leave_hints(edit self) {
   if not @is_available() { return }
   @remove_unwanted()
-  unkept = @begun.keys().filter(stage => @saved_output(stage) is none)
-  @unfinished.extend(unkept.filter(stage => @refused.has(stage)))
-  missed = @turned_out.keys().filter(stage => @is_missed(stage, unkept))
-  for stage in missed { @folder.leave_hint(@keys[stage], :missed) }
-  for stage in unkept {
-    is_refused = @refused.has(stage) or @losses.get(stage) is some(:disk_failed(_))
-    if is_refused and not missed.is_empty() { @folder.leave_hint(@keys[stage], :refused) }
+  is_saved = @keys.map(key => @saved.any(saved => saved.key == key))
+  for (stage, hint) in @lessons.hints(@keys, is_saved, @budget) {
+    @folder.leave_hint(@keys[stage], hint)
   }
-
-  for stage, measure in @measures {
-    is_misleading = @unfinished.has(stage) and not missed.is_empty()
-    if is_misleading or @saved_output(stage) is not none { continue }
-    @folder.leave_hint(@keys[stage], :measured(measure))
-  }
-}
-
-// Whether a result that would fit may have lost its room to a stream that came to nothing.
-fn Store.is_missed(self, stage: Size, unkept: [Size]) -> Bool {
-  measure = @measures.get(stage) else return false
-  if @unfinished.has(stage) or measure.file_size > @budget.allowance { return false }
-  if not @unfinished.is_empty() { return true }
-
-  // Every stream was finished, so it may just have lost to a better one that's been kept.
-  unkept.any(other => other != stage)
-    and @budget.has_room_for(measure.entry(@keys[stage], :current))
 }
 
 // Whether the stream with this key was tried, and found to be in the way, damaged or unreadable.
@@ -277,7 +226,7 @@ pub fn Store.pick_up(edit self) -> Resume? {
 // that deserves its room. Making it again is worthwhile if a single rerun wins that time back.
 fn Store.blocks_better_stream(self, saved: Saved) -> Bool {
   claim if result {
-    any stage, measure in @measures {
+    any stage, measure in @lessons.measures {
       stage >= saved.note.recipe.steps.size
         and measure.saves > saved.note.saves * 2
         and budget.worth(measure.saves, measure.file_size)
@@ -285,7 +234,7 @@ fn Store.blocks_better_stream(self, saved: Saved) -> Bool {
     }
   }
 
-  later = @measures.filter_map((stage, measure) => {
+  later = @lessons.measures.filter_map((stage, measure) => {
     is_wanted = stage >= saved.note.recipe.steps.size and measure.is_far_better(measure_of(saved))
     if is_wanted { measure.entry(@keys[stage], :current) } else { none }
   })
@@ -319,6 +268,10 @@ pub fn Store.saved_output(self, stage: Size) -> Saved? {
   copy @saved.first_where(saved => saved.key == @keys[stage])
 }
 
+// Whether the stage's output has been begun, and has yet to be kept or abandoned. It stays so if
+// its copy is given up, since it's still worth measuring.
+pub fn Store.is_pending(self, stage: Size) -> Bool { @lessons.is_pending(stage) }
+
 pub fn Store.is_copying(self, stage: Size) -> Bool { @copies.has(stage) }
 
 // Starts a copy of the stage's output, just before the stage starts. From here on, trouble with the
@@ -331,15 +284,14 @@ pub fn Store.begin(edit self, stage: Size) {
 
   if not @is_available() or @terms.expires_at_once(stage) is not none { return }
   _ = @losses.swap_remove(stage)
-  _ = @begun.add(stage)
-  _ = @unfinished.add(stage)
+  @lessons.begin(stage)
   @starts[stage] = Clock.now()
   {
     @remove_unwanted()
     path = @folder.part_path(@keys[stage])
     @copies[stage] = Writer.create(path, @recipe.through(stage), @starts[..stage + 1])
   } catch e {
-    @losses[stage] = :disk_failed("{e}")
+    @record_loss(stage, :disk_failed("{e}"))
   }
 }
 
@@ -370,9 +322,11 @@ pub fn Store.add(edit self, stage: Size, chunk: [u8], saves: Duration) {
   }
 }
 
-// Makes the copy a saved stream, unless it has been given up. `size` is that of the whole stream.
+// Measures a result, and makes its copy a saved stream unless that has been given up. `size` is
+// that of the whole stream.
 pub fn Store.keep(edit self, stages: [Progress], stage: Size, size: Size, saves: Duration) {
   proved require progress.is_result(stages, stage)
+  proved require @is_pending(stage)
   claim before Writer.finish(writer, _, _) { was_room_made(stage, writer.size + writer.overhead) }
 
   // The copy is noted with the code that each stage behind it exited with.
@@ -384,11 +338,9 @@ pub fn Store.keep(edit self, stages: [Progress], stage: Size, size: Size, saves:
     if @is_copying(other) { (old self).is_copying(other) }
   }
 
-  if @terms.expires_at_once(stage) is not none or @abandoned.has(stage) { return }
   key = @keys[stage]
   file_size = size + stream_file.overhead(@recipe.through(stage))
-  @measures[stage] = Measure { file_size, saves }
-  _ = @unfinished.swap_remove(stage)
+  @lessons.finish(stage, Measure { file_size, saves })
   {
     @make_room(stage, 0, saves)
     writer = @copies.swap_remove(stage) else return
@@ -409,7 +361,7 @@ pub fn Store.abandon(edit self, stage: Size, loss: Loss) {
     if @is_copying(other) { (old self).is_copying(other) }
   }
 
-  _ = @abandoned.add(stage)
+  @lessons.abandon(stage)
   if @is_copying(stage) { @discard(@keys[stage], loss) }
 }
 
@@ -422,14 +374,8 @@ fn Store.make_room(edit self, stage: Size, more: Size, saves: Duration) {
   claim every other, _ in @copies { (old @copies).has(other) }
 
   writer = @copies.get(stage) else return
-  so_far = Measure {
-    file_size: writer.size + more + writer.overhead,
-    saves: if @is_wary and not @measures.has(stage) { 0s } else { saves },
-  }
-
-  expected = @measures.get(stage) else so_far
-  measure = if expected.file_size >= so_far.file_size { expected } else { so_far }
-  @give_up(@budget.put(measure.entry(@keys[stage], :current)))
+  bid = @lessons.bid(stage, Measure { file_size: writer.size + more + writer.overhead, saves })
+  @give_up(@budget.put(bid.entry(@keys[stage], :current)))
   @remove_unwanted()
 }
 
@@ -472,7 +418,7 @@ fn Store.forget(edit self, keys: Set<Text>, loss: Loss) {
     @folder.drop_stream(key)
   }
 
-  for stage, key in @keys {
+  for stage in 0..@keys.size {
     invariant every other in 0..@keys.size {
       if @copies.has(other) {
         identical(@copies.get(other), (old @copies).get(other))
@@ -480,12 +426,17 @@ fn Store.forget(edit self, keys: Set<Text>, loss: Loss) {
       }
     }
 
-    if keys.has(key) {
+    if keys.has(@keys[stage]) {
       _ = @copies.swap_remove(stage)
-      @losses[stage] = loss
-      if loss is :no_room | :in_the_way { _ = @turned_out.add(stage) }
+      @record_loss(stage, loss)
     }
   }
+}
+
+fn Store.record_loss(edit self, stage: Size, loss: Loss) {
+  @losses[stage] = loss
+  if loss is :no_room | :in_the_way { @lessons.turn_out(stage) }
+  if loss is :disk_failed(_) { @lessons.refuse(stage) }
 }
 
 // Removes the files of all that has been given up, and fails if any is left.

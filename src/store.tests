@@ -21,7 +21,9 @@ fn bytes_on_disk() -> Int {
 
 fn output_of(stage: Size, size: Size) -> List<u8> { List.filled(size, u8(stage + 1)) }
 
+// The runner does this for any stage that succeeds, even if its output has been abandoned.
 fn Store.keep_as_result(edit self, stage: Size, size: Size, saves: Duration) {
+  if not @is_pending(stage) { return }
   @keep(List.filled(stage + 1, Progress { status: :exited(0), output: :whole }), stage, size, saves)
 }
 
@@ -88,7 +90,7 @@ test "whatever runs do, the user's files stay as they are and cost no stream" (
       store.begin(0)
     } else {
       if store.pick_up() is none { store.save(0, 100, 1s) }
-      store.leave_measures()
+      store.leave_hints()
     }
 
     for name, contents in theirs { expect Fs.files.get(name) == contents }
@@ -199,7 +201,7 @@ test "a stream that outgrew the allowance doesn't displace a good one again" {
     expect store.pick_up() is none
     store.save(0, 1000, 10s)
     store.save(1, 3000, 11s)
-    store.leave_measures()
+    store.leave_hints()
     expect (store.saved_output(0) is none) == is_first_run
   }
 
@@ -212,7 +214,7 @@ test "a measure doesn't keep out a stream that has shrunk since" {
   for size in [3000, 1000, 1000] {
     var store = open_store("a", 1500)
     store.save(0, size, 1s)
-    store.leave_measures()
+    store.leave_hints()
   }
 
   expect picked_up("a") == output_of(0, 1000)
@@ -225,7 +227,7 @@ fn run_from_first(size: Size, saves: Duration) {
   store.save(0, 1000, 10s)
   expect store.pick_up() is not none
   store.save(1, size, saves)
-  store.leave_measures()
+  store.leave_hints()
   expect store.losses.get(1) == :no_room
 }
 
@@ -249,7 +251,7 @@ test "a stream stays if the far better one fits beside it" {
   store.save(2, 1600, 1h)  // This goes first, or it would displace the others as it grew.
   store.save(0, 400, 1s)
   store.save(1, 500, 1s)
-  store.leave_measures()
+  store.leave_hints()
   expect picked_up("a b c", 2400) == output_of(1, 500)
 }
 
@@ -283,7 +285,7 @@ fn loses_first_stream(attempt: Attempt) -> Bool {
   }
 
   store.abandon(1, :spoiled(1, :failure))
-  store.leave_measures()
+  store.leave_hints()
   gave_way or store.saved_output(0) is none
 }
 
@@ -305,7 +307,7 @@ test "however often a later stage fails, it costs the stream before it once at m
     skipped = store.pick_up()?.skipped_stages() else 0
     if skipped == 0 { store.save(0, 1000, 10s) } else { store.put_down(skipped - 1) }
     if skipped < 2 { store.save(1, 600, 21s) }
-    store.leave_measures()
+    store.leave_hints()
   }
 
   expect picked_up("a b", 1500) == output_of(1, 600)
@@ -324,12 +326,10 @@ fn loses_second_stream(command: Str, size: Size, saves: Duration, loss: Loss? = 
     store.begin(2)
     for chunk in output_of(2, size).chunks(100) { store.add(2, chunk, saves) }
     if loss is some(found) { store.abandon(2, found) }
-
-    // The runner does this for any stage that succeeds, even if its inputs have changed.
     if loss is not some(:spoiled(_, _) | :interrupted) { store.keep_as_result(2, size, saves) }
   }
 
-  store.leave_measures()
+  store.leave_hints()
   gave_way or store.saved_output(1) is none
 }
 

@@ -26,7 +26,7 @@ type Action =
   | add(Stage, Chunk, Seconds)
   | finish(Stage, Chunk, Seconds)
   | abandon(Stage)
-  | change_input(Stage, Seconds)
+  | change_input(Stage)
   | put_down
   | damage(Stage)
 
@@ -271,6 +271,7 @@ fn Model.passed(self) -> List<Progress> {
 fn Model.keep(edit self, edit store: Store, stage: Stage, seconds: Size) {
   name = @output_of(stage)
   size = @written.swap_remove(stage) else panic("the stage is running")
+  expect store.is_pending(stage)
   store.keep(@passed(), stage, size, 1s * seconds)
   bid = Bid { size: size + overhead(name), seconds }
   @measured[name] = bid
@@ -292,9 +293,9 @@ fn Model.act(edit self, edit store: Store, action: Action) {
       _ = @streams.swap_remove(@output_of(stage))
     }
     // The stage succeeds, but what it made is no result, and says nothing about the next run's.
-    :change_input(stage, seconds) => if @written.swap_remove(stage) is some(size) {
+    :change_input(stage) => if @written.swap_remove(stage) is not none {
       store.abandon(stage, :input_changed("f"))
-      store.keep(@passed(), stage, size, 1s * seconds)
+      expect not store.is_pending(stage)
       _ = @streams.swap_remove(@output_of(stage))
     }
     :put_down => if @being_read.take() is some(name) { store.put_down(name.size - 1) }
@@ -313,7 +314,7 @@ fn Model.act(edit self, edit store: Store, action: Action) {
 // A run remembers the results that lost their room, if they'd fit and some stream came to nothing.
 // If that one was a result too, they have to fit beside the better streams that were kept.
 fn Model.end(edit self, edit store: Store) {
-  store.leave_measures()
+  store.leave_hints()
   missed = @turned_out.keys().filter(name => {
     bid = @measured.get(name) else return false
     room = if @unfinished.is_empty() { @room_for(name, bid, @bids()) } else { @allowance }
