@@ -6,4 +6,5 @@ limits src/main.stet
   may edit $--store, .repipe
   may run /bin/sh -c -- *
   only src/shell may use exec.any_program
-  only src/inputs may use system.any_path
+  only src/changes may use system.any_path
+  only src/changes, src/inputs, src/walk may use src/changes.path_of

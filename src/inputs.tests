@@ -2,6 +2,8 @@ import sim
 import system { Disks, FakeDisk, FakeEnv }
 import tasks
 import unix { FakeWatch, Watch }
+import ./changes { look_up, stamp_at }
+import ./fetching
 
 fn disk_with_inputs() -> FakeDisk {
   var disk = FakeDisk.new()
@@ -49,6 +51,14 @@ test "a folder counts by everything in it" {
 
   expect snapshot_of(["tree"]).recipe != before.recipe
   expect before.changed_file(0) is not none
+}
+
+// A stream's key is made from this hash, so with another one no saved stream would serve.
+test "a folder with every kind of entry has the hash that today's stores use" {
+  file_details.make_symlink("nowhere", "tree/broken")
+  file_details.make_symlink("deep", "tree/same")
+  expect snapshot_of(["tree"]).recipe.steps[0].inputs[0].digest
+    == "e35dfc5e7ff93119ffd37266af1c3b2db2784488219f3511c1b8b1f2f6806a2b"
 }
 
 test "repipe's own files aren't part of the folder that holds them" {
@@ -225,7 +235,7 @@ test "a glance sees each write to a declared file, even within one tick, and no 
   if file != "later" { io.save(path_of(file), "old") }
   _ = tasks.sleep(each(0s, 1m))
   before = snapshot_of([input])
-  glanced = glance([Stage { command: "cat", inputs: [input] }], "tree/store")
+  glanced = fetching.glance([Stage { command: "cat", inputs: [input] }], "tree/store")
 
   io.open_to_write(path_of(file)).write_at(0, "new")
   sees_writes = glanced.sees_writes()

@@ -7,7 +7,8 @@ import exec
 import io
 import sockets { Signals }
 import unix { SignalKind }
-import ./inputs { Glance, Snapshot }
+import ./fetching { Glance }
+import ./inputs { Snapshot }
 import ./pipeline { Pipeline }
 import ./plan
 import ./probes
@@ -144,7 +145,8 @@ fn open_store(
 
   // But a probe may write one of its files, like any other stage's.
   may_fetch = is_usable and not options.dry_run and probes.has_any(stages)
-  glance = inputs.glance(if may_fetch { described.stages[..] } else { [] }, options.store_folder())
+  glance =
+    fetching.glance(if may_fetch { described.stages[..] } else { [] }, options.store_folder())
   readings = if is_usable { probes.read_all(stages, bystanders) } else { [] }
   snapshot =
     inputs.snapshot(stages, if is_usable { options.store_folder() } else { none }, readings)
