@@ -7,14 +7,15 @@ import exec
 import io
 import sockets { Signals }
 import unix { SignalKind }
-import ./fetching { Glance }
+import ./fetching
 import ./inputs { Snapshot }
 import ./pipeline { Pipeline }
 import ./plan
 import ./probes
 import ./progress
+import ./recipe { Recipe }
 import ./report
-import ./runner
+import ./runner { Settings }
 import ./shell
 import ./staleness { Terms }
 import ./store { Store }
@@ -22,7 +23,6 @@ import ./store_folder
 import ./store_lock
 import ./store_names
 import ./stream_file { Writer }
-import ./recipe
 
 // The claims on these three say when a copy may be started, added to and made a saved stream.
 claim never uses Writer.create except [Store.begin]
@@ -108,57 +108,60 @@ fn Options.try_store<T: Owned>(self, attempt: fn(Path) -> T fails io.Error | err
   }
 }
 
+// The store may be among the inputs, so this is tried before they're read.
+fn Options.can_list_store(self) -> Bool {
+  claim if succeeds and not result { @store is none }
+
+  @try_store(folder => store_folder.list(folder)) is not none
+}
+
 fn say(lines: [Text]) {
   for line in lines { io.print_error("repipe: {line}") }
 }
 
-// `may_use` is false if the store has already been found unavailable. The glance is from just
-// before the probes ran.
+// Runs the probes, and then reads the files and variables. A run without a store has no use for
+// probes.
+fn read_inputs(
+  options: Options,
+  described: Pipeline,
+  bystanders: shell.Bystanders,
+  has_store: Bool,
+) -> Snapshot {
+  claim if succeeds {
+    result.recipe.steps.size == described.stages.size - 1
+      and recipe.begins(result.recipe, described.stages)
+  }
+
+  claim if succeeds and has_store { recipe.has_probes(result.recipe, described.stages) }
+
+  stages = described.all_but_last()
+  if not has_store { return inputs.snapshot(stages, none) }
+  readings = probes.read_all(stages, bystanders)
+  inputs.snapshot(stages, options.store_folder(), readings)
+}
+
+// `has_store` is false if the store has already been found unavailable.
 fn open_store(
   options: Options,
   described: Pipeline,
   terms: Terms,
-  bystanders: shell.Bystanders,
-  may_use: Bool,
-) -> (Snapshot, Store, Glance) {
+  wanted: Recipe,
+  has_store: Bool,
+) -> Store {
   claim if succeeds {
-    result.0.recipe.steps.size == described.stages.size - 1
-      and recipe.begins(result.0.recipe, described.stages)
-      and result.1.recipe == result.0.recipe
-      and result.1.budget.allowance == options.allowance_for(described)
+    result.recipe == wanted and result.budget.allowance == options.allowance_for(described)
   }
 
   claim if succeeds {
-    if result.1.is_available() { may_use } else { options.store is none or not may_use }
+    if result.is_available() { has_store } else { options.store is none or not has_store }
   }
 
-  claim if succeeds { result.1.terms == terms and store.has_none_stale(result.1) }
-  claim if succeeds and result.1.is_available() {
-    recipe.has_probes(result.1.recipe, described.stages)
-  }
+  claim if succeeds { result.terms == terms and store.has_none_stale(result) }
 
-  // The store may be among the inputs, so it's tried before they're read.
-  is_usable = may_use and options.try_store(folder => store_folder.list(folder)) is not none
-
-  // The last stage always runs, so what it depends on doesn't matter.
-  stages = described.stages[..described.stages.size - 1]
-
-  // But a probe may write one of its files, like any other stage's.
-  may_fetch = is_usable and not options.dry_run and probes.has_any(stages)
-  glance =
-    fetching.glance(if may_fetch { described.stages[..] } else { [] }, options.store_folder())
-  readings = if is_usable { probes.read_all(stages, bystanders) } else { [] }
-  snapshot =
-    inputs.snapshot(stages, if is_usable { options.store_folder() } else { none }, readings)
   allowance = options.allowance_for(described)
-  opened = if is_usable {
-    options.try_store(folder => Store.open(folder, snapshot.recipe, allowance, terms))
-  } else {
-    none
-  }
-
-  found = opened else Store.unavailable(snapshot.recipe, allowance, terms)
-  (snapshot, found, glance)
+  if not has_store { return Store.unavailable(wanted, allowance, terms) }
+  opened = options.try_store(folder => Store.open(folder, wanted, allowance, terms))
+  opened else Store.unavailable(wanted, allowance, terms)
 }
 
 fn print_plan(options: Options, described: Pipeline, terms: Terms) {
@@ -167,7 +170,10 @@ fn print_plan(options: Options, described: Pipeline, terms: Terms) {
   claim shell.start never called
   claim never uses files except [files.read, shell.start_probe]
 
-  var (_, store, _) = open_store(options, described, terms, shell.adopt_orphans(), may_use: true)
+  bystanders = shell.adopt_orphans()
+  has_store = options.can_list_store()
+  snapshot = read_inputs(options, described, bystanders, has_store)
+  var store = open_store(options, described, terms, snapshot.recipe, has_store)
   skipped = store.pick_up()?.skipped_stages() else 0
   for line in plan.explain(described.stages, skipped, store) { Console.print(line) }
 }
@@ -176,7 +182,7 @@ fn run(options: Options, described: Pipeline, terms: Terms) -> u8 {
   proved require are_asked_for(terms, options, described)
 
   // The runner gets the user's own pipeline and allowance, and starts where the store said to.
-  claim before runner.run(stages, resume, _, store, _, _, _) {
+  claim before runner.run(stages, resume, store: store) {
     stages == described.stages
       and any Store.pick_up returned picked {
         runner.stages_behind(picked) == runner.stages_behind(resume)
@@ -186,20 +192,20 @@ fn run(options: Options, described: Pipeline, terms: Terms) -> u8 {
 
   // It never starts from a stream that has expired, that --redo throws away, or that was made after
   // an exit code that's no longer listed.
-  claim before runner.run(_, resume, _, store, _, _, _) {
+  claim before runner.run(resume: resume, store: store) {
     if resume is some(saved) { staleness.may_serve(saved.note, terms, store.opened_at) }
   }
 
   claim before runner.run { terms.redo is none or Store.remove_redone called }
 
   // A store is only used once every probe has been read, and has its place in the recipe.
-  claim before runner.run(_, _, _, store, _, _, _) {
+  claim before runner.run(store: store) {
     if store.is_available() { recipe.has_probes(store.recipe, described.stages) }
   }
 
   // A store is only used once its lock has been taken, and one that the user named is never
   // skipped.
-  claim before runner.run(_, _, _, store, _, _, _) {
+  claim before runner.run(store: store) {
     if store.is_available() { store_lock.lock returned _ } else { options.store is none }
   }
 
@@ -209,8 +215,15 @@ fn run(options: Options, described: Pipeline, terms: Terms) -> u8 {
 
   lock = options.try_store(store_lock.lock)
   bystanders = shell.adopt_orphans()
-  var (snapshot, store, glance) =
-    open_store(options, described, terms, bystanders, may_use: lock is not none)
+  has_store = lock is not none and options.can_list_store()
+
+  // A probe may write a file that any stage declares, even the last.
+  runs_probes = has_store and probes.has_any(described.all_but_last())
+  glance =
+    fetching.glance(if runs_probes { described.stages[..] } else { [] }, options.store_folder())
+
+  var snapshot = read_inputs(options, described, bystanders, has_store)
+  var store = open_store(options, described, terms, snapshot.recipe, has_store)
   if terms.redo is not none {
     store.remove_redone() catch e {
       Log.line("repipe: --redo couldn't remove the old streams: {e}")
@@ -228,15 +241,8 @@ fn run(options: Options, described: Pipeline, terms: Terms) -> u8 {
   // No copy is written until these are gone, but the pipeline needn't wait for that.
   store.remove_unwanted() catch e { Log.line("repipe: {e}") }
 
-  ending = runner.run(
-    described.stages,
-    resume,
-    edit snapshot,
-    edit store,
-    options.finish,
-    fetches,
-    bystanders,
-  )
+  settings = Settings { finishes: options.finish, fetches, bystanders }
+  ending = runner.run(described.stages, resume, edit snapshot, edit store, settings)
   store.leave_hints() catch e { Log.line("repipe: {e}") }
   if not is_quiet { say(report.streams(store, skipped)) }
   match ending {

@@ -30,6 +30,9 @@ pub data Stage {
 
 pub data Pipeline { stages: List<Stage>, allowance: Size? = none } where stages.size > 0
 
+// The last stage always runs, and its output is never saved, so only these have recipes.
+pub fn Pipeline.all_but_last(self) -> [Stage] { @stages[..@stages.size - 1] }
+
 pub table Mistake | message: Str {
   unknown_keyword | "expected stage, input, env, probe, expires, ok or allowance"
   nothing_follows | "something has to follow the keyword"

@@ -17,13 +17,17 @@ import ./shell
 import ./store { Loss, Resume, Store }
 import ./watcher { Watcher }
 
-// The maps' keys are the stages' positions. The last stage has no relay.
-type Runner {
+pub data Settings {
   // Whether a stage whose reader has left goes on, for as long as that may save a stream.
   finishes: Bool,
   // Whether the probes may write a declared file, and so mustn't run beside a stage.
   fetches: Bool,
   bystanders: shell.Bystanders,
+}
+
+// The maps' keys are the stages' positions. The last stage has no relay.
+type Runner {
+  settings: Settings,
   // The stages that are still running.
   children: Map<Size, exec.Child> = Map(),
   // Each carries its stage's output to the next.
@@ -60,9 +64,7 @@ pub fn run(
   take resume: Resume?,
   edit snapshot: Snapshot,
   edit store: Store,
-  finishes: Bool,
-  fetches: Bool,
-  bystanders: shell.Bystanders,
+  settings: Settings,
 ) -> Ending {
   // Streams are saved and picked up under the recipe of these very stages.
   proved require snapshot.recipe.steps.size == stages.size - 1
@@ -88,7 +90,7 @@ pub fn run(
 
   // No probe is started by a route that the claim about fetching doesn't cover.
   claim never uses shell.start_probe except [Runner.settle_copies]
-  claim before Runner.settle_copies(runner, _, _) { runner.fetches == fetches }
+  claim before Runner.settle_copies(runner, _, _) { runner.settings.fetches == settings.fetches }
 
   // No stream is kept by a route that the claims on these two don't cover.
   claim never uses Store.keep except [Runner.settle_copies]
@@ -96,7 +98,7 @@ pub fn run(
 
   snapshot.watch_folders(resume?.skipped_stages() else 0)
   sockets.receive_signals(shell.signals_to_receive, signals => {
-    var runner = Runner { finishes, fetches, bystanders }
+    var runner = Runner { settings }
     signal = {
       runner.start(stages, resume.take(), edit store)
       runner.run_until_signal(edit snapshot, edit store, signals)
@@ -151,7 +153,7 @@ fn Runner.run_until_signal(
 // The pipes stay open meanwhile, so that no stage takes part of its input for all of it.
 fn Runner.stop(self, signal: SignalKind?, edit store: Store) {
   children = @children.map((_, child) => child.id()) + @rechecks.children()
-  shell.stop_all(children, @bystanders, after_ctrl_c: signal is some(:int))
+  shell.stop_all(children, @settings.bystanders, after_ctrl_c: signal is some(:int))
   for index, _ in @relays { store.abandon(index, :interrupted) }
 }
 
@@ -203,7 +205,7 @@ fn Runner.move_streams(edit self, edit store: Store) {
   // One that only waits for its probes doesn't, since they may be waiting for the stages to end.
   var drains = false
   for index, edit relay in @relays {
-    drains = drains or (@finishes and store.is_copying(index) and not @checked.has(index))
+    drains = drains or (@settings.finishes and store.is_copying(index) and not @checked.has(index))
     relay.advance(drains, (chunk, waited) => store.add(index, chunk, @head_start + waited))
     @stages[index].output = relay.flow
   }
@@ -250,7 +252,7 @@ fn Runner.settle_copies(edit self, edit snapshot: Snapshot, edit store: Store) {
   }
 
   // Probes that fetch don't start while a stage is running, or its output is still open.
-  claim before shell.start_probe { not (old @fetches) or has_ended(old self) }
+  claim before shell.start_probe { not (old @settings.fetches) or has_ended(old self) }
 
   claim every stage in @checked { (old @checked).has(stage) or was_checked(stage) }
   claim has_dropped_changed(store, @stream_count())
@@ -271,7 +273,7 @@ fn Runner.settle_copies(edit self, edit snapshot: Snapshot, edit store: Store) {
   }
 
   is_busy = not @children.is_empty() or @relays.any((_, relay) => relay.flow is :flowing)
-  changed = if @fetches and is_busy { [] } else { @rechecks.take_changed() }
+  changed = if @settings.fetches and is_busy { [] } else { @rechecks.take_changed() }
   for at, reading in changed {
     invariant has_dropped_for_files(store, @stream_count())
     invariant every done in changed[..at] { has_no_copies(store, done.stage, @stream_count()) }
