@@ -21,15 +21,22 @@ fn bytes_on_disk() -> Int {
 
 fn output_of(stage: Size, size: Size) -> List<u8> { List.filled(size, u8(stage + 1)) }
 
-// The runner does this for any stage that succeeds, even if its output has been abandoned.
+// As in the runner, output that has been abandoned isn't kept.
 fn Store.keep_as_result(edit self, stage: Size, size: Size, saves: Duration) {
   if not @is_pending(stage) { return }
   @keep(List.filled(stage + 1, Progress { status: :exited(0), output: :whole }), stage, size, saves)
 }
 
+// What a stage writes, and the time that this saves.
+data Output { size: Size, saves: Duration }
+
+fn Store.write(edit self, stage: Size, output: Output, chunk_size: Size) {
+  for chunk in output_of(stage, output.size).chunks(chunk_size) { @add(stage, chunk, output.saves) }
+}
+
 fn Store.save(edit self, stage: Size, size: Size, saves: Duration) {
   @begin(stage)
-  for chunk in output_of(stage, size).chunks(250) { @add(stage, chunk, saves) }
+  @write(stage, Output { size, saves }, 250)
   @keep_as_result(stage, size, saves)
 }
 
@@ -263,118 +270,134 @@ test "a stream is kept if it fits exactly, and not with one byte less" {
   expect (picked_up("a", allowance) is not none) == (spare == 0)
 }
 
-// A try at a second stage that writes this many hundreds of bytes, and doesn't succeed.
-type Hundreds = Size where it <= 20
-data Attempt { is_edited: Bool, size: Hundreds, seconds: u8, overlaps: Bool }
-
-// Returns whether the first stage's stream was given up, at the run's start or later.
-fn loses_first_stream(attempt: Attempt) -> Bool {
-  var store = open_store(if attempt.is_edited { "a X" } else { "a b" }, 1500)
-  is_skipped = store.pick_up() is not none
-  gave_way = store.losses.has(0)
-  if is_skipped { store.put_down(0) } else { store.begin(0) }
-  store.begin(1)
-  for stage in if attempt.overlaps { [1, 0] } else { [0, 1] } {
-    if stage == 1 {
-      saves = 10s + 1s * Int(attempt.seconds)
-      for _ in 0..attempt.size { store.add(1, output_of(1, 100), saves) }
-    } else if not is_skipped {
-      store.add(0, output_of(0, 1000), 10s)
-      store.keep_as_result(0, 1000, 10s)
-    }
-  }
-
-  store.abandon(1, :spoiled(1, :failure))
-  store.leave_hints()
-  gave_way or store.saved_output(0) is none
+// Some stages that always succeed, and then a challenger, whose copies compete with the good stream
+// just before it.
+data Contest {
+  allowance: Size,
+  sound: List<Output>,
+  // How much those stages write at a time.
+  chunk_size: Size,
+  // The challenger's stream can't be kept at this size or more.
+  too_large: Size,
+  // It saves as long as the good stream does, and some number of these more.
+  time_step: Duration,
+  // With this output, it deserves the good stream's room.
+  better: Output,
 }
 
-test "however often a later stage fails, it costs the stream before it once at most" (
-  attempts: List<Attempt>,
-  once_succeeded: Bool,
-) {
-  if once_succeeded { run_from_first(600, 21s) }
-  var losses = 0
-  for attempt in attempts {
-    if loses_first_stream(attempt) { losses += 1 }
-  }
-
-  expect losses <= 1
-
-  // Once it's mended, its stream gets the room that it deserves.
-  for _ in 0..2 {
-    var store = open_store("a b", 1500)
-    skipped = store.pick_up()?.skipped_stages() else 0
-    if skipped == 0 { store.save(0, 1000, 10s) } else { store.put_down(skipped - 1) }
-    if skipped < 2 { store.save(1, 600, 21s) }
-    store.leave_hints()
-  }
-
-  expect picked_up("a b", 1500) == output_of(1, 600)
+const against_one = Contest {
+  allowance: 1500,
+  sound: [Output { size: 1000, saves: 10s }],
+  chunk_size: 1000,
+  too_large: 1500,
+  time_step: 1s,
+  better: Output { size: 600, saves: 21s },
 }
 
-// Runs three stages under an allowance of 1,300. The first stream is small and worth the most, and
-// the second is the good one. Returns whether that one was given up, at the run's start or later.
-fn loses_second_stream(command: Str, size: Size, saves: Duration, loss: Loss? = none) -> Bool {
-  var store = open_store("a b {command}", 1300)
-  skipped = store.pick_up()?.skipped_stages() else 0
-  gave_way = store.losses.has(1)
-  if skipped > 0 { store.put_down(skipped - 1) }
-  if skipped < 1 { store.save(0, 100, 1000s) }
-  if skipped < 2 { store.save(1, 700, 1001s) }
-  if skipped < 3 {
-    store.begin(2)
-    for chunk in output_of(2, size).chunks(100) { store.add(2, chunk, saves) }
-    if loss is some(found) { store.abandon(2, found) }
-    if loss is not some(:spoiled(_, _) | :interrupted) { store.keep_as_result(2, size, saves) }
-  }
-
-  store.leave_hints()
-  gave_way or store.saved_output(1) is none
+// The first stream is small and worth the most, so a copy may fit the allowance but not beside it.
+const against_two = Contest {
+  allowance: 1300,
+  sound: [Output { size: 100, saves: 1000s }, Output { size: 700, saves: 1001s }],
+  chunk_size: 250,
+  too_large: 1100,
+  time_step: 10s,
+  better: Output { size: 600, saves: 2500s },
 }
 
-// One that's too large may fit the allowance, but not beside the first stream.
-type Fate = too_large | failure | cut_short | interrupted | input_changed | probe_changed
 type Version = Size where it < 3
-data Doomed { version: Version, fate: Fate, size: Hundreds, tens_of_seconds: u8 }
 
-fn Doomed.costs_second_stream(self) -> Bool {
+// Each version of the challenger has another command.
+fn Contest.commands(self, version: Version = 0) -> Text {
+  sound = ["a", "b"][..@sound.size].join(" ")
+  challenger = ["a", "b", "c", "d", "e"][@sound.size + version]
+  "{sound} {challenger}"
+}
+
+// A run of the challenger. If it `overlaps`, it writes before the stages ahead of it have.
+data Challenge { output: Output, version: Version = 0, loss: Loss? = none, overlaps: Bool = false }
+
+// Returns whether the good stream was given up, at the run's start or later.
+fn Contest.loses_good_stream(self, challenge: Challenge) -> Bool {
+  last = @sound.size
+  var store = open_store(@commands(challenge.version), @allowance)
+  skipped = store.pick_up()?.skipped_stages() else 0
+  gave_way = store.losses.has(last - 1)
+  if skipped > 0 { store.put_down(skipped - 1) }
+  for stage in skipped..last + 1 { store.begin(stage) }
+
+  if skipped <= last and challenge.overlaps { store.write(last, challenge.output, 100) }
+  for stage in min(skipped, last)..last {
+    store.write(stage, @sound[stage], @chunk_size)
+    store.keep_as_result(stage, @sound[stage].size, @sound[stage].saves)
+  }
+
+  if skipped <= last {
+    if not challenge.overlaps { store.write(last, challenge.output, 100) }
+    if challenge.loss is some(loss) { store.abandon(last, loss) }
+    store.keep_as_result(last, challenge.output.size, challenge.output.saves)
+  }
+
+  store.leave_hints()
+  gave_way or store.saved_output(last - 1) is none
+}
+
+type Fate = too_large | failure | cut_short | interrupted | input_changed | probe_changed
+type Hundreds = Size where it <= 20
+
+// A challenge whose stream is never kept.
+data Doomed { version: Version, fate: Fate, size: Hundreds, time_steps: u8, overlaps: Bool }
+
+fn Doomed.challenge(self, contest: Contest) -> Challenge {
+  last = contest.sound.size
   loss: Loss? = match @fate {
     :too_large => none
-    :failure => :spoiled(2, :failure)
-    :cut_short => :spoiled(2, :cut_short)
+    :failure => :spoiled(last, :failure)
+    :cut_short => :spoiled(last, :cut_short)
     :interrupted => :interrupted
     :input_changed => :input_changed("work")
     :probe_changed => :probe_changed("date")
   }
 
-  size = 100 * @size + if @fate is :too_large { 1100 } else { 0 }
-  loses_second_stream("{@version}", size, 1001s + 10s * Int(@tens_of_seconds), loss)
+  size = 100 * @size + if @fate is :too_large { contest.too_large } else { 0 }
+  saves = contest.sound[last - 1].saves + contest.time_step * Int(@time_steps)
+  Challenge { output: Output { size, saves }, version: @version, loss, overlaps: @overlaps }
 }
 
-test "streams that are never kept cost a good one its room once at most, and a better one gets it" (
+// However many of the runs there are, they cost the good stream its room once at most. Once their
+// stage is mended, its stream gets the room that it deserves.
+fn Contest.judge(self, runs: [Doomed]) {
+  expect runs.count(run => @loses_good_stream(run.challenge(self))) <= 1
+
+  for _ in 0..2 { _ = @loses_good_stream(Challenge { output: @better }) }
+  expect picked_up(@commands(), @allowance) == output_of(@sound.size, @better.size)
+}
+
+test "streams that are never kept cost the one before them its room once at most" (
   runs: List<Doomed>,
+  once_succeeded: Bool,
 ) {
-  var losses = 0
-  for run in runs {
-    if run.costs_second_stream() { losses += 1 }
+  if once_succeeded {
+    run_from_first(against_one.better.size, against_one.better.saves)
   }
 
-  expect losses <= 1
+  against_one.judge(runs)
+}
 
-  for _ in 0..2 { _ = loses_second_stream("0", 600, 2500s) }
-  expect picked_up("a b 0", 1300) == output_of(2, 600)
+test "streams that are never kept cost a good one its room beside a denser one once at most" (
+  runs: List<Doomed>,
+) {
+  against_two.judge(runs)
 }
 
 test "a stream that the disk refuses gets a second try, and then costs a good one nothing more" {
-  saves = each(1800s, 2500s)
+  refused = Challenge { output: Output { size: 900, saves: each(1800s, 2500s) } }
   Fs.max_file_size = 850
-  expect loses_second_stream("c", 900, saves)
+  expect against_two.loses_good_stream(refused)
 
   is_cured = each(true, false)
   if is_cured { Fs.max_file_size = 10_000 }
-  expect loses_second_stream("c", 900, saves)
-  for _ in 0..5 { expect loses_second_stream("c", 900, saves) == is_cured }
+  expect against_two.loses_good_stream(refused)
+  for _ in 0..5 { expect against_two.loses_good_stream(refused) == is_cured }
   expect (picked_up("a b c", 1300) == output_of(2, 900)) == is_cured
 }
 
