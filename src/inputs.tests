@@ -1,37 +1,18 @@
-import sim
-import system { Disks, FakeDisk, FakeEnv }
+import system { Disks, FakeEnv }
 import tasks
 import unix { FakeWatch, Watch }
 import ./changes { look_up, stamp_at }
-import ./fetching
-
-fn disk_with_inputs() -> FakeDisk {
-  var disk = FakeDisk.new()
-  for name in ["a", "b", "tree/one", "tree/deep/two", "tree/store/mine"] {
-    disk.files[name] = copy "old".bytes
-  }
-
-  disk
+import ./input_samples {
+  declarable, differs_from, disk_with_inputs, make_links, snapshot_of, stop_the_clock,
 }
 
 with Fs, Disk, Disks, FileInfo, FileControl = disk_with_inputs(), Watch = FakeWatch.new()
 with Env = FakeEnv.new()
 
-// From here on, only a sleep takes any time.
-fn stop_the_clock() { sim.set_max_delay(0ms) }
-
-fn snapshot_of(inputs: [Text]) -> Snapshot {
-  // Linux hands over the reports that it has at once, where a fake would otherwise keep us waiting.
-  stop_the_clock()
-  var taken = snapshot([Stage { command: "cat", inputs }], "tree/store")
-  taken.watch_folders(0)
-  taken
-}
-
-fn recipe_of(inputs: [Text]) -> Recipe { snapshot_of(inputs).recipe }
+fn recipe_declaring(names: [Text]) -> Recipe { snapshot_of(names).recipe }
 
 test "a file counts by its contents" {
-  before = recipe_of(["a", "b"])
+  before = recipe_declaring(["a", "b"])
   io.save("a", "old")
   expect snapshot_of(["b", "a", "b"]).recipe == before
   io.save("a", "new")
@@ -149,25 +130,7 @@ const swappable: List<Text> = [
   "linked/file", "linked/nowhere", "linked/further", "tree/new", "tree/store", "tree/store/extra",
 ]
 
-const declarable: List<Text> = [
-  "a", "tree/deep/two", "/here/tree/one", "short/two", "linked/file", "linked", "tree",
-  "tree/store", "tree/store/mine",
-]
-
 const writable: List<Text> = [".", "tree", "tree/deep", "tree/store", "linked"]
-
-fn make_links() {
-  io.make_folders("linked")
-  file_details.make_symlink("tree/deep", "short")
-  file_details.make_symlink("../short/two", "linked/file")
-  file_details.make_symlink("../later", "linked/nowhere")
-  file_details.make_symlink("../tree/new/file", "linked/further")
-  file_details.make_symlink("../b/file", "linked/blocked")
-}
-
-fn differs_from(before: Snapshot, input: Text) -> Bool {
-  (snapshot_of([input]).recipe != before.recipe) catch _ { true }
-}
 
 // Puts a file or a folder at the name for a moment. Returns whether the input differed meanwhile.
 fn swap_and_put_back(name: Path, for_folder: Bool, before: Snapshot, input: Text) -> Bool {
@@ -223,28 +186,6 @@ test "contents that differ once the stage has ended are noticed, though nothing 
   Fs.files[file] = copy "new".bytes
   expect stamp_at(file) == stamp
   expect (before.changed_file(0) is not none) == (was_in_doubt or differs_from(before, input))
-}
-
-test "a glance sees each write to a declared file, even within one tick, and no write beside it" {
-  stop_the_clock()
-  make_links()
-  input = declarable[each(0..declarable.size)]
-  file: Text = each("a", "b", "later", "tree/one", "tree/deep/two", "tree/store/mine")
-  has_reports = each(true, false)
-  if not has_reports { Fs.max_watches = 0 }
-  if file != "later" { io.save(path_of(file), "old") }
-  _ = tasks.sleep(each(0s, 1m))
-  before = snapshot_of([input])
-  glanced = fetching.glance([Stage { command: "cat", inputs: [input] }], "tree/store")
-
-  io.open_to_write(path_of(file)).write_at(0, "new")
-  sees_writes = glanced.sees_writes()
-  is_on_the_way = input == "linked" and file == "b"  // A link there leads to b/file.
-  if differs_from(before, input) or is_on_the_way {
-    expect sees_writes
-  } else if has_reports {
-    expect not sees_writes
-  }
 }
 
 test "a stage may write beside its input, and in each folder above it" {
@@ -363,7 +304,7 @@ test "no .repipe in a declared folder counts, before or during a run, or hides w
 ) {
   io.make_folders("linked")
   if not has_reports { Fs.max_watches = 0 }
-  without = recipe_of(["tree"])
+  without = recipe_declaring(["tree"])
   for event in earlier { carry_out(event) }
   if not is_fresh { _ = tasks.sleep(1m) }
   var before = snapshot_of(["tree"])
@@ -439,11 +380,11 @@ test "however folders are linked, each is read once, and all that's in reach cou
   edited: Folder,
 ) {
   reached = make_linked_folders(links)
-  before = recipe_of(["0"])
+  before = recipe_declaring(["0"])
   expect Fs.list.calls.size == reached.size
 
   io.save(path_of("{edited}/file"), "new")
-  after = recipe_of(["0"])
+  after = recipe_declaring(["0"])
   expect (after != before) == reached.has(edited)
 
   point(0, Link { from: links[0].from, to: edited })

@@ -1,9 +1,5 @@
-import ./recipe { Input, Step }
-
-// Each word is a stage's command.
-fn recipe_of(commands: Str) -> Recipe {
-  Recipe { folder: "/work", steps: commands.words().map(command => Step { command }) }
-}
+import ./helpers { recipe_of }
+import ./recipe { Input }
 
 test "the latest stream before an edit is chosen" {
   saved = ["a b c", "a", "a b", "x b c d"].map(commands => recipe_of(commands))

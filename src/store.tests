@@ -1,18 +1,15 @@
 import sim
 import system { FakeDisk }
 import tasks
-import ./helpers { contents_of }
+import ./helpers { contents_of, recipe_of }
 import ./pipeline { OkCode }
-import ./recipe { Step }
 import ./store_names { Kind }
 
 with Fs, Disk, FileInfo, FileControl = FakeDisk.new()
 
-// Each word is a stage's command.
 fn open_store(commands: Str, allowance: Size, terms: Terms = Terms {}) -> Store {
   io.make_folders("store")
-  steps = commands.words().map(command => Step { command })
-  Store.open("store", Recipe { folder: "/work", steps }, allowance, terms)
+  Store.open("store", recipe_of(commands), allowance, terms)
 }
 
 fn bytes_on_disk() -> Int {

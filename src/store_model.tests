@@ -4,10 +4,10 @@
 import clock { FakeClock }
 import io
 import system { FakeDisk }
-import ./helpers { contents_of }
+import ./helpers { contents_of, recipe_of }
 import ./pipeline { OkCode }
 import ./progress { Progress }
-import ./recipe { Recipe, Step }
+import ./recipe { Recipe }
 import ./staleness { Terms }
 import ./store { Store }
 import ./stream_file
@@ -85,15 +85,15 @@ type Model {
   chunk_count: Size = 0,
 }
 
-fn recipe_of(name: Str) -> Recipe {
-  Recipe { folder: "/work", steps: name.char_list().map(letter => Step { command: "{letter}" }) }
+fn recipe_behind(name: Str) -> Recipe {
+  recipe_of(name.char_list().map(letter => "{letter}").join(" "))
 }
 
-fn overhead(name: Str) -> Size { stream_file.overhead(recipe_of(name)) }
+fn overhead(name: Str) -> Size { stream_file.overhead(recipe_behind(name)) }
 
 fn file_of(name: Str, stream: Stream) -> Text {
   extension = if stream.state is :copying { "part" } else { "stream" }
-  "store/{recipe_of(name).key()}.repipe.{extension}"
+  "store/{recipe_behind(name).key()}.repipe.{extension}"
 }
 
 fn Model.output_of(self, stage: Stage) -> Text { @commands[..stage + 1] }
@@ -184,7 +184,7 @@ fn Model.open(edit self, run: Run, demands: Demands) -> Store {
   ok_codes =
     demands.ok_lines.map(line => List<OkCode>.filled(if line is :absent { 0 } else { 1 }, 1))
   terms = Terms { lifetimes, ok_codes, redo: demands.redo }
-  var store = Store.open("store", recipe_of(@commands), @allowance, terms)
+  var store = Store.open("store", recipe_behind(@commands), @allowance, terms)
   @check(edit store)
   store
 }
@@ -303,7 +303,7 @@ fn Model.act(edit self, edit store: Store, action: Action) {
       name = @output_of(stage)
       edit stream = @streams.get(name) else return
       if stream.state is :copying or stream.contents.is_empty() { return }
-      io.open_to_write("store/{recipe_of(name).key()}.repipe.stream").write_at(0, [255])
+      io.open_to_write("store/{recipe_behind(name).key()}.repipe.stream").write_at(0, [255])
       stream.state = :damaged
     }
   }
@@ -359,7 +359,9 @@ fn judge_with(runs: [(Run, Demands)]) {
 
 test "the best streams are kept, and the latest is picked up" (runs: List<Run>) { judge(runs) }
 
-test "the same goes for runs with expires, ok and --redo" (runs: List<(Run, Demands)>) {
+test "under expires, ok and --redo, stale streams go and the best of the rest are kept" (
+  runs: List<(Run, Demands)>,
+) {
   judge_with(runs)
 }
 
@@ -368,7 +370,7 @@ fn whole_run(version: Version) -> Run {
   Run { version, room: 12, actions, is_killed: false }
 }
 
-test "the same goes for every age at which a line meets a stream made from a saved copy" {
+test "a stream made from a saved copy expires by that copy's age, whatever the lifetime" {
   var lifetimes: [Lifetime?; 3] = [none; 3]
   lifetimes[each(0..3)] = each(0, 1, 2, 3)
   judge_with([
@@ -379,7 +381,7 @@ test "the same goes for every age at which a line meets a stream made from a sav
   ])
 }
 
-test "the same goes for every way to add or remove an ok line" {
+test "adding or removing an ok line only costs the streams whose code isn't listed" {
   stage = each(0..3)
   judge_with([0, each(0, 1, 2), 0].map(version => {
     var ok_lines: [OkLine; 3] = [:absent; 3]
@@ -396,7 +398,7 @@ fn judge_whole_runs(outputs: [Output; 3], rooms: [Room]) {
   judge(rooms.map(room => Run { version: 0, room, actions, is_killed: false }))
 }
 
-test "the same goes for whole runs under changing allowances" (
+test "whole runs keep the best streams that fit, as the allowance changes" (
   outputs: [Output; 3],
   rooms: [Room; 3],
 ) {
@@ -405,7 +407,7 @@ test "the same goes for whole runs under changing allowances" (
 
 fn each_output() -> Output { Output { chunk: each(1, 4), seconds: each(1, 2, 9) } }
 
-test "the same goes for every mix of small and large, and quick and slow" {
+test "the best streams are kept from every mix of small and large, and quick and slow" {
   (first, second) = each((4, 7), (7, 7), (12, 5))
   judge_whole_runs([each_output(), each_output(), each_output()], [first, second, second])
 }
