@@ -37,7 +37,7 @@ pipeline 'allowance 1M' "stage sleep 1; $(zeros 600K)" 'stage wc -c'
 run 0
 pipeline 'allowance 1M' "stage $(zeros 700K)" 'stage wc -c'
 run 0; expect_kept 1
-has_streams 1 || fail "both streams are there"
+expect_streams 1
 
 scenario "a smaller allowance takes effect before any stage runs"
 pipeline 'allowance 1M' "stage $(zeros 700K)" 'stage wc -c'
@@ -82,7 +82,7 @@ run 0; expect_ran 1
 mkdir -p ".repipe/p/$(printf %064d 0).repipe.part/stuck"
 pipeline "$(logged 1 'echo a')" 'stage tr a b' 'stage cat'
 run 0; expect_ran ''; expect_output b; expect_message "stage 2's output isn't kept"
-has_streams 1 || fail "a copy was written beside a file that isn't counted"
+expect_streams 1
 
 scenario "a leftover that can't be removed doesn't keep others on the disk"
 pipeline 'allowance 1K' 'stage echo a' 'stage cat'

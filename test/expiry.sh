@@ -13,11 +13,11 @@ pipeline 'stage cat db' 'expires 4s' 'stage tr a-z A-Z' 'stage cat'
 run 0; expect_output OLD
 sleep 2.5
 run 0; expect_output NEW; expect_reason 1 expired; expect_reason 2 expired
-has_streams 2 || fail "the earlier version's expired stream was left"
+expect_streams 2
 
 scenario "the age counts from the stage's start, and is only judged when the plan is made"
 pipeline "$(logged 1 'echo a')" "$(logged 2 'cat; sleep 1.1')" 'expires 1s' 'stage cat'
-run 0; expect_ran '1 2'; has_streams 2 || fail "a stream wasn't saved"
+run 0; expect_ran '1 2'; expect_streams 2
 run 0; expect_ran 2; expect_reason 2 expired
 
 scenario "the present line judges the streams that are already saved"
@@ -35,7 +35,8 @@ pipeline 'stage echo a' 'stage cat' 'stage cat'
 run 0
 pipeline 'stage echo a' 'stage cat' 'expires 0s' 'stage ls .repipe/p | wc -l'
 run 0 --dry-run
-grep -q '^stage 2  run .*expired' out && has_streams 2 || fail "the dry run said: $(cat out)"
+grep -q '^stage 2  run .*expired' out || fail "the dry run said: $(cat out)"
+expect_streams 2
 run 0; expect_output 1
 
 scenario "what expires at once isn't copied, so it takes no room from an earlier stream"

@@ -23,7 +23,7 @@ for case in 'cp remote d/f:d/f' 'cp -p remote d/f:d/f' 'cp remote new; mv new d/
 
       run 0; expect_output "$(printf 'a\ndata\ndata')"
       [ "$(xargs < log)" = 'fetch read read fetch' ] || fail "the run did: $(xargs < log)"
-      has_streams 2 || fail "a stream wasn't saved"
+      expect_streams 2
     done
   done
 done
@@ -52,4 +52,4 @@ scenario "nothing is saved if a probe that fetches then prints something else"
 echo old > remote
 pipeline 'stage cat f' 'input f' 'probe cp remote f; cat f' 'stage cat; echo new > remote'
 run 0; expect_output old; expect_message "isn't kept: the probe"
-has_streams 0 || fail "a stream was saved"
+expect_streams 0

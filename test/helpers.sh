@@ -27,6 +27,8 @@ run() {
 
 expect_output() { [ "$(cat out)" = "$1" ] || fail "expected '$1', but got '$(head -c 200 out)'"; }
 expect_message() { grep -qF -- "$1" err || fail "expected the message '$1'"; }
+expect_silence() { [ ! -s err ] || fail "it wasn't quiet"; }
+
 
 # expect_reason STAGE TEXT checks why the plan said that a stage runs.
 expect_reason() {
@@ -54,4 +56,8 @@ eventually() {
 }
 
 has_streams() { [ "$(find .repipe/p -name '*.stream' 2> /dev/null | wc -l)" = "$1" ]; }
+expect_streams() { has_streams "$1" || fail "expected $1 streams, but the store holds: $(ls .repipe/p)"; }
+
+# Any change to the store, even one that's undone, changes this.
+list_store() { find .repipe -printf '%p %s %C@\n' | sort; }
 store_size() { find .repipe/p -type f -printf '%s\n' | awk '{ sum += $1 } END { print sum + 0 }'; }

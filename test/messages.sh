@@ -26,9 +26,10 @@ stage 4 | run | the last stage always runs | wc -l
 END
 [ ! -e .repipe ] || fail "the store was made"
 run 0 --quiet
-[ ! -s err ] || fail "it wasn't quiet"
+expect_silence
 run 0 -n --allowance 0
-grep -q 'no room' out && has_streams 3 || fail "a stream was removed, or would be used"
+grep -q 'no room' out || fail "a stream would be used"
+expect_streams 3
 
 counting uniq
 run 0
@@ -85,4 +86,4 @@ scenario "a dry run whose reader has left ends quietly, as any command does"
 pipeline 'stage echo hi' 'stage cat'
 { eventually test -e gone; "$PROGRAM" p --dry-run 2> err || echo $? > out; } | { exec <&-; touch gone; }
 expect_output 141
-[ ! -s err ] || fail "it wasn't quiet"
+expect_silence

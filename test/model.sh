@@ -100,8 +100,6 @@ forget_stale() {
   done
 }
 
-list_store() { find .repipe -type f -printf '%p %s %C@\n' | sort; }
-
 # Sets `skipped`. A saved stream may only be passed over for lack of room, and the plan has to say so.
 check_plan() {
   skipped=$(grep -c '^stage . *skip ' plan || true)

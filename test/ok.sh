@@ -3,8 +3,6 @@
 set -eu
 . "$(dirname "$0")/helpers.sh"
 
-expect_silence() { [ ! -s err ] || fail "it wasn't quiet"; }
-
 scenario "a listed code isn't a failure, even in the last stage"
 pipeline 'stage echo hi' 'stage grep nope' 'ok 1' 'stage wc -l'
 run 0 --quiet; expect_output 0; expect_silence
@@ -40,10 +38,11 @@ listing() { pipeline "$(logged 1 'echo a')" "$(logged 2 'cat; exit 1')" "$1" "$(
 listing 'ok 1' cat; run 0; expect_ran '1 2 3'
 listing 'ok 1' rev; run 0; expect_ran 3
 listing 'ok 2' rev; run 0 --dry-run
-grep -q '^stage 2  run .*exited with 1' out && has_streams 4 || fail "the dry run said: $(cat out)"
+grep -q '^stage 2  run .*exited with 1' out || fail "the dry run said: $(cat out)"
+expect_streams 4
 run 1; expect_ran '2 3'; expect_output a; expect_message 'stage 2 failed with exit code 1'
 expect_reason 2 'stage 2 exited with 1'; expect_reason 3 'stage 2 exited with 1'
-has_streams 2 || fail "the store holds: $(ls .repipe/p)"
+expect_streams 2
 
 # The first version's stream was left, and is judged by the lines that that version has when it runs.
 listing 'ok 1' cat; run 0; expect_ran ''
@@ -60,21 +59,21 @@ pipeline 'stage echo hi; exit 3' 'ok 1 2' 'stage cat' 'ok 3'
 run 3 --quiet; expect_output hi; expect_message 'stage 1 failed with exit code 3'
 pipeline 'stage echo hi; kill -9 $$' 'ok 9' 'stage cat'
 run 137 --quiet; expect_output hi; expect_message 'signal 9'
-has_streams 0 || fail "a stream was saved"
+expect_streams 0
 
 scenario "a listed code doesn't make part of a stream a result"
 pipeline "stage trap '' PIPE; seq 1000000 2> /dev/null; exit 1" 'ok 1' 'stage head -n 1' 'stage cat'
 run 0; expect_output 1; expect_message 'stage 2 stopped reading early'
-has_streams 0 || fail "a stream was saved"
+expect_streams 0
 run 0 --finish
-has_streams 2 || fail "a stream wasn't saved"
+expect_streams 2
 
 scenario "the line doesn't cover a probe, before the stage or after it"
 pipeline 'stage echo hi' 'ok 1' 'probe exit 1' 'stage cat'
 run 2 --quiet; expect_output ''; expect_message probe
 pipeline 'stage echo hi; touch done; exit 1' 'ok 1' 'probe test ! -e done' 'stage cat'
 run 0; expect_output hi; expect_message 'now fails'
-has_streams 0 || fail "a stream was saved"
+expect_streams 0
 
 scenario "a bad line is refused"
 pipeline 'stage echo hi' 'ok 0'

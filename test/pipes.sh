@@ -59,4 +59,4 @@ expect_output "$(printf 'a\n3')"
 scenario "a long pipeline"
 { echo 'stage seq 100000'; yes 'stage cat' | head -n 100; echo 'stage wc -l'; } > p
 run 0; expect_output 100000
-has_streams 101 || fail "a stream wasn't saved"
+expect_streams 101

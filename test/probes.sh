@@ -3,8 +3,6 @@
 set -eu
 . "$(dirname "$0")/helpers.sh"
 
-list_store() { find .repipe -type f -printf '%p %s %C@\n' | sort; }
-
 scenario "a probe's output is an input, and the last stage's probes never run"
 pipeline 'stage cat db' 'probe cat version' 'stage cat' 'probe touch probed; exit 1'
 echo old > db; echo secret1 > version
@@ -76,7 +74,7 @@ for change in 'echo 2 > version' 'rm version' 'touch broken'; do
       'stage cat' 'probe true' 'stage tail -n 1' >> p
     echo old > db; echo 1 > version; echo "$change" > change
     run 0; expect_output old; expect_message "stage $((at + 1))'s output isn't kept: the probe"
-    has_streams $((at - 1)) || fail "the wrong streams were saved"
+    expect_streams $((at - 1))
     echo new > db; echo 1 > version; : > change; rm -f broken
     run 0; expect_output new
     echo newer > db
@@ -91,7 +89,8 @@ pipeline 'stage echo a; touch again' \
   'probe if [ -e again ]; then : > begun; cat ended; sleep 0.2; ls .repipe/p > seen; fi; seq 100000' \
   'stage cat - begun; head -c 5M /dev/zero' 'stage wc -c; : > ended'
 run 0; expect_output 5242882
-! grep -q stream seen && has_streams 2 || fail "the store held: $(cat seen)"
+! grep -q stream seen || fail "the store held: $(cat seen)"
+expect_streams 2
 
 scenario "a probe may fetch a declared file"
 pipeline "$(logged 1 'cat copy')" 'input copy' 'probe cp db copy' 'stage cat'
@@ -103,7 +102,7 @@ scenario "it doesn't fetch the file again under a later stage"
 seq 1000000 > remote
 pipeline 'stage head -n 1 f' 'input f' 'probe cp remote f' 'stage cat - f' 'input f' 'stage wc -l'
 run 0; expect_output 1000001
-has_streams 2 || fail "a stream wasn't saved"
+expect_streams 2
 
 scenario "nor does a slow fetch, and both streams are picked up"
 printf 'a\nb\nc\n' > remote

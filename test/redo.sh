@@ -3,8 +3,6 @@
 set -eu
 . "$(dirname "$0")/helpers.sh"
 
-list_store() { find .repipe -printf '%p %s %C@\n' | sort; }
-
 scenario "the stages run from the latest stream before that one, and are saved as usual"
 pipeline "$(logged 1 'cat a')" "$(logged 2 'cat - b')" "$(logged 3 xargs)"
 echo a1 > a; echo b1 > b

@@ -102,12 +102,12 @@ run 0; expect_ran ''
 rm -r .repipe
 pipeline 'stage gzip -dc torn.gz' 'input torn.gz' 'stage sort' 'stage wc -l'
 run 1
-has_streams 0 || fail "a stream was saved"
+expect_streams 0
 
 scenario "a stage that fails after its output has ended"
 pipeline "$(logged 1 'echo a; exec >&-; sleep 0.5; exit 1')" "$(logged 2 cat)" 'stage cat'
 run 1; expect_ran '1 2'
-has_streams 0 || fail "a stream was saved"
+expect_streams 0
 
 scenario "a stream that's cut short, whether or not its stage minds"
 for writer in 'seq 1000000' 'seq 1000000; true' 'trap "" PIPE; seq 1000000 2> /dev/null; true'; do
@@ -132,7 +132,7 @@ echo a > data
 pipeline 'stage [ -e once ] || { touch once; echo b > data; }; cat data; echo a > data' 'input data' \
   'stage cat' 'stage cat'
 run 0; expect_output b
-has_streams 0 || fail "a stream was saved"
+expect_streams 0
 
 scenario "an input that's rewritten at the same size, just after it was made"
 echo old > f; touch edit
@@ -146,7 +146,7 @@ echo a > data; touch -d @0 data
 pipeline 'stage sleep 0.05; echo b > data; cat data; echo a > data; touch -d @0 data' 'input data' \
   'stage cat'
 run 0; expect_output b
-has_streams 0 || fail "a stream was saved"
+expect_streams 0
 
 # Only the first write through a map changes the file's times, and none is reported.
 scenario "an input that's changed through a memory map"
@@ -206,7 +206,7 @@ mkdir a b; echo A > a/f; echo B > b/f; touch swap
 swap='rm swap; mv a c; mv b a; cat a/f; mv a b; mv c a; touch a/new'
 pipeline "stage if test -e swap; then $swap; else cat a/f; fi" 'input a/f' 'stage cat' 'stage cat'
 run 0; expect_output B
-has_streams 0 || fail "a stream was saved"
+expect_streams 0
 run 0; expect_output A
 
 # The system can't hold the reports of this many new files.
@@ -222,14 +222,14 @@ kill -CONT "$1"
 END
 pipeline 'stage sh swap $PPID' 'input a/f' 'stage cat'
 run 0; expect_output B
-has_streams 0 || fail "a stream was saved"
+expect_streams 0
 
 scenario "a working folder that's moved to another parent and back"
 mkdir -p a/work b; echo A > a/f; echo B > b/f; cd a/work
 pipeline 'stage here=$PWD; mv $here ../../b; cat ../f; mv ../work $here; touch new' 'input ../f' \
   'stage cat'
 run 0; expect_output B
-has_streams 0 || fail "a stream was saved"
+expect_streams 0
 
 scenario "a stage that makes files beside its input, and in the folders above it"
 mkdir -p a/deep; echo A > a/deep/f
@@ -318,4 +318,4 @@ run 0 --finish; expect_ran ''; expect_output 1
 scenario "--finish gives up on a stream that can't be saved"
 pipeline 'allowance 1M' 'stage yes' 'stage cat' 'stage head -n 1'
 run 0 --finish; expect_output y
-has_streams 0 || fail "a stream was saved"
+expect_streams 0

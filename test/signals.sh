@@ -49,7 +49,7 @@ for _ in $(seq 20); do
   eventually has_streams 1
   kill -INT "-$pid"
   expect_end 130
-  has_streams 1 || fail "the interrupted stream was saved"
+  expect_streams 1
 done
 
 scenario "a stage can clean up after Ctrl-C"
@@ -134,7 +134,8 @@ for options in '--redo 1' --dry-run; do
     if [ "$case" = INT:130 ]; then kill -INT "-$pid"; else kill "-${case%:*}" "$pid"; fi
     expect_end "${case#*:}"; expect_ran ''
     has_ended "$(cat daemon)" && has_ended "$(cat sleeper)" || fail "a process was left running"
-    [ -e cleaned ] && has_streams 1 || fail "the probe didn't clean up, or a stream was removed"
+    [ -e cleaned ] || fail "the probe didn't clean up"
+    expect_streams 1
   done
 done
 
@@ -164,5 +165,5 @@ for case in INT:130 TERM:143 KILL:137; do
   if [ "$case" = INT:130 ]; then kill -INT "-$pid"; else kill "-${case%:*}" "$pid"; fi
   expect_end "${case#*:}"
   eventually has_ended "$(cat probe)"
-  has_streams 1 || fail "the stream was saved"
+  expect_streams 1
 done

@@ -120,7 +120,7 @@ mkdir -p -m 700 .repipe/p
   ln -s ../../p "$(printf %064d 3).stream")
 pipeline "$(logged 1 'echo hi')" 'stage cat'
 run 0 --redo 1 --quiet; expect_ran 1
-[ ! -s err ] && has_streams 4 || fail "the store holds: $(ls .repipe/p)"
+expect_silence; expect_streams 4
 
 scenario "a stream with an older name serves, and isn't an input when it goes"
 mkdir -m 700 data; echo a > data/file
