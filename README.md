@@ -293,23 +293,35 @@ Two things are checked on every run: a saved stream's checksum, before any stage
 each block is passed on, and that a copy is as long as its stream, before it's kept.
 
 ## What's tested
-- src/store_model.tests checks the files on a simulated disk after each of many drawn actions. A stream
-  may only be missing if it didn't fit beside better ones, and the latest has to be picked up. Its runs
-  draw `expires`, `ok` and `--redo` too, under a clock that may go back. src/store.tests adds crashes,
-  disk errors, power cuts, even just after `--redo`, and later streams that keep coming to nothing. It
-  also draws files of the user's that are named by hashes, and reads streams with older names.
-- src/stream_file.tests reads files that were saved before streams had ages, and before they had codes.
+`stet prove` checks the proofs, and `stet test --scripts` runs all that's below. The tests in src/ use a
+simulated disk.
+- src/store_model.tests checks the store's files after each of many drawn actions. A stream may only be
+  missing if it didn't fit beside better ones, and the latest has to be picked up. Its runs draw `expires`,
+  `ok` and `--redo` too, under a clock that may go back.
+- src/store.tests adds crashes, disk errors, power cuts, even just after `--redo`, and later streams that
+  keep coming to nothing. It also draws files of the user's that are named by hashes.
+- That older stores still serve is tested for streams with older names, in src/store.tests, and for those
+  from before streams had ages or codes, in src/stream_file.tests.
 - src/inputs.tests swaps each name on the way to an input and puts it back, among new files, with and
   without the system's reports and with the disk's clock stopped. Network disks are only simulated. It
   also draws folders that link to each other and stores that come and go in them, and changes files
-  without a trace but their contents.
+  without a trace but their contents. src/fetching.tests checks which writes count as a fetch.
 - src/relay.tests draws delays of a writer and a reader, and checks the time saved.
-- test/store.sh and src/main.tests put obstacles in the store's way, and the first starts one run from
-  another in many ways.
-- test/model.sh makes 200 random edits to a real pipeline, with probes, `expires`, `ok` and `--redo`.
-  After each, it checks which stages ran, the exit code and the dry run against a model, and the output
-  and each new saved stream against the shell.
-- test/probes.sh, test/expiry.sh, test/ok.sh and test/redo.sh try each of those four on real commands and
-  a real clock. test/fetching.sh fetches a file in several ways, for each stage that might declare it.
-- The other scripts in test/ try signals, departing readers, links, inputs and saved streams that change
-  during a run, a memory map, simultaneous runs and a stream of 5 GiB.
+- src/main.tests puts obstacles in the store's way.
+
+The scripts in test/ run the built program on real commands, with a real disk and clock.
+
+| Script | What it tries |
+|-|-|
+| model.sh | It makes 200 random edits to a pipeline, with probes, `expires`, `ok` and `--redo`. After each, it checks which stages ran, the exit code and the dry run against a model, and the output and each new saved stream against the shell. |
+| reuse.sh | It checks which stages a rerun skips after an edit, a failure or a reader that left. |
+| inputs.sh | It checks what counts as an input, among variables, folders and links. |
+| changes.sh | It changes inputs during a run, even through a memory map. |
+| probes.sh, expiry.sh, ok.sh, redo.sh, finish.sh | Each tries the line or the option that it's named for. |
+| fetching.sh | It fetches a file in several ways, for each stage that might declare it. |
+| allowance.sh | It checks which streams get the space, and passes a stream of 5 GiB. |
+| damage.sh | It damages saved streams, before a run and during one. |
+| store.sh | It puts obstacles and the user's files in the store, and starts one run from another in many ways. |
+| turns.sh | It starts several runs on one store at once. |
+| pipes.sh, signals.sh | They check that stages behave as in a shell, and interrupt and kill runs. |
+| messages.sh | It checks the plan and the report. |

@@ -1,7 +1,21 @@
 #!/bin/sh
-# Saved streams that are damaged after a run has checked them.
+# Saved streams that are damaged, before a run has checked them or after.
 set -eu
 . "$(dirname "$0")/helpers.sh"
+
+scenario "a damaged copy"
+pipeline "$(logged 1 'seq 100000')" 'stage head -n 1; cat > /dev/null'
+run 0; expect_ran 1
+printf 9 | dd of="$(echo .repipe/p/*.stream)" conv=notrunc status=none
+run 0; expect_ran 1; expect_output 1
+run 0; expect_ran ''; expect_output 1
+
+scenario "a saved stream that can't be read to its end stops the run"
+pipeline 'stage seq 1000000' 'stage cat > /dev/null'
+run 0
+pipeline 'stage seq 1000000' 'stage truncate -s 500000 .repipe/p/*.stream; cat > /dev/null; touch saw_end'
+run 2; expect_message .stream
+[ ! -e saw_end ] || fail "a stage took part of its input for all of it"
 
 scenario "a byte that changes while the stream is being read"
 pipeline 'stage seq 1000000' 'stage cat > /dev/null'

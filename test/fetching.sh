@@ -1,8 +1,28 @@
 #!/bin/sh
-# However a probe fetches, and whichever stage declares what it writes, it never runs beside a stage.
+# Probes that fetch a declared file.
 set -eu
 . "$(dirname "$0")/helpers.sh"
 
+scenario "a probe may fetch a declared file"
+pipeline "$(logged 1 'cat copy')" 'input copy' 'probe cp db copy' 'stage cat'
+echo old > db; run 0; expect_ran 1
+run 0; expect_ran ''; expect_output old
+echo new > db; run 0; expect_ran 1; expect_output new
+
+scenario "a probe doesn't fetch the file again under a later stage"
+seq 1000000 > remote
+pipeline 'stage head -n 1 f' 'input f' 'probe cp remote f' 'stage cat - f' 'input f' 'stage wc -l'
+run 0; expect_output 1000001
+expect_streams 2
+
+scenario "nor does a slow fetch, and both streams are picked up"
+printf 'a\nb\nc\n' > remote
+pipeline "$(logged 1 'head -n 1 f')" 'input f' 'probe (sleep 1; cat remote) > f' \
+  "$(logged 2 'sleep 0.5; cat; wc -l < f')" 'input f' 'stage xargs'
+run 0; expect_ran '1 2'; expect_output 'a 3'
+run 0; expect_ran ''; expect_output 'a 3'
+
+# However a probe fetches, and whichever stage declares what it writes, it never runs beside a stage.
 reading='cat; sleep 0.1; cat d/f; echo read >> log'
 
 # The last fetch only makes a file for a moment, so it takes a declared folder to show it.

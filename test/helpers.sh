@@ -29,7 +29,6 @@ expect_output() { [ "$(cat out)" = "$1" ] || fail "expected '$1', but got '$(hea
 expect_message() { grep -qF -- "$1" err || fail "expected the message '$1'"; }
 expect_silence() { [ ! -s err ] || fail "it wasn't quiet"; }
 
-
 # expect_reason STAGE TEXT checks why the plan said that a stage runs.
 expect_reason() {
   awk -F '  +' -v stage="repipe: stage $1" '$1 == stage && $2 == "run" { print $3 }' err | grep -qF -- "$2" \

@@ -92,25 +92,6 @@ run 0; expect_output 5242882
 ! grep -q stream seen || fail "the store held: $(cat seen)"
 expect_streams 2
 
-scenario "a probe may fetch a declared file"
-pipeline "$(logged 1 'cat copy')" 'input copy' 'probe cp db copy' 'stage cat'
-echo old > db; run 0; expect_ran 1
-run 0; expect_ran ''; expect_output old
-echo new > db; run 0; expect_ran 1; expect_output new
-
-scenario "it doesn't fetch the file again under a later stage"
-seq 1000000 > remote
-pipeline 'stage head -n 1 f' 'input f' 'probe cp remote f' 'stage cat - f' 'input f' 'stage wc -l'
-run 0; expect_output 1000001
-expect_streams 2
-
-scenario "nor does a slow fetch, and both streams are picked up"
-printf 'a\nb\nc\n' > remote
-pipeline "$(logged 1 'head -n 1 f')" 'input f' 'probe (sleep 1; cat remote) > f' \
-  "$(logged 2 'sleep 0.5; cat; wc -l < f')" 'input f' 'stage xargs'
-run 0; expect_ran '1 2'; expect_output 'a 3'
-run 0; expect_ran ''; expect_output 'a 3'
-
 scenario "a run without its store has no use for probes"
 pipeline 'stage echo hi' 'probe touch probed; exit 1' 'stage cat'
 touch .repipe

@@ -115,13 +115,6 @@ run 3
 ! has_ended "$(cat daemon)" || fail "it was stopped"
 kill "$(cat daemon)"
 
-scenario "a saved stream that can't be read to its end stops the run"
-pipeline 'stage seq 1000000' 'stage cat > /dev/null'
-run 0
-pipeline 'stage seq 1000000' 'stage truncate -s 500000 .repipe/p/*.stream; cat > /dev/null; touch saw_end'
-run 2; expect_message .stream
-[ ! -e saw_end ] || fail "a stage took part of its input for all of it"
-
 for options in '--redo 1' --dry-run; do
   for case in INT:130 TERM:143 HUP:129 QUIT:131; do
     scenario "SIG${case%:*} stops a probe and what the probes started, and no stage runs ($options)"

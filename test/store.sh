@@ -74,34 +74,6 @@ END
   mv warning err; expect_just_the_warning
 done
 
-scenario "a run that another started still takes turns with an unrelated one"
-mkfifo go
-pipeline "$(logged 1 'touch started; cat go; echo a')" 'stage cat'
-"$PROGRAM" p > first 2>&1 &
-eventually test -e started
-# The shell in between has the store open, but hasn't locked it.
-echo 'stage exec 7< .repipe/p; "$PROGRAM" p; true' > outer
-"$PROGRAM" outer > out 2> err &
-eventually grep -qs 'waiting for another run' err
-: > go
-wait
-expect_ran 1; expect_output a
-
-scenario "runs that wait for each other keep taking turns, and a store for each is the cure"
-mkdir a b
-printf 'stage touch started; seq 100000\nstage cat\n' > a/p
-printf 'stage echo hi\nstage cat\n' > b/p
-"$PROGRAM" a/p -q 2> /dev/null | {
-  eventually test -e started
-  "$PROGRAM" b/p -q > out 2> err &
-  eventually grep -qs 'waiting for another run' err
-  "$PROGRAM" b/p -q --store own > cured
-  cat > /dev/null
-  wait
-}
-expect_output hi
-[ "$(cat cured)" = hi ] && ! grep -q 'without saving' err || fail "a run did without its turn"
-
 scenario "files of the user's that are named by a hash are left alone"
 mkdir -m 700 cache
 part=cache/$(echo x | sha256sum | cut -c 1-64).part stream=cache/$(echo y | sha256sum | cut -c 1-64).stream
