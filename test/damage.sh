@@ -10,6 +10,13 @@ printf 9 | dd of="$(echo .repipe/p/*.stream)" conv=notrunc status=none
 run 0; expect_ran 1; expect_output 1
 run 0; expect_ran ''; expect_output 1
 
+scenario "a damaged copy that's smaller than a block"
+pipeline "$(logged 1 'seq 3')" 'stage xargs'
+run 0; expect_ran 1; expect_output '1 2 3'
+printf 9 | dd of="$(echo .repipe/p/*.stream)" conv=notrunc status=none
+run 0; expect_ran 1; expect_output '1 2 3'
+run 0; expect_ran ''; expect_output '1 2 3'
+
 scenario "a saved stream that can't be read to its end stops the run"
 pipeline 'stage seq 1000000' 'stage cat > /dev/null'
 run 0

@@ -1,5 +1,5 @@
 #!/bin/sh
-# What counts as a stage's declared input: variables, folders, links and the stores among them.
+# What counts as a stage's declared input: variables, files, folders, links and the stores among them.
 set -eu
 . "$(dirname "$0")/helpers.sh"
 
@@ -9,6 +9,23 @@ run 0; expect_ran 1; expect_output unset
 export WORD=
 run 0; expect_ran 1; expect_output ''
 run 0; expect_ran ''
+WORD=x
+run 0; expect_ran 1; expect_output x
+WORD=
+run 0; expect_ran ''; expect_output ''
+unset WORD
+run 0; expect_ran ''; expect_output unset
+
+scenario "a declared file counts by its contents, and has to be there"
+pipeline "$(logged 1 'cat f')" 'input f' 'stage cat'
+echo old > f
+run 0; expect_ran 1; expect_output old
+touch f
+run 0; expect_ran ''; expect_output old
+touch -r f stamp; echo new > f; touch -r stamp f
+run 0; expect_ran 1; expect_output new
+rm f
+run 2; expect_ran ''; expect_output ''
 
 scenario "a declared folder, with links in it"
 mkdir tree; echo a > outside; ln -s ../outside tree/file; ln -s . tree/loop; ln -s none tree/dangling

@@ -62,6 +62,16 @@ run 0; expect_message 'it declares other inputs'
 truncate -s -1 .repipe/p/*
 run 0; expect_message 'the file is damaged'
 
+scenario "a dry run names the file that has changed, and lines up its columns"
+pipeline 'stage cat f' 'input f' 'stage rev' 'stage cat'
+echo old > f; run 0; expect_output dlo
+echo new > f; run 0 -n
+diff - out <<'END' || fail "the plan differs"
+stage 1  run  f has changed               cat f
+stage 2  run  stage 1 has changed         rev
+stage 3  run  the last stage always runs  cat
+END
+
 scenario "a reader that leaves"
 pipeline 'stage yes' 'stage head -n 1'
 run 0; expect_message "stage 1's output isn't kept: stage 2 stopped reading early"

@@ -15,6 +15,11 @@ echo ignored | run 0
 expect_output done
 expect_message note
 
+scenario "nor does the first of two"
+pipeline 'stage cat' 'stage wc -c'
+echo typed | run 0
+expect_output 0
+
 scenario "output is passed on as it comes"
 mkfifo seen
 pipeline 'stage echo first; cat seen' 'stage cat' 'stage read line; echo "$line again" > seen; cat'

@@ -35,10 +35,11 @@ mkdir other
 expect_output other
 
 scenario "a failure, which only the stages before it outlast"
-pipeline "$(logged 1 'echo a')" "$(logged 2 'cat; test -e fixed')" "$(logged 3 cat)" 'stage cat'
-run 1; expect_ran '1 2 3'
+pipeline "$(logged 1 'echo a')" "$(logged 2 'cat; test -e fixed || exit 7')" "$(logged 3 'tr a b')" \
+  'stage cat'
+run 7 --quiet; expect_ran '1 2 3'; expect_output b; expect_message 'stage 2 failed with exit code 7'
 touch fixed
-run 0; expect_ran '2 3'; expect_output a
+run 0; expect_ran '2 3'; expect_output b
 
 scenario "a failure early in a | is only seen if the commands are stages of their own"
 seq 100000 | gzip | head -c 1000 > torn.gz

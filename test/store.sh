@@ -104,3 +104,12 @@ run 0 --store data; expect_ran ''; expect_output a
 run 0 --store data --redo 1; expect_ran 1
 [ ! -e "$older" ] || fail "the older stream was left"
 run 0 --store data; expect_ran ''
+
+scenario "--redo leaves just the new stream in place of one with an older name"
+pipeline 'stage cat db' 'stage cat'
+echo old > db; run 0; expect_output old
+stream=$(echo .repipe/p/*.stream)
+mv "$stream" "${stream%.repipe.stream}.stream"
+echo new > db; run 0; expect_output old
+run 0 --redo 1; expect_output new
+[ "$(echo .repipe/p/*)" = "$stream" ] || fail "the store holds: $(ls .repipe/p)"
