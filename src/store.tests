@@ -380,6 +380,19 @@ test "streams that are never kept cost the one before them its room once at most
   against_one.judge(runs)
 }
 
+test "a stage that once succeeded, and now keeps coming to nothing, stops competing by its measure" {
+  run_from_first(against_one.better.size, against_one.better.saves)
+  run = Doomed {
+    version: 0,
+    fate: each(Fate.all),
+    size: 6,
+    time_steps: 11,
+    overlaps: each(false, true),
+  }
+
+  against_one.judge(List.filled(3, run))
+}
+
 test "streams that are never kept cost a good one its room beside a denser one once at most" (
   runs: List<Doomed>,
 ) {
